@@ -1,0 +1,36 @@
+// A datagram's sender can be forged, so a server that answered every request with data could be
+// used to flood a stranger. A cookie shows that the caller can receive at the address that it
+// gives. The server keeps nothing until the cookie comes back.
+import addr { Endpoint }
+import arrays
+import siphash
+import /share/wire { DownloadId }
+
+// A cookie is good in the period in which it was made, and in the next.
+const period = 30s
+
+pub type Cookies { key: [u8; 16], started: MonotonicTime }
+
+pub fn Cookies.new(now: MonotonicTime) -> Cookies {
+  bytes = Random.bytes(16)
+  Cookies { key: arrays.filled_by(i => bytes[i]), started: now }
+}
+
+pub fn Cookies.make(self, caller: Endpoint, id: DownloadId, now: MonotonicTime) -> u64 {
+  @cookie_in((now - @started) / period, caller, id)
+}
+
+pub fn Cookies.accepts(
+  self,
+  cookie: u64,
+  caller: Endpoint,
+  id: DownloadId,
+  now: MonotonicTime,
+) -> Bool {
+  current = (now - @started) / period
+  cookie == @cookie_in(current, caller, id) or cookie == @cookie_in(current - 1, caller, id)
+}
+
+fn Cookies.cookie_in(self, period_number: Int, caller: Endpoint, id: DownloadId) -> u64 {
+  siphash.siphash(@key, "{period_number} {caller} {u64(id)}")
+}

@@ -1,0 +1,21 @@
+const ann = Endpoint { address: :v4(1), port: 5000 }
+
+test "a cookie is good only for its own address, port, download and server" {
+  now = Clock.monotonic()
+  cookies = Cookies.new(now)
+  cookie = cookies.make(ann, DownloadId(1), now)
+  expect cookies.accepts(cookie, ann, DownloadId(1), now)
+  expect not cookies.accepts(cookie, Endpoint { ..ann, address: :v4(2) }, DownloadId(1), now)
+  expect not cookies.accepts(cookie, Endpoint { ..ann, port: 5001 }, DownloadId(1), now)
+  expect not cookies.accepts(cookie, ann, DownloadId(2), now)
+  expect not Cookies.new(now).accepts(cookie, ann, DownloadId(1), now)
+}
+
+test "a cookie lasts at least 30 seconds, and at most a minute" {
+  started = Clock.monotonic()
+  cookies = Cookies.new(started)
+  made = started + each(0s, 29s, 30s, 1h)
+  cookie = cookies.make(ann, DownloadId(1), made)
+  expect cookies.accepts(cookie, ann, DownloadId(1), made + 30s)
+  expect not cookies.accepts(cookie, ann, DownloadId(1), made + 1m)
+}

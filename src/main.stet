@@ -1,0 +1,29 @@
+// The file server. The exit code is 2 for a bad option, and 1 for any other failure.
+import cli
+import error
+import net
+import serving
+import tasks
+import ./server
+
+// Serves files over UDP, as fast as each caller's path allows.
+data Options is cli.Cli {
+  listen: net.Address,  // where callers send their requests
+}
+
+fn main() {
+  Options { listen: address } = cli.read<Options>("server")
+  _serving = serving.begin()
+  socket = net.listen_udp(address.host, address.port)
+  port = LocalPort.of_socket(socket) else fail error.other("the socket has no port")
+  Console.line("listening on {address.line_with_port(port)}")
+
+  was_told_to_stop = tasks.cancel_when(
+    () => {
+      server.serve(socket)
+      tasks.is_canceled()
+    },
+    () => { _ = Signal.wait_for_term() },
+  )
+  if not was_told_to_stop { fail error.other("the socket failed") }
+}
