@@ -1,0 +1,23 @@
+// What a download tells its operator: each resend and each change of speed, with the reason.
+
+// Why a packet was taken for lost.
+pub type LossCause =
+  | overtaken  // A later packet arrived, and this one didn't follow in time.
+  | timeout    // Nothing at all was acknowledged for too long.
+
+pub type WindowReason = slow_start(delivered: Int) | probe | loss(packet: Int, cause: LossCause)
+
+pub type Event = | window(from: Int, to: Int, reason: WindowReason)
+
+// Events are added at the end, in the order that they happen.
+pub type Trace = List<Event>
+
+pub fn describe(event: Event) -> LogLine {
+  match event {
+    :window(from, to, reason) => match reason {
+      :slow_start(delivered) => "speedup window={from}->{to} why=slow_start delivered={delivered}"
+      :probe => "speedup window={from}->{to} why=window_delivered"
+      :loss(packet, cause) => "slowdown window={from}->{to} why={cause.name} packet={packet}"
+    }
+  }
+}

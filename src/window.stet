@@ -1,0 +1,84 @@
+// How many packets may be unacknowledged at once. The window doubles each round trip until the
+// first loss (slow start), and after that it grows by one each round trip and halves on loss.
+import ./trace { LossCause, Trace }
+
+const initial_size = 10
+const min_size = 2
+pub const max_size = 16_384  // This bounds a download's memory.
+
+pub type WindowSize = Int where min_size <= it <= max_size
+
+pub type Window {
+  pub readonly size: WindowSize = initial_size,
+  // Slow start ends at this size.
+  pub readonly threshold: WindowSize = max_size,
+  // Packets with lower numbers were sent before the latest slowdown, so they say nothing about
+  // the speed since then.
+  pub readonly flight_end: Size = 0,
+  // Packets delivered toward the next step up, outside slow start.
+  credit: Size = 0,
+}
+
+pub fn Window.new() -> Window { Window {} }
+
+pub fn Window.is_in_slow_start(self) -> Bool { @size < @threshold }
+
+// The trace gained one event, which gives these sizes.
+spec fn is_traced(before: Trace, after: Trace, from: Int, to: Int) -> Bool {
+  if after.size != before.size + 1 or not before.is_prefix_of(after) { return false }
+  match after[before.size] {
+    :window(traced_from, traced_to, _) => traced_from == from and traced_to == to
+  }
+}
+
+// `delivered` counts the newly acknowledged packets that were sent since the latest slowdown.
+pub fn Window.grow(edit self, delivered: Size, edit trace: Trace) {
+  // Splitting an acknowledgment into many, or repeating it, can't speed up the growth.
+  claim old @size <= @size <= old @size + delivered
+  claim @flight_end == old @flight_end
+  claim if @size != old @size { is_traced(old trace, trace, old @size, @size) }
+
+  if delivered == 0 or @size == max_size { return }
+  from = @size
+  if @is_in_slow_start() {
+    @size = min(@size + delivered, @threshold)
+    trace.push(:window(from, @size, :slow_start(delivered)))
+    return
+  }
+
+  @credit += delivered
+  if @credit >= @size {
+    @credit -= @size
+    @size += 1
+    trace.push(:window(from, @size, :probe))
+  }
+}
+
+// Slows down for a lost packet, unless its flight has already caused a slowdown. `next_number` is
+// the number of the next packet to be sent.
+pub fn Window.on_loss(
+  edit self,
+  number: Size,
+  cause: LossCause,
+  next_number: Size,
+  edit trace: Trace,
+) {
+  claim if number < old @flight_end {
+    identical(self, old self) and trace == old trace
+  } else {
+    @flight_end == next_number
+      and is_traced(old trace, trace, old @size, @size)
+      and @size == if cause is :timeout { 2 } else { max(old @size / 2, 2) }
+  }
+
+  if number < @flight_end { return }
+  from = @size
+  half = max(@size / 2, min_size)
+
+  // A timeout at the smallest window says nothing new about what the path held before it stalled.
+  if cause is :overtaken or @size > min_size { @threshold = half }
+  @size = if cause is :timeout { min_size } else { half }
+  @credit = 0
+  @flight_end = next_number
+  trace.push(:window(from, @size, :loss(number, cause)))
+}
