@@ -1,0 +1,50 @@
+// Estimates the round-trip time as TCP does (RFC 6298), and from it how long to wait for an
+// acknowledgment.
+
+// With no measurement yet, this gives a first timeout of about a second.
+const initial_guess = 333ms
+
+// The least that a timeout adds to the round trip, however steady the path has been.
+const min_margin = 200ms
+
+// Repeated timeouts stop doubling the wait here.
+const max_backed_off = 8s
+
+pub type RoundTrip {
+  pub readonly has_sample: Bool = false,
+  pub readonly latest: Duration = initial_guess,
+  pub readonly smoothed: Duration = initial_guess,
+  variation: Duration = initial_guess / 2,
+}
+
+pub fn RoundTrip.new() -> RoundTrip { RoundTrip {} }
+
+pub fn RoundTrip.measure(edit self, sample: Duration) {
+  claim @has_sample and @latest == sample
+
+  if @has_sample {
+    @variation += ((@smoothed - sample).abs() - @variation) / 4
+    @smoothed += (sample - @smoothed) / 8
+  } else {
+    @variation = sample / 2
+    @smoothed = sample
+  }
+
+  @has_sample = true
+  @latest = sample
+}
+
+// How long a packet that's on time may take. The smoothed time lags while a queue is filling.
+pub fn RoundTrip.expected(self) -> Duration { max(@smoothed, @latest) }
+
+// `timeouts` counts those since the last measurement, and each doubles the wait.
+pub fn RoundTrip.timeout(self, timeouts: Size) -> Duration {
+  base = @smoothed + max(@variation * 4, min_margin)
+  var wait = base
+  for _ in 0..timeouts {
+    if wait >= max_backed_off { break }
+    wait = min(wait * 2, max_backed_off)
+  }
+
+  wait
+}
