@@ -4,31 +4,112 @@ import cursor { Cursor }
 // This fits IPv6's smallest MTU, so that no datagram has to be fragmented.
 pub const max_datagram_size = 1232
 
+// Every chunk of a file has this many bytes, apart from the last.
+pub const chunk_size = 1152
+
+pub const max_ack_ranges = 16
+
 const magic: [u8] = ['F', 'S', 1]
 
 // A caller picks one at random for each download, and every message carries it.
 pub type DownloadId = distinct u64
 
-pub type Body = request(cookie: u64, name: List<u8>) | challenge(cookie: u64)
+// One chunk of a file, in a numbered packet. A resend has the same chunk under a new number.
+pub data Data {
+  // The server picks this at random when it opens the file. A repeated request can open it again,
+  // and by then it may have changed.
+  run: u64,
+  file_size: Size,
+  number: Size,
+  receipt: u64,
+  chunk: Size,
+  bytes: List<u8>,
+}
+
+// Says that the packets from `first` to `last` have all arrived. `receipt` is the XOR of theirs.
+pub data AckRange { first: Size, last: Size, receipt: u64 } where first <= last
+
+pub type AckRanges = List<AckRange> where 1 <= it.size <= max_ack_ranges
+
+pub table Refusal | code: u8 | message: LogLine {
+  not_found       | 1        | "there's no such file"
+  bad_name        | 2        | "that name isn't allowed"
+  busy            | 3        | "the server has too many downloads"
+  unreadable      | 4        | "the server couldn't read the file"
+  changed         | 5        | "the file changed during the download"
+}
+
+pub type Body =
+  | request(cookie: u64, name: List<u8>)
+  | challenge(cookie: u64)
+  | data(Data)
+  | ack(AckRanges)
+  | refusal(Refusal)
+  | close
 
 pub data Message { id: DownloadId, body: Body }
 
 table Kind  | code: u8 {
   request   | 1
   challenge | 2
+  data      | 3
+  ack       | 4
+  refusal   | 5
+  close     | 6
 }
 
 type Malformed {}
 
+// An empty file has one empty chunk, so that there's a packet to carry its size.
+pub fn chunk_count(file_size: Size) -> Size { max(file_size.ceil_div(chunk_size), 1) }
+
+pub fn size_of_chunk(file_size: Size, chunk: Size) -> Size {
+  require chunk < chunk_count(file_size)
+
+  min(file_size - chunk * chunk_size, chunk_size)
+}
+
 pub fn encode(id: DownloadId, body: Body) -> List<u8> {
+  var out = List<u8>()
+  write(edit out, id, body)
+  out
+}
+
+// Adds a message to the end of `out`.
+pub fn write(edit out: List<u8>, id: DownloadId, body: Body) {
   match body {
-    :request(cookie, name) => concat([header(:request, id), cookie.be_bytes(), name])
-    :challenge(cookie) => concat([header(:challenge, id), cookie.be_bytes()])
+    :request(cookie, name) => {
+      write_header(edit out, :request, id)
+      out.put_be64(cookie)
+      out.extend(name)
+    }
+    :challenge(cookie) => {
+      write_header(edit out, :challenge, id)
+      out.put_be64(cookie)
+    }
+    :data(Data { run, file_size, number, receipt, chunk, bytes }) => {
+      write_header(edit out, :data, id)
+      for field in [run, u64(file_size), u64(number), receipt, u64(chunk)] { out.put_be64(field) }
+      out.extend(bytes)
+    }
+    :ack(ranges) => {
+      write_header(edit out, :ack, id)
+      for range in ranges {
+        for field in [u64(range.first), u64(range.last), range.receipt] { out.put_be64(field) }
+      }
+    }
+    :refusal(refusal) => {
+      write_header(edit out, :refusal, id)
+      out.push(refusal.code)
+    }
+    :close => write_header(edit out, :close, id)
   }
 }
 
-fn header(kind: Kind, id: DownloadId) -> List<u8> {
-  concat([magic, [kind.code], u64(id).be_bytes()])
+fn write_header(edit out: List<u8>, kind: Kind, id: DownloadId) {
+  out.extend(magic)
+  out.push(kind.code)
+  out.put_be64(u64(id))
 }
 
 // Returns none for anything that isn't exactly one message.
@@ -45,9 +126,43 @@ fn read_message(edit input: Cursor) -> Message {
   body: Body = match kind {
     :request => :request(input.be64(), read_rest(edit input))
     :challenge => :challenge(input.be64())
+    :data => :data(read_data(edit input))
+    :ack => :ack(read_ranges(edit input))
+    :refusal => :refusal(read_refusal(edit input))
+    :close => :close
   }
 
   Message { id, body }
 }
+
+fn read_data(edit input: Cursor) -> Data {
+  Data {
+    run: input.be64(),
+    file_size: read_size(edit input),
+    number: read_size(edit input),
+    receipt: input.be64(),
+    chunk: read_size(edit input),
+    bytes: read_rest(edit input),
+  }
+}
+
+fn read_ranges(edit input: Cursor) -> AckRanges {
+  var ranges = List<AckRange>()
+  while not input.is_at_end() {
+    first = read_size(edit input)
+    last = read_size(edit input)
+    if first > last { fail Malformed {} }
+    ranges.push(AckRange { first, last, receipt: input.be64() })
+  }
+
+  AckRanges.of(ranges) else fail Malformed {}
+}
+
+fn read_refusal(edit input: Cursor) -> Refusal {
+  code = input.u8()
+  Refusal.all.first_where(refusal => refusal.code == code) else fail Malformed {}
+}
+
+fn read_size(edit input: Cursor) -> Size { Size.of(input.be64()) else fail Malformed {} }
 
 fn read_rest(edit input: Cursor) -> List<u8> { copy input.bytes(input.remaining()) }

@@ -15,3 +15,39 @@ test "a datagram that's cut short, too long or of another protocol isn't a messa
   expect decode(bytes + [0]) is none
   expect decode("GET / HTTP/1.1\r\nHost: example\r\n\r\n") is none
 }
+
+fn ack_bytes(fields: [u64]) -> List<u8> {
+  var bytes = List<u8>()
+  write_header(edit bytes, :ack, id)
+  for field in fields { bytes.put_be64(field) }
+  bytes
+}
+
+test "an acknowledgment needs 1 to 16 whole ranges, none of them backward or absurdly high" {
+  expect decode(ack_bytes([1, 2, 3]))?.body == :ack([AckRange { first: 1, last: 2, receipt: 3 }])
+  expect decode(ack_bytes(List.filled(3 * 16, u64(0)))) is not none
+  expect decode(ack_bytes(List.filled(3 * 17, u64(0)))) is none
+  expect decode(ack_bytes([])) is none
+  expect decode(ack_bytes([1, 2])) is none
+  expect decode(ack_bytes([2, 1, 3])) is none
+  expect decode(ack_bytes([0, u64.max_value(), 3])) is none
+}
+
+test "a full chunk fits in a datagram" {
+  bytes = List.filled(chunk_size, u8(0))
+  full = Data { run: 0, file_size: 0, number: 0, receipt: 0, chunk: 0, bytes }
+  expect encode(id, :data(full)).size <= max_datagram_size
+}
+
+test chunk_count {
+  0    => 1
+  1152 => 1
+  1153 => 2
+}
+
+test size_of_chunk {
+  0, 0    => 0
+  1153, 0 => 1152
+  1153, 1 => 1
+  2304, 1 => 1152
+}

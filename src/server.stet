@@ -27,6 +27,7 @@ fn handle_datagram(socket: net.Socket, cookies: Cookies, peer: net.Peer, datagra
       _ = Udp.reply(socket, peer, wire.encode(id, :challenge(cookies.make(caller, id, now))))
     }
     // Two servers that answered each other's replies would never stop.
-    :challenge(_) => {}
+    :challenge(_) | :data(_) | :refusal(_) => {}
+    :ack(_) | :close => {}
   }
 }
