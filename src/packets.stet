@@ -1,0 +1,51 @@
+// What the server remembers of the packets that it has sent.
+import /share/wire { AckRange }
+
+pub data Packet { number: Size, chunk: Size, sent_at: Duration }
+
+// Packets in rising order of number. Most acknowledgments are for the oldest, which a Deque removes
+// quickly however large the window is.
+pub type Packets { pub readonly queue: Deque<Packet> = Deque() }
+
+pub fn Packets.new() -> Packets { Packets {} }
+
+pub fn Packets.size(self) -> Size { @queue.size }
+
+pub fn Packets.add(edit self, packet: Packet) {
+  require @queue.last() is not some(last) or last.number < packet.number
+
+  @queue.push_back(packet)
+}
+
+pub spec fn covers(ranges: [AckRange], number: Int) -> Bool {
+  any range in ranges { range.first <= number <= range.last }
+}
+
+// Removes and returns the packets that the ranges cover.
+pub fn Packets.take_covered(edit self, ranges: [AckRange]) -> List<Packet> {
+  claim @size() + result.size == old @size()
+  claim every packet in result {
+    (old @queue.items()).has(packet) and covers(ranges, packet.number)
+  }
+
+  var taken = List<Packet>()
+  for range in ranges {
+    at = @position_of(range.first)
+    while at < @queue.size and range.first <= @queue[at].number <= range.last {
+      taken.push(@queue.remove(at))
+    }
+  }
+
+  taken
+}
+
+// Returns the position of the first packet with this number or a higher one.
+fn Packets.position_of(self, number: Int) -> Size {
+  var low = 0, high = @queue.size
+  while low < high {
+    middle = (low + high) / 2
+    if @queue[middle].number < number { low = middle + 1 } else { high = middle }
+  }
+
+  low
+}

@@ -1,0 +1,28 @@
+// Each packet carries a receipt that only its receiver learns, and an acknowledgment has to give
+// the XOR of the receipts in each range. Without that, a caller could acknowledge packets that were
+// lost, or that it expects to be sent, and so take more than its share of the network.
+//
+// Packet n's receipt is mark(n) XOR mark(n + 1). The marks inside a range cancel out, so a range of
+// any length is checked with two hashes, and nothing is stored.
+import arrays
+import siphash
+import /share/wire { AckRange }
+
+pub type Receipts { key: [u8; 16] }
+
+pub fn Receipts.new() -> Receipts {
+  bytes = Random.bytes(16)
+  Receipts { key: arrays.filled_by(i => bytes[i]) }
+}
+
+pub fn Receipts.for_packet(self, number: Size) -> u64 { @for_range(number, number) }
+
+pub fn Receipts.confirms(self, range: AckRange) -> Bool {
+  range.receipt == @for_range(range.first, range.last)
+}
+
+fn Receipts.for_range(self, first: Size, last: Size) -> u64 {
+  @mark(u64(first)) ^ @mark(u64(last) + 1)
+}
+
+fn Receipts.mark(self, boundary: u64) -> u64 { siphash.siphash(@key, boundary.be_bytes()) }

@@ -1,0 +1,85 @@
+// Decides what one download sends, and when. It does no input or output: the caller passes in each
+// acknowledgment, and the time since the download began.
+import /share/wire { AckRange }
+import ./packets { Packet, Packets, covers }
+import ./receipts { Receipts }
+import ./round_trip { RoundTrip }
+import ./trace { Trace }
+import ./window { Window }
+
+pub type Sender {
+  chunk_count: Size,
+  receipts: Receipts,
+  pub readonly window: Window = Window.new(),
+  pub readonly round_trip: RoundTrip = RoundTrip.new(),
+  // Packets are numbered from 0, and no number is used twice.
+  pub readonly next_number: Size = 0,
+  // The first chunk that has never been sent.
+  next_chunk: Size = 0,
+  // The packets that count against the window.
+  pub readonly in_flight: Packets = Packets.new(),
+  // How many were in flight just after the latest send.
+  window_in_use: Size = 0,
+  // One more than the highest number that has been acknowledged.
+  acked_end: Size = 0,
+}
+
+pub data Outgoing { number: Size, chunk: Size, receipt: u64 }
+
+// Why an acknowledgment was ignored.
+pub type FalseAck = never_sent | wrong_receipt
+
+pub fn Sender.new(chunk_count: Size, receipts: Receipts) -> Sender {
+  Sender { chunk_count, receipts }
+}
+
+pub fn Sender.is_finished(self) -> Bool { @next_chunk == @chunk_count and @in_flight.size() == 0 }
+
+// Returns a packet that has to be sent now, if there is one, and counts it as sent.
+pub fn Sender.next_packet(edit self, now: Duration) -> Outgoing? {
+  claim @window == old @window
+  claim if result is some(packet) {
+    @in_flight.size() == old @in_flight.size() + 1
+      and @in_flight.size() <= @window.size
+      and packet.number == old @next_number
+      and @next_number == packet.number + 1
+  } else {
+    identical(self, old self)
+  }
+
+  if @in_flight.size() >= @window.size or @next_chunk == @chunk_count { return none }
+  packet = Packet { number: @next_number, chunk: @next_chunk, sent_at: now }
+  @next_chunk += 1
+  @next_number += 1
+  @in_flight.add(packet)
+  @window_in_use = @in_flight.size()
+  receipt = @receipts.for_packet(packet.number)
+  Outgoing { number: packet.number, chunk: packet.chunk, receipt }
+}
+
+// One false range makes the whole acknowledgment count for nothing.
+pub fn Sender.acknowledge(edit self, ranges: [AckRange], now: Duration, edit trace: Trace)
+    fails FalseAck {
+  claim fails == any range in ranges {
+    range.last >= old @next_number or not (old @receipts).confirms(range)
+  }
+
+  claim if fails { identical(self, old self) and trace == old trace }
+
+  if ranges.any(range => range.last >= @next_number) { fail :never_sent }
+  if not ranges.all(range => @receipts.confirms(range)) { fail :wrong_receipt }
+
+  delivered = @in_flight.take_covered(ranges)
+  newest = delivered.max_by(packet => packet.number) else return
+
+  // A packet that another has overtaken took longer than the path's round trip.
+  if newest.number >= @acked_end {
+    @round_trip.measure(now - newest.sent_at)
+    @acked_end = newest.number + 1
+  }
+
+  // If most of the window is idle, a delivery doesn't show that the path has room for more.
+  if @window_in_use * 2 >= @window.size {
+    @window.grow(delivered.count(packet => packet.number >= @window.flight_end), edit trace)
+  }
+}

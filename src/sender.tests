@@ -1,0 +1,78 @@
+import ./trace { Event }
+
+// A sender with a clock and a trace.
+type Bench { sender: Sender, now: Duration = 0s, events: Trace = [] }
+
+fn Bench.new(chunk_count: Size = 1000) -> Bench {
+  Bench { sender: Sender.new(chunk_count, Receipts.new()) }
+}
+
+// Sends all that may be sent, and returns the chunks.
+fn Bench.send(edit self) -> List<Int> {
+  var chunks = List<Int>()
+  while @sender.next_packet(@now) is some(packet) { chunks.push(packet.chunk) }
+  chunks
+}
+
+// Returns a range with the right receipt, even for packets that haven't been sent.
+fn Bench.range(self, first: Size, last: Size) -> AckRange {
+  var receipt = u64(0)
+  for number in first..=last { receipt ^= @sender.receipts.for_packet(number) }
+  AckRange { first, last, receipt }
+}
+
+fn Bench.try_ack(edit self, ranges: [AckRange]) { @sender.acknowledge(ranges, @now, edit @events) }
+
+fn Bench.ack(edit self, at: Duration, first: Size, last: Size) {
+  @now = at
+  @try_ack([@range(first, last)])
+}
+
+// Returns a bench whose first ten packets went out at time 0.
+fn started(chunk_count: Size = 1000) -> Bench {
+  var bench = Bench.new(chunk_count)
+  _ = bench.send()
+  bench
+}
+
+test "a full window waits for an acknowledgment, which measures the round trip" {
+  var bench = Bench.new()
+  expect bench.send() == [0, 1, 2, 3, 4, 5, 6, 7, 8, 9]
+  expect bench.send().is_empty()
+
+  bench.ack(40ms, 0, 1)
+  expect bench.send() == [10, 11, 12, 13]
+  expect bench.sender.round_trip.smoothed == 40ms
+}
+
+test "a download is finished when every chunk is acknowledged" {
+  var bench = started(chunk_count: 3)
+  bench.ack(40ms, 1, 2)
+  expect not bench.sender.is_finished()
+  bench.ack(41ms, 0, 0)
+  expect bench.sender.is_finished()
+}
+
+test "an acknowledgment that's repeated or split gains nothing" {
+  var bench = started()
+  for last in 0..10 {
+    for _ in 0..3 { bench.ack(40ms, 0, last) }
+  }
+
+  expect bench.sender.window.size == 20
+}
+
+test "a window that's mostly idle doesn't grow" {
+  var bench = started(chunk_count: 4)
+  bench.ack(40ms, 0, 3)
+  expect bench.sender.window.size == 10
+}
+
+test "an acknowledgment with a false range is ignored, true ranges and all" {
+  var bench = started()
+  honest = bench.range(0, 3)
+  expect bench.try_ack([honest, bench.range(9, 10)]) fails :never_sent
+  expect bench.try_ack([honest, AckRange { ..bench.range(5, 9), first: 4 }]) fails :wrong_receipt
+  expect bench.send().is_empty() and bench.events.is_empty()
+  expect not bench.sender.round_trip.has_sample
+}
