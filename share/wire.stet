@@ -37,6 +37,7 @@ pub table Refusal | code: u8 | message: LogLine {
   busy            | 3        | "the server has too many downloads"
   unreadable      | 4        | "the server couldn't read the file"
   changed         | 5        | "the file changed during the download"
+  stopping        | 6        | "the server is shutting down"
 }
 
 pub type Body =

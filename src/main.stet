@@ -1,6 +1,7 @@
 // The file server. The exit code is 2 for a bad option, and 1 for any other failure.
 import cli
 import error
+import io
 import net
 import serving
 import tasks
@@ -9,10 +10,17 @@ import ./server
 // Serves files over UDP, as fast as each caller's path allows.
 data Options is cli.Cli {
   listen: net.Address,  // where callers send their requests
+  root: cli.File,       // the folder to serve
 }
 
 fn main() {
-  Options { listen: address } = cli.read<Options>("server")
+  options = cli.read<Options>("server")
+  address = options.listen
+  root = options.root.path()
+  if io.stat(root)?.kind is not some(:folder) {
+    fail cli.invalid("server", "--root isn't a folder")
+  }
+
   _serving = serving.begin()
   socket = net.listen_udp(address.host, address.port)
   port = LocalPort.of_socket(socket) else fail error.other("the socket has no port")
@@ -20,7 +28,7 @@ fn main() {
 
   was_told_to_stop = tasks.cancel_when(
     () => {
-      server.serve(socket)
+      server.serve(socket, root)
       tasks.is_canceled()
     },
     () => { _ = Signal.wait_for_term() },

@@ -1,16 +1,28 @@
 // These tests run the real main on a simulated network and clock.
-import server/scenarios { checkpoint, send_sigterm, udp_connect_to, write_bytes }
-import /share/wire { Body, DownloadId }
+import sim
+import server/scenarios { checkpoint, send_sigterm, wait, udp_connect_to, write_bytes }
+import /share/wire { AckRange, Body, Data, DownloadId }
 
 with scenarios
 
 const id = DownloadId(7)
 
 fn with_server(scenario: fn()) {
-  scenarios.run(main, settings: ["--listen", "127.0.0.1:8090"], () => {
-    for caller in ["ann", "bo"] { udp_connect_to(caller, 8090) }
-    scenario()
-  })
+  sim.set_max_delay(0ms)  // The tests take 20 ms of quiet to mean that nothing more is coming.
+  scenarios.run(
+    main,
+    settings: ["--listen", "127.0.0.1:8090", "--root", "files"],
+    files: [
+      ("files/song", "{"a".repeat(1152)}z"),
+      ("files/more/empty", ""),
+      ("files/film", "f".repeat(30 * 1152)),
+      ("secret", "x"),
+    ],
+    () => {
+      for caller in ["ann", "bo"] { udp_connect_to(caller, 8090) }
+      scenario()
+    },
+  )
 }
 
 // Sends a datagram, unless it's empty, and returns the next message that arrives within the limit.
@@ -27,6 +39,30 @@ fn request(cookie: u64, name: Str) -> Body { :request(cookie, copy name.bytes) }
 fn cookie_for(caller: Str) -> u64 {
   some(:challenge(cookie)) = send(caller, request(0, "song")) else panic("no challenge came")
   cookie
+}
+
+// Returns the data packets in `first` and whatever follows it without a pause.
+fn packets_from(caller: Str, first: Body?) -> List<Data> {
+  var packets = List<Data>(), next = first
+  while next is some(:data(packet)) {
+    packets.push(packet)
+    next = send_bytes(caller, [])
+  }
+
+  expect next is none
+  packets
+}
+
+fn ask(caller: Str, name: Str) -> Body? { send(caller, request(cookie_for(caller), name)) }
+
+fn start_download(caller: Str, name: Str) -> List<Data> { packets_from(caller, ask(caller, name)) }
+
+fn ack_of(packets: [Data]) -> Body {
+  ranges = packets.map(packet => {
+    AckRange { first: packet.number, last: packet.number, receipt: packet.receipt }
+  })
+
+  :ack(ranges)
 }
 
 test "a request without a good cookie gets just a challenge, which is no larger" {
@@ -51,10 +87,70 @@ test "a datagram that isn't a request gets no reply" {
   })
 }
 
-test "the server stops when it's told to" {
+test "a file arrives in chunks, and the download ends when they're acknowledged" {
   with_server(() => {
+    since = checkpoint()
+    packets = start_download("ann", "song")
+    expect packets.map(packet => packet.bytes.utf8_lossy()) == ["a".repeat(1152), "z"]
+    expect packets.all(packet => packet.file_size == 1153)
+    expect send("ann", ack_of(packets)) is none
+    expect since.was_logged("end why=delivered packets=2")
+  })
+}
+
+test "an empty file has one empty chunk" {
+  with_server(() => {
+    expect start_download("ann", "more/empty").map(packet => packet.bytes.size) == [0]
+  })
+}
+
+test "a name that can't be served is refused" {
+  with_server(() => {
+    for name in ["poem", "more", "song/verse"] { expect ask("ann", name) == :refusal(:not_found) }
+    for name in ["", "../secret", "more/../../secret", "/secret", "song\0"] {
+      expect ask("ann", name) == :refusal(:bad_name)
+    }
+  })
+}
+
+test "only the caller's own true acknowledgments open the window" {
+  with_server(() => {
+    since = checkpoint()
+    packets = start_download("ann", "film")
+    expect packets.size == 10
+    expect ask("ann", "film") is none
+    expect send("bo", ack_of(packets)) is none and send("bo", :close) is none
+    expect send("ann", :ack([AckRange { first: 0, last: 29, receipt: 0 }])) is none
+    expect send("ann", :ack([AckRange { first: 0, last: 9, receipt: 0 }])) is none
+    expect packets_from("ann", send("ann", ack_of(packets[..2]))).size == 4
+
+    expect send("ann", :close) is none
+    expect since.was_logged("ignored_ack why=never_sent")
+    expect since.was_logged("end why=closed_by_caller packets=14 ignored_acks=2")
+  })
+}
+
+test "one address gets 64 downloads at once, and a place is freed when one ends" {
+  with_server(() => {
+    callers = List.filled_by(66, index => "caller-{index}")
+    for caller in callers { udp_connect_to(caller, 8090) }
+    replies = tasks.map(callers, caller => ask(caller, "more/empty"))
+    expect replies.count(reply => reply is some(:data(_))) == 64
+    expect replies.count(reply => reply == :refusal(:busy)) == 2
+
+    since = checkpoint()
+    wait(61s)
+    expect since.was_logged("end why=abandoned")
+    expect ask("ann", "song") is some(:data(_))
+  })
+}
+
+test "a shutdown doesn't wait for a download, and tells its caller" {
+  with_server(() => {
+    _ = start_download("ann", "song")
     since = checkpoint()
     send_sigterm()
     expect since.exit_codes() == [0] and checkpoint().at - since.at < 1000
+    expect send_bytes("ann", []) == :refusal(:stopping)
   })
 }

@@ -7,6 +7,9 @@ import ./round_trip { RoundTrip }
 import ./trace { Trace }
 import ./window { Window }
 
+// A download ends if no new packet is acknowledged for this long.
+const max_silence = 1m
+
 pub type Sender {
   chunk_count: Size,
   receipts: Receipts,
@@ -22,6 +25,8 @@ pub type Sender {
   window_in_use: Size = 0,
   // One more than the highest number that has been acknowledged.
   acked_end: Size = 0,
+  // When a packet was last acknowledged for the first time.
+  progress_at: Duration = 0s,
 }
 
 pub data Outgoing { number: Size, chunk: Size, receipt: u64 }
@@ -34,6 +39,11 @@ pub fn Sender.new(chunk_count: Size, receipts: Receipts) -> Sender {
 }
 
 pub fn Sender.is_finished(self) -> Bool { @next_chunk == @chunk_count and @in_flight.size() == 0 }
+
+pub fn Sender.is_abandoned(self, now: Duration) -> Bool { now >= @progress_at + max_silence }
+
+// When there will next be something to do, unless an acknowledgment comes first.
+pub fn Sender.wake_time(self) -> Duration { @progress_at + max_silence }
 
 // Returns a packet that has to be sent now, if there is one, and counts it as sent.
 pub fn Sender.next_packet(edit self, now: Duration) -> Outgoing? {
@@ -71,6 +81,7 @@ pub fn Sender.acknowledge(edit self, ranges: [AckRange], now: Duration, edit tra
 
   delivered = @in_flight.take_covered(ranges)
   newest = delivered.max_by(packet => packet.number) else return
+  @progress_at = now
 
   // A packet that another has overtaken took longer than the path's round trip.
   if newest.number >= @acked_end {

@@ -3,31 +3,78 @@ import net
 import tasks
 import /share/wire
 import ./cookies { Cookies }
+import ./download
+import ./inboxes { DownloadKey, Inboxes, Registry, Slot }
 
-// Returns when it's canceled, or if the socket fails.
-pub fn serve(socket: net.Socket) {
-  cookies = Cookies.new(Clock.monotonic())
-  while tasks.yield_now() {
-    var datagram = List<u8>()
-    match Udp.receive(socket, edit datagram, wire.max_datagram_size) {
-      :ok(_, peer) => handle_datagram(socket, cookies, peer, datagram)
-      :refused | :timed_out => {}
-      :closed | :canceled | :malformed => return
-    }
+type Server { socket: read net.Socket, cookies: Cookies, network_secret: u64 }
+type Admitted { slot: Slot, name: List<u8> }
+
+// Returns when it's canceled, or if the socket fails. Each download has a task of its own, so a
+// panic in one leaves the others running.
+pub fn serve(socket: net.Socket, root: Path) {
+  server = Server {
+    socket,
+    cookies: Cookies.new(Clock.monotonic()),
+    network_secret: u64(Random.below(Int.max_value())),
+  }
+
+  with Inboxes = Registry.new() {
+    // A full pool would stop reading acknowledgments, so it's the Registry that has the limit.
+    tasks.workers<Admitted>(
+      max_tasks: tasks.unlimited,
+      limits: tasks.request_limits,
+      () => server.next_download(),
+      admitted => download.run(socket, root, admitted.slot, admitted.name),
+    )
   }
 }
 
-fn handle_datagram(socket: net.Socket, cookies: Cookies, peer: net.Peer, datagram: [u8]) {
-  wire.Message { id, body } = wire.decode(datagram) else return
-  caller = peer.endpoint() else return
-  now = Clock.monotonic()
-  match body {
-    :request(cookie, _) => if not cookies.accepts(cookie, caller, id, now) {
-      // If this is lost, the caller asks again.
-      _ = Udp.reply(socket, peer, wire.encode(id, :challenge(cookies.make(caller, id, now))))
+// Handles datagrams until one of them starts a download.
+fn Server.next_download(self) -> tasks.Next<Admitted> {
+  var datagram = List<u8>()
+  while tasks.yield_now() {
+    datagram.clear()
+    match Udp.receive(@socket, edit datagram, wire.max_datagram_size) {
+      :ok(_, peer) => if take @handle(peer, datagram) is some(admitted) { return :ok(admitted) }
+      :refused | :timed_out => {}
+      :closed | :canceled | :malformed => break
     }
+  }
+
+  :done
+}
+
+fn Server.handle(self, peer: net.Peer, datagram: [u8]) -> Admitted? {
+  wire.Message { id, body } = try wire.decode(datagram)
+  key = DownloadKey { peer, id }
+  match body {
+    :request(cookie, name) => return Admitted { slot: try @admit(key, cookie), name }
+    :ack(ranges) => Inboxes.deliver_ack(key, ranges)
+    :close => Inboxes.deliver_close(key)
     // Two servers that answered each other's replies would never stop.
     :challenge(_) | :data(_) | :refusal(_) => {}
-    :ack(_) | :close => {}
+  }
+
+  none
+}
+
+fn Server.admit(self, key: DownloadKey, cookie: u64) -> Slot? {
+  caller = try key.peer.endpoint()
+  now = Clock.monotonic()
+  if not @cookies.accepts(cookie, caller, key.id, now) {
+    // If this is lost, the caller asks again.
+    challenge = wire.encode(key.id, :challenge(@cookies.make(caller, key.id, now)))
+    _ = Udp.reply(@socket, key.peer, challenge)
+    return none
+  }
+
+  network = net.PeerKey.of(caller.address, @network_secret, is_public: true).network
+  match Inboxes.open(key, network) {
+    :opened(slot) => slot
+    :already_running => none
+    :full => {
+      download.refuse(@socket, key, :busy)
+      none
+    }
   }
 }

@@ -1,0 +1,123 @@
+// Runs one download: it connects a Sender to the file, the socket, the clock and the log.
+import net
+import tasks
+import /share/wire { Refusal }
+import ./inboxes { DownloadKey, Inboxes, Slot }
+import ./receipts { Receipts }
+import ./sender { Outgoing, Sender }
+import ./served_file { ServedFile }
+import ./trace { Trace }
+
+// After this many packets, acknowledgments and other downloads get a turn.
+const max_batch = 32
+
+type Download {
+  socket: read net.Socket,
+  key: DownloadKey,
+  run: u64,
+  started: MonotonicTime,
+  file: ServedFile,
+  sender: Sender,
+  events: Trace = [],
+  false_acks: Size = 0,
+}
+
+type Ending = delivered | closed_by_caller | abandoned | socket_failed
+
+pub fn run(socket: net.Socket, root: Path, slot: Slot, name: [u8]) {
+  caller = slot.key.peer.endpoint() else panic("a UDP caller has an address")
+  file = served_file.open(root, name) catch refusal {
+    Log.line("refused caller={caller} file={name.utf8_lossy()} why={refusal.name}")
+    return refuse(socket, slot.key, refusal)
+  }
+
+  var download = Download {
+    socket,
+    key: slot.key,
+    run: Random.bytes(8).be64(0) else panic("there are 8 bytes"),
+    started: Clock.monotonic(),
+    sender: Sender.new(wire.chunk_count(file.size), Receipts.new()),
+    file,
+  }
+
+  download.log("start caller={caller} file={name.utf8_lossy()} bytes={download.file.size}")
+  ending = download.send_file(slot.arrival) catch refusal {
+    download.log_end(refusal.name)
+    return refuse(socket, slot.key, refusal)
+  }
+
+  download.log_end(ending.name)
+}
+
+// If this is lost, the caller asks again or times out.
+pub fn refuse(socket: net.Socket, key: DownloadKey, refusal: Refusal) {
+  as_cleanup(() => {
+    _ = Udp.reply(socket, key.peer, wire.encode(key.id, :refusal(refusal)))
+  })
+}
+
+fn Download.now(self) -> Duration { Clock.monotonic() - @started }
+
+fn Download.send_file(edit self, arrival: tasks.Notify) -> Ending fails Refusal {
+  key = @key
+  while not tasks.is_canceled() {
+    mail = Inboxes.collect(key)
+    now = @now()
+    for ranges in mail.acks { @acknowledge(ranges, now) }
+    @log_events()
+    if @sender.is_finished() { return :delivered }
+    if mail.is_closed { return :closed_by_caller }
+    if @sender.is_abandoned(now) { return :abandoned }
+
+    batch = @next_batch(now)
+    @log_events()
+    if not batch.is_empty() and @transmit(batch) is :closed | :malformed { return :socket_failed }
+
+    if batch.size == max_batch {
+      _ = tasks.sleep(0s)
+    } else {
+      _ = arrival.wait_until(@sender.wake_time() - @now(), () => Inboxes.has_mail(key))
+    }
+  }
+
+  fail :stopping
+}
+
+fn Download.acknowledge(edit self, ranges: [wire.AckRange], now: Duration) {
+  @sender.acknowledge(ranges, now, edit @events) catch reason {
+    // The rest are only counted, or a caller could fill the log with them.
+    if @false_acks == 0 { @log("ignored_ack why={reason.name}") }
+    @false_acks += 1
+  }
+}
+
+fn Download.next_batch(edit self, now: Duration) -> List<Outgoing> {
+  var batch = List<Outgoing>()
+  while batch.size < max_batch and @sender.next_packet(now) is some(packet) { batch.push(packet) }
+  batch
+}
+
+// A packet that the system wouldn't take is as good as lost, and the Sender finds that out.
+fn Download.transmit(self, batch: [Outgoing]) -> Udp.reply_all fails Refusal {
+  var datagrams = List<u8>(), sizes = List<Int>()
+  for index, bytes in take @file.read_chunks(batch.map(packet => packet.chunk)) {
+    Outgoing { number, chunk, receipt } = batch[index]
+    packet = wire.Data { run: @run, file_size: @file.size, number, receipt, chunk, bytes }
+    start = datagrams.size
+    wire.write(edit datagrams, @key.id, :data(packet))
+    sizes.push(datagrams.size - start)
+  }
+
+  Udp.reply_all(@socket, @key.peer, datagrams, sizes)
+}
+
+fn Download.log_events(edit self) {
+  for event in @events { @log(trace.describe(event)) }
+  @events.clear()
+}
+
+fn Download.log_end(self, why: Str) {
+  @log("end why={why} packets={@sender.next_number} ignored_acks={@false_acks}")
+}
+
+fn Download.log(self, line: LogLine) { Log.line("download={@run.hex(16)} at={@now()} {line}") }

@@ -1,0 +1,69 @@
+// The downloads that are running, and what their callers have sent them. The task that reads the
+// socket delivers to an inbox, and the download's own task collects from it.
+must only panic explicitly
+
+import net
+import tasks
+import /share/wire { AckRanges, DownloadId }
+
+const max_downloads = 512
+const max_downloads_per_network = 64
+const max_waiting_acks = 512
+
+// Only the address that asked for a download can acknowledge or close it.
+pub data DownloadKey { peer: net.Peer, id: DownloadId }
+
+pub data Mail { acks: Deque<AckRanges> = Deque(), is_closed: Bool = false }
+
+pub shared port Inboxes = Registry { open, remove, deliver_ack, deliver_close, has_mail, collect }
+
+pub type Registry { inboxes: Map<DownloadKey, Inbox> = Map() }
+  claim @inboxes.size <= max_downloads
+
+type Inbox { network: u32, arrival: tasks.Notify, mail: Mail = Mail {} }
+
+// A download's place among the running ones. However its task ends, the place is freed.
+pub unique type Slot { pub readonly key: DownloadKey, pub readonly arrival: tasks.Notify }
+  cleanup Inboxes.remove(key)
+
+pub type Opening = opened(Slot) | already_running | full
+
+pub fn Registry.new() -> Registry { Registry {} }
+
+// `network` stands for the caller's IPv4 address or IPv6 /48.
+pub fn Registry.open(edit self, key: DownloadKey, network: u32) -> Opening {
+  if @inboxes.has(key) { return :already_running }
+  from_network = @inboxes.count((_, inbox) => inbox.network == network)
+  if @inboxes.size >= max_downloads or from_network >= max_downloads_per_network { return :full }
+
+  arrival = tasks.Notify.new()
+  @inboxes[key] = Inbox { network, arrival }
+  :opened(Slot { key, arrival })
+}
+
+pub fn Registry.remove(edit self, key: DownloadKey) { @inboxes.swap_remove(key) }
+
+pub fn Registry.deliver_ack(edit self, key: DownloadKey, take ranges: AckRanges) {
+  edit inbox = @inboxes.get(key) else return
+
+  // Later acknowledgments repeat earlier ones, so the oldest is the one to lose.
+  if inbox.mail.acks.size >= max_waiting_acks { inbox.mail.acks.pop_front() }
+  inbox.mail.acks.push_back(ranges)
+  inbox.arrival.wake_all()
+}
+
+pub fn Registry.deliver_close(edit self, key: DownloadKey) {
+  edit inbox = @inboxes.get(key) else return
+  inbox.mail.is_closed = true
+  inbox.arrival.wake_all()
+}
+
+pub fn Registry.has_mail(self, key: DownloadKey) -> Bool {
+  inbox = @inboxes.get(key) else return false
+  inbox.mail.is_closed or not inbox.mail.acks.is_empty()
+}
+
+pub fn Registry.collect(edit self, key: DownloadKey) -> Mail {
+  edit inbox = @inboxes.get(key) else return Mail {}
+  replace(edit inbox.mail, Mail {})
+}
