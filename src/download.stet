@@ -64,6 +64,7 @@ fn Download.send_file(edit self, arrival: tasks.Notify) -> Ending fails Refusal 
     mail = Inboxes.collect(key)
     now = @now()
     for ranges in mail.acks { @acknowledge(ranges, now) }
+    @sender.detect_losses(now, edit @events)
     @log_events()
     if @sender.is_finished() { return :delivered }
     if mail.is_closed { return :closed_by_caller }
@@ -93,7 +94,10 @@ fn Download.acknowledge(edit self, ranges: [wire.AckRange], now: Duration) {
 
 fn Download.next_batch(edit self, now: Duration) -> List<Outgoing> {
   var batch = List<Outgoing>()
-  while batch.size < max_batch and @sender.next_packet(now) is some(packet) { batch.push(packet) }
+  while batch.size < max_batch and @sender.next_packet(now, edit @events) is some(packet) {
+    batch.push(packet)
+  }
+
   batch
 }
 

@@ -1,6 +1,6 @@
 // These tests run the real main on a simulated network and clock.
 import sim
-import server/scenarios { checkpoint, send_sigterm, wait, udp_connect_to, write_bytes }
+import server/scenarios { checkpoint, main_host, send_sigterm, wait, udp_connect_to, write_bytes }
 import /share/wire { AckRange, Body, Data, DownloadId }
 
 with scenarios
@@ -95,6 +95,26 @@ test "a file arrives in chunks, and the download ends when they're acknowledged"
     expect packets.all(packet => packet.file_size == 1153)
     expect send("ann", ack_of(packets)) is none
     expect since.was_logged("end why=delivered packets=2")
+  })
+}
+
+test "a packet that isn't acknowledged is resent, and the log says why" {
+  with_server(() => {
+    since = checkpoint()
+    packets = start_download("ann", "song")
+    some(:data(again)) = send_bytes("ann", wire.encode(id, ack_of(packets[1..])), limit: 1s)
+      else panic("nothing was resent")
+    expect again.number == 2 and again.chunk == 0 and again.bytes == packets[0].bytes
+    expect since.was_logged("slowdown window=10->5 why=overtaken packet=0")
+    expect since.was_logged("resend chunk=0 packet=2 replaces=0 why=overtaken")
+  })
+}
+
+test "a file that changes during a download is refused" {
+  with_server(() => {
+    packets = start_download("ann", "film")
+    main_host().edit_disk(disk => disk.files["files/film"] = List.filled(each(1, 99_000), u8('g')))
+    expect send("ann", ack_of(packets)) == :refusal(:changed)
   })
 }
 

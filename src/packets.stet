@@ -1,7 +1,14 @@
 // What the server remembers of the packets that it has sent.
 import /share/wire { AckRange }
+import ./trace { Loss }
 
-pub data Packet { number: Size, chunk: Size, sent_at: Duration }
+pub data Packet {
+  number: Size,
+  chunk: Size,
+  sent_at: Duration,
+  is_resend: Bool = false,
+  loss: Loss? = none,  // This is set once the packet is taken for lost.
+}
 
 // Packets in rising order of number. Most acknowledgments are for the oldest, which a Deque removes
 // quickly however large the window is.
@@ -16,6 +23,10 @@ pub fn Packets.add(edit self, packet: Packet) {
 
   @queue.push_back(packet)
 }
+
+pub fn Packets.oldest(self) -> Packet? { @queue.first() }
+
+pub fn Packets.take_oldest(edit self) -> Packet? { @queue.pop_front() }
 
 pub spec fn covers(ranges: [AckRange], number: Int) -> Bool {
   any range in ranges { range.first <= number <= range.last }

@@ -4,7 +4,7 @@ import /share/wire { AckRange }
 import ./packets { Packet, Packets, covers }
 import ./receipts { Receipts }
 import ./round_trip { RoundTrip }
-import ./trace { Trace }
+import ./trace { Loss, LossCause, Trace }
 import ./window { Window }
 
 // A download ends if no new packet is acknowledged for this long.
@@ -21,12 +21,17 @@ pub type Sender {
   next_chunk: Size = 0,
   // The packets that count against the window.
   pub readonly in_flight: Packets = Packets.new(),
+  // Packets that were taken for lost, and whose chunks haven't been sent again yet.
+  to_resend: Packets = Packets.new(),
   // How many were in flight just after the latest send.
   window_in_use: Size = 0,
   // One more than the highest number that has been acknowledged.
   acked_end: Size = 0,
   // When a packet was last acknowledged for the first time.
   progress_at: Duration = 0s,
+  // Timeouts since the last measurement. Resends give none, so if the path has become slower, it
+  // takes a longer wait for new data to get one (Karn's algorithm).
+  timeouts: Size = 0,
 }
 
 pub data Outgoing { number: Size, chunk: Size, receipt: u64 }
@@ -38,15 +43,20 @@ pub fn Sender.new(chunk_count: Size, receipts: Receipts) -> Sender {
   Sender { chunk_count, receipts }
 }
 
-pub fn Sender.is_finished(self) -> Bool { @next_chunk == @chunk_count and @in_flight.size() == 0 }
+pub fn Sender.is_finished(self) -> Bool { not @has_chunk_to_send() and @in_flight.size() == 0 }
+
+fn Sender.has_chunk_to_send(self) -> Bool { @next_chunk < @chunk_count or @to_resend.size() > 0 }
 
 pub fn Sender.is_abandoned(self, now: Duration) -> Bool { now >= @progress_at + max_silence }
 
 // When there will next be something to do, unless an acknowledgment comes first.
-pub fn Sender.wake_time(self) -> Duration { @progress_at + max_silence }
+pub fn Sender.wake_time(self) -> Duration {
+  min(@progress_at + max_silence, @loss_time() else forever)
+}
 
-// Returns a packet that has to be sent now, if there is one, and counts it as sent.
-pub fn Sender.next_packet(edit self, now: Duration) -> Outgoing? {
+// Returns a packet that has to be sent now, if there is one, and counts it as sent. Resends go
+// first.
+pub fn Sender.next_packet(edit self, now: Duration, edit trace: Trace) -> Outgoing? {
   claim @window == old @window
   claim if result is some(packet) {
     @in_flight.size() == old @in_flight.size() + 1
@@ -57,14 +67,21 @@ pub fn Sender.next_packet(edit self, now: Duration) -> Outgoing? {
     identical(self, old self)
   }
 
-  if @in_flight.size() >= @window.size or @next_chunk == @chunk_count { return none }
-  packet = Packet { number: @next_number, chunk: @next_chunk, sent_at: now }
-  @next_chunk += 1
+  if @in_flight.size() >= @window.size or not @has_chunk_to_send() { return none }
+  number = @next_number
+  var packet = Packet { number, chunk: @next_chunk, sent_at: now }
+  if @to_resend.take_oldest() is some(lost) {
+    packet = Packet { ..packet, chunk: lost.chunk, is_resend: true }
+    loss = lost.loss else panic("a packet that's resent was taken for lost")
+    trace.push(:resend(number, lost.chunk, lost.number, loss))
+  } else {
+    @next_chunk += 1
+  }
+
   @next_number += 1
   @in_flight.add(packet)
   @window_in_use = @in_flight.size()
-  receipt = @receipts.for_packet(packet.number)
-  Outgoing { number: packet.number, chunk: packet.chunk, receipt }
+  Outgoing { number, chunk: packet.chunk, receipt: @receipts.for_packet(number) }
 }
 
 // One false range makes the whole acknowledgment count for nothing.
@@ -85,12 +102,44 @@ pub fn Sender.acknowledge(edit self, ranges: [AckRange], now: Duration, edit tra
 
   // A packet that another has overtaken took longer than the path's round trip.
   if newest.number >= @acked_end {
-    @round_trip.measure(now - newest.sent_at)
     @acked_end = newest.number + 1
+    if not newest.is_resend {
+      @round_trip.measure(now - newest.sent_at)
+      @timeouts = 0
+    }
   }
 
   // If most of the window is idle, a delivery doesn't show that the path has room for more.
   if @window_in_use * 2 >= @window.size {
     @window.grow(delivered.count(packet => packet.number >= @window.flight_end), edit trace)
   }
+}
+
+// When the oldest packet in flight will be taken for lost. Counting time, and not the packets that
+// have overtaken it, works however large the window is (RACK, RFC 8985).
+fn Sender.loss_time(self) -> Duration? {
+  oldest = try @in_flight.oldest()
+  if oldest.number < @acked_end {
+    oldest.sent_at + @round_trip.expected() + max(@round_trip.smoothed / 4, 1ms)
+  } else {
+    max(oldest.sent_at, @progress_at) + @round_trip.timeout(@timeouts)
+  }
+}
+
+// Gives up on the packets that are overdue, which queues their chunks to be sent again.
+pub fn Sender.detect_losses(edit self, now: Duration, edit trace: Trace) {
+  while @loss_time() is some(due) and due <= now {
+    if @in_flight.oldest() is some(oldest) and oldest.number < @acked_end {
+      @lose_oldest(:overtaken, now, edit trace)
+    } else {
+      @timeouts += 1
+      while @in_flight.size() > 0 { @lose_oldest(:timeout, now, edit trace) }
+    }
+  }
+}
+
+fn Sender.lose_oldest(edit self, cause: LossCause, now: Duration, edit trace: Trace) {
+  packet = @in_flight.take_oldest() else panic("a packet is in flight")
+  @to_resend.add(Packet { ..packet, loss: Loss { cause, waited: now - packet.sent_at } })
+  @window.on_loss(packet.number, cause, @next_number, edit trace)
 }

@@ -1,5 +1,3 @@
-import ./trace { Event }
-
 // A sender with a clock and a trace.
 type Bench { sender: Sender, now: Duration = 0s, events: Trace = [] }
 
@@ -10,7 +8,7 @@ fn Bench.new(chunk_count: Size = 1000) -> Bench {
 // Sends all that may be sent, and returns the chunks.
 fn Bench.send(edit self) -> List<Int> {
   var chunks = List<Int>()
-  while @sender.next_packet(@now) is some(packet) { chunks.push(packet.chunk) }
+  while @sender.next_packet(@now, edit @events) is some(packet) { chunks.push(packet.chunk) }
   chunks
 }
 
@@ -26,6 +24,17 @@ fn Bench.try_ack(edit self, ranges: [AckRange]) { @sender.acknowledge(ranges, @n
 fn Bench.ack(edit self, at: Duration, first: Size, last: Size) {
   @now = at
   @try_ack([@range(first, last)])
+  @wait_until(at)
+}
+
+fn Bench.wait_until(edit self, time: Duration) {
+  @now = time
+  @sender.detect_losses(time, edit @events)
+}
+
+// Returns the lines of the trace that begin with this word.
+fn Bench.lines(self, word: Str) -> List<Text> {
+  @events.map(event => "{trace.describe(event)}").filter(line => line.starts_with(word))
 }
 
 // Returns a bench whose first ten packets went out at time 0.
@@ -75,4 +84,64 @@ test "an acknowledgment with a false range is ignored, true ranges and all" {
   expect bench.try_ack([honest, AckRange { ..bench.range(5, 9), first: 4 }]) fails :wrong_receipt
   expect bench.send().is_empty() and bench.events.is_empty()
   expect not bench.sender.round_trip.has_sample
+}
+
+test "a packet that's overtaken gets a quarter of a round trip more, and is then resent" {
+  var bench = started(chunk_count: 10)
+  bench.ack(40ms, 1, 9)
+  expect bench.sender.wake_time() == 50ms
+  bench.wait_until(49ms)
+  expect bench.send().is_empty()
+
+  bench.wait_until(50ms)
+  expect bench.send() == [0]
+  expect bench.lines("resend") == ["resend chunk=0 packet=10 replaces=0 why=overtaken waited=50ms"]
+}
+
+test "losses from one flight cause one slowdown, even if they're found at different times" {
+  var bench = started(chunk_count: 10)
+  bench.ack(40ms, 2, 3)
+  bench.wait_until(50ms)
+  bench.ack(60ms, 6, 7)
+  bench.wait_until(10s)
+  expect bench.lines("slowdown") == ["slowdown window=12->6 why=overtaken packet=0"]
+  expect bench.send() == [0, 1, 4, 5, 8, 9]
+}
+
+test "after a slowdown, nothing is sent until the flight has shrunk below the window" {
+  var bench = started()
+  bench.ack(40ms, 1, 2)
+  _ = bench.send()
+  bench.wait_until(50ms)
+  expect bench.sender.window.size == 6 and bench.sender.in_flight.size() == 11
+  bench.ack(51ms, 1, 7)
+  expect bench.send().is_empty()
+
+  bench.ack(52ms, 1, 9)
+  expect bench.send() == [0, 14]
+}
+
+test "silence shrinks the window to two, and each wait is twice the last" {
+  var bench = started()
+  for time in [999ms, 2997ms, 6993ms] {
+    expect bench.sender.wake_time() == time
+    bench.wait_until(time)
+    expect bench.send().size == 2
+  }
+
+  expect bench.lines("slowdown")[0] == "slowdown window=10->2 why=timeout packet=0"
+  expect not bench.sender.is_abandoned(59s) and bench.sender.is_abandoned(1m)
+}
+
+test "neither copy of a resent chunk measures the round trip, but new data does" {
+  var bench = started(chunk_count: 3)
+  bench.ack(40ms, 0, 1)
+  bench.wait_until(1s)
+  expect bench.send() == [2]
+  before = bench.sender.round_trip
+  expect before.latest == 40ms
+
+  copy_number = each(2, 3)
+  bench.ack(1100ms, copy_number, copy_number)
+  expect bench.sender.round_trip == before
 }

@@ -5,9 +5,14 @@ pub type LossCause =
   | overtaken  // A later packet arrived, and this one didn't follow in time.
   | timeout    // Nothing at all was acknowledged for too long.
 
+// `waited` is how long the packet had been out by then.
+pub data Loss { cause: LossCause, waited: Duration }
+
 pub type WindowReason = slow_start(delivered: Int) | probe | loss(packet: Int, cause: LossCause)
 
-pub type Event = | window(from: Int, to: Int, reason: WindowReason)
+pub type Event =
+  | window(from: Int, to: Int, reason: WindowReason)
+  | resend(packet: Int, chunk: Int, replaces: Int, loss: Loss)
 
 // Events are added at the end, in the order that they happen.
 pub type Trace = List<Event>
@@ -19,5 +24,7 @@ pub fn describe(event: Event) -> LogLine {
       :probe => "speedup window={from}->{to} why=window_delivered"
       :loss(packet, cause) => "slowdown window={from}->{to} why={cause.name} packet={packet}"
     }
+    :resend(packet, chunk, replaces, Loss { cause, waited }) =>
+      "resend chunk={chunk} packet={packet} replaces={replaces} why={cause.name} waited={waited}"
   }
 }

@@ -25,10 +25,11 @@ pub fn Window.is_in_slow_start(self) -> Bool { @size < @threshold }
 
 // The trace gained one event, which gives these sizes.
 spec fn is_traced(before: Trace, after: Trace, from: Int, to: Int) -> Bool {
-  if after.size != before.size + 1 or not before.is_prefix_of(after) { return false }
-  match after[before.size] {
-    :window(traced_from, traced_to, _) => traced_from == from and traced_to == to
-  }
+  after.size == before.size + 1
+    and before.is_prefix_of(after)
+    and after[before.size] is :window(traced_from, traced_to, _)
+    and traced_from == from
+    and traced_to == to
 }
 
 // `delivered` counts the newly acknowledged packets that were sent since the latest slowdown.
