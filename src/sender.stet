@@ -3,6 +3,7 @@
 import /share/wire { AckRange }
 import ./packets { Packet, Packets, covers }
 import ./receipts { Receipts }
+import ./reordering { Reordering }
 import ./round_trip { RoundTrip }
 import ./trace { Loss, LossCause, Trace }
 import ./window { Window }
@@ -10,11 +11,15 @@ import ./window { Window }
 // A download ends if no new packet is acknowledged for this long.
 const max_silence = 1m
 
+// This is enough to remember the whole of the largest flight.
+const max_replaced = window.max_size
+
 pub type Sender {
   chunk_count: Size,
   receipts: Receipts,
   pub readonly window: Window = Window.new(),
   pub readonly round_trip: RoundTrip = RoundTrip.new(),
+  pub readonly reordering: Reordering = Reordering.new(),
   // Packets are numbered from 0, and no number is used twice.
   pub readonly next_number: Size = 0,
   // The first chunk that has never been sent.
@@ -23,6 +28,8 @@ pub type Sender {
   pub readonly in_flight: Packets = Packets.new(),
   // Packets that were taken for lost, and whose chunks haven't been sent again yet.
   to_resend: Packets = Packets.new(),
+  // Packets that were taken for lost and resent. They may yet turn out to be late.
+  replaced: Packets = Packets.new(),
   // How many were in flight just after the latest send.
   window_in_use: Size = 0,
   // One more than the highest number that has been acknowledged.
@@ -74,6 +81,8 @@ pub fn Sender.next_packet(edit self, now: Duration, edit trace: Trace) -> Outgoi
     packet = Packet { ..packet, chunk: lost.chunk, is_resend: true }
     loss = lost.loss else panic("a packet that's resent was taken for lost")
     trace.push(:resend(number, lost.chunk, lost.number, loss))
+    @replaced.add(lost)
+    if @replaced.size() > max_replaced { _ = @replaced.take_oldest() }
   } else {
     @next_chunk += 1
   }
@@ -97,8 +106,27 @@ pub fn Sender.acknowledge(edit self, ranges: [AckRange], now: Duration, edit tra
   if not ranges.all(range => @receipts.confirms(range)) { fail :wrong_receipt }
 
   delivered = @in_flight.take_covered(ranges)
-  newest = delivered.max_by(packet => packet.number) else return
+  late = @replaced.take_covered(ranges) + @to_resend.take_covered(ranges)
+  if delivered.is_empty() and late.is_empty() { return }
+
   @progress_at = now
+  for packet in late { trace.push(:late(packet.number, now - packet.sent_at)) }
+  @learn_reordering(late + delivered, now, edit trace)
+  @count_delivered(delivered, now, edit trace)
+}
+
+fn Sender.learn_reordering(edit self, arrived: [Packet], now: Duration, edit trace: Trace) {
+  for packet in arrived {
+    if packet.number < @acked_end and not packet.is_resend {
+      lateness = now - packet.sent_at - @round_trip.expected()
+      @reordering.observe(packet.number, lateness, @round_trip.smoothed, edit trace)
+    }
+  }
+}
+
+// `delivered` has the packets that were acknowledged while they were still in flight.
+fn Sender.count_delivered(edit self, delivered: [Packet], now: Duration, edit trace: Trace) {
+  newest = delivered.max_by(packet => packet.number) else return
 
   // A packet that another has overtaken took longer than the path's round trip.
   if newest.number >= @acked_end {
@@ -120,9 +148,9 @@ pub fn Sender.acknowledge(edit self, ranges: [AckRange], now: Duration, edit tra
 fn Sender.loss_time(self) -> Duration? {
   oldest = try @in_flight.oldest()
   if oldest.number < @acked_end {
-    oldest.sent_at + @round_trip.expected() + max(@round_trip.smoothed / 4, 1ms)
+    oldest.sent_at + @round_trip.expected() + @reordering.allowance(@round_trip.smoothed)
   } else {
-    max(oldest.sent_at, @progress_at) + @round_trip.timeout(@timeouts)
+    max(oldest.sent_at, @progress_at) + @round_trip.timeout(@timeouts) + @reordering.learned
   }
 }
 
@@ -141,5 +169,7 @@ pub fn Sender.detect_losses(edit self, now: Duration, edit trace: Trace) {
 fn Sender.lose_oldest(edit self, cause: LossCause, now: Duration, edit trace: Trace) {
   packet = @in_flight.take_oldest() else panic("a packet is in flight")
   @to_resend.add(Packet { ..packet, loss: Loss { cause, waited: now - packet.sent_at } })
-  @window.on_loss(packet.number, cause, @next_number, edit trace)
+  if @window.on_loss(packet.number, cause, @next_number, edit trace) {
+    @reordering.fade(edit trace)
+  }
 }

@@ -145,3 +145,27 @@ test "neither copy of a resent chunk measures the round trip, but new data does"
   bench.ack(1100ms, copy_number, copy_number)
   expect bench.sender.round_trip == before
 }
+
+test "a late packet teaches the sender to wait for the next one" {
+  var bench = started()
+  bench.ack(40ms, 1, 9)
+  bench.wait_until(50ms)
+  bench.ack(64ms, 0, 9)
+  expect bench.lines("late") == ["late packet=0 took=64ms"]
+  expect bench.lines("reordering")
+    == ["reordering learned=0s->30ms why=arrived_late packet=0 by=24ms"]
+
+  // It arrived before its turn to be resent, so it isn't.
+  expect bench.send()[0] == 10
+  bench.ack(104ms, 11, 12)
+  expect bench.sender.wake_time() == 134ms
+}
+
+test "a resend's lateness isn't measured either" {
+  var bench = started(chunk_count: 2)
+  bench.wait_until(1s)
+  expect bench.send() == [0, 1]
+  bench.ack(1040ms, 3, 3)
+  bench.ack(1400ms, 2, 2)
+  expect bench.sender.is_finished() and bench.sender.reordering.learned == 0s
+}

@@ -10,9 +10,13 @@ pub data Loss { cause: LossCause, waited: Duration }
 
 pub type WindowReason = slow_start(delivered: Int) | probe | loss(packet: Int, cause: LossCause)
 
+pub type ReorderingReason = arrived_late(packet: Int, lateness: Duration) | faded
+
 pub type Event =
   | window(from: Int, to: Int, reason: WindowReason)
   | resend(packet: Int, chunk: Int, replaces: Int, loss: Loss)
+  | late(packet: Int, took: Duration)  // A packet that was taken for lost has arrived.
+  | reordering(from: Duration, to: Duration, reason: ReorderingReason)
 
 // Events are added at the end, in the order that they happen.
 pub type Trace = List<Event>
@@ -26,5 +30,11 @@ pub fn describe(event: Event) -> LogLine {
     }
     :resend(packet, chunk, replaces, Loss { cause, waited }) =>
       "resend chunk={chunk} packet={packet} replaces={replaces} why={cause.name} waited={waited}"
+    :late(packet, took) => "late packet={packet} took={took}"
+    :reordering(from, to, reason) => match reason {
+      :arrived_late(packet, lateness) =>
+        "reordering learned={from}->{to} why=arrived_late packet={packet} by={lateness}"
+      :faded => "reordering learned={from}->{to} why=faded"
+    }
   }
 }

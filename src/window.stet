@@ -55,15 +55,16 @@ pub fn Window.grow(edit self, delivered: Size, edit trace: Trace) {
   }
 }
 
-// Slows down for a lost packet, unless its flight has already caused a slowdown. `next_number` is
-// the number of the next packet to be sent.
+// Slows down for a lost packet and returns true, unless its flight has already caused a slowdown.
+// `next_number` is the number of the next packet to be sent.
 pub fn Window.on_loss(
   edit self,
   number: Size,
   cause: LossCause,
   next_number: Size,
   edit trace: Trace,
-) {
+) -> ignorable Bool {
+  claim result == (number >= old @flight_end)
   claim if number < old @flight_end {
     identical(self, old self) and trace == old trace
   } else {
@@ -72,7 +73,7 @@ pub fn Window.on_loss(
       and @size == if cause is :timeout { 2 } else { max(old @size / 2, 2) }
   }
 
-  if number < @flight_end { return }
+  if number < @flight_end { return false }
   from = @size
   half = max(@size / 2, min_size)
 
@@ -82,4 +83,5 @@ pub fn Window.on_loss(
   @credit = 0
   @flight_end = next_number
   trace.push(:window(from, @size, :loss(number, cause)))
+  true
 }
