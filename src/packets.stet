@@ -50,6 +50,11 @@ pub fn Packets.take_covered(edit self, ranges: [AckRange]) -> List<Packet> {
   taken
 }
 
+// Whether there's a packet numbered from `first` up to, but not including, `end`.
+pub fn Packets.has_between(self, first: Size, end: Size) -> Bool {
+  @queue.get(@position_of(first)) is some(packet) and packet.number < end
+}
+
 // Returns the position of the first packet with this number or a higher one.
 fn Packets.position_of(self, number: Int) -> Size {
   var low = 0, high = @queue.size

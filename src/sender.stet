@@ -6,7 +6,7 @@ import ./receipts { Receipts }
 import ./reordering { Reordering }
 import ./round_trip { RoundTrip }
 import ./trace { Loss, LossCause, Trace }
-import ./window { Window }
+import ./window { Slowdown, Window }
 
 // A download ends if no new packet is acknowledged for this long.
 const max_silence = 1m
@@ -64,7 +64,7 @@ pub fn Sender.wake_time(self) -> Duration {
 // Returns a packet that has to be sent now, if there is one, and counts it as sent. Resends go
 // first.
 pub fn Sender.next_packet(edit self, now: Duration, edit trace: Trace) -> Outgoing? {
-  claim @window == old @window
+  claim @window.size == old @window.size
   claim if result is some(packet) {
     @in_flight.size() == old @in_flight.size() + 1
       and @in_flight.size() <= @window.size
@@ -82,7 +82,11 @@ pub fn Sender.next_packet(edit self, now: Duration, edit trace: Trace) -> Outgoi
     loss = lost.loss else panic("a packet that's resent was taken for lost")
     trace.push(:resend(number, lost.chunk, lost.number, loss))
     @replaced.add(lost)
-    if @replaced.size() > max_replaced { _ = @replaced.take_oldest() }
+
+    // A packet that's forgotten mustn't pass for one that has arrived.
+    if @replaced.size() > max_replaced and @replaced.take_oldest() is some(forgotten) {
+      @window.confirm_loss(forgotten.number)
+    }
   } else {
     @next_chunk += 1
   }
@@ -113,6 +117,18 @@ pub fn Sender.acknowledge(edit self, ranges: [AckRange], now: Duration, edit tra
   for packet in late { trace.push(:late(packet.number, now - packet.sent_at)) }
   @learn_reordering(late + delivered, now, edit trace)
   @count_delivered(delivered, now, edit trace)
+  while @window.slowdowns.last() is some(slowdown) and @was_mistaken(slowdown) {
+    @window.undo(edit trace)
+  }
+}
+
+// This waits for the whole flight. If a slowdown were undone while a loss could still be found in
+// it, that flight would have to cause a second one.
+fn Sender.was_mistaken(self, slowdown: Slowdown) -> Bool {
+  Slowdown { first_lost, flight_end, .. } = slowdown
+  not @in_flight.has_between(first_lost, flight_end)
+    and not @to_resend.has_between(first_lost, flight_end)
+    and not @replaced.has_between(first_lost, flight_end)
 }
 
 fn Sender.learn_reordering(edit self, arrived: [Packet], now: Duration, edit trace: Trace) {

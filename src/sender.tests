@@ -169,3 +169,77 @@ test "a resend's lateness isn't measured either" {
   bench.ack(1400ms, 2, 2)
   expect bench.sender.is_finished() and bench.sender.reordering.learned == 0s
 }
+
+// Packets 0 and 1 are taken for lost and resent, and the window falls from 18 to 9.
+fn after_two_losses() -> Bench {
+  var bench = started(chunk_count: 10)
+  bench.ack(40ms, 2, 9)
+  bench.wait_until(50ms)
+  expect bench.send() == [0, 1] and bench.sender.window.size == 9
+  bench
+}
+
+test "a slowdown is undone once all of its packets turn out to be late" {
+  var bench = after_two_losses()
+  bench.ack(55ms, 0, 0)
+  expect bench.sender.window.size == 9
+  bench.ack(56ms, 1, 1)
+  expect bench.lines("undo") == ["undo window=9->18 why=all_arrived packet=0"]
+  expect bench.sender.window.is_in_slow_start()
+}
+
+test "a slowdown stands if one of its packets was really lost, though its resend arrives" {
+  var bench = after_two_losses()
+  arrived = each(0, 1)
+  bench.ack(55ms, arrived, arrived)
+  bench.ack(90ms, 2, 11)
+  expect bench.sender.is_finished() and bench.sender.window.size == 9
+}
+
+test "a slowdown isn't undone while part of its flight is still out" {
+  var bench = started(chunk_count: 10)
+  bench.ack(40ms, 1, 8)
+  bench.wait_until(50ms)
+  bench.ack(55ms, 0, 8)
+  expect bench.sender.window.size == 9
+  bench.ack(56ms, 0, 9)
+  expect bench.sender.window.size == 18
+}
+
+test "timeouts in a row are all undone if the path had only stalled" {
+  var bench = started()
+  for time in [1s, 3s] {
+    bench.wait_until(time)
+    _ = bench.send()
+  }
+
+  bench.ack(3500ms, 0, 13)
+  expect bench.lines("undo").size == 2 and bench.sender.window.size == 10
+  expect bench.sender.window.is_in_slow_start()
+}
+
+test "a loss that's too old to remember doesn't pass for a late packet" {
+  var bench = Bench.new(chunk_count: 100_000)
+  while bench.sender.window.size < window.max_size {
+    _ = bench.send()
+    bench.ack(bench.now + 40ms, 0, bench.sender.next_number - 1)
+  }
+
+  // The largest flight times out, and so do two resends, which push its first two out of memory.
+  _ = bench.send()
+  bench.wait_until(bench.now + 1s)
+  first = bench.sender.next_number - window.max_size
+  resends = bench.sender.next_number
+  _ = bench.send()
+  bench.wait_until(bench.now + 1s)
+  while bench.sender.to_resend.size() > 0 {
+    _ = bench.send()
+    bench.ack(bench.now + 40ms, resends + 2, bench.sender.next_number - 1)
+  }
+
+  expect bench.sender.replaced.oldest()?.number == first + 2
+  bench.ack(bench.now, first + 2, bench.sender.next_number - 1)
+
+  // Only the second timeout is undone.
+  expect bench.lines("undo").size == 1 and bench.sender.window.size < window.max_size
+}

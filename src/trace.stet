@@ -8,7 +8,11 @@ pub type LossCause =
 // `waited` is how long the packet had been out by then.
 pub data Loss { cause: LossCause, waited: Duration }
 
-pub type WindowReason = slow_start(delivered: Int) | probe | loss(packet: Int, cause: LossCause)
+pub type WindowReason =
+  | slow_start(delivered: Int)
+  | probe
+  | loss(packet: Int, cause: LossCause)
+  | undo(packet: Int)  // The slowdown that this packet caused was a mistake.
 
 pub type ReorderingReason = arrived_late(packet: Int, lateness: Duration) | faded
 
@@ -27,6 +31,7 @@ pub fn describe(event: Event) -> LogLine {
       :slow_start(delivered) => "speedup window={from}->{to} why=slow_start delivered={delivered}"
       :probe => "speedup window={from}->{to} why=window_delivered"
       :loss(packet, cause) => "slowdown window={from}->{to} why={cause.name} packet={packet}"
+      :undo(packet) => "undo window={from}->{to} why=all_arrived packet={packet}"
     }
     :resend(packet, chunk, replaces, Loss { cause, waited }) =>
       "resend chunk={chunk} packet={packet} replaces={replaces} why={cause.name} waited={waited}"

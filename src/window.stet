@@ -6,6 +6,9 @@ const initial_size = 10
 const min_size = 2
 pub const max_size = 16_384  // This bounds a download's memory.
 
+// How many slowdowns in a row can be undone.
+const max_remembered = 16
+
 pub type WindowSize = Int where min_size <= it <= max_size
 
 pub type Window {
@@ -17,7 +20,13 @@ pub type Window {
   pub readonly flight_end: Size = 0,
   // Packets delivered toward the next step up, outside slow start.
   credit: Size = 0,
+  // The slowdowns that may yet prove mistaken, oldest first.
+  pub readonly slowdowns: List<Slowdown> = [],
 }
+
+// A slowdown answers for the packets from `first_lost` up to `flight_end`. It keeps the size and
+// the threshold that the window had before it.
+pub data Slowdown { first_lost: Size, flight_end: Size, size: WindowSize, threshold: WindowSize }
 
 pub fn Window.new() -> Window { Window {} }
 
@@ -74,6 +83,14 @@ pub fn Window.on_loss(
   }
 
   if number < @flight_end { return false }
+  if @slowdowns.size >= max_remembered { @slowdowns.remove(0) }
+  @slowdowns.push(Slowdown {
+    first_lost: number,
+    flight_end: next_number,
+    size: @size,
+    threshold: @threshold,
+  })
+
   from = @size
   half = max(@size / 2, min_size)
 
@@ -84,4 +101,24 @@ pub fn Window.on_loss(
   @flight_end = next_number
   trace.push(:window(from, @size, :loss(number, cause)))
   true
+}
+
+// Goes back to the speed from before the latest slowdown.
+pub fn Window.undo(edit self, edit trace: Trace) {
+  require not @slowdowns.is_empty()
+
+  claim old @slowdowns.last() is some(undone) and @size == max(old @size, undone.size)
+  claim @flight_end == old @flight_end
+  claim is_traced(old trace, trace, old @size, @size)
+
+  slowdown = @slowdowns.pop() else panic("there's a slowdown")
+  from = @size
+  @size = max(@size, slowdown.size)
+  @threshold = max(@threshold, slowdown.threshold)
+  trace.push(:window(from, @size, :undo(slowdown.first_lost)))
+}
+
+// Makes final the slowdowns up to the one that answers for this packet.
+pub fn Window.confirm_loss(edit self, number: Size) {
+  @slowdowns.retain(slowdown => slowdown.first_lost > number)
 }
