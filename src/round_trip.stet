@@ -2,7 +2,7 @@
 // acknowledgment.
 
 // With no measurement yet, this gives a first timeout of about a second.
-const initial_guess = 333ms
+pub const initial_guess = 333ms
 
 // The least that a timeout adds to the round trip, however steady the path has been.
 const min_margin = 200ms

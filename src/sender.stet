@@ -1,6 +1,7 @@
 // Decides what one download sends, and when. It does no input or output: the caller passes in each
 // acknowledgment, and the time since the download began.
 import /share/wire { AckRange }
+import ./pacer { Pacer }
 import ./packets { Packet, Packets, covers }
 import ./receipts { Receipts }
 import ./reordering { Reordering }
@@ -20,6 +21,7 @@ pub type Sender {
   pub readonly window: Window = Window.new(),
   pub readonly round_trip: RoundTrip = RoundTrip.new(),
   pub readonly reordering: Reordering = Reordering.new(),
+  pacer: Pacer = Pacer.new(round_trip.initial_guess),
   // Packets are numbered from 0, and no number is used twice.
   pub readonly next_number: Size = 0,
   // The first chunk that has never been sent.
@@ -58,7 +60,13 @@ pub fn Sender.is_abandoned(self, now: Duration) -> Bool { now >= @progress_at + 
 
 // When there will next be something to do, unless an acknowledgment comes first.
 pub fn Sender.wake_time(self) -> Duration {
-  min(@progress_at + max_silence, @loss_time() else forever)
+  min(@progress_at + max_silence, min(@loss_time() else forever, @send_time() else forever))
+}
+
+// Returns none if there's nothing to send, or no room for it.
+fn Sender.send_time(self) -> Duration? {
+  if @in_flight.size() >= @window.size or not @has_chunk_to_send() { return none }
+  @pacer.next_turn(@window)
 }
 
 // Returns a packet that has to be sent now, if there is one, and counts it as sent. Resends go
@@ -74,7 +82,8 @@ pub fn Sender.next_packet(edit self, now: Duration, edit trace: Trace) -> Outgoi
     identical(self, old self)
   }
 
-  if @in_flight.size() >= @window.size or not @has_chunk_to_send() { return none }
+  if now < try @send_time() { return none }
+  @pacer.use_turn(@window, now)
   number = @next_number
   var packet = Packet { number, chunk: @next_chunk, sent_at: now }
   if @to_resend.take_oldest() is some(lost) {
@@ -149,6 +158,7 @@ fn Sender.count_delivered(edit self, delivered: [Packet], now: Duration, edit tr
     @acked_end = newest.number + 1
     if not newest.is_resend {
       @round_trip.measure(now - newest.sent_at)
+      @pacer.follow(@round_trip.smoothed, edit trace)
       @timeouts = 0
     }
   }

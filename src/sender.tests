@@ -12,6 +12,14 @@ fn Bench.send(edit self) -> List<Int> {
   chunks
 }
 
+// Sends until the window is full, waiting for the pace as needed.
+fn Bench.fill_window(edit self) {
+  while @sender.send_time() is some(turn) {
+    @now = max(@now, turn)
+    _ = @send()
+  }
+}
+
 // Returns a range with the right receipt, even for packets that haven't been sent.
 fn Bench.range(self, first: Size, last: Size) -> AckRange {
   var receipt = u64(0)
@@ -52,6 +60,15 @@ test "a full window waits for an acknowledgment, which measures the round trip" 
   bench.ack(40ms, 0, 1)
   expect bench.send() == [10, 11, 12, 13]
   expect bench.sender.round_trip.smoothed == 40ms
+}
+
+test "a window that opens all at once is spread over the round trip" {
+  var bench = started()
+  bench.ack(40ms, 0, 9)
+  expect bench.send().size == 10 and bench.sender.wake_time() == 41ms
+  bench.fill_window()
+  expect bench.sender.in_flight.size() == 20 and bench.now == 50ms
+  expect bench.lines("pace") == ["pace round_trip=333ms->40ms why=measured"]
 }
 
 test "a download is finished when every chunk is acknowledged" {
@@ -158,7 +175,7 @@ test "a late packet teaches the sender to wait for the next one" {
   // It arrived before its turn to be resent, so it isn't.
   expect bench.send()[0] == 10
   bench.ack(104ms, 11, 12)
-  expect bench.sender.wake_time() == 134ms
+  expect bench.sender.loss_time() == 134ms
 }
 
 test "a resend's lateness isn't measured either" {
@@ -221,19 +238,19 @@ test "timeouts in a row are all undone if the path had only stalled" {
 test "a loss that's too old to remember doesn't pass for a late packet" {
   var bench = Bench.new(chunk_count: 100_000)
   while bench.sender.window.size < window.max_size {
-    _ = bench.send()
+    bench.fill_window()
     bench.ack(bench.now + 40ms, 0, bench.sender.next_number - 1)
   }
 
   // The largest flight times out, and so do two resends, which push its first two out of memory.
-  _ = bench.send()
+  bench.fill_window()
   bench.wait_until(bench.now + 1s)
   first = bench.sender.next_number - window.max_size
   resends = bench.sender.next_number
-  _ = bench.send()
+  bench.fill_window()
   bench.wait_until(bench.now + 1s)
   while bench.sender.to_resend.size() > 0 {
-    _ = bench.send()
+    bench.fill_window()
     bench.ack(bench.now + 40ms, resends + 2, bench.sender.next_number - 1)
   }
 

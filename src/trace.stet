@@ -18,6 +18,7 @@ pub type ReorderingReason = arrived_late(packet: Int, lateness: Duration) | fade
 
 pub type Event =
   | window(from: Int, to: Int, reason: WindowReason)
+  | pace(from: Duration, to: Duration)  // The window is spread over a new round-trip time.
   | resend(packet: Int, chunk: Int, replaces: Int, loss: Loss)
   | late(packet: Int, took: Duration)  // A packet that was taken for lost has arrived.
   | reordering(from: Duration, to: Duration, reason: ReorderingReason)
@@ -33,6 +34,7 @@ pub fn describe(event: Event) -> LogLine {
       :loss(packet, cause) => "slowdown window={from}->{to} why={cause.name} packet={packet}"
       :undo(packet) => "undo window={from}->{to} why=all_arrived packet={packet}"
     }
+    :pace(from, to) => "pace round_trip={from}->{to} why=measured"
     :resend(packet, chunk, replaces, Loss { cause, waited }) =>
       "resend chunk={chunk} packet={packet} replaces={replaces} why={cause.name} waited={waited}"
     :late(packet, took) => "late packet={packet} took={took}"

@@ -1,0 +1,38 @@
+// Spreads a window's packets over the round trip. Sent all at once, they would overflow a short
+// queue long before the path was full.
+import ./trace { Trace }
+import ./window { Window }
+
+// After a pause, this many packets may go together, or this much time's worth if that's more. A
+// timer can be a millisecond late, and a fast download has to be able to catch up.
+const burst_packets = 10
+const burst_time = 2ms
+
+pub type Pacer {
+  // The round-trip time that sets the pace.
+  round_trip: Duration,
+  // The turn that the latest packet used, which is before it was sent if it was catching up.
+  last_turn: Duration = -forever,
+}
+
+pub fn Pacer.new(round_trip: Duration) -> Pacer { Pacer { round_trip } }
+
+// The pace is ahead of one window per round trip, so that the window can fill and grow.
+fn Pacer.interval(self, window: Window) -> Duration {
+  percent = if window.is_in_slow_start() { 200 } else { 125 }
+  @round_trip * 100 / (window.size * percent)
+}
+
+pub fn Pacer.next_turn(self, window: Window) -> Duration { @last_turn + @interval(window) }
+
+pub fn Pacer.use_turn(edit self, window: Window, now: Duration) {
+  saved_up = max(@interval(window) * (burst_packets - 1), burst_time)
+  @last_turn = max(@next_turn(window), now - saved_up)
+}
+
+// The pace follows the estimate in steps of over an eighth, so that the trace can show every one.
+pub fn Pacer.follow(edit self, smoothed: Duration, edit trace: Trace) {
+  if (smoothed - @round_trip).abs() <= @round_trip / 8 { return }
+  trace.push(:pace(@round_trip, smoothed))
+  @round_trip = smoothed
+}

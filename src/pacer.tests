@@ -1,0 +1,29 @@
+fn Pacer.burst_at(edit self, window: Window, now: Duration) -> Int {
+  var count = 0
+  while @next_turn(window) <= now {
+    @use_turn(window, now)
+    count += 1
+  }
+
+  count
+}
+
+test "a pause earns ten packets, and the rest are spread out" {
+  var pacer = Pacer.new(100ms), window = Window.new(), events = Trace()
+  expect pacer.burst_at(window, 0s) == 10 and pacer.next_turn(window) == 5ms
+  expect pacer.burst_at(window, 12ms) == 2
+
+  window.on_loss(0, :overtaken, 10, edit events)
+  expect pacer.burst_at(window, 1m) == 10 and pacer.next_turn(window) == 1m + 16ms
+}
+
+test "a fast download can catch up two milliseconds" {
+  var pacer = Pacer.new(1ms)
+  expect pacer.burst_at(Window.new(), 0s) == 41
+}
+
+test "a small change in the round trip leaves the pace alone" {
+  var pacer = Pacer.new(80ms), events = Trace()
+  for smoothed in [90ms, 70ms, 91ms] { pacer.follow(smoothed, edit events) }
+  expect events == [:pace(80ms, 91ms)]
+}
