@@ -1,0 +1,194 @@
+// A simulated network for tests: real Senders and Receivers on either side of one bottleneck. It
+// knows what it really dropped, and checks the rules in NOTES.md against that at every step.
+import random
+import /share/receiver { Receiver }
+import /share/wire { AckRanges, Data }
+import ./receipts { Receipts }
+import ./sender { Outgoing, Sender }
+import ./trace { Event, Trace }
+
+pub data Path {
+  per_packet: Duration = 1ms,  // how long the bottleneck takes to send one
+  one_way: Duration = 20ms,
+  queue: Int = 40,     // how many may wait at the bottleneck
+  loss: F64 = 0.0,     // the chance of losing a packet or an acknowledgment
+  repeats: F64 = 0.0,  // the chance of delivering one twice
+  detours: F64 = 0.0,  // the chance of delaying one by `detour`
+  detour: Duration = 0s,
+  stall_at: Duration = 0s,  // The bottleneck then holds everything for `stall`.
+  stall: Duration = 0s,
+}
+
+pub data Flow {
+  sender: Sender,
+  chunk_count: Size,
+  receiver: Receiver? = none,
+  chunks_taken: Int = 0,
+  finished_at: Duration? = none,
+  events: Trace = [],
+  chunks: List<Int> = [],  // the chunk in each packet
+  sent_chunks: Set<Int> = Set(),
+  dropped: Set<Int> = Set(),
+  traced_window: Int = 10,
+  flight_ends: Map<Int, Int> = Map(),  // for the packet that caused each slowdown
+  last_flight_end: Int = 0,
+}
+
+type Payload = packet(Data) | ack(AckRanges)
+type Arrival { at: Duration, order: Int, flow: Size, payload: Payload }
+
+pub type Network {
+  pub path: Path,
+  pub flows: List<Flow> = [],
+  pub now: Duration = 0s,
+  rng: random.Rng,
+  arrivals: Heap<Arrival> = Heap(),
+  posted: Int = 0,
+  busy_until: Duration = 0s,
+  queued: Deque<Duration> = Deque(),  // when each packet at the bottleneck will leave it
+}
+
+pub fn Network.new(path: Path, seed: Int = 0) -> Network { Network { path, rng: random.new(seed) } }
+
+pub fn Network.add_flow(edit self, chunk_count: Size) {
+  @flows.push(Flow { sender: Sender.new(chunk_count, Receipts.new()), chunk_count })
+}
+
+fn is_earlier(a: Arrival, b: Arrival) -> Bool { (a.at, a.order) < (b.at, b.order) }
+
+// Runs until this time, or until every flow has finished.
+pub fn Network.run(edit self, until: Duration = forever) {
+  while @now < until and @flows.any(flow => flow.finished_at is none) {
+    if @arrivals.peek() is some(first) and first.at <= @now {
+      @deliver(@arrivals.pop(is_earlier) else panic("there's an arrival"))
+    }
+
+    var next = min(@arrivals.peek()?.at else forever, until)
+    for index in 0..@flows.size {
+      if @flows[index].finished_at is not none { continue }
+      for packet in @flows[index].step(@now) { @forward(index, packet) }
+      next = min(next, @flows[index].sender.wake_time())
+    }
+
+    @now = min(next, @arrivals.peek()?.at else forever)
+  }
+}
+
+fn Network.forward(edit self, flow: Size, packet: Outgoing) {
+  while @queued.first() is some(leaves) and leaves <= @now { @queued.pop_front() }
+  if @queued.size > @path.queue or @rng.chance(@path.loss) {
+    @flows[flow].dropped.add(packet.number)
+    return
+  }
+
+  @busy_until = max(@busy_until, @now) + @path.per_packet
+  stall_end = @path.stall_at + @path.stall
+  if @path.stall_at <= @busy_until < stall_end { @busy_until = stall_end }
+  @queued.push_back(@busy_until)
+
+  Outgoing { number, chunk, receipt } = packet
+  file_size = @flows[flow].chunk_count * wire.chunk_size
+  @post(@busy_until, flow, :packet(Data {
+    run: 1,
+    file_size,
+    number,
+    receipt,
+    chunk,
+    bytes: contents(chunk),
+  }))
+}
+
+fn contents(chunk: Int) -> List<u8> { List.filled(wire.chunk_size, u8.wrap(chunk)) }
+
+fn Network.post(edit self, leaves: Duration, flow: Size, payload: Payload) {
+  for _ in 0..(if @rng.chance(@path.repeats) { 2 } else { 1 }) {
+    at = leaves + @path.one_way + (if @rng.chance(@path.detours) { @path.detour } else { 0s })
+    @posted += 1
+    @arrivals.push(Arrival { at, order: @posted, flow, payload }, is_earlier)
+  }
+}
+
+fn Network.deliver(edit self, take arrival: Arrival) {
+  match arrival.payload {
+    :packet(packet) => {
+      ranges = @flows[arrival.flow].receive(packet)
+      if not @rng.chance(@path.loss) { @post(@now, arrival.flow, :ack(ranges)) }
+    }
+    :ack(ranges) => @flows[arrival.flow].acknowledge(ranges, @now)
+  }
+}
+
+fn Flow.receive(edit self, packet: Data) -> AckRanges {
+  var receiver = @receiver.take() else Receiver.new(packet)
+  receiver.accept(packet)
+  while receiver.take_next() is some(bytes) {
+    expect bytes == contents(@chunks_taken)
+    @chunks_taken += 1
+  }
+
+  ranges = receiver.ack() else panic("a packet has arrived")
+  @receiver = receiver
+  ranges
+}
+
+fn Flow.acknowledge(edit self, ranges: AckRanges, now: Duration) {
+  var events = Trace()
+  expect @sender.acknowledge(ranges, now, edit events) succeeds
+  @audit(events)
+}
+
+fn Flow.step(edit self, now: Duration) -> List<Outgoing> {
+  expect not @sender.is_abandoned(now)
+  var events = Trace(), packets = List<Outgoing>()
+  @sender.detect_losses(now, edit events)
+  @audit(replace(edit events, []))
+  while @sender.next_packet(now, edit events) is some(packet) {
+    expect packet.number == @chunks.size and @sender.in_flight.size() <= @traced_window
+    if @sent_chunks.add(packet.chunk) {
+      expect events.is_empty()
+    } else {
+      [:resend(number, chunk, replaces, _)] = events else panic("a resend wasn't traced")
+      expect number == packet.number and chunk == packet.chunk and @chunks[replaces] == chunk
+    }
+
+    @chunks.push(packet.chunk)
+    @audit(replace(edit events, []))
+    packets.push(packet)
+  }
+
+  if @sender.is_finished() {
+    expect @chunks_taken == @chunk_count
+    @finished_at = now
+  }
+
+  packets
+}
+
+fn Flow.audit(edit self, events: [Event]) {
+  for event in events {
+    @events.push(event)
+    :window(from, to, reason) = event else continue
+    expect from == @traced_window
+    @traced_window = to
+    match reason {
+      :slow_start(_) | :probe => expect to > from
+      :loss(packet, _) => {
+        expect packet >= @last_flight_end
+        @last_flight_end = @chunks.size
+        @flight_ends[packet] = @chunks.size
+      }
+      :undo(packet) => {
+        end = @flight_ends.swap_remove(packet) else panic("there's no such slowdown to undo")
+        for number in packet..end { expect not @dropped.has(number) }
+      }
+    }
+  }
+
+  expect @traced_window == @sender.window.size
+}
+
+pub fn Flow.resends(self) -> Int { @chunks.size - @sent_chunks.size }
+
+pub fn Flow.slowdowns(self) -> Int { @events.count(event => event is :window(_, _, :loss(_, _))) }
+
+pub fn Flow.undos(self) -> Int { @events.count(event => event is :window(_, _, :undo(_))) }

@@ -1,0 +1,113 @@
+// Whole downloads over simulated paths. The usual one carries 1,000 packets a second, with a round
+// trip of 40 ms and a queue of as much again.
+import ./network { Flow, Network, Path }
+
+fn download(path: Path, chunk_count: Size, seed: Int = 0) -> Flow {
+  var network = Network.new(path, seed)
+  network.add_flow(chunk_count)
+  network.run()
+  network.flows[0]
+}
+
+// The share of the bottleneck's capacity that the download used, in percent.
+fn utilization(flow: Flow, path: Path) -> Int {
+  path.per_packet * flow.chunk_count * 100 / (flow.finished_at else panic("it has finished"))
+}
+
+test "a download fills a slow or a fast path, and resends only what was dropped" {
+  (path, chunk_count) = each(
+    (Path { per_packet: 10ms, queue: 8 }, 1000),
+    (Path {}, 4000),
+    (Path { per_packet: 200us, queue: 200 }, 12_000),
+  )
+  flow = download(path, chunk_count)
+  expect utilization(flow, path) >= 90
+  expect flow.resends() == flow.dropped.size and flow.dropped.size * 20 < chunk_count
+}
+
+test "pacing keeps a short queue from overflowing early" {
+  path = Path { queue: 4 }
+  flow = download(path, 4000)
+  expect utilization(flow, path) >= 65 and flow.dropped.size < 40
+}
+
+test "a download follows the path's capacity down, and up again" {
+  var network = Network.new(Path { queue: 20 })
+  network.add_flow(100_000)
+  for per_packet in [1ms, 10ms, 1ms] {
+    network.path.per_packet = per_packet
+    network.run(until: network.now + 2s)
+    taken = network.flows[0].chunks_taken
+    dropped = network.flows[0].dropped.size
+    network.run(until: network.now + 3s)
+    expect per_packet * (network.flows[0].chunks_taken - taken) >= 3s * 85 / 100
+    expect network.flows[0].dropped.size - dropped <= 5
+  }
+}
+
+test "two downloads share a bottleneck" {
+  var network = Network.new(Path {})
+  for _ in 0..2 { network.add_flow(100_000) }
+  network.run(until: 10s)
+  for flow in network.flows { expect flow.chunks_taken > 4000 }
+}
+
+test "a path that only reorders is learned, and every slowdown on it is undone" {
+  path = Path { detours: 0.05, detour: each(30ms, 100ms), queue: 3000 }
+  flow = download(path, 3000)
+  expect flow.sender.reordering.learned >= path.detour
+  expect 1 <= flow.slowdowns() <= 3 and flow.undos() == flow.slowdowns()
+  expect flow.resends() <= 10 and utilization(flow, path) >= 85
+}
+
+test "reordering doesn't hide real congestion" {
+  path = Path { detours: 0.05, detour: 30ms }
+  flow = download(path, 4000)
+  expect utilization(flow, path) >= 90 and flow.dropped.size < 200
+  expect flow.slowdowns() > flow.undos()
+}
+
+test "a stall that loses nothing costs a few resends, and no speed" {
+  flow = download(Path { stall_at: 500ms, stall: 2s, queue: 3000 }, 3000)
+  expect flow.slowdowns() >= 2 and flow.undos() == flow.slowdowns() and flow.resends() <= 8
+  expect flow.finished_at is some(time) and time < 5200ms
+}
+
+test "a round trip that's longer than the first timeout still gets measured" {
+  flow = download(Path { one_way: 1500ms }, 300)
+  expect 3s <= flow.sender.round_trip.smoothed <= 3100ms and flow.resends() <= 4
+}
+
+type Percent = Int where 0 <= it <= 15
+type Millis = Int where 0 <= it <= 300
+type Count = Int where 1 <= it <= 400
+
+data Weather {
+  loss: Percent,
+  repeats: Percent,
+  detours: Percent,
+  detour: Millis,
+  one_way: Millis,
+  queue: Count,
+  stall_at: Millis,
+  stall: Millis,
+}
+
+test "on any path, the file arrives whole and the rules hold" (
+  weather: Weather,
+  chunk_count: Count,
+  seed: Int,
+) {
+  path = Path {
+    one_way: weather.one_way * 1ms,
+    queue: weather.queue,
+    loss: F64(weather.loss) / 100.0,
+    repeats: F64(weather.repeats) / 100.0,
+    detours: F64(weather.detours) / 100.0,
+    detour: weather.detour * 1ms,
+    stall_at: weather.stall_at * 10ms,
+    stall: weather.stall * 10ms,
+  }
+
+  expect download(path, chunk_count, seed).chunks_taken == chunk_count
+}
