@@ -7,6 +7,9 @@ pub const max_datagram_size = 1232
 // Every chunk of a file has this many bytes, apart from the last.
 pub const chunk_size = 1152
 
+// The rest of a request is a header of 12 bytes and a cookie of 8.
+pub const max_name_size = max_datagram_size - 20
+
 pub const max_ack_ranges = 16
 
 const magic: [u8] = ['F', 'S', 1]

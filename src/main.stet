@@ -13,7 +13,7 @@ data Options is cli.Cli {
   root: cli.File,       // the folder to serve
 }
 
-fn main() {
+pub fn main() {
   options = cli.read<Options>("server")
   address = options.listen
   root = options.root.path()

@@ -1,0 +1,76 @@
+// These tests run the real client against the real server, on simulated machines.
+import random
+import tasks
+import server/scenarios { CommandResult, checkpoint, host, kill, send_sigterm, wait }
+import /src/main as server_program
+
+with scenarios
+
+fn contents(size: Size) -> List<u8> {
+  var rng = random.new(size)
+  rng.bytes(size)
+}
+
+fn with_server(size: Size, scenario: fn()) {
+  scenarios.run(
+    server_program.main,
+    settings: ["--listen", "0.0.0.0:8090", "--root", "files"],
+    files: [("files/film", contents(size))],
+    other_programs: _ => main(),
+    scenario,
+  )
+}
+
+fn get(machine: Str, name: Str = "film") -> CommandResult {
+  host(machine).run_command("--from server:8090 {name} saved", program: "get")
+}
+
+fn saved_on(machine: Str) -> List<u8>? { host(machine).read_file_bytes("saved") }
+
+test "a file of any size arrives whole" {
+  size = each(0, 1, 1152, 1153, 100_000)
+  with_server(size, () => {
+    expect get("desk") == CommandResult {}
+    expect saved_on("desk") == contents(size)
+  })
+}
+
+test "a refusal is reported, and nothing is saved" {
+  with_server(1, () => {
+    expect get("desk", "poem")
+      == CommandResult { exit_code: 1, stderr: "get: there's no such file\n" }
+    expect get("desk", "n".repeat(wire.max_name_size + 1)).exit_code == 2
+    expect saved_on("desk") is none
+  })
+}
+
+test "callers that download at once each get the whole file" {
+  with_server(20_000, () => {
+    machines: [Str] = ["a", "b", "c"]
+    results = simulate(only: [], () => tasks.map(machines, machine => get(machine)))
+    expect results.all(result => result == CommandResult {})
+    for machine in machines { expect saved_on(machine) == contents(20_000) }
+  })
+}
+
+test "a server that stops partway leaves the old file alone" {
+  is_graceful = each(true, false)
+  with_server(500_000, () => {
+    host("desk").write_file("saved", "old")
+    since = checkpoint()
+    client = host("desk").start_command("--from server:8090 film saved", program: "get")
+    while not since.was_logged("speedup") { wait(1ms) }
+    if is_graceful { send_sigterm() } else { kill() }
+
+    expect client.wait_for_exit(2m) == 1 and saved_on("desk") == copy "old".bytes
+    expect client.stderr().contains(if is_graceful { "shutting down" } else { "silent" })
+  })
+}
+
+test "whatever fails, the caller gets the whole file or an error" {
+  with_server(15_000, () => {
+    result = simulate(() => get("desk"))
+    if result.exit_code == 0 { expect saved_on("desk") is not none }
+    if saved_on("desk") is some(saved) { expect saved == contents(15_000) }
+  })
+}
