@@ -24,6 +24,15 @@ test "a fast download can catch up two milliseconds" {
 
 test "a small change in the round trip leaves the pace alone" {
   var pacer = Pacer.new(80ms), events = Trace()
-  for smoothed in [90ms, 70ms, 91ms] { pacer.follow(smoothed, edit events) }
+  for smoothed in [90ms, 70ms, 91ms] { pacer.follow(smoothed, 0s, edit events) }
   expect events == [:pace(80ms, 91ms)]
+}
+
+test "the pace changes at most every 20 ms" {
+  var pacer = Pacer.new(80ms), events = Trace()
+  for (smoothed, now) in [(1ms, 0ms), (2ms, 19ms), (3ms, 20ms)] {
+    pacer.follow(smoothed, now, edit events)
+  }
+
+  expect events == [:pace(80ms, 1ms), :pace(1ms, 3ms)]
 }

@@ -158,7 +158,7 @@ fn Sender.count_delivered(edit self, delivered: [Packet], now: Duration, edit tr
     @acked_end = newest.number + 1
     if not newest.is_resend {
       @round_trip.measure(now - newest.sent_at)
-      @pacer.follow(@round_trip.smoothed, edit trace)
+      @pacer.follow(@round_trip.smoothed, now, edit trace)
       @timeouts = 0
     }
   }
