@@ -1,0 +1,20 @@
+#!/usr/bin/env python3
+"""A large download, and then as many at once as one address may have."""
+import filecmp
+import sys
+
+sys.dont_write_bytecode = True
+from harness import audit_log, make_file, server, start_get
+
+make_file("large", 200_000_000)
+make_file("small", 2_000_000)
+with server():
+    assert start_get("large", "large").wait(300) == 0
+    assert filecmp.cmp("large", "files/large", shallow=False)
+
+    clients = [start_get("small", f"small-{index}") for index in range(63)]
+    for index, client in enumerate(clients):
+        assert client.wait(300) == 0
+        assert filecmp.cmp(f"small-{index}", "files/small", shallow=False)
+
+assert len(audit_log()) >= 64

@@ -1,0 +1,89 @@
+"""What the scripts share: the built server, and a caller written from README.md alone."""
+import contextlib
+import os
+import re
+import socket
+import struct
+import subprocess
+
+PORT = int(os.environ["PORT"])
+CHUNK = 1152
+REQUEST, CHALLENGE, DATA, ACK, REFUSAL, CLOSE = range(1, 7)
+
+
+@contextlib.contextmanager
+def server():
+    """Serves ./files, with its log in ./log, and checks that it stops cleanly."""
+    command = [os.environ["PROGRAM"], "--listen", f"127.0.0.1:{PORT}", "--root", "files"]
+    with open("log", "w") as log:
+        process = subprocess.Popen(command, stdout=subprocess.PIPE, stderr=log)
+    try:
+        assert process.stdout.readline().startswith(b"listening on")
+        yield process
+        process.terminate()
+        assert process.wait(10) == 0
+    finally:
+        process.kill()
+
+
+def make_file(name, size):
+    os.makedirs("files", exist_ok=True)
+    with open(f"files/{name}", "wb") as file:
+        file.write(os.urandom(size))
+
+
+def start_get(name, out, port=PORT):
+    return subprocess.Popen([f"{os.environ['BIN']}/get", "--from", f"127.0.0.1:{port}", name, out])
+
+
+def audit_log():
+    """Checks that each delivered download's trace accounts for its window and all its packets."""
+    downloads = {}
+    for line in open("log"):
+        assert "panic" not in line, line
+        if match := re.match(r"download=(\w+) at=\S+ (\w+) (.*)", line):
+            fields = dict(re.findall(r"(\w+)=(\S+)", match[3]))
+            downloads.setdefault(match[1], []).append((match[2], fields))
+
+    for events in downloads.values():
+        window = "10"
+        for _, fields in events:
+            if "window" in fields:
+                before, after = fields["window"].split("->")
+                assert before == window, (window, fields)
+                window = after
+
+        (first_kind, start), (last_kind, end) = events[0], events[-1]
+        assert (first_kind, last_kind) == ("start", "end")
+        if end["why"] == "delivered":
+            chunks = max(1, -(-int(start["bytes"]) // CHUNK))
+            assert int(end["packets"]) == chunks + sum(kind == "resend" for kind, _ in events)
+
+    return list(downloads.values())
+
+
+class Caller:
+    def __init__(self):
+        self.socket = socket.socket(socket.AF_INET, socket.SOCK_DGRAM)
+        self.socket.connect(("127.0.0.1", PORT))
+        self.id = os.urandom(8)
+
+    def send(self, kind, body=b""):
+        self.socket.send(b"FS\x01" + bytes([kind]) + self.id + body)
+
+    def receive(self, timeout=10):
+        self.socket.settimeout(timeout)
+        datagram = self.socket.recv(2000)
+        assert datagram[:3] == b"FS\x01" and datagram[4:12] == self.id
+        return datagram[3], datagram[12:]
+
+    def request(self, name):
+        """Returns the server's first answer after the challenge."""
+        self.send(REQUEST, bytes(8) + name)
+        kind, cookie = self.receive()
+        assert kind == CHALLENGE
+        self.send(REQUEST, cookie + name)
+        return self.receive()
+
+    def ack(self, first, last, receipt):
+        self.send(ACK, struct.pack(">3Q", first, last, receipt))
