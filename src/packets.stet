@@ -13,6 +13,19 @@ pub data Packet {
 // Packets in rising order of number. Most acknowledgments are for the oldest, which a Deque removes
 // quickly however large the window is.
 pub type Packets { pub readonly queue: Deque<Packet> = Deque() }
+  claim is_rising(@queue.items())
+
+spec fn is_rising(packets: [Packet]) -> Bool {
+  every later in 0..packets.size {
+    every earlier in 0..later { packets[earlier].number < packets[later].number }
+  }
+}
+
+proof fn stays_rising(packets: [Packet], removed: Int) {
+  require is_rising(packets), 0 <= removed < packets.size
+
+  claim is_rising(packets.without(removed))
+}
 
 pub fn Packets.new() -> Packets { Packets {} }
 
@@ -26,7 +39,20 @@ pub fn Packets.add(edit self, packet: Packet) {
 
 pub fn Packets.oldest(self) -> Packet? { @queue.first() }
 
-pub fn Packets.take_oldest(edit self) -> Packet? { @queue.pop_front() }
+pub fn Packets.take_oldest(edit self) -> Packet? {
+  claim (result is none) == (old @size() == 0)
+  claim if result is some(oldest) {
+    (old @queue.items()).has(oldest) and @size() == old @size() - 1 and every packet in @queue {
+      oldest.number < packet.number and (old @queue.items()).has(packet)
+    }
+  } else {
+    @size() == 0
+  }
+
+  if @queue.is_empty() { return none }
+  proof stays_rising(@queue.items(), 0)
+  @queue.remove(0)
+}
 
 pub spec fn covers(ranges: [AckRange], number: Int) -> Bool {
   any range in ranges { range.first <= number <= range.last }
@@ -39,10 +65,20 @@ pub fn Packets.take_covered(edit self, ranges: [AckRange]) -> List<Packet> {
     (old @queue.items()).has(packet) and covers(ranges, packet.number)
   }
 
+  claim every packet in @queue { (old @queue.items()).has(packet) }
+
   var taken = List<Packet>()
   for range in ranges {
+    invariant is_rising(@queue.items())
+
     at = @position_of(range.first)
     while at < @queue.size and range.first <= @queue[at].number <= range.last {
+      invariant is_rising(@queue.items())
+
+      proof stays_rising(@queue.items(), at)
+
+      // This step saves the prover a long search.
+      prove covers(ranges, @queue[at].number) and (old @queue.items()).has(@queue[at])
       taken.push(@queue.remove(at))
     }
   }

@@ -41,6 +41,28 @@ pub type Sender {
   // Timeouts since the last measurement. Resends give none, so if the path has become slower, it
   // takes a longer wait for new data to get one (Karn's algorithm).
   timeouts: Size = 0,
+  // The chunk in every packet that has been sent, by its number.
+  history: ProofOnly<List<Size>> = proof_only([]),
+}
+  claim @history.size == @next_number and @window.flight_end <= @next_number
+  claim every chunk in @history { chunk < @next_chunk }
+  claim every packet in @in_flight.queue {
+    is_in(@history, packet) and (packet.is_resend or was_sent_once(@history, packet))
+  }
+  claim every lost in @to_resend.queue {
+    is_in(@history, lost) and every packet in @in_flight.queue { lost.number < packet.number }
+  }
+  claim @in_flight.size() <= window.max_size
+  // A flight that has caused a slowdown can never be charged again.
+  claim every method { @window.flight_end >= old @window.flight_end }
+
+spec fn is_in(history: [Size], packet: Packet) -> Bool {
+  packet.number < history.size and history[packet.number] == packet.chunk
+}
+
+// No other packet has carried this one's chunk, before it or since.
+spec fn was_sent_once(history: [Size], packet: Packet) -> Bool {
+  every number in 0..history.size { history[number] != packet.chunk or number == packet.number }
 }
 
 pub data Outgoing { number: Size, chunk: Size, receipt: u64 }
@@ -82,6 +104,18 @@ pub fn Sender.next_packet(edit self, now: Duration, edit trace: Trace) -> Outgoi
     identical(self, old self)
   }
 
+  claim if result is some(packet) { @history == old @history + [packet.chunk] }
+
+  // A chunk never goes out again without a line in the trace.
+  claim if result is some(packet) and (old @history).has(packet.chunk) {
+    trace.last() is some(:resend(traced_number, traced_chunk, replaces, _))
+      and traced_number == packet.number
+      and traced_chunk == packet.chunk
+      and @history.get(replaces) == packet.chunk
+  }
+
+  claim @round_trip == old @round_trip
+
   if now < try @send_time() { return none }
   @pacer.use_turn(@window, now)
   number = @next_number
@@ -101,6 +135,7 @@ pub fn Sender.next_packet(edit self, now: Duration, edit trace: Trace) -> Outgoi
   }
 
   @next_number += 1
+  @history = proof_only(@history + [packet.chunk])
   @in_flight.add(packet)
   @window_in_use = @in_flight.size()
   Outgoing { number, chunk: packet.chunk, receipt: @receipts.for_packet(number) }
@@ -114,6 +149,14 @@ pub fn Sender.acknowledge(edit self, ranges: [AckRange], now: Duration, edit tra
   }
 
   claim if fails { identical(self, old self) and trace == old trace }
+  claim @window.size >= old @window.size
+
+  // A measurement comes only from an acknowledged packet whose chunk was sent exactly once.
+  claim @round_trip == old @round_trip or any packet in old @in_flight.queue {
+    covers(ranges, packet.number)
+      and was_sent_once(@history, packet)
+      and @round_trip.latest == now - packet.sent_at
+  }
 
   if ranges.any(range => range.last >= @next_number) { fail :never_sent }
   if not ranges.all(range => @receipts.confirms(range)) { fail :wrong_receipt }
@@ -182,14 +225,39 @@ fn Sender.loss_time(self) -> Duration? {
 
 // Gives up on the packets that are overdue, which queues their chunks to be sent again.
 pub fn Sender.detect_losses(edit self, now: Duration, edit trace: Trace) {
+  // However many are lost, there's one slowdown at most, and it covers all that's been sent.
+  claim identical(@window, old @window) or is_one_slowdown(old @window, @window, @next_number)
+  claim if (old self).is_flight_charged() { identical(@window, old @window) }
+
+  claim @round_trip == old @round_trip
+
   while @loss_time() is some(due) and due <= now {
+    invariant if (old self).is_flight_charged() {
+      @is_flight_charged() and identical(@window, old @window)
+    }
+
     if @in_flight.oldest() is some(oldest) and oldest.number < @acked_end {
       @lose_oldest(:overtaken, now, edit trace)
     } else {
       @timeouts += 1
-      while @in_flight.size() > 0 { @lose_oldest(:timeout, now, edit trace) }
+      while @in_flight.size() > 0 {
+        invariant if (old self).is_flight_charged() {
+          @is_flight_charged() and identical(@window, old @window)
+        }
+
+        @lose_oldest(:timeout, now, edit trace)
+      }
     }
   }
+}
+
+// Everything in flight was sent before the latest slowdown.
+spec fn Sender.is_flight_charged(self) -> Bool {
+  every packet in @in_flight.queue { packet.number < @window.flight_end }
+}
+
+spec fn is_one_slowdown(before: Window, after: Window, next_number: Int) -> Bool {
+  after.flight_end == next_number and (after.size == max(before.size / 2, 2) or after.size == 2)
 }
 
 fn Sender.lose_oldest(edit self, cause: LossCause, now: Duration, edit trace: Trace) {
