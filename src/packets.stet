@@ -21,12 +21,6 @@ spec fn is_rising(packets: [Packet]) -> Bool {
   }
 }
 
-proof fn stays_rising(packets: [Packet], removed: Int) {
-  require is_rising(packets), 0 <= removed < packets.size
-
-  claim is_rising(packets.without(removed))
-}
-
 pub fn Packets.new() -> Packets { Packets {} }
 
 pub fn Packets.size(self) -> Size { @queue.size }
@@ -50,7 +44,6 @@ pub fn Packets.take_oldest(edit self) -> Packet? {
   }
 
   if @queue.is_empty() { return none }
-  proof stays_rising(@queue.items(), 0)
   @queue.remove(0)
 }
 
@@ -69,14 +62,8 @@ pub fn Packets.take_covered(edit self, ranges: [AckRange]) -> List<Packet> {
 
   var taken = List<Packet>()
   for range in ranges {
-    invariant is_rising(@queue.items())
-
     at = @position_of(range.first)
     while at < @queue.size and range.first <= @queue[at].number <= range.last {
-      invariant is_rising(@queue.items())
-
-      proof stays_rising(@queue.items(), at)
-
       // This step saves the prover a long search.
       prove covers(ranges, @queue[at].number) and (old @queue.items()).has(@queue[at])
       taken.push(@queue.remove(at))

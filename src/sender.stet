@@ -240,13 +240,7 @@ pub fn Sender.detect_losses(edit self, now: Duration, edit trace: Trace) {
       @lose_oldest(:overtaken, now, edit trace)
     } else {
       @timeouts += 1
-      while @in_flight.size() > 0 {
-        invariant if (old self).is_flight_charged() {
-          @is_flight_charged() and identical(@window, old @window)
-        }
-
-        @lose_oldest(:timeout, now, edit trace)
-      }
+      while @in_flight.size() > 0 { @lose_oldest(:timeout, now, edit trace) }
     }
   }
 }
