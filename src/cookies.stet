@@ -2,18 +2,16 @@
 // used to flood a stranger. A cookie shows that the caller can receive at the address that it
 // gives. The server keeps nothing until the cookie comes back.
 import addr { Endpoint }
-import arrays
-import siphash
 import /share/wire { DownloadId }
+import ./keyed_hash { KeyedHash }
 
 // A cookie is good in the period in which it was made, and in the next.
 const period = 30s
 
-pub type Cookies { key: [u8; 16], started: MonotonicTime }
+pub type Cookies { hash: KeyedHash, started: MonotonicTime }
 
 pub fn Cookies.new(now: MonotonicTime) -> Cookies {
-  bytes = Random.bytes(16)
-  Cookies { key: arrays.filled_by(i => bytes[i]), started: now }
+  Cookies { hash: KeyedHash.new(), started: now }
 }
 
 pub fn Cookies.make(self, caller: Endpoint, id: DownloadId, now: MonotonicTime) -> u64 {
@@ -32,5 +30,5 @@ pub fn Cookies.accepts(
 }
 
 fn Cookies.cookie_in(self, period_number: Int, caller: Endpoint, id: DownloadId) -> u64 {
-  siphash.siphash(@key, "{period_number} {caller} {u64(id)}")
+  @hash.of_bytes("{period_number} {caller} {u64(id)}")
 }

@@ -4,16 +4,12 @@
 //
 // Packet n's receipt is mark(n) XOR mark(n + 1). The marks inside a range cancel out, so a range of
 // any length is checked with two hashes, and nothing is stored.
-import arrays
-import siphash
 import /share/wire { AckRange }
+import ./keyed_hash { KeyedHash }
 
-pub type Receipts { key: [u8; 16] }
+pub type Receipts { hash: KeyedHash }
 
-pub fn Receipts.new() -> Receipts {
-  bytes = Random.bytes(16)
-  Receipts { key: arrays.filled_by(i => bytes[i]) }
-}
+pub fn Receipts.new() -> Receipts { Receipts { hash: KeyedHash.new() } }
 
 pub fn Receipts.for_packet(self, number: Size) -> u64 { @for_range(number, number) }
 
@@ -25,4 +21,4 @@ fn Receipts.for_range(self, first: Size, last: Size) -> u64 {
   @mark(u64(first)) ^ @mark(u64(last) + 1)
 }
 
-fn Receipts.mark(self, boundary: u64) -> u64 { siphash.siphash(@key, boundary.be_bytes()) }
+fn Receipts.mark(self, boundary: u64) -> u64 { @hash.of_bytes(boundary.be_bytes()) }

@@ -1,0 +1,12 @@
+// A hash whose values nobody else can predict.
+import siphash
+
+pub type KeyedHash { key: [u8; 16] }
+
+pub fn KeyedHash.new() -> KeyedHash {
+  var key = [u8(0); 16]
+  for index, byte in Random.bytes(16) { key[index] = byte }
+  KeyedHash { key }
+}
+
+pub fn KeyedHash.of_bytes(self, bytes: [u8]) -> u64 { siphash.siphash(@key, bytes) }
