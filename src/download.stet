@@ -61,7 +61,7 @@ fn Download.now(self) -> Duration { Clock.monotonic() - @started }
 fn Download.send_file(edit self, arrival: tasks.Notify) -> Ending fails Refusal {
   key = @key
   while not tasks.is_canceled() {
-    mail = Inboxes.collect(key)
+    mail = Inboxes.collect(key) else panic("a download has an inbox while it holds its slot")
     now = @now()
     for ranges in mail.acks { @acknowledge(ranges, now) }
     @sender.detect_losses(now, edit @events)

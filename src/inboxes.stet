@@ -63,7 +63,8 @@ pub fn Registry.has_mail(self, key: DownloadKey) -> Bool {
   inbox.mail.is_closed or not inbox.mail.acks.is_empty()
 }
 
-pub fn Registry.collect(edit self, key: DownloadKey) -> Mail {
-  edit inbox = @inboxes.get(key) else return Mail {}
+// Returns none if there's no such download. A panic here would end the whole server.
+pub fn Registry.collect(edit self, key: DownloadKey) -> Mail? {
+  edit inbox = @inboxes.get(key) else return none
   replace(edit inbox.mail, Mail {})
 }

@@ -1,6 +1,8 @@
 // These tests run the real main on a simulated network and clock.
 import sim
-import server/scenarios { checkpoint, main_host, send_sigterm, wait, udp_connect_to, write_bytes }
+import server/scenarios {
+  checkpoint, main_host, run_command, send_sigterm, wait, udp_connect_to, write_bytes,
+}
 import /share/wire { AckRange, Body, Data, DownloadId }
 
 with scenarios
@@ -172,5 +174,12 @@ test "a shutdown doesn't wait for a download, and tells its caller" {
     send_sigterm()
     expect since.exit_codes() == [0] and checkpoint().at - since.at < 1000
     expect send_bytes("ann", []) == :refusal(:stopping)
+  })
+}
+
+test "the server doesn't start without its folder" {
+  scenarios.run(main, autostart: false, files: [("song", "a")], () => {
+    result = run_command("--listen 127.0.0.1:8090 --root {each("nowhere", "song")}")
+    expect result.exit_code == 2 and result.stderr.contains("--root isn't a folder")
   })
 }

@@ -1,10 +1,10 @@
 #!/usr/bin/env python3
-"""A large download, and then as many at once as one address may have."""
+"""A large download, many at once, and then as many as the server allows."""
 import filecmp
 import sys
 
 sys.dont_write_bytecode = True
-from harness import audit_log, make_file, server, start_get
+from harness import DATA, REFUSAL, Caller, audit_log, make_file, server, start_get
 
 make_file("large", 200_000_000)
 make_file("small", 2_000_000)
@@ -18,3 +18,10 @@ with server():
         assert filecmp.cmp(f"small-{index}", "files/small", shallow=False)
 
 assert len(audit_log()) >= 64
+
+with server():
+    callers = [Caller(f"127.0.0.{1 + index // 64}") for index in range(512)]
+    assert all(caller.request(b"small")[0] == DATA for caller in callers)
+    assert Caller("127.0.0.9").request(b"small") == (REFUSAL, b"\x03")
+
+assert len(audit_log()) == 512

@@ -63,8 +63,9 @@ def audit_log():
 
 
 class Caller:
-    def __init__(self):
+    def __init__(self, address="127.0.0.1"):
         self.socket = socket.socket(socket.AF_INET, socket.SOCK_DGRAM)
+        self.socket.bind((address, 0))
         self.socket.connect(("127.0.0.1", PORT))
         self.id = os.urandom(8)
 

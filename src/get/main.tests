@@ -1,7 +1,7 @@
 // These tests run the real client against the real server, on simulated machines.
 import random
 import tasks
-import server/scenarios { CommandResult, checkpoint, host, kill, send_sigterm, wait }
+import server/scenarios { CommandResult, checkpoint, host, kill, partition, send_sigterm, wait }
 import /src/main as server_program
 
 with scenarios
@@ -72,5 +72,14 @@ test "whatever fails, the caller gets the whole file or an error" {
     result = simulate(() => get("desk"))
     if result.exit_code == 0 { expect saved_on("desk") is not none }
     if saved_on("desk") is some(saved) { expect saved == contents(15_000) }
+  })
+}
+
+test "the client gives up on a server that never answers" {
+  with_server(1, () => {
+    partition([host("desk")])
+    client = host("desk").start_command("--from server:8090 film saved", program: "get")
+    expect client.wait_for_exit(59s) is none and client.wait_for_exit(2s) == 1
+    expect client.stderr() == "get: the server has been silent for a minute\n"
   })
 }
