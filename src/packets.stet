@@ -1,4 +1,5 @@
 // What the server remembers of the packets that it has sent.
+import sorted { SortedMap }
 import /share/wire { AckRange }
 import ./trace { Loss }
 
@@ -10,41 +11,42 @@ pub data Packet {
   loss: Loss? = none,  // This is set once the packet is taken for lost.
 }
 
-// Packets in rising order of number. Most acknowledgments are for the oldest, which a Deque removes
-// quickly however large the window is.
-pub type Packets { pub readonly queue: Deque<Packet> = Deque() }
-  claim is_rising(@queue.items())
-
-spec fn is_rising(packets: [Packet]) -> Bool {
-  every later in 0..packets.size {
-    every earlier in 0..later { packets[earlier].number < packets[later].number }
+// Packets in order of number. A caller chooses which to acknowledge, so removing one has to be
+// quick wherever it is.
+pub type Packets { by_number: SortedMap<Size, Packet> = SortedMap.new() }
+  claim @by_number.is_valid()
+  claim every number: Size {
+    if @by_number.get(number) is some(packet) { packet.number == number }
   }
-}
+
+pub spec fn Packets.has(self, packet: Packet) -> Bool { @by_number.get(packet.number) == packet }
 
 pub fn Packets.new() -> Packets { Packets {} }
 
-pub fn Packets.size(self) -> Size { @queue.size }
+pub fn Packets.size(self) -> Size { @by_number.size }
 
 pub fn Packets.add(edit self, packet: Packet) {
-  require @queue.last() is not some(last) or last.number < packet.number
+  require not @by_number.has(packet.number)
 
-  @queue.push_back(packet)
+  claim @size() == old @size() + 1
+  claim every other: Packet { @has(other) == (other == packet or (old self).has(other)) }
+
+  _ = @by_number.put(packet.number, packet)
 }
 
-pub fn Packets.oldest(self) -> Packet? { @queue.first() }
+pub fn Packets.oldest(self) -> Packet? { @by_number.first()?.value }
 
 pub fn Packets.take_oldest(edit self) -> Packet? {
   claim (result is none) == (old @size() == 0)
-  claim if result is some(oldest) {
-    (old @queue.items()).has(oldest) and @size() == old @size() - 1 and every packet in @queue {
-      oldest.number < packet.number and (old @queue.items()).has(packet)
+  claim @size() == max(old @size() - 1, 0)
+  claim if result is some(oldest) { (old self).has(oldest) }
+  claim every packet: Packet {
+    if @has(packet) {
+      (old self).has(packet) and result is some(oldest) and oldest.number < packet.number
     }
-  } else {
-    @size() == 0
   }
 
-  if @queue.is_empty() { return none }
-  @queue.remove(0)
+  @by_number.pop_first()?.value
 }
 
 pub spec fn covers(ranges: [AckRange], number: Int) -> Bool {
@@ -54,37 +56,56 @@ pub spec fn covers(ranges: [AckRange], number: Int) -> Bool {
 // Removes and returns the packets that the ranges cover.
 pub fn Packets.take_covered(edit self, ranges: [AckRange]) -> List<Packet> {
   claim @size() + result.size == old @size()
-  claim every packet in result {
-    (old @queue.items()).has(packet) and covers(ranges, packet.number)
+  claim every packet in result { (old self).has(packet) and covers(ranges, packet.number) }
+  claim every packet: Packet {
+    if @has(packet) { (old self).has(packet) }
   }
-
-  claim every packet in @queue { (old @queue.items()).has(packet) }
 
   var taken = List<Packet>()
   for range in ranges {
-    at = @position_of(range.first)
-    while at < @queue.size and range.first <= @queue[at].number <= range.last {
-      // This step saves the prover a long search.
-      prove covers(ranges, @queue[at].number) and (old @queue.items()).has(@queue[at])
-      taken.push(@queue.remove(at))
+    invariant @size() + taken.size == old @size()
+    invariant every packet in taken { (old self).has(packet) and covers(ranges, packet.number) }
+    invariant every packet: Packet {
+      if @has(packet) { (old self).has(packet) }
+    }
+
+    while @take_first_in(range) is some(found) {
+      invariant @size() + taken.size == old @size()
+      invariant every packet in taken { (old self).has(packet) and covers(ranges, packet.number) }
+      invariant every packet: Packet {
+        if @has(packet) { (old self).has(packet) }
+      }
+
+      taken.push(found)
     }
   }
 
   taken
 }
 
-// Whether there's a packet numbered from `first` up to, but not including, `end`.
-pub fn Packets.has_between(self, first: Size, end: Size) -> Bool {
-  @queue.get(@position_of(first)) is some(packet) and packet.number < end
-}
-
-// Returns the position of the first packet with this number or a higher one.
-fn Packets.position_of(self, number: Int) -> Size {
-  var low = 0, high = @queue.size
-  while low < high {
-    middle = (low + high) / 2
-    if @queue[middle].number < number { low = middle + 1 } else { high = middle }
+fn Packets.take_first_in(edit self, range: AckRange) -> Packet? {
+  claim if result is some(found) {
+    (old self).has(found)
+      and range.first <= found.number <= range.last
+      and @size() == old @size() - 1
+  } else {
+    @size() == old @size()
   }
 
-  low
+  claim every packet: Packet {
+    if @has(packet) { (old self).has(packet) }
+  }
+
+  number = try @first_number_from(range.first)
+  if range.first <= number <= range.last { @by_number.remove(number) } else { none }
+}
+
+// Whether there's a packet numbered from `first` up to, but not including, `end`.
+pub fn Packets.has_between(self, first: Size, end: Size) -> Bool {
+  @first_number_from(first) is some(number) and number < end
+}
+
+fn Packets.first_number_from(self, first: Size) -> Size? {
+  var entries = @by_number.iter().at_least(first)
+  entries.next()?.key
 }

@@ -12,5 +12,5 @@ test "ranges in any order, even overlapping, take just the packets in them" (
   taken = packets.take_covered(ranges).map(packet => packet.number)
   expected = held.filter(number => ranges.any(range => range.first <= number <= range.last))
   expect taken.sorted() == expected
-  expect packets.queue.map(packet => packet.number) == held.filter(number => not taken.has(number))
+  expect packets.by_number.keys() == held.filter(number => not taken.has(number))
 }

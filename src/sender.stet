@@ -46,11 +46,17 @@ pub type Sender {
 }
   claim @history.size == @next_number and @window.flight_end <= @next_number
   claim every chunk in @history { chunk < @next_chunk }
-  claim every packet in @in_flight.queue {
-    is_in(@history, packet) and (packet.is_resend or was_sent_once(@history, packet))
+  claim every packet: Packet {
+    if @in_flight.has(packet) {
+      is_in(@history, packet) and (packet.is_resend or was_sent_once(@history, packet))
+    }
   }
-  claim every lost in @to_resend.queue {
-    is_in(@history, lost) and every packet in @in_flight.queue { lost.number < packet.number }
+  claim every lost: Packet {
+    if @to_resend.has(lost) {
+      is_in(@history, lost) and every packet: Packet {
+        if @in_flight.has(packet) { lost.number < packet.number }
+      }
+    }
   }
   claim @in_flight.size() <= window.max_size
   // A flight that has caused a slowdown can never be charged again.
@@ -152,8 +158,9 @@ pub fn Sender.acknowledge(edit self, ranges: [AckRange], now: Duration, edit tra
   claim @window.size >= old @window.size
 
   // A measurement comes only from an acknowledged packet whose chunk was sent exactly once.
-  claim @round_trip == old @round_trip or any packet in old @in_flight.queue {
-    covers(ranges, packet.number)
+  claim @round_trip == old @round_trip or any packet: Packet {
+    (old @in_flight).has(packet)
+      and covers(ranges, packet.number)
       and was_sent_once(@history, packet)
       and @round_trip.latest == now - packet.sent_at
   }
@@ -247,7 +254,9 @@ pub fn Sender.detect_losses(edit self, now: Duration, edit trace: Trace) {
 
 // Everything in flight was sent before the latest slowdown.
 spec fn Sender.is_flight_charged(self) -> Bool {
-  every packet in @in_flight.queue { packet.number < @window.flight_end }
+  every packet: Packet {
+    if @in_flight.has(packet) { packet.number < @window.flight_end }
+  }
 }
 
 spec fn is_one_slowdown(before: Window, after: Window, next_number: Int) -> Bool {
