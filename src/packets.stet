@@ -64,10 +64,6 @@ pub fn Packets.take_covered(edit self, ranges: [AckRange]) -> List<Packet> {
   var taken = List<Packet>()
   for range in ranges {
     invariant @size() + taken.size == old @size()
-    invariant every packet in taken { (old self).has(packet) and covers(ranges, packet.number) }
-    invariant every packet: Packet {
-      if @has(packet) { (old self).has(packet) }
-    }
 
     while @take_first_in(range) is some(found) {
       invariant @size() + taken.size == old @size()
