@@ -26,12 +26,10 @@ pub fn Packets.new() -> Packets { Packets {} }
 pub fn Packets.size(self) -> Size { @by_number.size }
 
 pub fn Packets.add(edit self, packet: Packet) {
-  require not @by_number.has(packet.number)
-
   claim @size() == old @size() + 1
   claim every other: Packet { @has(other) == (other == packet or (old self).has(other)) }
 
-  _ = @by_number.put(packet.number, packet)
+  if @by_number.put(packet.number, packet) is not none { panic("a number was used twice") }
 }
 
 pub fn Packets.oldest(self) -> Packet? { @by_number.first()?.value }
