@@ -12,7 +12,28 @@ SPEC.md is a short brief, so these were decided here.
 2. Several losses from one flight of packets cause only one slowdown.
 3. A packet that was resent never supplies a round-trip measurement.
 4. Acknowledging data that was never sent gains me nothing.
-5. A slowdown is undone if its packets were only late, and never if one was really lost.
+5. The latest slowdown is undone if its packets were only late, and never if one was really lost.
 6. The trace explains every resend and every change of speed.
 7. I get exactly the file that I asked for or an error, and nobody gets data that they didn't ask
    for or that's outside the served folder.
+
+## Other rules
+- The window starts at 10 packets, and stays between 2 and 16,384. It grows only while at least half
+  of it is in use.
+- A flight is everything that had been sent when a slowdown began.
+- Slowdowns are undone latest first, so a mistaken one stands if a later one was right. Only the last
+  16 can be undone, and only while their packets are among the last 16,384 that were resent.
+- An overtaken packet gets a round trip plus the learned reordering, or plus a quarter of a round trip
+  (at least 1 ms) if that's more. What's learned is capped at four round trips (at least 50 ms).
+- A timeout is at least 200 ms more than the round trip. It doubles, up to 8 s, until new data gives
+  a measurement.
+- A false acknowledgment is ignored whole, and the download goes on.
+- Either side gives up after a minute without progress.
+- A download belongs to one address and port, and doesn't survive a change of either.
+- The server runs 512 downloads at once, and 64 for one IPv4 address or IPv6 /48. More are refused as
+  busy.
+- A cookie is good for 30 to 60 seconds, and not after a restart.
+- Only regular files are served. A link that leads out of the folder is refused.
+- A download is refused partway if its file's size or modification time changes. A file that's
+  replaced by a rename is served as it was.
+- A shutdown ends downloads at once, and tells their callers.

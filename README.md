@@ -1,3 +1,82 @@
 # Downloads That Find Their Speed
 
-A UDP file server that learns each path's capacity from selective acknowledgments.
+A UDP file server that learns each path's capacity from selective acknowledgments. It widens its
+window while packets arrive and halves it on loss, tells late packets from lost ones, undoes
+slowdowns that prove mistaken, and explains itself in a trace. `get` is its client.
+
+    stet release    # builds out/main and out/get
+
+    mkdir files && head -c 5000000 /dev/urandom > files/film
+    out/main --listen 127.0.0.1:7070 --root files 2> trace.log &
+    sleep 1
+    out/get --from 127.0.0.1:7070 film copy
+    cmp files/film copy && kill $!
+
+Anyone who can reach the port can fetch any file under `--root`, and nothing is encrypted. `get`
+replaces its output only once the whole file has arrived. Both exit with 2 for a bad option, and 1
+for any other failure.
+
+## The trace
+The server writes it to standard error. Send that to a file to keep all of it, since lines are
+dropped (and counted) if a pipe or a terminal can't keep up. Each line of a download begins with
+`download=RUN at=TIME`. These are from a path that delays some packets by 30 ms:
+
+    start caller=127.0.0.1:7081 file=film bytes=5760000
+    pace round_trip=333ms->42.205ms why=measured
+    slowdown window=19->9 why=overtaken packet=8
+    late packet=8 took=79.691ms
+    reordering learned=0s->36.257ms why=arrived_late packet=8 by=29.006ms
+    undo window=9->19 why=all_arrived packet=8
+    resend chunk=178 packet=425 replaces=178 why=overtaken waited=122.034ms
+    end why=delivered packets=5154 ignored_acks=0
+
+| Line | Meaning |
+|-|-|
+| `speedup` | The window grew: by each delivered packet in `slow_start`, or by one for a `window_delivered` |
+| `slowdown` | It halved because a packet was `overtaken` and stayed missing, or fell to 2 after a `timeout` |
+| `undo` | Every packet in that slowdown's flight arrived after all, so the old window is back |
+| `pace` | The window is now spread over a different round-trip time |
+| `resend` | A chunk went out again, in place of a packet that was given up on after `waited` |
+| `late` | A packet that was given up on has arrived |
+| `reordering` | The extra time that an overtaken packet gets has grown, or `faded` at a slowdown |
+| `ignored_ack` | The first false acknowledgment. `end` counts them all |
+
+## The protocol
+A datagram has at most 1,232 bytes. It begins with `F`, `S`, the byte 1, a byte for its kind, and an
+8-byte id that the caller picks at random for the download. Numbers are 8 bytes, big-endian.
+
+| Kind | From | The rest |
+|-|-|-|
+| 1 request | caller | cookie, then the file's name |
+| 2 challenge | server | cookie |
+| 3 data | server | run, file size, packet number, receipt, chunk number, then the chunk's bytes |
+| 4 ack | caller | 1 to 16 ranges, each a first packet number, a last one, and the XOR of their receipts |
+| 5 refusal | server | a byte: 1 not found, 2 bad name, 3 busy, 4 unreadable, 5 file changed, 6 shutting down |
+| 6 close | caller | nothing |
+
+1. Send a request with cookie 0, and then again with the challenge's cookie, which shows that the
+   address is yours. Repeat it until data or a refusal comes.
+2. Chunk n is the 1,152 bytes at n × 1,152, or fewer for the last. An empty file has one empty
+   chunk. A resend has a new packet number. Ignore data whose run differs from the first packet's.
+3. Acknowledge promptly, and put the ranges that packets last fell in first. Only a packet's
+   receiver knows its receipt, so nobody can acknowledge what they didn't get.
+4. Send close when you have the file, or give up.
+
+## How it's checked
+**Proved,** of the part that decides what to send (src/sender.stet):
+- It never releases a packet, new or resent, that would put more in flight than the window holds.
+- Packets that were sent before a slowdown never cause another, and however many are found lost at
+  once, the window is cut once.
+- A round-trip measurement only comes from an acknowledged packet whose chunk was sent exactly once.
+- An acknowledgment that names an unsent packet, or fails the check of its receipts, changes nothing.
+  Every other is accepted.
+- Each resend adds an event to the trace, and so does each change in the window's size.
+
+**Only tested:** that the server sends just what that part releases and logs all its events; that
+receipts and cookies reject forgeries; that a slowdown is undone when its packets were only late, and
+never when one was lost; pacing, the estimates and their trace lines; that downloads fill a path and
+share it; that files arrive whole; and that nothing outside the folder is served. The tests use
+simulated paths that drop, repeat, reorder and stall, and run the built programs through a relay.
+
+**Checked as it runs:** the server can read only `--root`, and write no file. A panic in a download
+ends only that download.
