@@ -65,18 +65,19 @@ A datagram has at most 1,232 bytes. It begins with `F`, `S`, the byte 1, a byte 
 ## How it's checked
 **Proved,** of the part that decides what to send (src/sender.stet):
 - It never releases a packet, new or resent, that would put more in flight than the window holds.
-- Packets that were sent before a slowdown never cause another, and however many are found lost at
-  once, the window is cut once.
+- The window is cut only for the loss of a packet that was sent since the last slowdown, and only
+  once, however many are found lost together.
 - A round-trip measurement only comes from an acknowledged packet whose chunk was sent exactly once.
 - An acknowledgment that names an unsent packet, or fails the check of its receipts, changes nothing.
   Every other is accepted.
 - Each resend adds an event to the trace, and so does each change in the window's size.
 
-**Only tested:** that the server sends just what that part releases and logs all its events; that
-receipts and cookies reject forgeries; that a slowdown is undone when its packets were only late, and
-never when one was lost; pacing, the estimates and their trace lines; that downloads fill a path and
-share it; that files arrive whole; and that nothing outside the folder is served. The tests use
-simulated paths that drop, repeat, reorder and stall, and run the built programs through a relay.
+**Only tested:** that the server sends just what that part releases and logs all its events; when a
+packet is taken for lost; that receipts and cookies reject forgeries; that a slowdown is undone when
+its packets were only late, and never when one was lost; pacing, the estimates and their trace
+lines; that downloads fill a path and share it; that files arrive whole; and that nothing outside
+the folder is served. The tests use simulated paths that drop, repeat, reorder and stall, and run
+the built programs through a relay.
 
 **Checked as it runs:** the server can read only `--root`, and write no file. A panic in a download
 ends only that download.

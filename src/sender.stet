@@ -58,6 +58,10 @@ pub type Sender {
       }
     }
   }
+  // No loss goes unanswered: each belongs to a flight that has caused a slowdown.
+  claim every lost: Packet {
+    if @to_resend.has(lost) { lost.number < @window.flight_end }
+  }
   claim @in_flight.size() <= window.max_size
   // A flight that has caused a slowdown can never be charged again.
   claim every method { @window.flight_end >= old @window.flight_end }
@@ -234,14 +238,14 @@ fn Sender.loss_time(self) -> Duration? {
 pub fn Sender.detect_losses(edit self, now: Duration, edit trace: Trace) {
   // However many are lost, there's one slowdown at most, and it covers all that's been sent.
   claim identical(@window, old @window) or is_one_slowdown(old @window, @window, @next_number)
-  claim if (old self).is_flight_charged() { identical(@window, old @window) }
+
+  // It takes the loss of a packet that was sent since the last slowdown.
+  claim identical(@window, old @window) or @has_lost_since(old @window.flight_end)
 
   claim @round_trip == old @round_trip
 
   while @loss_time() is some(due) and due <= now {
-    invariant if (old self).is_flight_charged() {
-      @is_flight_charged() and identical(@window, old @window)
-    }
+    invariant identical(@window, old @window) or @has_lost_since(old @window.flight_end)
 
     if @in_flight.oldest() is some(oldest) and oldest.number < @acked_end {
       @lose_oldest(:overtaken, now, edit trace)
@@ -252,11 +256,8 @@ pub fn Sender.detect_losses(edit self, now: Duration, edit trace: Trace) {
   }
 }
 
-// Everything in flight was sent before the latest slowdown.
-spec fn Sender.is_flight_charged(self) -> Bool {
-  every packet: Packet {
-    if @in_flight.has(packet) { packet.number < @window.flight_end }
-  }
+spec fn Sender.has_lost_since(self, number: Int) -> Bool {
+  any lost: Packet { @to_resend.has(lost) and lost.number >= number }
 }
 
 spec fn is_one_slowdown(before: Window, after: Window, next_number: Int) -> Bool {
