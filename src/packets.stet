@@ -19,29 +19,52 @@ pub type Packets { by_number: SortedMap<Size, Packet> = SortedMap.new() }
     if @by_number.get(number) is some(packet) { packet.number == number }
   }
 
-pub spec fn Packets.has(self, packet: Packet) -> Bool { @by_number.get(packet.number) == packet }
+pub spec fn Packets.has(self, packet: Packet) -> Bool { @get(packet.number) == packet }
+
+pub spec fn Packets.has_number(self, number: Size) -> Bool { @get(number) is not none }
+
+pub spec fn Packets.get(self, number: Size) -> Packet? { @by_number.get(number) }
+
+// How many are numbered `first` or higher.
+pub spec fn Packets.count_from(self, first: Size) -> Int {
+  @by_number.entries().count(entry => entry.key >= first)
+}
 
 pub fn Packets.new() -> Packets { Packets {} }
 
-pub fn Packets.size(self) -> Size { @by_number.size }
+pub fn Packets.size(self) -> Size {
+  claim result == @count_from(0)
+  claim (result == 0) == every number: Size { not @has_number(number) }
+
+  proof @by_number.size_counts_entries()
+  @by_number.size
+}
 
 pub fn Packets.add(edit self, packet: Packet) {
   claim @size() == old @size() + 1
-  claim every other: Packet { @has(other) == (other == packet or (old self).has(other)) }
+  claim not (old self).has_number(packet.number) and @has(packet)
+  claim every number: Size {
+    number == packet.number or @get(number) == (old self).get(number)
+  }
 
   if @by_number.put(packet.number, packet) is not none { panic("a number was used twice") }
 }
 
-pub fn Packets.oldest(self) -> Packet? { @by_number.first()?.value }
+pub fn Packets.oldest(self) -> Packet? {
+  claim if result is some(oldest) { @has(oldest) }
+  claim every number: Size {
+    if @has_number(number) { result is some(oldest) and oldest.number <= number }
+  }
+
+  @by_number.first()?.value
+}
 
 pub fn Packets.take_oldest(edit self) -> Packet? {
+  claim result == (old self).oldest()
   claim (result is none) == (old @size() == 0)
   claim @size() == max(old @size() - 1, 0)
-  claim if result is some(oldest) { (old self).has(oldest) }
-  claim every packet: Packet {
-    if @has(packet) {
-      (old self).has(packet) and result is some(oldest) and oldest.number < packet.number
-    }
+  claim every number: Size {
+    @get(number) == if result?.number == number { none } else { (old self).get(number) }
   }
 
   @by_number.pop_first()?.value
@@ -54,20 +77,30 @@ pub spec fn covers(ranges: [AckRange], number: Int) -> Bool {
 // Removes and returns the packets that the ranges cover.
 pub fn Packets.take_covered(edit self, ranges: [AckRange]) -> List<Packet> {
   claim @size() + result.size == old @size()
-  claim every packet in result { (old self).has(packet) and covers(ranges, packet.number) }
-  claim every packet: Packet {
-    if @has(packet) { (old self).has(packet) }
+  claim every number: Size {
+    @get(number) == if covers(ranges, number) { none } else { (old self).get(number) }
   }
 
+  claim is_split(old self, self, result)
+
   var taken = List<Packet>()
-  for range in ranges {
+  for at, range in ranges {
     invariant @size() + taken.size == old @size()
+    invariant is_split(old self, self, taken)
+    invariant every number: Size {
+      @get(number) == if covers(ranges[..at], number) { none } else { (old self).get(number) }
+    }
 
     while @take_first_in(range) is some(found) {
       invariant @size() + taken.size == old @size()
-      invariant every packet in taken { (old self).has(packet) and covers(ranges, packet.number) }
-      invariant every packet: Packet {
-        if @has(packet) { (old self).has(packet) }
+      invariant is_split(old self, self, taken)
+      invariant every number: Size {
+        if covers(ranges[..at], number) { not @has_number(number) }
+      }
+
+      invariant every number: Size {
+        @get(number) == (old self).get(number)
+          or (not @has_number(number) and covers(ranges[..=at], number))
       }
 
       taken.push(found)
@@ -77,17 +110,34 @@ pub fn Packets.take_covered(edit self, ranges: [AckRange]) -> List<Packet> {
   taken
 }
 
+// `taken` has just the packets that were in `before` and aren't in `after`, once each.
+pub spec fn is_split(before: Packets, after: Packets, taken: [Packet]) -> Bool {
+  (every packet in taken { before.has(packet) and not after.has_number(packet.number) })
+    and (every number: Size {
+      if before.get(number) is some(packet) { after.has_number(number) or taken.has(packet) }
+    })
+    and every first: Size {
+      taken.count(packet => packet.number >= first)
+        == before.count_from(first) - after.count_from(first)
+    }
+}
+
 fn Packets.take_first_in(edit self, range: AckRange) -> Packet? {
   claim if result is some(found) {
     (old self).has(found)
       and range.first <= found.number <= range.last
       and @size() == old @size() - 1
+      and every first: Size {
+        @count_from(first) == (old self).count_from(first) - Int(found.number >= first)
+      }
   } else {
-    @size() == old @size()
+    identical(self, old self) and every number: Size {
+      if range.first <= number <= range.last { not @has_number(number) }
+    }
   }
 
-  claim every packet: Packet {
-    if @has(packet) { (old self).has(packet) }
+  claim every number: Size {
+    @get(number) == if result?.number == number { none } else { (old self).get(number) }
   }
 
   number = try @first_number_from(range.first)
@@ -96,10 +146,17 @@ fn Packets.take_first_in(edit self, range: AckRange) -> Packet? {
 
 // Whether there's a packet numbered from `first` up to, but not including, `end`.
 pub fn Packets.has_between(self, first: Size, end: Size) -> Bool {
+  claim result == any number: Size { first <= number < end and @has_number(number) }
+
   @first_number_from(first) is some(number) and number < end
 }
 
 fn Packets.first_number_from(self, first: Size) -> Size? {
+  claim if result is some(found) { found >= first and @has_number(found) }
+  claim every number: Size {
+    if number >= first and @has_number(number) { result is some(found) and found <= number }
+  }
+
   var entries = @by_number.iter().at_least(first)
   entries.next()?.key
 }
