@@ -74,6 +74,12 @@ pub spec fn covers(ranges: [AckRange], number: Int) -> Bool {
   any range in ranges { range.first <= number <= range.last }
 }
 
+pub proof fn covers_either(a: [AckRange], b: [AckRange]) {
+  claim every number: Int {
+    covers(a + b, number) == (covers(a, number) or covers(b, number))
+  }
+}
+
 // Removes and returns the packets that the ranges cover.
 pub fn Packets.take_covered(edit self, ranges: [AckRange]) -> List<Packet> {
   claim @size() + result.size == old @size()

@@ -2,7 +2,7 @@
 // acknowledgment, and the time since the download began.
 import /share/wire { AckRange }
 import ./pacer { Pacer }
-import ./packets { Packet, Packets, covers }
+import ./packets { Packet, Packets, covers, covers_either }
 import ./receipts { Receipts }
 import ./reordering { Reordering }
 import ./round_trip { RoundTrip }
@@ -43,6 +43,8 @@ pub type Sender {
   timeouts: Size = 0,
   // The chunk in every packet that has been sent, by its number.
   history: ProofOnly<List<Size>> = proof_only([]),
+  // Every range of every acknowledgment that has been accepted.
+  acks: ProofOnly<List<AckRange>> = proof_only([]),
 }
   claim @history.size == @next_number and @window.flight_end <= @next_number
   claim every chunk in @history { chunk < @next_chunk }
@@ -63,8 +65,40 @@ pub type Sender {
     if @to_resend.has(lost) { lost.number < @window.flight_end }
   }
   claim @in_flight.size() <= window.max_size
+  claim every number: Size {
+    if @is_acked(number) { number < @next_number }
+  }
+  // An acknowledged packet is forgotten, so acknowledging it again gains nothing.
+  claim every number: Size { not (@is_acked(number) and @remembers(number)) }
+  // Packets are given up on oldest first, and resent in the same order.
+  claim every number: Size {
+    if @replaced.has_number(number) {
+      number < @window.flight_end and every other: Size {
+        if @in_flight.has_number(other) or @to_resend.has_number(other) { number < other }
+      }
+    }
+  }
+  // Every packet since the latest slowdown counts against the window until it's acknowledged.
+  claim every number: Size {
+    if @window.flight_end <= number < @next_number {
+      @in_flight.has_number(number) or @is_acked(number)
+    }
+  }
+  // A packet only stops counting by being acknowledged, or given up on by `detect_losses`.
+  claim every pub method except [detect_losses] {
+    every packet: Packet {
+      if (old @in_flight).has(packet) { @in_flight.has(packet) or @is_acked(packet.number) }
+    }
+  }
+  claim every pub method except [acknowledge] { @acks == old @acks }
   // A flight that has caused a slowdown can never be charged again.
   claim every method { @window.flight_end >= old @window.flight_end }
+
+spec fn Sender.is_acked(self, number: Int) -> Bool { covers(@acks, number) }
+
+spec fn Sender.remembers(self, number: Size) -> Bool {
+  @in_flight.has_number(number) or @to_resend.has_number(number) or @replaced.has_number(number)
+}
 
 spec fn is_in(history: [Size], packet: Packet) -> Bool {
   packet.number < history.size and history[packet.number] == packet.chunk
@@ -108,6 +142,7 @@ pub fn Sender.next_packet(edit self, now: Duration, edit trace: Trace) -> Outgoi
   claim if result is some(packet) {
     @in_flight.size() == old @in_flight.size() + 1
       and @in_flight.size() <= @window.size
+      and @in_flight.get(packet.number)?.sent_at == now
       and packet.number == old @next_number
       and @next_number == packet.number + 1
   } else {
@@ -159,6 +194,12 @@ pub fn Sender.acknowledge(edit self, ranges: [AckRange], now: Duration, edit tra
   }
 
   claim if fails { identical(self, old self) and trace == old trace }
+  claim if succeeds { @acks == old @acks + ranges }
+  claim @next_number == old @next_number and @history == old @history
+  claim every packet: Packet {
+    @in_flight.has(packet) == ((old @in_flight).has(packet) and not @is_acked(packet.number))
+  }
+
   claim @window.size >= old @window.size
 
   // A measurement comes only from an acknowledged packet whose chunk was sent exactly once.
@@ -174,6 +215,8 @@ pub fn Sender.acknowledge(edit self, ranges: [AckRange], now: Duration, edit tra
 
   delivered = @in_flight.take_covered(ranges)
   late = @replaced.take_covered(ranges) + @to_resend.take_covered(ranges)
+  @acks = proof_only(@acks + ranges)
+  proof covers_either(old @acks, ranges)
   if delivered.is_empty() and late.is_empty() { return }
 
   @progress_at = now
@@ -241,6 +284,17 @@ pub fn Sender.detect_losses(edit self, now: Duration, edit trace: Trace) {
 
   // It takes the loss of a packet that was sent since the last slowdown.
   claim identical(@window, old @window) or @has_lost_since(old @window.flight_end)
+
+  // A packet that leaves the flight is queued to be resent.
+  claim every packet: Packet {
+    if (old @in_flight).has(packet) {
+      @in_flight.has(packet) or @to_resend.has_number(packet.number)
+    }
+  }
+
+  claim every packet: Packet {
+    if @in_flight.has(packet) { (old @in_flight).has(packet) }
+  }
 
   claim @round_trip == old @round_trip
 
