@@ -2,6 +2,7 @@
 import ./trace { Trace }
 
 pub type Reordering { pub readonly learned: Duration = 0s }
+  claim @learned >= 0s
 
 pub fn Reordering.new() -> Reordering { Reordering {} }
 

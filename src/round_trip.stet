@@ -39,6 +39,9 @@ pub fn RoundTrip.expected(self) -> Duration { max(@smoothed, @latest) }
 
 // `timeouts` counts those since the last measurement, and each doubles the wait.
 pub fn RoundTrip.timeout(self, timeouts: Size) -> Duration {
+  claim if @smoothed >= 0s { result >= @smoothed + 200ms }
+  claim result <= max(@smoothed + max(@variation * 4, 200ms), 8s)
+
   base = @smoothed + max(@variation * 4, min_margin)
   var wait = base
   for _ in 0..timeouts {

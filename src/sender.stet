@@ -2,7 +2,7 @@
 // acknowledgment, and the time since the download began.
 import /share/wire { AckRange }
 import ./pacer { Pacer }
-import ./packets { Packet, Packets, covers, covers_either }
+import ./packets { Packet, Packets, covers, covers_either, is_split }
 import ./receipts { Receipts }
 import ./reordering { Reordering }
 import ./round_trip { RoundTrip }
@@ -34,7 +34,7 @@ pub type Sender {
   replaced: Packets = Packets.new(),
   // How many were in flight just after the latest send.
   window_in_use: Size = 0,
-  // One more than the highest number that has been acknowledged.
+  // One more than the highest number that has been acknowledged while it was in flight.
   acked_end: Size = 0,
   // When a packet was last acknowledged for the first time.
   progress_at: Duration = 0s,
@@ -45,6 +45,11 @@ pub type Sender {
   history: ProofOnly<List<Size>> = proof_only([]),
   // Every range of every acknowledgment that has been accepted.
   acks: ProofOnly<List<AckRange>> = proof_only([]),
+  // Packets are given up on, resent and forgotten in order of number, and these say how far each of
+  // those has got.
+  lost_end: ProofOnly<Size> = proof_only(0),
+  resent_end: ProofOnly<Size> = proof_only(0),
+  forgotten_end: ProofOnly<Size> = proof_only(0),
 }
   claim @history.size == @next_number and @window.flight_end <= @next_number
   claim every chunk in @history { chunk < @next_chunk }
@@ -54,36 +59,19 @@ pub type Sender {
     }
   }
   claim every lost: Packet {
-    if @to_resend.has(lost) {
-      is_in(@history, lost) and every packet: Packet {
-        if @in_flight.has(packet) { lost.number < packet.number }
-      }
-    }
+    if @to_resend.has(lost) { is_in(@history, lost) }
   }
   // No loss goes unanswered: each belongs to a flight that has caused a slowdown.
-  claim every lost: Packet {
-    if @to_resend.has(lost) { lost.number < @window.flight_end }
-  }
+  claim @forgotten_end <= @resent_end <= @lost_end <= @window.flight_end
+  // In flight are just the packets that were sent, and neither acknowledged nor given up on.
+  claim is_unacked_between(@in_flight, @acks, @lost_end, @next_number)
+  claim is_unacked_between(@to_resend, @acks, @resent_end, @lost_end)
+  claim is_unacked_between(@replaced, @acks, @forgotten_end, @resent_end)
   claim @in_flight.size() <= window.max_size
   claim every number: Size {
-    if @is_acked(number) { number < @next_number }
+    if @is_acked(number) { number < max(@acked_end, @lost_end) }
   }
-  // An acknowledged packet is forgotten, so acknowledging it again gains nothing.
-  claim every number: Size { not (@is_acked(number) and @remembers(number)) }
-  // Packets are given up on oldest first, and resent in the same order.
-  claim every number: Size {
-    if @replaced.has_number(number) {
-      number < @window.flight_end and every other: Size {
-        if @in_flight.has_number(other) or @to_resend.has_number(other) { number < other }
-      }
-    }
-  }
-  // Every packet since the latest slowdown counts against the window until it's acknowledged.
-  claim every number: Size {
-    if @window.flight_end <= number < @next_number {
-      @in_flight.has_number(number) or @is_acked(number)
-    }
-  }
+  claim @acked_end <= @next_number and (@acked_end == 0 or @is_acked(@acked_end - 1))
   // A packet only stops counting by being acknowledged, or given up on by `detect_losses`.
   claim every pub method except [detect_losses] {
     every packet: Packet {
@@ -96,8 +84,18 @@ pub type Sender {
 
 spec fn Sender.is_acked(self, number: Int) -> Bool { covers(@acks, number) }
 
-spec fn Sender.remembers(self, number: Size) -> Bool {
-  @in_flight.has_number(number) or @to_resend.has_number(number) or @replaced.has_number(number)
+spec fn is_unacked_between(packets: Packets, acks: [AckRange], first: Int, end: Int) -> Bool {
+  every number: Size {
+    packets.has_number(number) == (first <= number < end and not covers(acks, number))
+  }
+}
+
+spec fn Sender.is_overtaken(self, packet: Packet) -> Bool {
+  any later: Size { later > packet.number and @is_acked(later) }
+}
+
+spec fn Sender.remembers(self, number: Int) -> Bool {
+  @forgotten_end <= number < @next_number and not @is_acked(number)
 }
 
 spec fn is_in(history: [Size], packet: Packet) -> Bool {
@@ -126,6 +124,8 @@ pub fn Sender.is_abandoned(self, now: Duration) -> Bool { now >= @progress_at + 
 
 // When there will next be something to do, unless an acknowledgment comes first.
 pub fn Sender.wake_time(self) -> Duration {
+  claim if @in_flight.oldest() is some(oldest) { result <= @deadline(oldest) }
+
   min(@progress_at + max_silence, min(@loss_time() else forever, @send_time() else forever))
 }
 
@@ -170,10 +170,12 @@ pub fn Sender.next_packet(edit self, now: Duration, edit trace: Trace) -> Outgoi
     loss = lost.loss else panic("a packet that's resent was taken for lost")
     trace.push(:resend(number, lost.chunk, lost.number, loss))
     @replaced.add(lost)
+    @resent_end = proof_only(lost.number + 1)
 
     // A packet that's forgotten mustn't pass for one that has arrived.
     if @replaced.size() > max_replaced and @replaced.take_oldest() is some(forgotten) {
       @window.confirm_loss(forgotten.number)
+      @forgotten_end = proof_only(forgotten.number + 1)
     }
   } else {
     @next_chunk += 1
@@ -200,6 +202,14 @@ pub fn Sender.acknowledge(edit self, ranges: [AckRange], now: Duration, edit tra
     @in_flight.has(packet) == ((old @in_flight).has(packet) and not @is_acked(packet.number))
   }
 
+  // Only news puts off a timeout.
+  claim @progress_at
+    == if any number: Size { (old self).remembers(number) and @is_acked(number) } {
+      now
+    } else {
+      old @progress_at
+    }
+
   claim @window.size >= old @window.size
 
   // A measurement comes only from an acknowledged packet whose chunk was sent exactly once.
@@ -213,19 +223,82 @@ pub fn Sender.acknowledge(edit self, ranges: [AckRange], now: Duration, edit tra
   if ranges.any(range => range.last >= @next_number) { fail :never_sent }
   if not ranges.all(range => @receipts.confirms(range)) { fail :wrong_receipt }
 
-  delivered = @in_flight.take_covered(ranges)
-  late = @replaced.take_covered(ranges) + @to_resend.take_covered(ranges)
-  @acks = proof_only(@acks + ranges)
-  proof covers_either(old @acks, ranges)
+  acked_end_before = @acked_end
+  Arrivals { delivered, late, newest } = @take_arrivals(ranges)
   if delivered.is_empty() and late.is_empty() { return }
 
   @progress_at = now
   for packet in late { trace.push(:late(packet.number, now - packet.sent_at)) }
-  @learn_reordering(late + delivered, now, edit trace)
-  @count_delivered(delivered, now, edit trace)
+  @learn_reordering(late + delivered, acked_end_before, now, edit trace)
+
+  // A packet that another has overtaken took longer than the path's round trip.
+  if newest is some(packet) and packet.number >= acked_end_before and not packet.is_resend {
+    @round_trip.measure(now - packet.sent_at)
+    @pacer.follow(@round_trip.smoothed, now, edit trace)
+    @timeouts = 0
+  }
+
+  // If most of the window is idle, a delivery doesn't show that the path has room for more.
+  if @window_in_use * 2 >= @window.size {
+    @window.grow(delivered.count(packet => packet.number >= @window.flight_end), edit trace)
+  }
+
   while @window.slowdowns.last() is some(slowdown) and @was_mistaken(slowdown) {
     @window.undo(edit trace)
   }
+}
+
+// The packets that an acknowledgment is the first to cover.
+data Arrivals {
+  delivered: List<Packet>,  // These were still in flight.
+  late: List<Packet>,       // These had been given up on.
+  newest: Packet?,          // the highest numbered of `delivered`
+}
+
+fn Sender.take_arrivals(edit self, ranges: [AckRange]) -> Arrivals {
+  proved require every range in ranges { range.last < @next_number }
+
+  claim identical(self, Sender {
+    ..old self,
+    in_flight: @in_flight,
+    to_resend: @to_resend,
+    replaced: @replaced,
+    acked_end: @acked_end,
+    acks: @acks,
+  })
+
+  claim @acks == old @acks + ranges
+  claim every packet: Packet {
+    @in_flight.has(packet) == ((old @in_flight).has(packet) and not @is_acked(packet.number))
+  }
+
+  claim is_split(old @in_flight, @in_flight, result.delivered)
+  claim if result.newest is some(newest) {
+    result.delivered.has(newest) and covers(ranges, newest.number)
+  }
+
+  claim every packet in result.delivered {
+    result.newest is some(newest) and packet.number <= newest.number
+  }
+
+  claim (result.delivered.is_empty() and result.late.is_empty())
+    == every number: Size { not ((old self).remembers(number) and @is_acked(number)) }
+
+  delivered = @in_flight.take_covered(ranges)
+  late = @replaced.take_covered(ranges) + @to_resend.take_covered(ranges)
+  newest = delivered.max_by(packet => packet.number)
+  if newest is some(packet) { @acked_end = max(@acked_end, packet.number + 1) }
+  @acks = proof_only(@acks + ranges)
+  proof covers_either(old @acks, ranges)
+  prove every number: Size {
+    if (old @in_flight).has_number(number) and covers(ranges, number) { number < @acked_end }
+  }
+
+  prove if late.size > 0 {
+    (old self).remembers(late[0].number) and @is_acked(late[0].number)
+  }
+
+  Arrivals { delivered, late, newest }
 }
 
 // This waits for the whole flight. If a slowdown were undone while a loss could still be found in
@@ -237,43 +310,43 @@ fn Sender.was_mistaken(self, slowdown: Slowdown) -> Bool {
     and not @replaced.has_between(first_lost, flight_end)
 }
 
-fn Sender.learn_reordering(edit self, arrived: [Packet], now: Duration, edit trace: Trace) {
+// `acked_end` is the one from before these packets were acknowledged.
+fn Sender.learn_reordering(
+  edit self,
+  arrived: [Packet],
+  acked_end: Size,
+  now: Duration,
+  edit trace: Trace,
+) {
   for packet in arrived {
-    if packet.number < @acked_end and not packet.is_resend {
+    if packet.number < acked_end and not packet.is_resend {
       lateness = now - packet.sent_at - @round_trip.expected()
       @reordering.observe(packet.number, lateness, @round_trip.smoothed, edit trace)
     }
   }
 }
 
-// `delivered` has the packets that were acknowledged while they were still in flight.
-fn Sender.count_delivered(edit self, delivered: [Packet], now: Duration, edit trace: Trace) {
-  newest = delivered.max_by(packet => packet.number) else return
-
-  // A packet that another has overtaken took longer than the path's round trip.
-  if newest.number >= @acked_end {
-    @acked_end = newest.number + 1
-    if not newest.is_resend {
-      @round_trip.measure(now - newest.sent_at)
-      @pacer.follow(@round_trip.smoothed, now, edit trace)
-      @timeouts = 0
-    }
-  }
-
-  // If most of the window is idle, a delivery doesn't show that the path has room for more.
-  if @window_in_use * 2 >= @window.size {
-    @window.grow(delivered.count(packet => packet.number >= @window.flight_end), edit trace)
-  }
-}
-
 // When the oldest packet in flight will be taken for lost. Counting time, and not the packets that
 // have overtaken it, works however large the window is (RACK, RFC 8985).
 fn Sender.loss_time(self) -> Duration? {
+  claim result == @in_flight.oldest().map(oldest => @deadline(oldest))
+
   oldest = try @in_flight.oldest()
   if oldest.number < @acked_end {
     oldest.sent_at + @round_trip.expected() + @reordering.allowance(@round_trip.smoothed)
   } else {
     max(oldest.sent_at, @progress_at) + @round_trip.timeout(@timeouts) + @reordering.learned
+  }
+}
+
+spec fn Sender.deadline(self, packet: Packet) -> Duration {
+  smoothed = @round_trip.smoothed
+  if @is_overtaken(packet) {
+    packet.sent_at
+      + max(smoothed, @round_trip.latest)
+      + max(@reordering.learned, max(smoothed / 4, 1ms))
+  } else {
+    max(packet.sent_at, @progress_at) + @round_trip.timeout(@timeouts) + @reordering.learned
   }
 }
 
@@ -285,12 +358,15 @@ pub fn Sender.detect_losses(edit self, now: Duration, edit trace: Trace) {
   // It takes the loss of a packet that was sent since the last slowdown.
   claim identical(@window, old @window) or @has_lost_since(old @window.flight_end)
 
-  // A packet that leaves the flight is queued to be resent.
+  // A packet only leaves the flight when it's overdue, and is then queued with the true reason.
   claim every packet: Packet {
     if (old @in_flight).has(packet) {
-      @in_flight.has(packet) or @to_resend.has_number(packet.number)
+      @in_flight.has(packet) or @has_given_up(packet, old self, now)
     }
   }
+
+  // No loss is overlooked.
+  claim if @in_flight.oldest() is some(oldest) { now < @deadline(oldest) }
 
   claim every packet: Packet {
     if @in_flight.has(packet) { (old @in_flight).has(packet) }
@@ -300,13 +376,60 @@ pub fn Sender.detect_losses(edit self, now: Duration, edit trace: Trace) {
 
   while @loss_time() is some(due) and due <= now {
     invariant identical(@window, old @window) or @has_lost_since(old @window.flight_end)
+    invariant identical(@window, old @window) or is_one_slowdown(old @window, @window, @next_number)
+    invariant @in_flight.size() == 0 or @timeouts == old @timeouts
+    invariant every packet: Packet {
+      if @in_flight.has(packet) { (old @in_flight).has(packet) }
+    }
+
+    invariant every packet: Packet {
+      if (old @in_flight).has(packet) {
+        @in_flight.has(packet) or @has_given_up(packet, old self, now)
+      }
+    }
 
     if @in_flight.oldest() is some(oldest) and oldest.number < @acked_end {
       @lose_oldest(:overtaken, now, edit trace)
     } else {
+      prove (old self).has_timed_out(now)
       @timeouts += 1
-      while @in_flight.size() > 0 { @lose_oldest(:timeout, now, edit trace) }
+      while @in_flight.size() > 0 {
+        invariant identical(@window, old @window)
+          or is_one_slowdown(old @window, @window, @next_number)
+        invariant every number: Size {
+          if @in_flight.has_number(number) { number >= @acked_end }
+        }
+
+        invariant every packet: Packet {
+          if @in_flight.has(packet) { (old @in_flight).has(packet) }
+        }
+
+        invariant every packet: Packet {
+          if (old @in_flight).has(packet) {
+            @in_flight.has(packet) or @has_given_up(packet, old self, now)
+          }
+        }
+
+        @lose_oldest(:timeout, now, edit trace)
+      }
     }
+  }
+}
+
+// A timeout takes the whole flight, once one of its packets has waited long enough.
+spec fn Sender.has_given_up(self, packet: Packet, before: Sender, now: Duration) -> Bool {
+  @to_resend.get(packet.number)?.loss is some(Loss { cause, waited })
+    and waited == now - packet.sent_at
+    and match cause {
+      :overtaken => @is_overtaken(packet) and now >= @deadline(packet)
+      :timeout => not @is_overtaken(packet) and before.has_timed_out(now)
+    }
+}
+
+spec fn Sender.has_timed_out(self, now: Duration) -> Bool {
+  any packet: Packet {
+    @in_flight.has(packet)
+      and now >= max(packet.sent_at, @progress_at) + @round_trip.timeout(@timeouts)
   }
 }
 
@@ -319,8 +442,20 @@ spec fn is_one_slowdown(before: Window, after: Window, next_number: Int) -> Bool
 }
 
 fn Sender.lose_oldest(edit self, cause: LossCause, now: Duration, edit trace: Trace) {
+  claim (old @in_flight).oldest() is some(packet)
+    and @to_resend.get(packet.number)?.loss == Loss { cause, waited: now - packet.sent_at }
+    and not @in_flight.has_number(packet.number)
+    and every number: Size {
+      number == packet.number
+        or (@in_flight.get(number) == (old @in_flight).get(number)
+          and @to_resend.get(number) == (old @to_resend).get(number))
+    }
+
+  claim @reordering.learned <= old @reordering.learned
+
   packet = @in_flight.take_oldest() else panic("a packet is in flight")
   @to_resend.add(Packet { ..packet, loss: Loss { cause, waited: now - packet.sent_at } })
+  @lost_end = proof_only(packet.number + 1)
   if @window.on_loss(packet.number, cause, @next_number, edit trace) {
     @reordering.fade(edit trace)
   }
