@@ -72,6 +72,13 @@ pub type Sender {
     if @is_acked(number) { number < max(@acked_end, @lost_end) }
   }
   claim @acked_end <= @next_number and (@acked_end == 0 or @is_acked(@acked_end - 1))
+  // A slowdown can't outlast the memory of its packets.
+  claim every slowdown in @window.slowdowns { slowdown.first_lost >= @forgotten_end }
+  // No slowdown is left waiting to be undone.
+  claim every pub method {
+    if not (old self).owes_undo() { not @owes_undo() }
+  }
+  claim every pub method except [acknowledge] { @window.size <= old @window.size }
   // A packet only stops counting by being acknowledged, or given up on by `detect_losses`.
   claim every pub method except [detect_losses] {
     every packet: Packet {
@@ -98,6 +105,16 @@ spec fn Sender.remembers(self, number: Int) -> Bool {
   @forgotten_end <= number < @next_number and not @is_acked(number)
 }
 
+spec fn Sender.has_all_arrived(self, slowdown: Slowdown) -> Bool {
+  every number: Size {
+    if slowdown.first_lost <= number < slowdown.flight_end { @is_acked(number) }
+  }
+}
+
+spec fn Sender.owes_undo(self) -> Bool {
+  @window.slowdowns.last() is some(latest) and @has_all_arrived(latest)
+}
+
 spec fn is_in(history: [Size], packet: Packet) -> Bool {
   packet.number < history.size and history[packet.number] == packet.chunk
 }
@@ -113,6 +130,8 @@ pub data Outgoing { number: Size, chunk: Size, receipt: u64 }
 pub type FalseAck = never_sent | wrong_receipt
 
 pub fn Sender.new(chunk_count: Size, receipts: Receipts) -> Sender {
+  claim result.next_number == 0 and result.window.size == 10 and not result.owes_undo()
+
   Sender { chunk_count, receipts }
 }
 
@@ -161,6 +180,9 @@ pub fn Sender.next_packet(edit self, now: Duration, edit trace: Trace) -> Outgoi
 
   claim @round_trip == old @round_trip
 
+  // Slowdowns only become final here if the memory of resent packets is full.
+  claim @window.slowdowns == old @window.slowdowns or old @replaced.size() >= 16_384
+
   if now < try @send_time() { return none }
   @pacer.use_turn(@window, now)
   number = @next_number
@@ -171,12 +193,6 @@ pub fn Sender.next_packet(edit self, now: Duration, edit trace: Trace) -> Outgoi
     trace.push(:resend(number, lost.chunk, lost.number, loss))
     @replaced.add(lost)
     @resent_end = proof_only(lost.number + 1)
-
-    // A packet that's forgotten mustn't pass for one that has arrived.
-    if @replaced.size() > max_replaced and @replaced.take_oldest() is some(forgotten) {
-      @window.confirm_loss(forgotten.number)
-      @forgotten_end = proof_only(forgotten.number + 1)
-    }
   } else {
     @next_chunk += 1
   }
@@ -185,7 +201,27 @@ pub fn Sender.next_packet(edit self, now: Duration, edit trace: Trace) -> Outgoi
   @history = proof_only(@history + [packet.chunk])
   @in_flight.add(packet)
   @window_in_use = @in_flight.size()
+  if @replaced.size() > max_replaced { @forget_oldest() }
   Outgoing { number, chunk: packet.chunk, receipt: @receipts.for_packet(number) }
+}
+
+// A packet that's forgotten mustn't pass for one that has arrived.
+fn Sender.forget_oldest(edit self) {
+  claim identical(self, Sender {
+    ..old self,
+    replaced: @replaced,
+    forgotten_end: @forgotten_end,
+    window: @window,
+  })
+
+  claim @window.size == old @window.size
+    and @window.threshold == old @window.threshold
+    and @window.flight_end == old @window.flight_end
+  claim @window.slowdowns.is_empty() or @window.slowdowns.last() == old @window.slowdowns.last()
+
+  forgotten = @replaced.take_oldest() else panic("a packet has been resent")
+  @window.confirm_loss(forgotten.number)
+  @forgotten_end = proof_only(forgotten.number + 1)
 }
 
 // One false range makes the whole acknowledgment count for nothing.
@@ -210,6 +246,8 @@ pub fn Sender.acknowledge(edit self, ranges: [AckRange], now: Duration, edit tra
       old @progress_at
     }
 
+  // Slowdowns are undone latest first, and only if every one of their packets has arrived.
+  claim @has_only_undone_mistakes(old @window)
   claim @window.size >= old @window.size
 
   // A measurement comes only from an acknowledged packet whose chunk was sent exactly once.
@@ -244,8 +282,20 @@ pub fn Sender.acknowledge(edit self, ranges: [AckRange], now: Duration, edit tra
   }
 
   while @window.slowdowns.last() is some(slowdown) and @was_mistaken(slowdown) {
+    invariant @has_only_undone_mistakes(old @window)
+
     @window.undo(edit trace)
   }
+}
+
+spec fn Sender.has_only_undone_mistakes(self, before: Window) -> Bool {
+  @window.slowdowns.is_prefix_of(before.slowdowns)
+    and every at in @window.slowdowns.size..before.slowdowns.size {
+      undone = before.slowdowns[at]
+      @has_all_arrived(undone)
+        and @window.size >= undone.size
+        and @window.threshold >= undone.threshold
+    }
 }
 
 // The packets that an acknowledgment is the first to cover.
@@ -304,6 +354,10 @@ fn Sender.take_arrivals(edit self, ranges: [AckRange]) -> Arrivals {
 // This waits for the whole flight. If a slowdown were undone while a loss could still be found in
 // it, that flight would have to cause a second one.
 fn Sender.was_mistaken(self, slowdown: Slowdown) -> Bool {
+  proved require @window.slowdowns.has(slowdown)
+
+  claim result == @has_all_arrived(slowdown)
+
   Slowdown { first_lost, flight_end, .. } = slowdown
   not @in_flight.has_between(first_lost, flight_end)
     and not @to_resend.has_between(first_lost, flight_end)
@@ -352,11 +406,9 @@ spec fn Sender.deadline(self, packet: Packet) -> Duration {
 
 // Gives up on the packets that are overdue, which queues their chunks to be sent again.
 pub fn Sender.detect_losses(edit self, now: Duration, edit trace: Trace) {
-  // However many are lost, there's one slowdown at most, and it covers all that's been sent.
-  claim identical(@window, old @window) or is_one_slowdown(old @window, @window, @next_number)
-
-  // It takes the loss of a packet that was sent since the last slowdown.
-  claim identical(@window, old @window) or @has_lost_since(old @window.flight_end)
+  // However many are lost, there's one slowdown at most, and it covers all that's been sent. It
+  // takes the loss of a packet that was sent since the last slowdown.
+  claim identical(@window, old @window) or @has_slowed_once(old @window)
 
   // A packet only leaves the flight when it's overdue, and is then queued with the true reason.
   claim every packet: Packet {
@@ -375,8 +427,7 @@ pub fn Sender.detect_losses(edit self, now: Duration, edit trace: Trace) {
   claim @round_trip == old @round_trip
 
   while @loss_time() is some(due) and due <= now {
-    invariant identical(@window, old @window) or @has_lost_since(old @window.flight_end)
-    invariant identical(@window, old @window) or is_one_slowdown(old @window, @window, @next_number)
+    invariant identical(@window, old @window) or @has_slowed_once(old @window)
     invariant @in_flight.size() == 0 or @timeouts == old @timeouts
     invariant every packet: Packet {
       if @in_flight.has(packet) { (old @in_flight).has(packet) }
@@ -394,8 +445,7 @@ pub fn Sender.detect_losses(edit self, now: Duration, edit trace: Trace) {
       prove (old self).has_timed_out(now)
       @timeouts += 1
       while @in_flight.size() > 0 {
-        invariant identical(@window, old @window)
-          or is_one_slowdown(old @window, @window, @next_number)
+        invariant identical(@window, old @window) or @has_slowed_once(old @window)
         invariant every number: Size {
           if @in_flight.has_number(number) { number >= @acked_end }
         }
@@ -433,12 +483,17 @@ spec fn Sender.has_timed_out(self, now: Duration) -> Bool {
   }
 }
 
-spec fn Sender.has_lost_since(self, number: Int) -> Bool {
-  any lost: Packet { @to_resend.has(lost) and lost.number >= number }
-}
-
-spec fn is_one_slowdown(before: Window, after: Window, next_number: Int) -> Bool {
-  after.flight_end == next_number and (after.size == max(before.size / 2, 2) or after.size == 2)
+// The slowdown answers for its flight from the first packet that hasn't been acknowledged.
+spec fn Sender.has_slowed_once(self, before: Window) -> Bool {
+  @window.flight_end == @next_number
+    and (@window.size == max(before.size / 2, 2) or @window.size == 2)
+    and @window.slowdowns.last()?.first_lost is some(first_lost)
+    and @window.has_recorded_slowdown(before, first_lost)
+    and first_lost >= before.flight_end
+    and @to_resend.has_number(first_lost)
+    and every number: Size {
+      if before.flight_end <= number < first_lost { @is_acked(number) }
+    }
 }
 
 fn Sender.lose_oldest(edit self, cause: LossCause, now: Duration, edit trace: Trace) {
@@ -450,6 +505,12 @@ fn Sender.lose_oldest(edit self, cause: LossCause, now: Duration, edit trace: Tr
         or (@in_flight.get(number) == (old @in_flight).get(number)
           and @to_resend.get(number) == (old @to_resend).get(number))
     }
+
+  claim if (old @in_flight).oldest() is some(packet) and packet.number >= old @window.flight_end {
+    @has_slowed_once(old @window)
+  } else {
+    identical(@window, old @window)
+  }
 
   claim @reordering.learned <= old @reordering.learned
 

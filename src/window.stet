@@ -23,6 +23,13 @@ pub type Window {
   // The slowdowns that may yet prove mistaken, oldest first.
   pub readonly slowdowns: List<Slowdown> = [],
 }
+  claim @slowdowns.size <= max_remembered
+  claim every slowdown in @slowdowns { slowdown.first_lost < slowdown.flight_end <= @flight_end }
+  claim every later in 0..@slowdowns.size {
+    every earlier in 0..later {
+      @slowdowns[earlier].flight_end <= @slowdowns[later].first_lost
+    }
+  }
 
 // A slowdown answers for the packets from `first_lost` up to `flight_end`. It keeps the size and
 // the threshold that the window had before it.
@@ -45,7 +52,7 @@ spec fn is_traced(before: Trace, after: Trace, from: Int, to: Int) -> Bool {
 pub fn Window.grow(edit self, delivered: Size, edit trace: Trace) {
   // Splitting an acknowledgment into many, or repeating it, can't speed up the growth.
   claim old @size <= @size <= old @size + delivered
-  claim @flight_end == old @flight_end
+  claim identical(self, Window { ..old self, size: @size, credit: @credit })
   claim if @size != old @size { is_traced(old trace, trace, old @size, @size) }
 
   if delivered == 0 or @size == max_size { return }
@@ -73,11 +80,14 @@ pub fn Window.on_loss(
   next_number: Size,
   edit trace: Trace,
 ) -> ignorable Bool {
+  proved require number < next_number
+
   claim result == (number >= old @flight_end)
   claim if number < old @flight_end {
     identical(self, old self) and trace == old trace
   } else {
     @flight_end == next_number
+      and @has_recorded_slowdown(old self, number)
       and is_traced(old trace, trace, old @size, @size)
       and @size == if cause is :timeout { 2 } else { max(old @size / 2, 2) }
   }
@@ -103,11 +113,27 @@ pub fn Window.on_loss(
   true
 }
 
+// The latest slowdown is a new one for this packet's flight. The 15 before it are still there.
+pub spec fn Window.has_recorded_slowdown(self, before: Window, first_lost: Size) -> Bool {
+  @slowdowns
+    == before.slowdowns[max(before.slowdowns.size - 15, 0)..] + [
+      Slowdown {
+        first_lost,
+        flight_end: @flight_end,
+        size: before.size,
+        threshold: before.threshold,
+      },
+    ]
+}
+
 // Goes back to the speed from before the latest slowdown.
 pub fn Window.undo(edit self, edit trace: Trace) {
   require not @slowdowns.is_empty()
 
-  claim old @slowdowns.last() is some(undone) and @size == max(old @size, undone.size)
+  claim old @slowdowns.last() is some(undone)
+    and old @slowdowns == @slowdowns + [undone]
+    and @size == max(old @size, undone.size)
+    and @threshold == max(old @threshold, undone.threshold)
   claim @flight_end == old @flight_end
   claim is_traced(old trace, trace, old @size, @size)
 
@@ -120,5 +146,9 @@ pub fn Window.undo(edit self, edit trace: Trace) {
 
 // Makes final the slowdowns up to the one that answers for this packet.
 pub fn Window.confirm_loss(edit self, number: Size) {
+  claim identical(self, Window { ..old self, slowdowns: @slowdowns })
+  claim @slowdowns == old @slowdowns.filter(slowdown => slowdown.first_lost > number)
+  claim @slowdowns.is_empty() or @slowdowns.last() == old @slowdowns.last()
+
   @slowdowns.retain(slowdown => slowdown.first_lost > number)
 }
