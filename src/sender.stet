@@ -85,6 +85,9 @@ pub type Sender {
       if (old @in_flight).has(packet) { @in_flight.has(packet) or @is_acked(packet.number) }
     }
   }
+  claim every pub method except [next_packet] {
+    @next_number == old @next_number and @window_in_use == old @window_in_use
+  }
   claim every pub method except [acknowledge] { @acks == old @acks }
   // A flight that has caused a slowdown can never be charged again.
   claim every method { @window.flight_end >= old @window.flight_end }
@@ -157,10 +160,17 @@ fn Sender.send_time(self) -> Duration? {
 // Returns a packet that has to be sent now, if there is one, and counts it as sent. Resends go
 // first.
 pub fn Sender.next_packet(edit self, now: Duration, edit trace: Trace) -> Outgoing? {
+  // Only a full window or the pace holds back a chunk that's waiting.
+  claim (result is not none)
+    == (old @in_flight.size() < old @window.size
+      and (old @next_chunk < @chunk_count or old @to_resend.size() > 0)
+      and now >= (old @pacer).next_turn(old @window))
+
   claim @window.size == old @window.size
   claim if result is some(packet) {
     @in_flight.size() == old @in_flight.size() + 1
       and @in_flight.size() <= @window.size
+      and @window_in_use == @in_flight.size()
       and @in_flight.get(packet.number)?.sent_at == now
       and packet.number == old @next_number
       and @next_number == packet.number + 1
@@ -233,7 +243,7 @@ pub fn Sender.acknowledge(edit self, ranges: [AckRange], now: Duration, edit tra
 
   claim if fails { identical(self, old self) and trace == old trace }
   claim if succeeds { @acks == old @acks + ranges }
-  claim @next_number == old @next_number and @history == old @history
+  claim @history == old @history
   claim every packet: Packet {
     @in_flight.has(packet) == ((old @in_flight).has(packet) and not @is_acked(packet.number))
   }
@@ -249,6 +259,16 @@ pub fn Sender.acknowledge(edit self, ranges: [AckRange], now: Duration, edit tra
   // Slowdowns are undone latest first, and only if every one of their packets has arrived.
   claim @has_only_undone_mistakes(old @window)
   claim @window.size >= old @window.size
+
+  // The window widens by no more than the packets that this took out of the flight, or else goes
+  // back to the size from before a slowdown that it undid.
+  claim @window.size <= old @window.size + old @in_flight.size() - @in_flight.size()
+    or @has_restored_size(old @window)
+
+  // With no undo, it grows as the packets since the latest slowdown have earned.
+  claim if @window.slowdowns.size == old @window.slowdowns.size {
+    @window.has_grown(old @window, @earned_since(old self))
+  }
 
   // A measurement comes only from an acknowledged packet whose chunk was sent exactly once.
   claim @round_trip == old @round_trip or any packet: Packet {
@@ -281,8 +301,11 @@ pub fn Sender.acknowledge(edit self, ranges: [AckRange], now: Duration, edit tra
     @window.grow(delivered.count(packet => packet.number >= @window.flight_end), edit trace)
   }
 
+  spec grown = @window
   while @window.slowdowns.last() is some(slowdown) and @was_mistaken(slowdown) {
     invariant @has_only_undone_mistakes(old @window)
+    invariant @window.size == grown.size or @has_restored_size(old @window)
+    invariant @window.slowdowns.size < old @window.slowdowns.size or identical(@window, grown)
 
     @window.undo(edit trace)
   }
@@ -296,6 +319,19 @@ spec fn Sender.has_only_undone_mistakes(self, before: Window) -> Bool {
         and @window.size >= undone.size
         and @window.threshold >= undone.threshold
     }
+}
+
+spec fn Sender.has_restored_size(self, before: Window) -> Bool {
+  any at in @window.slowdowns.size..before.slowdowns.size {
+    @window.size == before.slowdowns[at].size
+  }
+}
+
+// How many deliveries count toward growth. None do if most of the window was idle.
+spec fn Sender.earned_since(self, before: Sender) -> Int {
+  flight_end = before.window.flight_end
+  if before.window_in_use * 2 < before.window.size { return 0 }
+  before.in_flight.count_from(flight_end) - @in_flight.count_from(flight_end)
 }
 
 // The packets that an acknowledgment is the first to cover.
@@ -323,6 +359,7 @@ fn Sender.take_arrivals(edit self, ranges: [AckRange]) -> Arrivals {
   }
 
   claim is_split(old @in_flight, @in_flight, result.delivered)
+  claim @in_flight.size() + result.delivered.size == old @in_flight.size()
   claim if result.newest is some(newest) {
     result.delivered.has(newest) and covers(ranges, newest.number)
   }

@@ -52,6 +52,7 @@ spec fn is_traced(before: Trace, after: Trace, from: Int, to: Int) -> Bool {
 pub fn Window.grow(edit self, delivered: Size, edit trace: Trace) {
   // Splitting an acknowledgment into many, or repeating it, can't speed up the growth.
   claim old @size <= @size <= old @size + delivered
+  claim @has_grown(old self, delivered)
   claim identical(self, Window { ..old self, size: @size, credit: @credit })
   claim if @size != old @size { is_traced(old trace, trace, old @size, @size) }
 
@@ -68,6 +69,19 @@ pub fn Window.grow(edit self, delivered: Size, edit trace: Trace) {
     @credit -= @size
     @size += 1
     trace.push(:window(from, @size, :probe))
+  }
+}
+
+// Each delivery adds one in slow start. After that, it takes a whole window of them to add one.
+pub spec fn Window.has_grown(self, before: Window, delivered: Int) -> Bool {
+  if delivered == 0 or before.size == 16_384 {
+    @size == before.size and @credit == before.credit
+  } else if before.size < before.threshold {
+    @size == min(before.size + delivered, before.threshold) and @credit == before.credit
+  } else if before.credit + delivered >= before.size {
+    @size == before.size + 1 and @credit == before.credit + delivered - before.size
+  } else {
+    @size == before.size and @credit == before.credit + delivered
   }
 }
 
