@@ -14,7 +14,7 @@ const min_time_between_changes = 20ms
 
 pub type Pacer {
   // The round-trip time that sets the pace.
-  round_trip: Duration,
+  pub readonly round_trip: Duration,
   changed_at: Duration = -forever,
   // The turn that the latest packet used, which is before it was sent if it was catching up.
   last_turn: Duration = -forever,
@@ -37,6 +37,8 @@ pub fn Pacer.use_turn(edit self, window: Window, now: Duration) {
 
 // The pace follows the estimate in steps of over an eighth, so that the trace can show every one.
 pub fn Pacer.follow(edit self, smoothed: Duration, now: Duration, edit trace: Trace) {
+  claim identical(self, old self) or @round_trip == smoothed
+
   if now < @changed_at + min_time_between_changes { return }
   if (smoothed - @round_trip).abs() <= @round_trip / 8 { return }
   trace.push(:pace(@round_trip, smoothed))

@@ -19,8 +19,21 @@ pub type RoundTrip {
 
 pub fn RoundTrip.new() -> RoundTrip { RoundTrip {} }
 
+// This is `before` with just one more sample taken into account.
+pub spec fn RoundTrip.has_measured(self, before: RoundTrip, sample: Duration) -> Bool {
+  error = sample - before.smoothed
+  @has_sample
+    and @latest == sample
+    and if before.has_sample {
+      @smoothed == before.smoothed + error / 8
+        and @variation == before.variation + (max(error, -error) - before.variation) / 4
+    } else {
+      @smoothed == sample and @variation == sample / 2
+    }
+}
+
 pub fn RoundTrip.measure(edit self, sample: Duration) {
-  claim @has_sample and @latest == sample
+  claim @has_measured(old self, sample)
 
   if @has_sample {
     @variation += ((@smoothed - sample).abs() - @variation) / 4

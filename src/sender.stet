@@ -55,7 +55,7 @@ pub type Sender {
   claim every chunk in @history { chunk < @next_chunk }
   claim every packet: Packet {
     if @in_flight.has(packet) {
-      is_in(@history, packet) and (packet.is_resend or was_sent_once(@history, packet))
+      is_in(@history, packet) and packet.is_resend != was_sent_once(@history, packet)
     }
   }
   claim every lost: Packet {
@@ -87,6 +87,9 @@ pub type Sender {
   }
   claim every pub method except [next_packet] {
     @next_number == old @next_number and @window_in_use == old @window_in_use
+  }
+  claim every pub method except [acknowledge] {
+    @round_trip == old @round_trip and @pacer.round_trip == old @pacer.round_trip
   }
   claim every pub method except [acknowledge] { @acks == old @acks }
   // A flight that has caused a slowdown can never be charged again.
@@ -188,8 +191,6 @@ pub fn Sender.next_packet(edit self, now: Duration, edit trace: Trace) -> Outgoi
       and @history.get(replaces) == packet.chunk
   }
 
-  claim @round_trip == old @round_trip
-
   // Slowdowns only become final here if the memory of resent packets is full.
   claim @window.slowdowns == old @window.slowdowns or old @replaced.size() >= 16_384
 
@@ -270,12 +271,18 @@ pub fn Sender.acknowledge(edit self, ranges: [AckRange], now: Duration, edit tra
     @window.has_grown(old @window, @earned_since(old self))
   }
 
-  // A measurement comes only from an acknowledged packet whose chunk was sent exactly once.
-  claim @round_trip == old @round_trip or any packet: Packet {
-    (old @in_flight).has(packet)
-      and covers(ranges, packet.number)
-      and was_sent_once(@history, packet)
-      and @round_trip.latest == now - packet.sent_at
+  // The estimates and the pace only move by the time of one acknowledged packet, whose chunk was
+  // sent exactly once.
+  claim (@round_trip == old @round_trip and @pacer == old @pacer and @timeouts == old @timeouts)
+    or any packet: Packet {
+      @is_measurable(packet, old self) and @has_measured(packet, old self, now)
+    }
+
+  // Such a packet does give a measurement, unless another has overtaken it.
+  claim every packet: Packet {
+    if @is_measurable(packet, old self) and not @is_overtaken(packet) {
+      @has_measured(packet, old self, now)
+    }
   }
 
   if ranges.any(range => range.last >= @next_number) { fail :never_sent }
@@ -309,6 +316,16 @@ pub fn Sender.acknowledge(edit self, ranges: [AckRange], now: Duration, edit tra
 
     @window.undo(edit trace)
   }
+}
+
+spec fn Sender.is_measurable(self, packet: Packet, before: Sender) -> Bool {
+  before.in_flight.has(packet) and @is_acked(packet.number) and was_sent_once(@history, packet)
+}
+
+spec fn Sender.has_measured(self, packet: Packet, before: Sender, now: Duration) -> Bool {
+  @round_trip.has_measured(before.round_trip, now - packet.sent_at)
+    and (@pacer == before.pacer or @pacer.round_trip == @round_trip.smoothed)
+    and @timeouts == 0
 }
 
 spec fn Sender.has_only_undone_mistakes(self, before: Window) -> Bool {
@@ -460,8 +477,6 @@ pub fn Sender.detect_losses(edit self, now: Duration, edit trace: Trace) {
   claim every packet: Packet {
     if @in_flight.has(packet) { (old @in_flight).has(packet) }
   }
-
-  claim @round_trip == old @round_trip
 
   while @loss_time() is some(due) and due <= now {
     invariant identical(@window, old @window) or @has_slowed_once(old @window)
