@@ -6,7 +6,7 @@ import ./packets { Packet, Packets, covers, covers_either, is_split }
 import ./receipts { Receipts }
 import ./reordering { Reordering }
 import ./round_trip { RoundTrip }
-import ./trace { Loss, LossCause, Trace }
+import ./trace { Event, Loss, LossCause, Speed, Trace, explains }
 import ./window { Slowdown, Window }
 
 // A download ends if no new packet is acknowledged for this long.
@@ -121,6 +121,10 @@ spec fn Sender.owes_undo(self) -> Bool {
   @window.slowdowns.last() is some(latest) and @has_all_arrived(latest)
 }
 
+spec fn Sender.speed(self) -> Speed {
+  Speed { window: @window.size, round_trip: @pacer.round_trip }
+}
+
 spec fn is_in(history: [Size], packet: Packet) -> Bool {
   packet.number < history.size and history[packet.number] == packet.chunk
 }
@@ -183,12 +187,14 @@ pub fn Sender.next_packet(edit self, now: Duration, edit trace: Trace) -> Outgoi
 
   claim if result is some(packet) { @history == old @history + [packet.chunk] }
 
-  // A chunk never goes out again without a line in the trace.
+  // A chunk never goes out again without a line in the trace, which says why.
   claim if result is some(packet) and (old @history).has(packet.chunk) {
-    trace.last() is some(:resend(traced_number, traced_chunk, replaces, _))
-      and traced_number == packet.number
-      and traced_chunk == packet.chunk
-      and @history.get(replaces) == packet.chunk
+    (old @to_resend).oldest() is some(lost)
+      and lost.chunk == packet.chunk
+      and lost.loss is some(loss)
+      and trace == old trace + [:resend(packet.number, packet.chunk, lost.number, loss)]
+  } else {
+    trace == old trace
   }
 
   // Slowdowns only become final here if the memory of resent packets is full.
@@ -285,6 +291,10 @@ pub fn Sender.acknowledge(edit self, ranges: [AckRange], now: Duration, edit tra
     }
   }
 
+  // The trace gives every change of speed, and names each slowdown that's undone.
+  claim explains(old trace, trace, (old self).speed(), @speed())
+  claim @has_traced_undos(old @window, trace)
+
   if ranges.any(range => range.last >= @next_number) { fail :never_sent }
   if not ranges.all(range => @receipts.confirms(range)) { fail :wrong_receipt }
 
@@ -293,7 +303,12 @@ pub fn Sender.acknowledge(edit self, ranges: [AckRange], now: Duration, edit tra
   if delivered.is_empty() and late.is_empty() { return }
 
   @progress_at = now
-  for packet in late { trace.push(:late(packet.number, now - packet.sent_at)) }
+  for packet in late {
+    invariant explains(old trace, trace, @speed(), @speed())
+
+    trace.push(:late(packet.number, now - packet.sent_at))
+  }
+
   @learn_reordering(late + delivered, acked_end_before, now, edit trace)
 
   // A packet that another has overtaken took longer than the path's round trip.
@@ -303,6 +318,8 @@ pub fn Sender.acknowledge(edit self, ranges: [AckRange], now: Duration, edit tra
     @timeouts = 0
   }
 
+  prove explains(old trace, trace, (old self).speed(), @speed())
+
   // If most of the window is idle, a delivery doesn't show that the path has room for more.
   if @window_in_use * 2 >= @window.size {
     @window.grow(delivered.count(packet => packet.number >= @window.flight_end), edit trace)
@@ -311,6 +328,8 @@ pub fn Sender.acknowledge(edit self, ranges: [AckRange], now: Duration, edit tra
   spec grown = @window
   while @window.slowdowns.last() is some(slowdown) and @was_mistaken(slowdown) {
     invariant @has_only_undone_mistakes(old @window)
+    invariant @has_traced_undos(old @window, trace)
+    invariant explains(old trace, trace, (old self).speed(), @speed())
     invariant @window.size == grown.size or @has_restored_size(old @window)
     invariant @window.slowdowns.size < old @window.slowdowns.size or identical(@window, grown)
 
@@ -336,6 +355,14 @@ spec fn Sender.has_only_undone_mistakes(self, before: Window) -> Bool {
         and @window.size >= undone.size
         and @window.threshold >= undone.threshold
     }
+}
+
+// The trace ends with a line for each, in the order that they were undone.
+spec fn Sender.has_traced_undos(self, before: Window, trace: [Event]) -> Bool {
+  every at in @window.slowdowns.size..before.slowdowns.size {
+    trace.get(trace.size - 1 - (at - @window.slowdowns.size)) is some(:window(_, _, :undo(packet)))
+      and packet == before.slowdowns[at].first_lost
+  }
 }
 
 spec fn Sender.has_restored_size(self, before: Window) -> Bool {
@@ -426,7 +453,13 @@ fn Sender.learn_reordering(
   now: Duration,
   edit trace: Trace,
 ) {
+  claim identical(self, Sender { ..old self, reordering: @reordering })
+  claim explains(old trace, trace, @speed(), @speed())
+
   for packet in arrived {
+    invariant identical(self, Sender { ..old self, reordering: @reordering })
+    invariant explains(old trace, trace, @speed(), @speed())
+
     if packet.number < acked_end and not packet.is_resend {
       lateness = now - packet.sent_at - @round_trip.expected()
       @reordering.observe(packet.number, lateness, @round_trip.smoothed, edit trace)
@@ -462,7 +495,7 @@ spec fn Sender.deadline(self, packet: Packet) -> Duration {
 pub fn Sender.detect_losses(edit self, now: Duration, edit trace: Trace) {
   // However many are lost, there's one slowdown at most, and it covers all that's been sent. It
   // takes the loss of a packet that was sent since the last slowdown.
-  claim identical(@window, old @window) or @has_slowed_once(old @window)
+  claim identical(@window, old @window) or @has_slowed_once(old @window, old trace, trace)
 
   // A packet only leaves the flight when it's overdue, and is then queued with the true reason.
   claim every packet: Packet {
@@ -478,8 +511,12 @@ pub fn Sender.detect_losses(edit self, now: Duration, edit trace: Trace) {
     if @in_flight.has(packet) { (old @in_flight).has(packet) }
   }
 
+  claim explains(old trace, trace, (old self).speed(), @speed())
+
   while @loss_time() is some(due) and due <= now {
-    invariant identical(@window, old @window) or @has_slowed_once(old @window)
+    invariant explains(old trace, trace, (old self).speed(), @speed())
+    invariant (identical(@window, old @window) and trace == old trace)
+      or @has_slowed_once(old @window, old trace, trace)
     invariant @in_flight.size() == 0 or @timeouts == old @timeouts
     invariant every packet: Packet {
       if @in_flight.has(packet) { (old @in_flight).has(packet) }
@@ -497,7 +534,9 @@ pub fn Sender.detect_losses(edit self, now: Duration, edit trace: Trace) {
       prove (old self).has_timed_out(now)
       @timeouts += 1
       while @in_flight.size() > 0 {
-        invariant identical(@window, old @window) or @has_slowed_once(old @window)
+        invariant explains(old trace, trace, (old self).speed(), @speed())
+        invariant (identical(@window, old @window) and trace == old trace)
+          or @has_slowed_once(old @window, old trace, trace)
         invariant every number: Size {
           if @in_flight.has_number(number) { number >= @acked_end }
         }
@@ -535,14 +574,22 @@ spec fn Sender.has_timed_out(self, now: Duration) -> Bool {
   }
 }
 
-// The slowdown answers for its flight from the first packet that hasn't been acknowledged.
-spec fn Sender.has_slowed_once(self, before: Window) -> Bool {
+// The slowdown answers for its flight from the first packet that hasn't been acknowledged, and the
+// trace names that packet.
+spec fn Sender.has_slowed_once(
+  self,
+  before: Window,
+  trace_before: [Event],
+  trace: [Event],
+) -> Bool {
   @window.flight_end == @next_number
     and (@window.size == max(before.size / 2, 2) or @window.size == 2)
     and @window.slowdowns.last()?.first_lost is some(first_lost)
     and @window.has_recorded_slowdown(before, first_lost)
     and first_lost >= before.flight_end
-    and @to_resend.has_number(first_lost)
+    and @to_resend.get(first_lost)?.loss is some(loss)
+    and trace.get(trace_before.size)
+      == :window(before.size, @window.size, :loss(first_lost, loss.cause))
     and every number: Size {
       if before.flight_end <= number < first_lost { @is_acked(number) }
     }
@@ -559,12 +606,13 @@ fn Sender.lose_oldest(edit self, cause: LossCause, now: Duration, edit trace: Tr
     }
 
   claim if (old @in_flight).oldest() is some(packet) and packet.number >= old @window.flight_end {
-    @has_slowed_once(old @window)
+    @has_slowed_once(old @window, old trace, trace)
   } else {
-    identical(@window, old @window)
+    identical(@window, old @window) and trace == old trace
   }
 
   claim @reordering.learned <= old @reordering.learned
+  claim explains(old trace, trace, (old self).speed(), @speed())
 
   packet = @in_flight.take_oldest() else panic("a packet is in flight")
   @to_resend.add(Packet { ..packet, loss: Loss { cause, waited: now - packet.sent_at } })

@@ -26,6 +26,30 @@ pub type Event =
 // Events are added at the end, in the order that they happen.
 pub type Trace = List<Event>
 
+// A window's worth of packets is spread over the round trip.
+pub spec data Speed { window: Int, round_trip: Duration }
+
+// `after` is `before` with events added, and they lead from one speed to the other. Each change
+// starts where the last one left off.
+pub spec fn explains(before: [Event], after: [Event], from: Speed, to: Speed) -> Bool {
+  claim if result { before.is_prefix_of(after) }
+
+  if after.size <= before.size { return after == before and from == to }
+  earlier = after[..after.size - 1]
+  match after[after.size - 1] {
+    :window(was, now, _) =>
+      to.window == now and explains(before, earlier, from, Speed { ..to, window: was })
+    :pace(was, now) =>
+      to.round_trip == now and explains(before, earlier, from, Speed { ..to, round_trip: was })
+    :resend(_, _, _, _) | :late(_, _) | :reordering(_, _, _) => explains(before, earlier, from, to)
+  }
+}
+
+pub proof fn explanations_join(a: [Event], b: [Event], c: [Event], x: Speed, y: Speed, z: Speed) {
+  about explains(a, b, x, y), explains(b, c, y, z)
+  claim if explains(a, b, x, y) and explains(b, c, y, z) { explains(a, c, x, z) }
+}
+
 pub fn describe(event: Event) -> LogLine {
   match event {
     :window(from, to, reason) => match reason {

@@ -39,22 +39,25 @@ pub fn Window.new() -> Window { Window {} }
 
 pub fn Window.is_in_slow_start(self) -> Bool { @size < @threshold }
 
-// The trace gained one event, which gives these sizes.
-spec fn is_traced(before: Trace, after: Trace, from: Int, to: Int) -> Bool {
-  after.size == before.size + 1
-    and before.is_prefix_of(after)
-    and after[before.size] is :window(traced_from, traced_to, _)
-    and traced_from == from
-    and traced_to == to
-}
-
 // `delivered` counts the newly acknowledged packets that were sent since the latest slowdown.
 pub fn Window.grow(edit self, delivered: Size, edit trace: Trace) {
   // Splitting an acknowledgment into many, or repeating it, can't speed up the growth.
   claim old @size <= @size <= old @size + delivered
   claim @has_grown(old self, delivered)
   claim identical(self, Window { ..old self, size: @size, credit: @credit })
-  claim if @size != old @size { is_traced(old trace, trace, old @size, @size) }
+  claim trace
+    == old trace
+      + if @size == old @size {
+        []
+      } else {
+        [
+          :window(
+            old @size,
+            @size,
+            if old @is_in_slow_start() { :slow_start(delivered) } else { :probe },
+          ),
+        ]
+      }
 
   if delivered == 0 or @size == max_size { return }
   from = @size
@@ -102,7 +105,7 @@ pub fn Window.on_loss(
   } else {
     @flight_end == next_number
       and @has_recorded_slowdown(old self, number)
-      and is_traced(old trace, trace, old @size, @size)
+      and trace == old trace + [:window(old @size, @size, :loss(number, cause))]
       and @size == if cause is :timeout { 2 } else { max(old @size / 2, 2) }
   }
 
@@ -148,8 +151,8 @@ pub fn Window.undo(edit self, edit trace: Trace) {
     and old @slowdowns == @slowdowns + [undone]
     and @size == max(old @size, undone.size)
     and @threshold == max(old @threshold, undone.threshold)
+    and trace == old trace + [:window(old @size, @size, :undo(undone.first_lost))]
   claim @flight_end == old @flight_end
-  claim is_traced(old trace, trace, old @size, @size)
 
   slowdown = @slowdowns.pop() else panic("there's a slowdown")
   from = @size
