@@ -52,7 +52,13 @@ pub type Sender {
   forgotten_end: ProofOnly<Size> = proof_only(0),
 }
   claim @history.size == @next_number and @window.flight_end <= @next_number
-  claim every chunk in @history { chunk < @next_chunk }
+  claim @next_chunk <= @chunk_count and every chunk in @history { chunk < @next_chunk }
+  // No chunk is skipped: each has a packet that has arrived, or that would be resent if it didn't.
+  claim every chunk in 0..@next_chunk {
+    any number in 0..@history.size {
+      @history[number] == chunk and (@is_acked(number) or number >= @resent_end)
+    }
+  }
   claim every packet: Packet {
     if @in_flight.has(packet) {
       is_in(@history, packet) and packet.is_resend != was_sent_once(@history, packet)
@@ -86,11 +92,12 @@ pub type Sender {
     }
   }
   claim every pub method except [next_packet] {
-    @next_number == old @next_number and @window_in_use == old @window_in_use
+    @history == old @history and @window_in_use == old @window_in_use
   }
   claim every pub method except [acknowledge] {
     @round_trip == old @round_trip and @pacer.round_trip == old @pacer.round_trip
   }
+  claim every pub method { @chunk_count == old @chunk_count }
   claim every pub method except [acknowledge] { @acks == old @acks }
   // A flight that has caused a slowdown can never be charged again.
   claim every method { @window.flight_end >= old @window.flight_end }
@@ -140,12 +147,28 @@ pub data Outgoing { number: Size, chunk: Size, receipt: u64 }
 pub type FalseAck = never_sent | wrong_receipt
 
 pub fn Sender.new(chunk_count: Size, receipts: Receipts) -> Sender {
-  claim result.next_number == 0 and result.window.size == 10 and not result.owes_undo()
+  claim result.chunk_count == chunk_count and result.next_number == 0
+  claim result.window.size == 10 and not result.owes_undo()
 
   Sender { chunk_count, receipts }
 }
 
-pub fn Sender.is_finished(self) -> Bool { not @has_chunk_to_send() and @in_flight.size() == 0 }
+pub fn Sender.is_finished(self) -> Bool {
+  claim if result {
+    every chunk in 0..@chunk_count {
+      any number in 0..@history.size { @history[number] == chunk and @is_acked(number) }
+    }
+  }
+
+  // It doesn't wait for anything more than the packets that haven't been replaced.
+  claim if not result {
+    @next_chunk < @chunk_count or any number: Size {
+      @resent_end <= number < @next_number and not @is_acked(number)
+    }
+  }
+
+  not @has_chunk_to_send() and @in_flight.size() == 0
+}
 
 fn Sender.has_chunk_to_send(self) -> Bool { @next_chunk < @chunk_count or @to_resend.size() > 0 }
 
@@ -250,7 +273,6 @@ pub fn Sender.acknowledge(edit self, ranges: [AckRange], now: Duration, edit tra
 
   claim if fails { identical(self, old self) and trace == old trace }
   claim if succeeds { @acks == old @acks + ranges }
-  claim @history == old @history
   claim every packet: Packet {
     @in_flight.has(packet) == ((old @in_flight).has(packet) and not @is_acked(packet.number))
   }
@@ -300,6 +322,14 @@ pub fn Sender.acknowledge(edit self, ranges: [AckRange], now: Duration, edit tra
 
   acked_end_before = @acked_end
   Arrivals { delivered, late, newest } = @take_arrivals(ranges)
+
+  // The proof is much slower without this.
+  prove every packet: Packet {
+    if @is_measurable(packet, old self) and not @is_overtaken(packet) {
+      newest == packet and packet.number >= acked_end_before and not packet.is_resend
+    }
+  }
+
   if delivered.is_empty() and late.is_empty() { return }
 
   @progress_at = now
