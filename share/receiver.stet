@@ -31,6 +31,7 @@ pub type Receiver {
   // What has been kept is never dropped.
   claim every packet in @kept { packet.chunk < @next_chunk or @ahead.has(packet.chunk) }
   claim every range in @ranges { is_all_kept(range, @kept) }
+  claim every range in @ranges { has_true_receipt(range, @kept) }
   claim @ranges.size <= wire.max_ack_ranges
 
 spec fn is_of_download(packet: Data, run: u64, file_size: Size) -> Bool {
@@ -49,6 +50,46 @@ spec fn is_all_kept(range: AckRange, kept: [Data]) -> Bool {
   every number in range.first..=range.last {
     any packet in kept { packet.number == number }
   }
+}
+
+// Whatever marks the server made the packets' receipts from (src/receipts.stet), this is the
+// receipt that it expects for the range.
+spec fn has_true_receipt(range: AckRange, kept: [Data]) -> Bool {
+  every marks: List<u64> {
+    if every packet in kept {
+      packet.receipt == receipt_for(marks, packet.number, packet.number)
+    } {
+      range.receipt == receipt_for(marks, range.first, range.last)
+    }
+  }
+}
+
+spec fn receipt_for(marks: [u64], first: Int, last: Int) -> u64 {
+  (marks.get(first) else 0) ^ (marks.get(last + 1) else 0)
+}
+
+proof fn receipts_join(a: AckRange, b: AckRange) {
+  require a.last + 1 == b.first or b.last + 1 == a.first
+
+  claim every marks: List<u64> {
+    receipt_for(marks, a.first, a.last) ^ receipt_for(marks, b.first, b.last)
+      == receipt_for(marks, min(a.first, b.first), max(a.last, b.last))
+  } by {
+    middle_cancels(
+      marks.get(a.first) else 0,
+      marks.get(b.first) else 0,
+      marks.get(b.last + 1) else 0,
+    )
+    middle_cancels(
+      marks.get(b.first) else 0,
+      marks.get(a.first) else 0,
+      marks.get(a.last + 1) else 0,
+    )
+  }
+}
+
+proof fn middle_cancels(a: u64, b: u64, c: u64) {
+  claim (a ^ b) ^ (b ^ c) == a ^ c and (b ^ c) ^ (a ^ b) == a ^ c
 }
 
 // `first` still has to be passed to `accept`.
@@ -102,9 +143,11 @@ fn Receiver.record(edit self, number: Size, receipt: u64) {
 
   while @ranges.find_where(held => touches(held, range)) is some(at) {
     invariant range.first <= number <= range.last and is_all_kept(range, @kept)
-    invariant every held in @ranges { is_all_kept(held, @kept) }
+    invariant has_true_receipt(range, @kept)
+    invariant every held in @ranges { is_all_kept(held, @kept) and has_true_receipt(held, @kept) }
 
     held = @ranges.remove(at)
+    proof receipts_join(held, range)
     range = AckRange {
       first: min(held.first, range.first),
       last: max(held.last, range.last),
@@ -133,7 +176,8 @@ pub fn Receiver.take_next(edit self) -> List<u8>? {
 // Returns none until a packet has been accepted.
 pub fn Receiver.ack(self) -> AckRanges? {
   claim if result is some(ranges) {
-    ranges == @ranges and every range in ranges { is_all_kept(range, @kept) }
+    ranges == @ranges
+      and every range in ranges { is_all_kept(range, @kept) and has_true_receipt(range, @kept) }
   } else {
     @ranges.is_empty()
   }

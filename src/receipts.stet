@@ -11,9 +11,15 @@ pub type Receipts { hash: KeyedHash }
 
 pub fn Receipts.new() -> Receipts { Receipts { hash: KeyedHash.new() } }
 
-pub fn Receipts.for_packet(self, number: Size) -> u64 { @for_range(number, number) }
+pub fn Receipts.for_packet(self, number: Size) -> u64 {
+  claim result == @mark(u64(number)) ^ @mark(u64(number) + 1)
+
+  @for_range(number, number)
+}
 
 pub fn Receipts.confirms(self, range: AckRange) -> Bool {
+  claim result == (range.receipt == @mark(u64(range.first)) ^ @mark(u64(range.last) + 1))
+
   range.receipt == @for_range(range.first, range.last)
 }
 

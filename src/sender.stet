@@ -97,7 +97,9 @@ pub type Sender {
   claim every pub method except [acknowledge] {
     @round_trip == old @round_trip and @pacer.round_trip == old @pacer.round_trip
   }
-  claim every pub method { @chunk_count == old @chunk_count }
+  claim every pub method {
+    @chunk_count == old @chunk_count and identical(@receipts, old @receipts)
+  }
   claim every pub method except [acknowledge] { @acks == old @acks }
   // A flight that has caused a slowdown can never be charged again.
   claim every method { @window.flight_end >= old @window.flight_end }
@@ -203,6 +205,7 @@ pub fn Sender.next_packet(edit self, now: Duration, edit trace: Trace) -> Outgoi
       and @window_in_use == @in_flight.size()
       and @in_flight.get(packet.number)?.sent_at == now
       and packet.number == old @next_number
+      and packet.receipt == @receipts.for_packet(packet.number)
       and @next_number == packet.number + 1
   } else {
     identical(self, old self)
