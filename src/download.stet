@@ -59,6 +59,14 @@ pub fn refuse(socket: net.Socket, key: DownloadKey, refusal: Refusal) {
 fn Download.now(self) -> Duration { Clock.monotonic() - @started }
 
 fn Download.send_file(edit self, arrival: tasks.Notify) -> Ending fails Refusal {
+  // Only what the sender has just released goes out, and only once its events have been logged.
+  claim before Download.transmit(download, batch) {
+    download.events.is_empty() and last Download.next_batch returned released and batch == released
+  }
+
+  claim if succeeds { @events.is_empty() }
+  claim if succeeds and result is :delivered { last Sender.is_finished returned true }
+
   key = @key
   while not tasks.is_canceled() {
     mail = Inboxes.collect(key) else panic("a download has an inbox while it holds its slot")
@@ -93,8 +101,18 @@ fn Download.acknowledge(edit self, ranges: [wire.AckRange], now: Duration) {
 }
 
 fn Download.next_batch(edit self, now: Duration) -> List<Outgoing> {
+  claim @sender.next_number == old @sender.next_number + result.size
+  claim every index, packet in result { packet.number == old @sender.next_number + index }
+  claim result.is_empty() or @sender.in_flight.size() <= @sender.window.size
+  claim (old @events).is_prefix_of(@events)
+
   var batch = List<Outgoing>()
   while batch.size < max_batch and @sender.next_packet(now, edit @events) is some(packet) {
+    invariant @sender.next_number == old @sender.next_number + batch.size
+    invariant every index, sent in batch { sent.number == old @sender.next_number + index }
+    invariant batch.is_empty() or @sender.in_flight.size() <= @sender.window.size
+    invariant (old @events).is_prefix_of(@events)
+
     batch.push(packet)
   }
 
@@ -103,6 +121,9 @@ fn Download.next_batch(edit self, now: Duration) -> List<Outgoing> {
 
 // A packet that the system wouldn't take is as good as lost, and the Sender finds that out.
 fn Download.transmit(self, batch: [Outgoing]) -> Udp.reply_all fails Refusal {
+  claim Udp.reply_all.calls.size <= 1
+  claim before Udp.reply_all(_, peer, _, sizes) { peer == @key.peer and sizes.size == batch.size }
+
   var datagrams = List<u8>(), sizes = List<Int>()
   for index, bytes in take @file.read_chunks(batch.map(packet => packet.chunk)) {
     Outgoing { number, chunk, receipt } = batch[index]
@@ -116,6 +137,9 @@ fn Download.transmit(self, batch: [Outgoing]) -> Udp.reply_all fails Refusal {
 }
 
 fn Download.log_events(edit self) {
+  claim Download.log.calls.size == old @events.size and @events.is_empty()
+  claim every event in old @events { trace.describe(event) called }
+
   for event in @events { @log(trace.describe(event)) }
   @events.clear()
 }

@@ -5,7 +5,15 @@ import io
 import net
 import serving
 import tasks
+import ./download
+import ./served_file
 import ./server
+
+// A file's bytes have one way out, which only takes what a Sender has released.
+claim never uses served_file.ServedFile.read_chunks except [download.Download.transmit]
+
+// No other function opens a file.
+claim never uses files except [served_file.open, served_file.ServedFile.read_chunks, io.stat]
 
 // Serves files over UDP, as fast as each caller's path allows.
 data Options is cli.Cli {

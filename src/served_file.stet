@@ -6,6 +6,9 @@ import /share/wire { Refusal }
 pub type ServedFile { file: io.File, pub readonly size: Size, when_opened: io.Stat }
 
 pub fn open(root: Path, name: [u8]) -> ServedFile fails Refusal {
+  // `inside` marks the path, so that not even a link can lead out of the folder.
+  claim before io.open(path) { root.inside(system.decode_file_name(name)) == path }
+
   path = root.inside(system.decode_file_name(name)) else fail :bad_name
   open_path(path) catch e { fail refusal_for(e) }
 }
@@ -21,6 +24,8 @@ fn open_path(path: Path) -> ServedFile fails io.Error {
 // Returns these chunks as they were when the file was opened, so that a caller never gets a mix of
 // two versions.
 pub fn ServedFile.read_chunks(self, chunks: [Size]) -> List<List<u8>> fails Refusal {
+  claim if succeeds { result.size == chunks.size }
+
   {
     contents = chunks.map(chunk => @read_chunk(chunk))
 

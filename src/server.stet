@@ -59,6 +59,12 @@ fn Server.handle(self, peer: net.Peer, datagram: [u8]) -> Admitted? {
 }
 
 fn Server.admit(self, key: DownloadKey, cookie: u64) -> Slot? {
+  // Nothing starts until the caller has shown that it can receive at its address.
+  claim if result is not none {
+    key.peer.endpoint() is some(caller)
+      and Cookies.accepts(cookie: cookie, caller: caller, id: key.id) returned true
+  }
+
   caller = try key.peer.endpoint()
   now = Clock.monotonic()
   if not @cookies.accepts(cookie, caller, key.id, now) {

@@ -55,6 +55,8 @@ pub fn Client.request(self, name: [u8]) -> Data fails Problem {
 
 // Passes the file's bytes to `add`, in order.
 pub fn Client.receive_file<E>(self, first: Data, add: fn([u8]) fails E) fails Problem | E {
+  claim if succeeds { last Receiver.is_complete returned true }
+
   var download = Receiver.new(first), packet = copy first, unacknowledged = 0
   loop {
     download.accept(packet)
