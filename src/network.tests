@@ -5,7 +5,7 @@ import /share/receiver { Receiver }
 import /share/wire { AckRanges, Data }
 import ./receipts { Receipts }
 import ./sender { Outgoing, Sender }
-import ./trace { Event, Trace }
+import ./trace { Event, Loss, Trace }
 
 pub data Path {
   per_packet: Duration = 1ms,  // how long the bottleneck takes to send one
@@ -32,6 +32,42 @@ pub data Flow {
   traced_window: Int = 10,
   flight_ends: Map<Int, Int> = Map(),  // for the packet that caused each slowdown
   last_flight_end: Int = 0,
+  ledger: Ledger = Ledger {},
+}
+
+// What's in flight, worked out from the packets, the acknowledgments and the trace. It never asks
+// the sender.
+data Ledger {
+  unacked: Map<Int, Duration> = Map(),  // when each was sent
+  unreplaced: Set<Int> = Set(),         // the unacknowledged packets that haven't been resent
+  acked_end: Int = 0,
+  progress: List<Duration> = [],  // each time that a packet was first acknowledged
+}
+
+// Returns how many packets are acknowledged for the first time.
+fn Ledger.acknowledge(edit self, ranges: AckRanges, now: Duration) -> Int {
+  covered =
+    @unacked.keys().filter(number => { ranges.any(range => range.first <= number <= range.last) })
+
+  for number in covered {
+    @unacked.swap_remove(number)
+    @unreplaced.swap_remove(number)
+    @acked_end = max(@acked_end, number + 1)
+  }
+
+  if not covered.is_empty() { @progress.push(now) }
+  covered.size
+}
+
+// Takes a packet off the books, if the reason that the trace gives is true.
+fn Ledger.replace(edit self, number: Int, loss: Loss, now: Duration) {
+  expect @unreplaced.swap_remove(number)
+  lost_at = (@unacked.get(number) else panic("it's unacknowledged")) + loss.waited
+  expect lost_at <= now
+  match loss.cause {
+    :overtaken => expect number < @acked_end and loss.waited >= 1ms
+    :timeout => expect not @progress.any(time => lost_at - 200ms < time < lost_at)
+  }
 }
 
 type Payload = packet(Data) | ack(AckRanges)
@@ -133,8 +169,18 @@ fn Flow.receive(edit self, packet: Data) -> AckRanges {
 
 fn Flow.acknowledge(edit self, ranges: AckRanges, now: Duration) {
   var events = Trace()
+  window_before = @traced_window
+  newly_acked = @ledger.acknowledge(ranges, now)
   expect @sender.acknowledge(ranges, now, edit events) succeeds
   @audit(events)
+  if not events.any(event => event is :window(_, _, :undo(_))) {
+    expect @traced_window <= window_before + newly_acked
+  }
+
+  // The latest slowdown only stands while one of its packets is missing.
+  if @flight_ends.keys().max() is some(first) and @flight_ends.get(first) is some(end) {
+    expect @ledger.unacked.any((number, _) => first <= number < end)
+  }
 }
 
 fn Flow.step(edit self, now: Duration) -> List<Outgoing> {
@@ -144,11 +190,18 @@ fn Flow.step(edit self, now: Duration) -> List<Outgoing> {
   @audit(replace(edit events, []))
   while @sender.next_packet(now, edit events) is some(packet) {
     expect packet.number == @chunks.size and @sender.in_flight.size() <= @traced_window
+    @ledger.unacked[packet.number] = now
+    @ledger.unreplaced.add(packet.number)
     if @sent_chunks.add(packet.chunk) {
-      expect events.is_empty()
+      // Resends go first, so by now the trace has named every packet that was given up on.
+      expect events.is_empty() and @ledger.unreplaced.size <= @traced_window
     } else {
-      [:resend(number, chunk, replaces, _)] = events else panic("a resend wasn't traced")
+      [:resend(number, chunk, replaces, loss)] = events else panic("a resend wasn't traced")
       expect number == packet.number and chunk == packet.chunk and @chunks[replaces] == chunk
+      @ledger.replace(replaces, loss, now)
+
+      // Others may be waiting to be resent, but none that was sent since the latest slowdown.
+      expect @ledger.unreplaced.count(sent => sent >= @last_flight_end) <= @traced_window
     }
 
     @chunks.push(packet.chunk)
