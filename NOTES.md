@@ -28,7 +28,8 @@ SPEC.md is a short brief, so these were decided here.
 - A timeout is at least 200 ms more than the round trip. It doubles, up to 8 s, until new data gives
   a measurement.
 - A false acknowledgment is ignored whole, and the download goes on.
-- Either side gives up after a minute without progress.
+- Either side gives up after a minute without progress: the server if no packet is newly
+  acknowledged, and `get` if no chunk arrives that it didn't have.
 - A download belongs to one address and port, and doesn't survive a change of either.
 - The server runs 512 downloads at once, and 64 for one IPv4 address or IPv6 /48. More are refused as
   busy.

@@ -106,8 +106,10 @@ pub fn Receiver.is_complete(self) -> Bool {
   @next_chunk == wire.chunk_count(@file_size)
 }
 
-// Ignores a packet that isn't part of this download.
-pub fn Receiver.accept(edit self, take packet: Data) {
+// Ignores a packet that isn't part of this download. Returns true if it kept a new chunk.
+pub fn Receiver.accept(edit self, take packet: Data) -> ignorable Bool {
+  claim result
+    == (@kept != old @kept and every earlier in old @kept { earlier.chunk != (old packet).chunk })
   claim if is_of_download(old packet, @run, @file_size)
       and (old packet).chunk <= @given.size + 65_536 {
     @kept == old @kept + [old packet]
@@ -120,14 +122,16 @@ pub fn Receiver.accept(edit self, take packet: Data) {
   claim @given == old @given and @run == old @run and @file_size == old @file_size
 
   Data { run, file_size, number, receipt, chunk, bytes } = take packet
-  if run != @run or file_size != @file_size or chunk >= wire.chunk_count(file_size) { return }
+  if run != @run or file_size != @file_size or chunk >= wire.chunk_count(file_size) { return false }
   if bytes.size != wire.size_of_chunk(file_size, chunk) or chunk > @next_chunk + max_ahead {
-    return
+    return false
   }
 
-  if chunk >= @next_chunk { @ahead[chunk] = bytes }
+  prove if chunk < @next_chunk { carried(@kept, chunk, @given[chunk]) }
+  is_new = chunk >= @next_chunk and @ahead.put(chunk, bytes) is none
   @kept = proof_only(@kept + [old packet])
   @record(number, receipt)
+  is_new
 }
 
 fn Receiver.record(edit self, number: Size, receipt: u64) {

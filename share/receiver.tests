@@ -11,8 +11,7 @@ test "in any order and with repeats, chunks come out in order and only true rang
 ) {
   var receiver = Receiver.new(packet(0)), seen = Set<Int>(), taken = 0
   for chunk in arrivals + List.filled_by(40, index => index * 7 % 40) {
-    receiver.accept(packet(chunk))
-    seen.add(chunk)
+    expect receiver.accept(packet(chunk)) == seen.add(chunk)
     while receiver.take_next() is some(bytes) {
       expect bytes == packet(taken).bytes
       taken += 1

@@ -4,14 +4,15 @@ import tasks
 import /share/receiver { Receiver }
 import /share/wire { Body, Data, DownloadId, Refusal }
 
-const max_silence = 1m
+// This is how long to wait for a first packet, and after that for a new chunk.
+const max_wait = 1m
 const first_retry = 500ms
 const longest_retry = 8s
 
 // A socket that's connected to the server, and the id of this download.
 pub type Client { socket: net.Socket, id: DownloadId }
 
-pub type Problem = refused(Refusal) | no_server | silence | socket_failed | interrupted
+pub type Problem = refused(Refusal) | no_server | silence | stalled | socket_failed | interrupted
 
 pub Problem is Shown {
   fn text(self) -> LogLine {
@@ -19,6 +20,7 @@ pub Problem is Shown {
       :refused(refusal) => refusal.message
       :no_server => "no server is listening there"
       :silence => "the server has been silent for a minute"
+      :stalled => "nothing new has arrived for a minute"
       :socket_failed => "the socket failed"
       :interrupted => "interrupted"
     }
@@ -31,7 +33,7 @@ pub fn Client.new(take socket: net.Socket) -> Client {
 
 // Asks until the file begins to arrive, and returns its first packet.
 pub fn Client.request(self, name: [u8]) -> Data fails Problem {
-  give_up_at = Clock.monotonic() + max_silence
+  give_up_at = Clock.monotonic() + max_wait
   var cookie = u64(0), wait = first_retry
   while Clock.monotonic() < give_up_at {
     @send(:request(cookie, copy name))
@@ -58,11 +60,16 @@ pub fn Client.receive_file<E>(self, first: Data, add: fn([u8]) fails E) fails Pr
   claim if succeeds { last Receiver.is_complete returned true }
 
   var download = Receiver.new(first), packet = copy first, unacknowledged = 0
+  var give_up_at = Clock.monotonic() + max_wait
   loop {
-    download.accept(packet)
+    is_new = download.accept(packet)
     unacknowledged += 1
     while download.take_next() is some(bytes) { add(bytes) }
     if download.is_complete() { return @acknowledge(download) }
+
+    now = Clock.monotonic()
+    if is_new { give_up_at = now + max_wait }
+    if now >= give_up_at { fail :stalled }
 
     waiting = @waiting_packet()
     if waiting is none or unacknowledged >= receiver.packets_per_ack {
@@ -70,7 +77,9 @@ pub fn Client.receive_file<E>(self, first: Data, add: fn([u8]) fails E) fails Pr
       unacknowledged = 0
     }
 
-    packet = waiting else @next_packet()
+    packet = waiting
+      else @next_packet(give_up_at)
+      else fail if is_new { :silence } else { :stalled }
   }
 }
 
@@ -85,11 +94,10 @@ fn Client.acknowledge(self, download: Receiver) {
 // A message that can't be sent is as good as lost, which the protocol allows for.
 fn Client.send(self, body: Body) { _ = Udp.write(@socket, wire.encode(@id, body)) }
 
-fn Client.next_packet(self) -> Data fails Problem {
-  give_up_at = Clock.monotonic() + max_silence
+// Returns none at the deadline.
+fn Client.next_packet(self, deadline: MonotonicTime) -> Data? fails Problem {
   loop {
-    body = @receive(give_up_at, is_started: true) else fail :silence
-    if packet_in(body) is some(packet) { return packet }
+    if packet_in(try @receive(deadline, is_started: true)) is some(packet) { return packet }
   }
 }
 

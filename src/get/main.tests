@@ -1,7 +1,9 @@
 // These tests run the real client against the real server, on simulated machines.
 import random
 import tasks
-import server/scenarios { CommandResult, checkpoint, host, kill, partition, send_sigterm, wait }
+import server/scenarios {
+  CommandResult, checkpoint, heal_network, host, kill, main_host, partition, send_sigterm, wait,
+}
 import /src/main as server_program
 
 with scenarios
@@ -81,5 +83,36 @@ test "the client gives up on a server that never answers" {
     client = host("desk").start_command("--from server:8090 film saved", program: "get")
     expect client.wait_for_exit(59s) is none and client.wait_for_exit(2s) == 1
     expect client.stderr() == "get: the server has been silent for a minute\n"
+  })
+}
+
+test "the client gives up after a minute in which it only got chunks that it already had" {
+  with_server(500_000, () => {
+    since = checkpoint()
+    client = host("desk").start_command("--from server:8090 film saved", program: "get")
+    while not since.was_logged("speedup") { wait(1ms) }
+
+    // The server hears no more acknowledgments, so it keeps resending.
+    host("desk").block_traffic_to(main_host())
+    expect client.wait_for_exit(59s) is none and client.wait_for_exit(2s) == 1
+    expect since.was_logged("resend") and saved_on("desk") is none
+    expect client.stderr() == "get: nothing new has arrived for a minute\n"
+  })
+}
+
+test "a download that keeps making progress may take longer than a minute" {
+  with_server(500_000, () => {
+    since = checkpoint()
+    client = host("desk").start_command("--from server:8090 film saved", program: "get")
+    while not since.was_logged("speedup") { wait(1ms) }
+    for _ in 0..2 {
+      partition([host("desk")])
+      expect client.wait_for_exit(40s) is none
+      healed = checkpoint()
+      heal_network()
+      while not healed.was_logged("speedup") { wait(1ms) }
+    }
+
+    expect client.wait_for_exit(1m) == 0 and saved_on("desk") == contents(500_000)
   })
 }
