@@ -16,6 +16,14 @@ test "a datagram that's cut short, too long or of another protocol isn't a messa
   expect decode("GET / HTTP/1.1\r\nHost: example\r\n\r\n") is none
 }
 
+test "an unknown kind or refusal isn't a message" {
+  code: u8 = each(0, 7, 255)
+  var close = encode(id, :close), refusal = encode(id, :refusal(:busy))
+  close[3] = code
+  refusal[12] = code
+  expect decode(close) is none and decode(refusal) is none
+}
+
 fn ack_bytes(fields: [u64]) -> List<u8> {
   var bytes = List<u8>()
   write_header(edit bytes, :ack, id)

@@ -82,6 +82,17 @@ test "one caller's cookie is no good to another" {
   })
 }
 
+test "an expired cookie, or one for another download, gets just a challenge" {
+  with_server(() => {
+    cookie = cookie_for("ann")
+    expect send_bytes("ann", wire.encode(DownloadId(8), request(cookie, "song")))
+      is some(:challenge(_))
+
+    wait(1m)
+    expect send("ann", request(cookie, "song")) is some(:challenge(_))
+  })
+}
+
 test "a datagram that isn't a request gets no reply" {
   with_server(() => {
     expect send("ann", :challenge(1)) is none
