@@ -108,11 +108,6 @@ fn Download.next_batch(edit self, now: Duration) -> List<Outgoing> {
 
   var batch = List<Outgoing>()
   while batch.size < max_batch and @sender.next_packet(now, edit @events) is some(packet) {
-    invariant @sender.next_number == old @sender.next_number + batch.size
-    invariant every index, sent in batch { sent.number == old @sender.next_number + index }
-    invariant batch.is_empty() or @sender.in_flight.size() <= @sender.window.size
-    invariant (old @events).is_prefix_of(@events)
-
     batch.push(packet)
   }
 

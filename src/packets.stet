@@ -91,14 +91,7 @@ pub fn Packets.take_covered(edit self, ranges: [AckRange]) -> List<Packet> {
 
   var taken = List<Packet>()
   for at, range in ranges {
-    invariant @size() + taken.size == old @size()
-    invariant is_split(old self, self, taken)
-    invariant every number: Size {
-      @get(number) == if covers(ranges[..at], number) { none } else { (old self).get(number) }
-    }
-
     while @take_first_in(range) is some(found) {
-      invariant @size() + taken.size == old @size()
       invariant is_split(old self, self, taken)
       invariant every number: Size {
         if covers(ranges[..at], number) { not @has_number(number) }

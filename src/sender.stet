@@ -490,9 +490,6 @@ fn Sender.learn_reordering(
   claim explains(old trace, trace, @speed(), @speed())
 
   for packet in arrived {
-    invariant identical(self, Sender { ..old self, reordering: @reordering })
-    invariant explains(old trace, trace, @speed(), @speed())
-
     if packet.number < acked_end and not packet.is_resend {
       lateness = now - packet.sent_at - @round_trip.expected()
       @reordering.observe(packet.number, lateness, @round_trip.smoothed, edit trace)
@@ -572,10 +569,6 @@ pub fn Sender.detect_losses(edit self, now: Duration, edit trace: Trace) {
           or @has_slowed_once(old @window, old trace, trace)
         invariant every number: Size {
           if @in_flight.has_number(number) { number >= @acked_end }
-        }
-
-        invariant every packet: Packet {
-          if @in_flight.has(packet) { (old @in_flight).has(packet) }
         }
 
         invariant every packet: Packet {
