@@ -100,7 +100,15 @@ pub type Sender {
   claim every pub method {
     @chunk_count == old @chunk_count and identical(@receipts, old @receipts)
   }
-  claim every pub method except [acknowledge] { @acks == old @acks }
+  claim every pub method except [acknowledge] {
+    @acks == old @acks and @progress_at == old @progress_at
+  }
+  // A queued packet keeps the reason that it was given up on.
+  claim every pub method {
+    every lost: Packet {
+      if (old @to_resend).has(lost) and @to_resend.has_number(lost.number) { @to_resend.has(lost) }
+    }
+  }
   // A flight that has caused a slowdown can never be charged again.
   claim every method { @window.flight_end >= old @window.flight_end }
 
@@ -198,7 +206,7 @@ pub fn Sender.next_packet(edit self, now: Duration, edit trace: Trace) -> Outgoi
       and (old @next_chunk < @chunk_count or old @to_resend.size() > 0)
       and now >= (old @pacer).next_turn(old @window))
 
-  claim @window.size == old @window.size
+  claim @window.size == old @window.size and @window.threshold == old @window.threshold
   claim if result is some(packet) {
     @in_flight.size() == old @in_flight.size() + 1
       and @in_flight.size() <= @window.size
@@ -528,35 +536,19 @@ pub fn Sender.detect_losses(edit self, now: Duration, edit trace: Trace) {
   claim identical(@window, old @window) or @has_slowed_once(old @window, old trace, trace)
 
   // A packet only leaves the flight when it's overdue, and is then queued with the true reason.
-  claim every packet: Packet {
-    if (old @in_flight).has(packet) {
-      @in_flight.has(packet) or @has_given_up(packet, old self, now)
-    }
-  }
+  claim @has_only_lost_overdue(old self, now)
 
   // No loss is overlooked.
   claim if @in_flight.oldest() is some(oldest) { now < @deadline(oldest) }
 
-  claim every packet: Packet {
-    if @in_flight.has(packet) { (old @in_flight).has(packet) }
-  }
-
   claim explains(old trace, trace, (old self).speed(), @speed())
 
   while @loss_time() is some(due) and due <= now {
+    invariant @has_only_lost_overdue(old self, now)
     invariant explains(old trace, trace, (old self).speed(), @speed())
     invariant (identical(@window, old @window) and trace == old trace)
       or @has_slowed_once(old @window, old trace, trace)
     invariant @in_flight.size() == 0 or @timeouts == old @timeouts
-    invariant every packet: Packet {
-      if @in_flight.has(packet) { (old @in_flight).has(packet) }
-    }
-
-    invariant every packet: Packet {
-      if (old @in_flight).has(packet) {
-        @in_flight.has(packet) or @has_given_up(packet, old self, now)
-      }
-    }
 
     if @in_flight.oldest() is some(oldest) and oldest.number < @acked_end {
       @lose_oldest(:overtaken, now, edit trace)
@@ -564,6 +556,7 @@ pub fn Sender.detect_losses(edit self, now: Duration, edit trace: Trace) {
       prove (old self).has_timed_out(now)
       @timeouts += 1
       while @in_flight.size() > 0 {
+        invariant @has_only_lost_overdue(old self, now)
         invariant explains(old trace, trace, (old self).speed(), @speed())
         invariant (identical(@window, old @window) and trace == old trace)
           or @has_slowed_once(old @window, old trace, trace)
@@ -571,16 +564,22 @@ pub fn Sender.detect_losses(edit self, now: Duration, edit trace: Trace) {
           if @in_flight.has_number(number) { number >= @acked_end }
         }
 
-        invariant every packet: Packet {
-          if (old @in_flight).has(packet) {
-            @in_flight.has(packet) or @has_given_up(packet, old self, now)
-          }
-        }
-
         @lose_oldest(:timeout, now, edit trace)
       }
     }
   }
+}
+
+spec fn Sender.has_only_lost_overdue(self, before: Sender, now: Duration) -> Bool {
+  (every packet: Packet {
+    if before.in_flight.has(packet) { @in_flight.has(packet) or @has_given_up(packet, before, now) }
+  })
+    and (every packet: Packet {
+      if @in_flight.has(packet) { before.in_flight.has(packet) }
+    })
+    and every lost: Packet {
+      if before.to_resend.has(lost) { @to_resend.has(lost) }
+    }
 }
 
 // A timeout takes the whole flight, once one of its packets has waited long enough.
@@ -609,11 +608,11 @@ spec fn Sender.has_slowed_once(
   trace: [Event],
 ) -> Bool {
   @window.flight_end == @next_number
-    and (@window.size == max(before.size / 2, 2) or @window.size == 2)
     and @window.slowdowns.last()?.first_lost is some(first_lost)
     and @window.has_recorded_slowdown(before, first_lost)
     and first_lost >= before.flight_end
     and @to_resend.get(first_lost)?.loss is some(loss)
+    and @window.size == (if loss.cause is :timeout { 2 } else { max(before.size / 2, 2) })
     and trace.get(trace_before.size)
       == :window(before.size, @window.size, :loss(first_lost, loss.cause))
     and every number: Size {

@@ -77,15 +77,16 @@ pub fn Window.grow(edit self, delivered: Size, edit trace: Trace) {
 
 // Each delivery adds one in slow start. After that, it takes a whole window of them to add one.
 pub spec fn Window.has_grown(self, before: Window, delivered: Int) -> Bool {
-  if delivered == 0 or before.size == 16_384 {
-    @size == before.size and @credit == before.credit
-  } else if before.size < before.threshold {
-    @size == min(before.size + delivered, before.threshold) and @credit == before.credit
-  } else if before.credit + delivered >= before.size {
-    @size == before.size + 1 and @credit == before.credit + delivered - before.size
-  } else {
-    @size == before.size and @credit == before.credit + delivered
-  }
+  @threshold == before.threshold
+    and if delivered == 0 or before.size == 16_384 {
+      @size == before.size and @credit == before.credit
+    } else if before.size < before.threshold {
+      @size == min(before.size + delivered, before.threshold) and @credit == before.credit
+    } else if before.credit + delivered >= before.size {
+      @size == before.size + 1 and @credit == before.credit + delivered - before.size
+    } else {
+      @size == before.size and @credit == before.credit + delivered
+    }
 }
 
 // Slows down for a lost packet and returns true, unless its flight has already caused a slowdown.
