@@ -1,5 +1,7 @@
 // Decides what one download sends, and when. It does no input or output: the caller passes in each
 // acknowledgment, and the time since the download began.
+part sender_terms
+
 import /share/wire { AckRange }
 import ./pacer { Pacer }
 import ./packets { Packet, Packets, covers, covers_either, is_split }
@@ -84,24 +86,11 @@ pub type Sender {
   claim every pub method {
     if not (old self).owes_undo() { not @owes_undo() }
   }
-  claim every pub method except [acknowledge] { @window.size <= old @window.size }
   // A packet only stops counting by being acknowledged, or given up on by `detect_losses`.
   claim every pub method except [detect_losses] {
     every packet: Packet {
       if (old @in_flight).has(packet) { @in_flight.has(packet) or @is_acked(packet.number) }
     }
-  }
-  claim every pub method except [next_packet] {
-    @history == old @history and @window_in_use == old @window_in_use
-  }
-  claim every pub method except [acknowledge] {
-    @round_trip == old @round_trip and @pacer.round_trip == old @pacer.round_trip
-  }
-  claim every pub method {
-    @chunk_count == old @chunk_count and identical(@receipts, old @receipts)
-  }
-  claim every pub method except [acknowledge] {
-    @acks == old @acks and @progress_at == old @progress_at
   }
   // A queued packet keeps the reason that it was given up on.
   claim every pub method {
@@ -109,47 +98,22 @@ pub type Sender {
       if (old @to_resend).has(lost) and @to_resend.has_number(lost.number) { @to_resend.has(lost) }
     }
   }
+  // Only an acknowledgment can widen the window, measure the path or put off a timeout.
+  claim every pub method except [acknowledge] {
+    @acks == old @acks
+      and @window.size <= old @window.size
+      and @round_trip == old @round_trip
+      and @pacer.round_trip == old @pacer.round_trip
+      and @progress_at == old @progress_at
+  }
+  claim every pub method except [next_packet] {
+    @history == old @history and @window_in_use == old @window_in_use
+  }
+  claim every pub method {
+    @chunk_count == old @chunk_count and identical(@receipts, old @receipts)
+  }
   // A flight that has caused a slowdown can never be charged again.
   claim every method { @window.flight_end >= old @window.flight_end }
-
-spec fn Sender.is_acked(self, number: Int) -> Bool { covers(@acks, number) }
-
-spec fn is_unacked_between(packets: Packets, acks: [AckRange], first: Int, end: Int) -> Bool {
-  every number: Size {
-    packets.has_number(number) == (first <= number < end and not covers(acks, number))
-  }
-}
-
-spec fn Sender.is_overtaken(self, packet: Packet) -> Bool {
-  any later: Size { later > packet.number and @is_acked(later) }
-}
-
-spec fn Sender.remembers(self, number: Int) -> Bool {
-  @forgotten_end <= number < @next_number and not @is_acked(number)
-}
-
-spec fn Sender.has_all_arrived(self, slowdown: Slowdown) -> Bool {
-  every number: Size {
-    if slowdown.first_lost <= number < slowdown.flight_end { @is_acked(number) }
-  }
-}
-
-spec fn Sender.owes_undo(self) -> Bool {
-  @window.slowdowns.last() is some(latest) and @has_all_arrived(latest)
-}
-
-spec fn Sender.speed(self) -> Speed {
-  Speed { window: @window.size, round_trip: @pacer.round_trip }
-}
-
-spec fn is_in(history: [Size], packet: Packet) -> Bool {
-  packet.number < history.size and history[packet.number] == packet.chunk
-}
-
-// No other packet has carried this one's chunk, before it or since.
-spec fn was_sent_once(history: [Size], packet: Packet) -> Bool {
-  every number in 0..history.size { history[number] != packet.chunk or number == packet.number }
-}
 
 pub data Outgoing { number: Size, chunk: Size, receipt: u64 }
 
@@ -378,47 +342,6 @@ pub fn Sender.acknowledge(edit self, ranges: [AckRange], now: Duration, edit tra
   }
 }
 
-spec fn Sender.is_measurable(self, packet: Packet, before: Sender) -> Bool {
-  before.in_flight.has(packet) and @is_acked(packet.number) and was_sent_once(@history, packet)
-}
-
-spec fn Sender.has_measured(self, packet: Packet, before: Sender, now: Duration) -> Bool {
-  @round_trip.has_measured(before.round_trip, now - packet.sent_at)
-    and (@pacer == before.pacer or @pacer.round_trip == @round_trip.smoothed)
-    and @timeouts == 0
-}
-
-spec fn Sender.has_only_undone_mistakes(self, before: Window) -> Bool {
-  @window.slowdowns.is_prefix_of(before.slowdowns)
-    and every at in @window.slowdowns.size..before.slowdowns.size {
-      undone = before.slowdowns[at]
-      @has_all_arrived(undone)
-        and @window.size >= undone.size
-        and @window.threshold >= undone.threshold
-    }
-}
-
-// The trace ends with a line for each, in the order that they were undone.
-spec fn Sender.has_traced_undos(self, before: Window, trace: [Event]) -> Bool {
-  every at in @window.slowdowns.size..before.slowdowns.size {
-    trace.get(trace.size - 1 - (at - @window.slowdowns.size)) is some(:window(_, _, :undo(packet)))
-      and packet == before.slowdowns[at].first_lost
-  }
-}
-
-spec fn Sender.has_restored_size(self, before: Window) -> Bool {
-  any at in @window.slowdowns.size..before.slowdowns.size {
-    @window.size == before.slowdowns[at].size
-  }
-}
-
-// How many deliveries count toward growth. None do if most of the window was idle.
-spec fn Sender.earned_since(self, before: Sender) -> Int {
-  flight_end = before.window.flight_end
-  if before.window_in_use * 2 < before.window.size { return 0 }
-  before.in_flight.count_from(flight_end) - @in_flight.count_from(flight_end)
-}
-
 // The packets that an acknowledgment is the first to cover.
 data Arrivals {
   delivered: List<Packet>,  // These were still in flight.
@@ -518,17 +441,6 @@ fn Sender.loss_time(self) -> Duration? {
   }
 }
 
-spec fn Sender.deadline(self, packet: Packet) -> Duration {
-  smoothed = @round_trip.smoothed
-  if @is_overtaken(packet) {
-    packet.sent_at
-      + max(smoothed, @round_trip.latest)
-      + max(@reordering.learned, max(smoothed / 4, 1ms))
-  } else {
-    max(packet.sent_at, @progress_at) + @round_trip.timeout(@timeouts) + @reordering.learned
-  }
-}
-
 // Gives up on the packets that are overdue, which queues their chunks to be sent again.
 pub fn Sender.detect_losses(edit self, now: Duration, edit trace: Trace) {
   // However many are lost, there's one slowdown at most, and it covers all that's been sent. It
@@ -568,56 +480,6 @@ pub fn Sender.detect_losses(edit self, now: Duration, edit trace: Trace) {
       }
     }
   }
-}
-
-spec fn Sender.has_only_lost_overdue(self, before: Sender, now: Duration) -> Bool {
-  (every packet: Packet {
-    if before.in_flight.has(packet) { @in_flight.has(packet) or @has_given_up(packet, before, now) }
-  })
-    and (every packet: Packet {
-      if @in_flight.has(packet) { before.in_flight.has(packet) }
-    })
-    and every lost: Packet {
-      if before.to_resend.has(lost) { @to_resend.has(lost) }
-    }
-}
-
-// A timeout takes the whole flight, once one of its packets has waited long enough.
-spec fn Sender.has_given_up(self, packet: Packet, before: Sender, now: Duration) -> Bool {
-  @to_resend.get(packet.number)?.loss is some(Loss { cause, waited })
-    and waited == now - packet.sent_at
-    and match cause {
-      :overtaken => @is_overtaken(packet) and now >= @deadline(packet)
-      :timeout => not @is_overtaken(packet) and before.has_timed_out(now)
-    }
-}
-
-spec fn Sender.has_timed_out(self, now: Duration) -> Bool {
-  any packet: Packet {
-    @in_flight.has(packet)
-      and now >= max(packet.sent_at, @progress_at) + @round_trip.timeout(@timeouts)
-  }
-}
-
-// The slowdown answers for its flight from the first packet that hasn't been acknowledged, and the
-// trace names that packet.
-spec fn Sender.has_slowed_once(
-  self,
-  before: Window,
-  trace_before: [Event],
-  trace: [Event],
-) -> Bool {
-  @window.flight_end == @next_number
-    and @window.slowdowns.last()?.first_lost is some(first_lost)
-    and @window.has_recorded_slowdown(before, first_lost)
-    and first_lost >= before.flight_end
-    and @to_resend.get(first_lost)?.loss is some(loss)
-    and @window.size == (if loss.cause is :timeout { 2 } else { max(before.size / 2, 2) })
-    and trace.get(trace_before.size)
-      == :window(before.size, @window.size, :loss(first_lost, loss.cause))
-    and every number: Size {
-      if before.flight_end <= number < first_lost { @is_acked(number) }
-    }
 }
 
 fn Sender.lose_oldest(edit self, cause: LossCause, now: Duration, edit trace: Trace) {

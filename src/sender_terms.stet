@@ -1,0 +1,149 @@
+// The terms that the sender's claims use. None of this runs. Where a term takes `before`, it says
+// how the sender has changed since then.
+part of sender
+
+spec fn is_in(history: [Size], packet: Packet) -> Bool {
+  packet.number < history.size and history[packet.number] == packet.chunk
+}
+
+// No other packet has carried this one's chunk, before it or since.
+spec fn was_sent_once(history: [Size], packet: Packet) -> Bool {
+  every number in 0..history.size { history[number] != packet.chunk or number == packet.number }
+}
+
+// An acknowledgment that was accepted has named this packet.
+spec fn Sender.is_acked(self, number: Int) -> Bool { covers(@acks, number) }
+
+spec fn is_unacked_between(packets: Packets, acks: [AckRange], first: Int, end: Int) -> Bool {
+  every number: Size {
+    packets.has_number(number) == (first <= number < end and not covers(acks, number))
+  }
+}
+
+// The packet is still unacknowledged, and isn't too old to be remembered.
+spec fn Sender.remembers(self, number: Int) -> Bool {
+  @forgotten_end <= number < @next_number and not @is_acked(number)
+}
+
+spec fn Sender.is_overtaken(self, packet: Packet) -> Bool {
+  any later: Size { later > packet.number and @is_acked(later) }
+}
+
+// When a packet in flight is overdue. NOTES.md has the same rule in words.
+spec fn Sender.deadline(self, packet: Packet) -> Duration {
+  smoothed = @round_trip.smoothed
+  if @is_overtaken(packet) {
+    packet.sent_at
+      + max(smoothed, @round_trip.latest)
+      + max(@reordering.learned, max(smoothed / 4, 1ms))
+  } else {
+    max(packet.sent_at, @progress_at) + @round_trip.timeout(@timeouts) + @reordering.learned
+  }
+}
+
+spec fn Sender.has_only_lost_overdue(self, before: Sender, now: Duration) -> Bool {
+  (every packet: Packet {
+    if before.in_flight.has(packet) { @in_flight.has(packet) or @has_given_up(packet, before, now) }
+  })
+    and (every packet: Packet {
+      if @in_flight.has(packet) { before.in_flight.has(packet) }
+    })
+    and every lost: Packet {
+      if before.to_resend.has(lost) { @to_resend.has(lost) }
+    }
+}
+
+// A timeout takes the whole flight, once one of its packets has waited long enough.
+spec fn Sender.has_given_up(self, packet: Packet, before: Sender, now: Duration) -> Bool {
+  @to_resend.get(packet.number)?.loss is some(Loss { cause, waited })
+    and waited == now - packet.sent_at
+    and match cause {
+      :overtaken => @is_overtaken(packet) and now >= @deadline(packet)
+      :timeout => not @is_overtaken(packet) and before.has_timed_out(now)
+    }
+}
+
+spec fn Sender.has_timed_out(self, now: Duration) -> Bool {
+  any packet: Packet {
+    @in_flight.has(packet)
+      and now >= max(packet.sent_at, @progress_at) + @round_trip.timeout(@timeouts)
+  }
+}
+
+// The slowdown answers for its flight from the first packet that hasn't been acknowledged, and the
+// trace names that packet.
+spec fn Sender.has_slowed_once(
+  self,
+  before: Window,
+  trace_before: [Event],
+  trace: [Event],
+) -> Bool {
+  @window.flight_end == @next_number
+    and @window.slowdowns.last()?.first_lost is some(first_lost)
+    and @window.has_recorded_slowdown(before, first_lost)
+    and first_lost >= before.flight_end
+    and @to_resend.get(first_lost)?.loss is some(loss)
+    and @window.size == (if loss.cause is :timeout { 2 } else { max(before.size / 2, 2) })
+    and trace.get(trace_before.size)
+      == :window(before.size, @window.size, :loss(first_lost, loss.cause))
+    and every number: Size {
+      if before.flight_end <= number < first_lost { @is_acked(number) }
+    }
+}
+
+spec fn Sender.has_all_arrived(self, slowdown: Slowdown) -> Bool {
+  every number: Size {
+    if slowdown.first_lost <= number < slowdown.flight_end { @is_acked(number) }
+  }
+}
+
+spec fn Sender.owes_undo(self) -> Bool {
+  @window.slowdowns.last() is some(latest) and @has_all_arrived(latest)
+}
+
+spec fn Sender.has_only_undone_mistakes(self, before: Window) -> Bool {
+  @window.slowdowns.is_prefix_of(before.slowdowns)
+    and every at in @window.slowdowns.size..before.slowdowns.size {
+      undone = before.slowdowns[at]
+      @has_all_arrived(undone)
+        and @window.size >= undone.size
+        and @window.threshold >= undone.threshold
+    }
+}
+
+// The window has the size that it had before one of the slowdowns that were undone.
+spec fn Sender.has_restored_size(self, before: Window) -> Bool {
+  any at in @window.slowdowns.size..before.slowdowns.size {
+    @window.size == before.slowdowns[at].size
+  }
+}
+
+// How many deliveries count toward growth. None do if most of the window was idle.
+spec fn Sender.earned_since(self, before: Sender) -> Int {
+  flight_end = before.window.flight_end
+  if before.window_in_use * 2 < before.window.size { return 0 }
+  before.in_flight.count_from(flight_end) - @in_flight.count_from(flight_end)
+}
+
+// The packet has just been delivered, and its chunk was never resent.
+spec fn Sender.is_measurable(self, packet: Packet, before: Sender) -> Bool {
+  before.in_flight.has(packet) and @is_acked(packet.number) and was_sent_once(@history, packet)
+}
+
+spec fn Sender.has_measured(self, packet: Packet, before: Sender, now: Duration) -> Bool {
+  @round_trip.has_measured(before.round_trip, now - packet.sent_at)
+    and (@pacer == before.pacer or @pacer.round_trip == @round_trip.smoothed)
+    and @timeouts == 0
+}
+
+spec fn Sender.speed(self) -> Speed {
+  Speed { window: @window.size, round_trip: @pacer.round_trip }
+}
+
+// The trace ends with a line for each, in the order that they were undone.
+spec fn Sender.has_traced_undos(self, before: Window, trace: [Event]) -> Bool {
+  every at in @window.slowdowns.size..before.slowdowns.size {
+    trace.get(trace.size - 1 - (at - @window.slowdowns.size)) is some(:window(_, _, :undo(packet)))
+      and packet == before.slowdowns[at].first_lost
+  }
+}
