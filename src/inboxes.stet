@@ -19,6 +19,7 @@ pub shared port Inboxes = Registry { open, remove, deliver_ack, deliver_close, h
 
 pub type Registry { inboxes: Map<DownloadKey, Inbox> = Map() }
   claim @inboxes.size <= max_downloads
+  claim every _, inbox in @inboxes { inbox.mail.acks.size <= max_waiting_acks }
 
 type Inbox { network: u32, arrival: tasks.Notify, mail: Mail = Mail {} }
 
@@ -44,6 +45,12 @@ pub fn Registry.open(edit self, key: DownloadKey, network: u32) -> Opening {
 pub fn Registry.remove(edit self, key: DownloadKey) { @inboxes.swap_remove(key) }
 
 pub fn Registry.deliver_ack(edit self, key: DownloadKey, take ranges: AckRanges) {
+  // The newest always gets in, and no other download sees it.
+  claim if (old @inboxes).has(key) { @inboxes.get(key)?.mail.acks.last() == old ranges }
+  claim every other: DownloadKey {
+    other == key or identical(@inboxes.get(other), (old @inboxes).get(other))
+  }
+
   edit inbox = @inboxes.get(key) else return
 
   // Later acknowledgments repeat earlier ones, so the oldest is the one to lose.

@@ -123,6 +123,21 @@ test "a packet that isn't acknowledged is resent, and the log says why" {
   })
 }
 
+test "a mistaken slowdown's whole story reaches the log, once and in order" {
+  with_server(() => {
+    since = checkpoint()
+    packets = start_download("ann", "song")
+    some(:data(again)) = send_bytes("ann", wire.encode(id, ack_of(packets[1..])), limit: 1s)
+      else panic("nothing was resent")
+    expect send("ann", ack_of([packets[0], again])) is none
+
+    lines = since.log_lines()
+    expect lines.map(line => "{line.split(' ').get(2) else ""}")
+      == ["start", "pace", "slowdown", "resend", "late", "reordering", "undo", "end"]
+    expect since.was_logged("undo window=5->10 why=all_arrived packet=0")
+  })
+}
+
 test "a file that changes during a download is refused" {
   with_server(() => {
     packets = start_download("ann", "film")

@@ -139,6 +139,11 @@ fn Client.receive(self, deadline: MonotonicTime, is_started: Bool) -> Body? fail
 }
 
 fn Client.decode(self, datagram: [u8]) -> Body? {
+  // Only someone who has seen the download's id can add to it or end it.
+  claim if result is some(found) {
+    wire.decode(datagram) == wire.Message { id: @id, body: found }
+  }
+
   wire.Message { id, body } = try wire.decode(datagram)
   if id == @id { body } else { none }
 }
