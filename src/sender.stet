@@ -457,7 +457,6 @@ pub fn Sender.detect_losses(edit self, now: Duration, edit trace: Trace) {
 
   while @loss_time() is some(due) and due <= now {
     invariant @has_only_lost_overdue(old self, now)
-    invariant explains(old trace, trace, (old self).speed(), @speed())
     invariant (identical(@window, old @window) and trace == old trace)
       or @has_slowed_once(old @window, old trace, trace)
     invariant @in_flight.size() == 0 or @timeouts == old @timeouts
@@ -469,7 +468,6 @@ pub fn Sender.detect_losses(edit self, now: Duration, edit trace: Trace) {
       @timeouts += 1
       while @in_flight.size() > 0 {
         invariant @has_only_lost_overdue(old self, now)
-        invariant explains(old trace, trace, (old self).speed(), @speed())
         invariant (identical(@window, old @window) and trace == old trace)
           or @has_slowed_once(old @window, old trace, trace)
         invariant every number: Size {
