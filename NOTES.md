@@ -23,6 +23,8 @@ SPEC.md is a short brief, so these were decided here.
 - A flight is everything that had been sent when a slowdown began.
 - Slowdowns are undone latest first, so a mistaken one stands if a later one was right. Only the last
   16 can be undone, and only while their packets are among the last 16,384 that were resent.
+- A packet only counts as late once it's acknowledged. If every acknowledgment of it is lost, its
+  slowdown stands.
 - An overtaken packet gets a round trip plus the learned reordering, or plus a quarter of a round trip
   (at least 1 ms) if that's more. What's learned is capped at four round trips (at least 50 ms).
 - A timeout is at least 200 ms more than the round trip. It doubles, up to 8 s, until new data gives

@@ -63,21 +63,59 @@ A datagram has at most 1,232 bytes. It begins with `F`, `S`, the byte 1, a byte 
 4. Send close when you have the file, or give up.
 
 ## How it's checked
-**Proved,** of the part that decides what to send (src/sender.stet):
-- It never releases a packet, new or resent, that would put more in flight than the window holds.
-- The window is cut only for the loss of a packet that was sent since the last slowdown, and only
-  once, however many are found lost together.
-- A round-trip measurement only comes from an acknowledged packet whose chunk was sent exactly once.
-- An acknowledgment that names an unsent packet, or fails the check of its receipts, changes nothing.
-  Every other is accepted.
-- Each resend adds an event to the trace, and so does each change in the window's size.
+**Proved, of the part that decides what to send** (src/sender.stet), for any acknowledgments at any
+times. The numbers are those of the rules in NOTES.md.
+1. It never releases a packet, new or resent, that would put more in flight than the window holds.
+   In flight are just the packets that were sent, and neither acknowledged nor given up on. Only a
+   full window or the pace holds back a chunk that's waiting.
+   - A packet is only given up on when it has been overtaken and has had its extra time, or when its
+     flight has timed out. A search for losses never leaves the oldest packet overdue.
+   - An acknowledgment widens the window by at most the packets in flight that it's the first to
+     cover, or else by an undo. Without an undo, the window grows by exactly what they have earned.
+2. The window is cut only for the loss of a packet that was sent since the last slowdown, and only
+   once, however many are found lost together. Each such loss does cause a slowdown.
+3. The latest round-trip time, the smoothed one, its variation and the one that sets the pace only
+   move by the time of an acknowledged packet whose chunk was sent exactly once. Such a packet does
+   give a measurement, if it was still in flight and nothing had overtaken it.
+4. An acknowledgment that names an unsent packet, or fails the check of its receipts, changes nothing.
+   Every other is accepted.
+5. A slowdown is only undone when every packet that it answers for has been acknowledged. The latest
+   one is undone as soon as they all have, unless it's past the limits in NOTES.md on what's
+   remembered.
+6. Each call only adds to the trace, and what it adds leads step by step from the old window and pace
+   to the new ones. Each resend and slowdown has an event with its packet and its cause, and each
+   undo has one that names its slowdown.
+7. It's only finished when every chunk has been acknowledged.
 
-**Only tested:** that the server sends just what that part releases and logs all its events; when a
-packet is taken for lost; that receipts and cookies reject forgeries; that a slowdown is undone when
-its packets were only late, and never when one was lost; pacing, the estimates and their trace
-lines; that downloads fill a path and share it; that files arrive whole; and that nothing outside
-the folder is served. The tests use simulated paths that drop, repeat, reorder and stall, and run
-the built programs through a relay.
+**Proved, of the part that receives** (share/receiver.stet), for any packets in any order:
+- It keeps every packet of the download that isn't too far ahead, and ignores all others.
+- It gives out each chunk once and in order, as soon as that's possible. If the packets told the
+  truth about a file, then when it's complete it has given out exactly that file.
+- It acknowledges only packets that it has kept, and always the latest. If their receipts were true,
+  so is each range's.
 
-**Checked as it runs:** the server can read only `--root`, and write no file. A panic in a download
-ends only that download.
+**Proved, of the code around those:** the server only reads a file's bytes in order to send the
+batch that was just released, as one datagram for each packet, to the download's own caller. A
+request is only admitted if its cookie passed the check. A file is only opened by a path that
+`Path.inside` made from `--root` and the name. `get` ignores messages with another id, and only stops
+receiving without an error when the receiver is complete.
+
+These proofs are about calls that return, and know nothing of the network. To them, a packet has
+arrived if an acknowledgment with the right receipt says so.
+
+**Only tested:**
+- that receipts and cookies can't be forged, and that cookies expire;
+- that messages read back as they were written, that each datagram holds the right bytes of the file,
+  and that `get` saves what the receiver gives out, so that files arrive whole;
+- that the server passes on each acknowledgment, looks for losses in time, and logs every event in
+  the right words;
+- how far apart packets are paced, when the pace follows the estimate, how timeouts double, and what's
+  learned about reordering;
+- that downloads fill a path and share it, and that either side gives up after a minute;
+- that a file that changes is refused, and that links can't lead out of the folder.
+
+The tests use simulated paths that drop, repeat, reorder and stall, with their own count of what's in
+flight. They also run the built programs through a relay, and against hostile callers.
+
+**Checked as it runs:** the server can read only `--root`, and write no file. No packet number is in
+flight twice. A panic in a download ends only that download.
