@@ -169,7 +169,8 @@ fn touches(a: AckRange, b: AckRange) -> Bool { a.last + 1 == b.first or b.last +
 pub fn Receiver.take_next(edit self) -> List<u8>? {
   claim (result is not none) == any packet in @kept { packet.chunk == old @given.size }
   claim @given == if result is some(bytes) { old @given + [bytes] } else { old @given }
-  claim @kept == old @kept and @run == old @run and @file_size == old @file_size
+  claim @kept == old @kept and @ranges == old @ranges
+  claim @run == old @run and @file_size == old @file_size
 
   bytes = try @ahead.swap_remove(@next_chunk)
   @next_chunk += 1

@@ -64,6 +64,11 @@ fn Download.send_file(edit self, arrival: tasks.Notify) -> Ending fails Refusal 
     download.events.is_empty() and last Download.next_batch returned released and batch == released
   }
 
+  // No batch goes out twice.
+  claim before Download.transmit(_, _) {
+    after Download.transmit(_, _) returned _ { Download.next_batch called }
+  }
+
   claim if succeeds { @events.is_empty() }
   claim if succeeds and result is :delivered { last Sender.is_finished returned true }
 

@@ -6,14 +6,16 @@ import net
 import serving
 import tasks
 import ./download
+import ./inboxes
 import ./served_file
 import ./server
 
-// A file's bytes have one way out, which only takes what a Sender has released.
-claim never uses served_file.ServedFile.read_chunks except [download.Download.transmit]
-
-// No other function opens a file.
-claim never uses files except [served_file.open, served_file.ServedFile.read_chunks, io.stat]
+// Each of these has one way in, so the claims there cover the whole server.
+claim never uses files except [io.stat, io.open, io.File.stat, io.File.read_at]
+claim never uses io.open except [served_file.open]
+claim never uses io.File.read_at except [download.Download.transmit]
+claim never uses download.Download.transmit except [download.Download.send_file]
+claim never uses inboxes.Inboxes.open except [server.Server.admit]
 
 // Serves files over UDP, as fast as each caller's path allows.
 data Options is cli.Cli {
