@@ -178,6 +178,34 @@ test "a late packet teaches the sender to wait for the next one" {
   expect bench.sender.loss_time() == 134ms
 }
 
+test "what was learned on a long round trip doesn't hide a loss once the trip is short" {
+  var bench = started(chunk_count: 100_000)
+  bench.ack(900ms, 1, 9)
+  bench.ack(3900ms, 0, 9)
+  expect bench.sender.reordering.learned == 3600ms
+
+  for _ in 0..100 {
+    _ = bench.send()
+    bench.ack(bench.now + 40ms, 0, bench.sender.next_number - 1)
+  }
+
+  // Either the next packet is overtaken, or nothing more is acknowledged.
+  sent_at = bench.now
+  lost = bench.sender.next_number
+  _ = bench.send()
+  is_overtaken = each(true, false)
+  if is_overtaken {
+    bench.ack(sent_at + 40ms, lost + 1, bench.sender.next_number - 1)
+  }
+
+  // It gets four round trips more than one round trip, or than a timeout.
+  due = sent_at + (if is_overtaken { 200ms } else { 400ms })
+  bench.wait_until(due - 1ms)
+  expect bench.lines("slowdown").is_empty()
+  bench.wait_until(due + 1ms)
+  expect bench.lines("slowdown").size == 1
+}
+
 test "a resend's lateness isn't measured either" {
   var bench = started(chunk_count: 2)
   bench.wait_until(1s)
