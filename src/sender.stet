@@ -453,6 +453,9 @@ pub fn Sender.detect_losses(edit self, now: Duration, edit trace: Trace) {
   // No loss is overlooked.
   claim if @in_flight.oldest() is some(oldest) { now < @deadline(oldest) }
 
+  // Whatever the path has taught it, congestion isn't hidden for long.
+  claim if @in_flight.oldest() is some(oldest) { now < @end_of_patience(oldest) }
+
   claim explains(old trace, trace, (old self).speed(), @speed())
 
   while @loss_time() is some(due) and due <= now {

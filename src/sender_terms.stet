@@ -41,6 +41,19 @@ spec fn Sender.deadline(self, packet: Packet) -> Duration {
   }
 }
 
+// The latest that a deadline may be. It goes by today's round trip, and by nothing that was
+// learned.
+spec fn Sender.end_of_patience(self, packet: Packet) -> Duration {
+  round_trip = max(@round_trip.smoothed, @round_trip.latest)
+  due = if @is_overtaken(packet) {
+    packet.sent_at + round_trip
+  } else {
+    max(packet.sent_at, @progress_at) + @round_trip.timeout(@timeouts)
+  }
+
+  due + max(round_trip * 4, 50ms)
+}
+
 spec fn Sender.has_only_lost_overdue(self, before: Sender, now: Duration) -> Bool {
   (every packet: Packet {
     if before.in_flight.has(packet) { @in_flight.has(packet) or @has_given_up(packet, before, now) }
