@@ -26,9 +26,10 @@ SPEC.md is a short brief, so these were decided here.
 - A packet only counts as late once it's acknowledged. If every acknowledgment of it is lost, its
   slowdown stands.
 - An overtaken packet gets a round trip plus the learned reordering, or plus a quarter of a round trip
-  (at least 1 ms) if that's more. What's learned is capped at four round trips (at least 50 ms).
+  (at least 1 ms) if that's more. What's learned is capped at four round trips (at least 50 ms), both
+  when it's learned and when it's used.
 - A timeout is at least 200 ms more than the round trip. It doubles, up to 8 s, until new data gives
-  a measurement.
+  a measurement. The learned reordering is added to that.
 - A false acknowledgment is ignored whole, and the download goes on.
 - Either side gives up after a minute without progress: the server if no packet is newly
   acknowledged, and `get` if no chunk arrives that it didn't have.

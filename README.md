@@ -69,7 +69,9 @@ times. The numbers are those of the rules in NOTES.md.
    In flight are just the packets that were sent, and neither acknowledged nor given up on. Only a
    full window or the pace holds back a chunk that's waiting.
    - A packet is only given up on when it has been overtaken and has had its extra time, or when its
-     flight has timed out. A search for losses never leaves the oldest packet overdue.
+     flight has timed out. A search for losses never leaves the oldest packet overdue. Whatever
+     reordering was learned, the extra time is at most four of the current round trips, or 50 ms if
+     that's more.
    - An acknowledgment widens the window by at most the packets in flight that it's the first to
      cover, or else by an undo. Without an undo, the window grows by exactly what they have earned.
 2. The window is cut only for the loss of a packet that was sent since the last slowdown, and only

@@ -6,9 +6,17 @@ pub type Reordering { pub readonly learned: Duration = 0s }
 
 pub fn Reordering.new() -> Reordering { Reordering {} }
 
+// Without a limit, one straggler would hide real congestion for a long time.
+fn limit(round_trip: Duration) -> Duration { max(round_trip * 4, 50ms) }
+
+// How much of what was learned applies now. The round trip may have shrunk since then.
+pub fn Reordering.usable(self, round_trip: Duration) -> Duration {
+  min(@learned, limit(round_trip))
+}
+
 // How much longer than a round trip to wait for a packet that has been overtaken.
 pub fn Reordering.allowance(self, round_trip: Duration) -> Duration {
-  max(@learned, max(round_trip / 4, 1ms))
+  max(@usable(round_trip), max(round_trip / 4, 1ms))
 }
 
 // Learns from a packet that was overtaken, and arrived `lateness` after it was expected.
@@ -19,9 +27,7 @@ pub fn Reordering.observe(
   round_trip: Duration,
   edit trace: Trace,
 ) {
-  // Without a limit, one straggler would hide real congestion for a long time.
-  limit = max(round_trip * 4, 50ms)
-  wanted = min(lateness + lateness / 4, limit)
+  wanted = min(lateness + lateness / 4, limit(round_trip))
   if wanted <= @learned { return }
   trace.push(:reordering(@learned, wanted, :arrived_late(number, lateness)))
   @learned = wanted

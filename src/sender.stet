@@ -437,7 +437,9 @@ fn Sender.loss_time(self) -> Duration? {
   if oldest.number < @acked_end {
     oldest.sent_at + @round_trip.expected() + @reordering.allowance(@round_trip.smoothed)
   } else {
-    max(oldest.sent_at, @progress_at) + @round_trip.timeout(@timeouts) + @reordering.learned
+    max(oldest.sent_at, @progress_at)
+      + @round_trip.timeout(@timeouts)
+      + @reordering.usable(@round_trip.smoothed)
   }
 }
 

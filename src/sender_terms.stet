@@ -32,12 +32,11 @@ spec fn Sender.is_overtaken(self, packet: Packet) -> Bool {
 // When a packet in flight is overdue. NOTES.md has the same rule in words.
 spec fn Sender.deadline(self, packet: Packet) -> Duration {
   smoothed = @round_trip.smoothed
+  learned = min(@reordering.learned, max(smoothed * 4, 50ms))
   if @is_overtaken(packet) {
-    packet.sent_at
-      + max(smoothed, @round_trip.latest)
-      + max(@reordering.learned, max(smoothed / 4, 1ms))
+    packet.sent_at + max(smoothed, @round_trip.latest) + max(learned, max(smoothed / 4, 1ms))
   } else {
-    max(packet.sent_at, @progress_at) + @round_trip.timeout(@timeouts) + @reordering.learned
+    max(packet.sent_at, @progress_at) + @round_trip.timeout(@timeouts) + learned
   }
 }
 
