@@ -78,6 +78,13 @@ test "a round trip that's longer than the first timeout still gets measured" {
   expect 3s <= flow.sender.round_trip.smoothed <= 3100ms and flow.resends() <= 4
 }
 
+test "a download ends even if every packet times out before its acknowledgment comes" {
+  var network = Network.new(Path { one_way: each(8s, 12s) })
+  network.add_flow(30)
+  network.run(until: 10m)
+  expect network.flows[0].finished_at is not none
+}
+
 type Percent = Int where 0 <= it <= 15
 type Millis = Int where 0 <= it <= 300
 type Count = Int where 1 <= it <= 400

@@ -233,6 +233,22 @@ test "a slowdown is undone once all of its packets turn out to be late" {
   expect bench.sender.window.is_in_slow_start()
 }
 
+test "a chunk isn't sent again once any copy of it has been acknowledged" {
+  var bench = after_two_losses()
+
+  // The resends are lost, and chunk 0's first copy turns up before or after they time out.
+  if each(true, false) { bench.wait_until(1s) }
+  bench.ack(bench.now + 5ms, 0, 0)
+  bench.wait_until(2s)
+  expect bench.send() == [1]
+}
+
+test "a download is finished when the late copies arrive, without waiting for the resends" {
+  var bench = after_two_losses()
+  bench.ack(55ms, 0, 1)
+  expect bench.sender.is_finished()
+}
+
 test "a slowdown stands if one of its packets was really lost, though its resend arrives" {
   var bench = after_two_losses()
   arrived = each(0, 1)
