@@ -199,6 +199,7 @@ fn Flow.step(edit self, now: Duration) -> List<Outgoing> {
       [:resend(number, chunk, replaces, loss)] = events else panic("a resend wasn't traced")
       expect number == packet.number and chunk == packet.chunk and @chunks[replaces] == chunk
       @ledger.replace(replaces, loss, now)
+      expect not @has_acked(chunk)
 
       // Others may be waiting to be resent, but none that was sent since the latest slowdown.
       expect @ledger.unreplaced.count(sent => sent >= @last_flight_end) <= @traced_window
@@ -215,6 +216,14 @@ fn Flow.step(edit self, now: Duration) -> List<Outgoing> {
   }
 
   packets
+}
+
+fn Flow.has_acked(self, chunk: Int) -> Bool {
+  for number, carried in @chunks {
+    if carried == chunk and not @ledger.unacked.has(number) { return true }
+  }
+
+  false
 }
 
 fn Flow.audit(edit self, events: [Event]) {

@@ -134,10 +134,10 @@ pub fn Sender.is_finished(self) -> Bool {
     }
   }
 
-  // It doesn't wait for anything more than the packets that haven't been replaced.
+  // It only waits for a packet that hasn't been replaced, and whose chunk may still be missing.
   claim if not result {
     @next_chunk < @chunk_count or any number: Size {
-      @resent_end <= number < @next_number and not @is_acked(number)
+      @resent_end <= number < @next_number and not @knows_delivered(@history[number])
     }
   }
 
@@ -184,6 +184,9 @@ pub fn Sender.next_packet(edit self, now: Duration, edit trace: Trace) -> Outgoi
   }
 
   claim if result is some(packet) { @history == old @history + [packet.chunk] }
+
+  // The path is never spent on a chunk that the caller has said it has.
+  claim if result is some(packet) { not (old self).knows_delivered(packet.chunk) }
 
   // A chunk never goes out again without a line in the trace, which says why.
   claim if result is some(packet) and (old @history).has(packet.chunk) {

@@ -25,6 +25,11 @@ spec fn Sender.remembers(self, number: Int) -> Bool {
   @forgotten_end <= number < @next_number and not @is_acked(number)
 }
 
+// A packet with this chunk has been acknowledged, and isn't too old to be remembered.
+spec fn Sender.knows_delivered(self, chunk: Int) -> Bool {
+  any number in @forgotten_end..@history.size { @history[number] == chunk and @is_acked(number) }
+}
+
 spec fn Sender.is_overtaken(self, packet: Packet) -> Bool {
   any later: Size { later > packet.number and @is_acked(later) }
 }
