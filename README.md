@@ -37,6 +37,7 @@ dropped (and counted) if a pipe or a terminal can't keep up. Each line of a down
 | `undo` | Every packet in that slowdown's flight arrived after all, so the old window is back |
 | `pace` | The window is now spread over a different round-trip time |
 | `resend` | A chunk went out again, in place of a packet that was given up on after `waited` |
+| `no_resend` | A packet was given up on, but another copy of its chunk has been acknowledged |
 | `late` | A packet that was given up on has arrived |
 | `reordering` | The extra time that an overtaken packet gets has grown, or `faded` at a slowdown |
 | `ignored_ack` | The first false acknowledgment. `end` counts them all |
@@ -87,7 +88,8 @@ times. The numbers are those of the rules in NOTES.md.
 6. Each call only adds to the trace, and what it adds leads step by step from the old window and pace
    to the new ones. Each resend and slowdown has an event with its packet and its cause, and each
    undo has one that names its slowdown.
-7. It's only finished when every chunk has been acknowledged.
+7. It's only finished when every chunk has been acknowledged, and one copy of each is enough. It never
+   sends a chunk that has been acknowledged, unless that was in a packet too old to be remembered.
 
 **Proved, of the part that receives** (share/receiver.stet), for any packets in any order:
 - It keeps every packet of the download that isn't too far ahead, and ignores all others.

@@ -189,6 +189,7 @@ fn Flow.step(edit self, now: Duration) -> List<Outgoing> {
   @sender.detect_losses(now, edit events)
   @audit(replace(edit events, []))
   while @sender.next_packet(now, edit events) is some(packet) {
+    @audit_skips(edit events, now)
     expect packet.number == @chunks.size and @sender.in_flight.size() <= @traced_window
     @ledger.unacked[packet.number] = now
     @ledger.unreplaced.add(packet.number)
@@ -210,12 +211,23 @@ fn Flow.step(edit self, now: Duration) -> List<Outgoing> {
     packets.push(packet)
   }
 
+  @audit_skips(edit events, now)
+  expect events.is_empty()
   if @sender.is_finished() {
     expect @chunks_taken == @chunk_count
     @finished_at = now
   }
 
   packets
+}
+
+// Takes the leading events about packets that were given up on and not resent.
+fn Flow.audit_skips(edit self, edit events: Trace, now: Duration) {
+  while events.first() is some(:no_resend(number, chunk, loss)) {
+    expect @chunks[number] == chunk and @has_acked(chunk)
+    @ledger.replace(number, loss, now)
+    @events.push(events.remove(0))
+  }
 }
 
 fn Flow.has_acked(self, chunk: Int) -> Bool {

@@ -11,6 +11,8 @@ pub data Packet {
   loss: Loss? = none,  // This is set once the packet is taken for lost.
 }
 
+pub fn Packet.known_loss(self) -> Loss { @loss else panic("the packet was taken for lost") }
+
 // Packets in order of number. A caller chooses which to acknowledge, so removing one has to be
 // quick wherever it is.
 pub type Packets { by_number: SortedMap<Size, Packet> = SortedMap.new() }

@@ -28,11 +28,14 @@ pub type Sender {
   pub readonly next_number: Size = 0,
   // The first chunk that has never been sent.
   next_chunk: Size = 0,
+  // The chunks that have been sent, and have had no copy acknowledged.
+  missing: Set<Size> = Set(),
   // The packets that count against the window.
   pub readonly in_flight: Packets = Packets.new(),
   // Packets that were taken for lost, and whose chunks haven't been sent again yet.
   to_resend: Packets = Packets.new(),
-  // Packets that were taken for lost and resent. They may yet turn out to be late.
+  // Packets that were taken for lost and resent, or whose chunks arrived in another packet. They
+  // may yet turn out to be late.
   replaced: Packets = Packets.new(),
   // How many were in flight just after the latest send.
   window_in_use: Size = 0,
@@ -47,8 +50,8 @@ pub type Sender {
   history: ProofOnly<List<Size>> = proof_only([]),
   // Every range of every acknowledgment that has been accepted.
   acks: ProofOnly<List<AckRange>> = proof_only([]),
-  // Packets are given up on, resent and forgotten in order of number, and these say how far each of
-  // those has got.
+  // Packets are given up on, resent (or passed over) and forgotten in order of number, and these
+  // say how far each of those has got.
   lost_end: ProofOnly<Size> = proof_only(0),
   resent_end: ProofOnly<Size> = proof_only(0),
   forgotten_end: ProofOnly<Size> = proof_only(0),
@@ -57,9 +60,14 @@ pub type Sender {
   claim @next_chunk <= @chunk_count and every chunk in @history { chunk < @next_chunk }
   // No chunk is skipped: each has a packet that has arrived, or that would be resent if it didn't.
   claim every chunk in 0..@next_chunk {
-    any number in 0..@history.size {
-      @history[number] == chunk and (@is_acked(number) or number >= @resent_end)
-    }
+    @missing.has(chunk)
+      or any number in 0..@history.size { @history[number] == chunk and @is_acked(number) }
+  }
+  claim every chunk in @missing {
+    any number in @resent_end..@history.size { @history[number] == chunk }
+  }
+  claim every number in @forgotten_end..@history.size {
+    if @is_acked(number) { not @missing.has(@history[number]) }
   }
   claim every packet: Packet {
     if @in_flight.has(packet) {
@@ -68,6 +76,9 @@ pub type Sender {
   }
   claim every lost: Packet {
     if @to_resend.has(lost) { is_in(@history, lost) }
+  }
+  claim every number: Size {
+    if @replaced.get(number) is some(lost) { is_in(@history, lost) }
   }
   // No loss goes unanswered: each belongs to a flight that has caused a slowdown.
   claim @forgotten_end <= @resent_end <= @lost_end <= @window.flight_end
@@ -141,7 +152,9 @@ pub fn Sender.is_finished(self) -> Bool {
     }
   }
 
-  not @has_chunk_to_send() and @in_flight.size() == 0
+  prove every chunk in @missing { not @knows_delivered(chunk) }
+
+  @next_chunk == @chunk_count and @missing.is_empty()
 }
 
 fn Sender.has_chunk_to_send(self) -> Bool { @next_chunk < @chunk_count or @to_resend.size() > 0 }
@@ -167,7 +180,7 @@ pub fn Sender.next_packet(edit self, now: Duration, edit trace: Trace) -> Outgoi
   // Only a full window or the pace holds back a chunk that's waiting.
   claim (result is not none)
     == (old @in_flight.size() < old @window.size
-      and (old @next_chunk < @chunk_count or old @to_resend.size() > 0)
+      and (old self).has_waiting_chunk()
       and now >= (old @pacer).next_turn(old @window))
 
   claim @window.size == old @window.size and @window.threshold == old @window.threshold
@@ -180,7 +193,7 @@ pub fn Sender.next_packet(edit self, now: Duration, edit trace: Trace) -> Outgoi
       and packet.receipt == @receipts.for_packet(packet.number)
       and @next_number == packet.number + 1
   } else {
-    identical(self, old self)
+    @has_only_skipped(old self)
   }
 
   claim if result is some(packet) { @history == old @history + [packet.chunk] }
@@ -190,28 +203,30 @@ pub fn Sender.next_packet(edit self, now: Duration, edit trace: Trace) -> Outgoi
 
   // A chunk never goes out again without a line in the trace, which says why.
   claim if result is some(packet) and (old @history).has(packet.chunk) {
-    (old @to_resend).oldest() is some(lost)
+    (old @to_resend).get(@resent_end - 1) is some(lost)
       and lost.chunk == packet.chunk
       and lost.loss is some(loss)
-      and trace == old trace + [:resend(packet.number, packet.chunk, lost.number, loss)]
+      and trace.last() == :resend(packet.number, packet.chunk, lost.number, loss)
+      and adds_only_skips(old trace, trace[..trace.size - 1])
   } else {
-    trace == old trace
+    adds_only_skips(old trace, trace)
   }
 
   // Slowdowns only become final here if the memory of resent packets is full.
-  claim @window.slowdowns == old @window.slowdowns or old @replaced.size() >= 16_384
+  claim @window.slowdowns == old @window.slowdowns or @replaced.size() >= 16_384
 
+  @skip_delivered(edit trace)
   if now < try @send_time() { return none }
   @pacer.use_turn(@window, now)
   number = @next_number
   var packet = Packet { number, chunk: @next_chunk, sent_at: now }
   if @to_resend.take_oldest() is some(lost) {
     packet = Packet { ..packet, chunk: lost.chunk, is_resend: true }
-    loss = lost.loss else panic("a packet that's resent was taken for lost")
-    trace.push(:resend(number, lost.chunk, lost.number, loss))
+    trace.push(:resend(number, lost.chunk, lost.number, lost.known_loss()))
     @replaced.add(lost)
     @resent_end = proof_only(lost.number + 1)
   } else {
+    @missing.add(@next_chunk)
     @next_chunk += 1
   }
 
@@ -221,6 +236,24 @@ pub fn Sender.next_packet(edit self, now: Duration, edit trace: Trace) -> Outgoi
   @window_in_use = @in_flight.size()
   if @replaced.size() > max_replaced { @forget_oldest() }
   Outgoing { number, chunk: packet.chunk, receipt: @receipts.for_packet(number) }
+}
+
+// Passes over the packets at the head of the queue whose chunks have arrived in another packet.
+fn Sender.skip_delivered(edit self, edit trace: Trace) {
+  claim @has_only_skipped(old self) and adds_only_skips(old trace, trace)
+  claim if @to_resend.oldest() is some(lost) { @missing.has(lost.chunk) }
+  claim @window.slowdowns == old @window.slowdowns or @replaced.size() >= 16_384
+
+  while @to_resend.oldest() is some(lost) and not @missing.has(lost.chunk) {
+    invariant @has_only_skipped(old self) and adds_only_skips(old trace, trace)
+    invariant @window.slowdowns == old @window.slowdowns or @replaced.size() >= 16_384
+
+    _ = @to_resend.take_oldest()
+    trace.push(:no_resend(lost.number, lost.chunk, lost.known_loss()))
+    @replaced.add(lost)
+    @resent_end = proof_only(lost.number + 1)
+    if @replaced.size() > max_replaced { @forget_oldest() }
+  }
 }
 
 // A packet that's forgotten mustn't pass for one that has arrived.
@@ -236,6 +269,7 @@ fn Sender.forget_oldest(edit self) {
     and @window.threshold == old @window.threshold
     and @window.flight_end == old @window.flight_end
   claim @window.slowdowns.is_empty() or @window.slowdowns.last() == old @window.slowdowns.last()
+  claim @replaced.size() == old @replaced.size() - 1
 
   forgotten = @replaced.take_oldest() else panic("a packet has been resent")
   @window.confirm_loss(forgotten.number)
@@ -357,6 +391,7 @@ fn Sender.take_arrivals(edit self, ranges: [AckRange]) -> Arrivals {
 
   claim identical(self, Sender {
     ..old self,
+    missing: @missing,
     in_flight: @in_flight,
     to_resend: @to_resend,
     replaced: @replaced,
@@ -384,6 +419,8 @@ fn Sender.take_arrivals(edit self, ranges: [AckRange]) -> Arrivals {
 
   delivered = @in_flight.take_covered(ranges)
   late = @replaced.take_covered(ranges) + @to_resend.take_covered(ranges)
+  remove_chunks(edit @missing, delivered)
+  remove_chunks(edit @missing, late)
   newest = delivered.max_by(packet => packet.number)
   if newest is some(packet) { @acked_end = max(@acked_end, packet.number + 1) }
   @acks = proof_only(@acks + ranges)
@@ -392,11 +429,44 @@ fn Sender.take_arrivals(edit self, ranges: [AckRange]) -> Arrivals {
     if (old @in_flight).has_number(number) and covers(ranges, number) { number < @acked_end }
   }
 
+  prove every number: Size {
+    if (old @in_flight).get(number) is some(packet) and covers(ranges, number) {
+      not @missing.has(packet.chunk)
+    }
+  }
+
+  prove every number: Size {
+    if (old @to_resend).get(number) is some(packet) and covers(ranges, number) {
+      not @missing.has(packet.chunk)
+    }
+  }
+
+  prove every number: Size {
+    if (old @replaced).get(number) is some(packet) and covers(ranges, number) {
+      not @missing.has(packet.chunk)
+    }
+  }
+
+  prove every number: Size {
+    if (old self).remembers(number) and covers(ranges, number) {
+      not @missing.has(@history[number])
+    }
+  }
+
   prove if late.size > 0 {
     (old self).remembers(late[0].number) and @is_acked(late[0].number)
   }
 
   Arrivals { delivered, late, newest }
+}
+
+fn remove_chunks(edit chunks: Set<Size>, packets: [Packet]) {
+  claim every chunk: Size {
+    chunks.has(chunk)
+      == ((old chunks).has(chunk) and every packet in packets { packet.chunk != chunk })
+  }
+
+  for packet in packets { chunks.swap_remove(packet.chunk) }
 }
 
 // This waits for the whole flight. If a slowdown were undone while a loss could still be found in

@@ -241,6 +241,8 @@ test "a chunk isn't sent again once any copy of it has been acknowledged" {
   bench.ack(bench.now + 5ms, 0, 0)
   bench.wait_until(2s)
   expect bench.send() == [1]
+  expect bench.lines("no_resend") is [line]
+    and line.starts_with("no_resend chunk=0 packet=10 why=chunk_arrived loss=timeout waited=")
 }
 
 test "a download is finished when the late copies arrive, without waiting for the resends" {

@@ -30,6 +30,37 @@ spec fn Sender.knows_delivered(self, chunk: Int) -> Bool {
   any number in @forgotten_end..@history.size { @history[number] == chunk and @is_acked(number) }
 }
 
+// A chunk has never been sent, or is still missing and its packet has been given up on.
+spec fn Sender.has_waiting_chunk(self) -> Bool {
+  @next_chunk < @chunk_count
+    or any lost: Packet { @to_resend.has(lost) and @missing.has(lost.chunk) }
+}
+
+// Nothing has changed, but that packets whose chunks have arrived have left the queue.
+spec fn Sender.has_only_skipped(self, before: Sender) -> Bool {
+  identical(self, Sender {
+    ..before,
+    to_resend: @to_resend,
+    replaced: @replaced,
+    resent_end: @resent_end,
+    forgotten_end: @forgotten_end,
+    window: @window,
+  })
+    and @window.size == before.window.size
+    and @window.threshold == before.window.threshold
+    and @window.flight_end == before.window.flight_end
+    and (@window.slowdowns.is_empty() or @window.slowdowns.last() == before.window.slowdowns.last())
+    and every number: Size {
+      @to_resend.get(number) == before.to_resend.get(number)
+        or (not @to_resend.has_number(number) and not @missing.has(@history[number]))
+    }
+}
+
+spec fn adds_only_skips(before: [Event], after: [Event]) -> Bool {
+  before.is_prefix_of(after)
+    and every at in before.size..after.size { after[at] is :no_resend(_, _, _) }
+}
+
 spec fn Sender.is_overtaken(self, packet: Packet) -> Bool {
   any later: Size { later > packet.number and @is_acked(later) }
 }
