@@ -45,6 +45,15 @@ fn Bench.lines(self, word: Str) -> List<Text> {
   @events.map(event => "{trace.describe(event)}").filter(line => line.starts_with(word))
 }
 
+// Returns the time that the pace leaves between packets, once any burst is used up.
+fn Bench.gap(self) -> Duration {
+  var pacer = copy @sender.pacer
+  pacer.use_turn(@sender.window, @now + 1m)
+  turn = pacer.next_turn(@sender.window)
+  pacer.use_turn(@sender.window, turn)
+  pacer.next_turn(@sender.window) - turn
+}
+
 // Returns a bench whose first ten packets went out at time 0.
 fn started(chunk_count: Size = 1000) -> Bench {
   var bench = Bench.new(chunk_count)
@@ -69,6 +78,27 @@ test "a window that opens all at once is spread over the round trip" {
   bench.fill_window()
   expect bench.sender.in_flight.size() == 20 and bench.now == 50ms
   expect bench.lines("pace") == ["pace round_trip=333ms->40ms why=measured"]
+}
+
+test "the trace says so when the end of slow start lowers the pace" {
+  var bench = started()
+  bench.ack(40ms, 0, 9)
+  bench.fill_window()
+  bench.wait_until(1s)
+
+  // The timeout took the window from 20 to 2, and slow start will end at 10.
+  for size in [4, 8] {
+    bench.fill_window()
+    bench.ack(bench.now + 40ms, 30, bench.sender.next_number - 1)
+    expect bench.sender.window.size == size
+  }
+
+  gap_before = bench.gap()
+  bench.fill_window()
+  bench.ack(bench.now + 40ms, 30, bench.sender.next_number - 1)
+  expect gap_before == 2500us and bench.gap() == 3200us
+  expect bench.lines("speedup").last()
+    == "speedup window=8->10 why=slow_start delivered=8 pace=200%->125%"
 }
 
 test "a download is finished when every chunk is acknowledged" {
