@@ -1,7 +1,6 @@
 // Spreads a window's packets over the round trip. Sent all at once, they would overflow a short
 // queue long before the path was full.
-import ./trace { Trace }
-import ./window { Window }
+import ./trace { Stride, Trace }
 
 // After a pause, this many packets may go together, or this much time's worth if that's more. A
 // timer can be a millisecond late, and a fast download has to be able to catch up.
@@ -22,17 +21,16 @@ pub type Pacer {
 
 pub fn Pacer.new(round_trip: Duration) -> Pacer { Pacer { round_trip } }
 
-// The pace is ahead of one window per round trip, so that the window can fill and grow.
-fn Pacer.interval(self, window: Window) -> Duration {
-  percent = if window.is_in_slow_start() { 200 } else { 125 }
-  @round_trip * 100 / (window.size * percent)
+// This sees only what the trace shows, so the speed can't change without a line there.
+fn Pacer.interval(self, stride: Stride) -> Duration {
+  @round_trip * 100 / (stride.size * stride.percent)
 }
 
-pub fn Pacer.next_turn(self, window: Window) -> Duration { @last_turn + @interval(window) }
+pub fn Pacer.next_turn(self, stride: Stride) -> Duration { @last_turn + @interval(stride) }
 
-pub fn Pacer.use_turn(edit self, window: Window, now: Duration) {
-  saved_up = max(@interval(window) * (burst_packets - 1), burst_time)
-  @last_turn = max(@next_turn(window), now - saved_up)
+pub fn Pacer.use_turn(edit self, stride: Stride, now: Duration) {
+  saved_up = max(@interval(stride) * (burst_packets - 1), burst_time)
+  @last_turn = max(@next_turn(stride), now - saved_up)
 }
 
 // The pace follows the estimate in steps of over an eighth, so that the trace can show every one.

@@ -1,7 +1,9 @@
+import ./window { Window }
+
 fn Pacer.burst_at(edit self, window: Window, now: Duration) -> Int {
   var count = 0
-  while @next_turn(window) <= now {
-    @use_turn(window, now)
+  while @next_turn(window.stride()) <= now {
+    @use_turn(window.stride(), now)
     count += 1
   }
 
@@ -10,11 +12,11 @@ fn Pacer.burst_at(edit self, window: Window, now: Duration) -> Int {
 
 test "a pause earns ten packets, and the rest are spread out" {
   var pacer = Pacer.new(100ms), window = Window.new(), events = Trace()
-  expect pacer.burst_at(window, 0s) == 10 and pacer.next_turn(window) == 5ms
+  expect pacer.burst_at(window, 0s) == 10 and pacer.next_turn(window.stride()) == 5ms
   expect pacer.burst_at(window, 12ms) == 2
 
   window.on_loss(0, :overtaken, 10, edit events)
-  expect pacer.burst_at(window, 1m) == 10 and pacer.next_turn(window) == 1m + 16ms
+  expect pacer.burst_at(window, 1m) == 10 and pacer.next_turn(window.stride()) == 1m + 16ms
 }
 
 test "a fast download can catch up two milliseconds" {

@@ -171,7 +171,7 @@ pub fn Sender.wake_time(self) -> Duration {
 // Returns none if there's nothing to send, or no room for it.
 fn Sender.send_time(self) -> Duration? {
   if @in_flight.size() >= @window.size or not @has_chunk_to_send() { return none }
-  @pacer.next_turn(@window)
+  @pacer.next_turn(@window.stride())
 }
 
 // Returns a packet that has to be sent now, if there is one, and counts it as sent. Resends go
@@ -181,7 +181,7 @@ pub fn Sender.next_packet(edit self, now: Duration, edit trace: Trace) -> Outgoi
   claim (result is not none)
     == (old @in_flight.size() < old @window.size
       and (old self).has_waiting_chunk()
-      and now >= (old @pacer).next_turn(old @window))
+      and now >= (old @pacer).next_turn((old @window).stride()))
 
   claim @window.size == old @window.size and @window.threshold == old @window.threshold
   claim if result is some(packet) {
@@ -217,7 +217,7 @@ pub fn Sender.next_packet(edit self, now: Duration, edit trace: Trace) -> Outgoi
 
   @skip_delivered(edit trace)
   if now < try @send_time() { return none }
-  @pacer.use_turn(@window, now)
+  @pacer.use_turn(@window.stride(), now)
   number = @next_number
   var packet = Packet { number, chunk: @next_chunk, sent_at: now }
   if @to_resend.take_oldest() is some(lost) {

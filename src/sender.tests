@@ -47,11 +47,12 @@ fn Bench.lines(self, word: Str) -> List<Text> {
 
 // Returns the time that the pace leaves between packets, once any burst is used up.
 fn Bench.gap(self) -> Duration {
+  stride = @sender.window.stride()
   var pacer = copy @sender.pacer
-  pacer.use_turn(@sender.window, @now + 1m)
-  turn = pacer.next_turn(@sender.window)
-  pacer.use_turn(@sender.window, turn)
-  pacer.next_turn(@sender.window) - turn
+  pacer.use_turn(stride, @now + 1m)
+  turn = pacer.next_turn(stride)
+  pacer.use_turn(stride, turn)
+  pacer.next_turn(stride) - turn
 }
 
 // Returns a bench whose first ten packets went out at time 0.

@@ -185,7 +185,7 @@ spec fn Sender.has_measured(self, packet: Packet, before: Sender, now: Duration)
 }
 
 spec fn Sender.speed(self) -> Speed {
-  Speed { window: @window.size, round_trip: @pacer.round_trip }
+  Speed { window: @window.stride(), round_trip: @pacer.round_trip }
 }
 
 // The trace ends with a line for each, in the order that they were undone.

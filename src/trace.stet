@@ -14,6 +14,10 @@ pub type WindowReason =
   | loss(packet: Int, cause: LossCause)
   | undo(packet: Int)  // The slowdown that this packet caused was a mistake.
 
+// All that the window has to say about the speed: how many packets may be in flight, and what
+// percentage of that many may be sent in one round trip.
+pub data Stride { size: Int, percent: Int }
+
 pub type ReorderingReason = arrived_late(packet: Int, lateness: Duration) | faded
 
 pub type Event =
@@ -27,8 +31,8 @@ pub type Event =
 // Events are added at the end, in the order that they happen.
 pub type Trace = List<Event>
 
-// A window's worth of packets is spread over the round trip.
-pub spec data Speed { window: Int, round_trip: Duration }
+// Everything that the gap between packets depends on.
+pub spec data Speed { window: Stride, round_trip: Duration }
 
 // `after` is `before` with events added, and they lead from one speed to the other. Each change
 // starts where the last one left off.
@@ -38,8 +42,8 @@ pub spec fn explains(before: [Event], after: [Event], from: Speed, to: Speed) ->
   if after.size <= before.size { return after == before and from == to }
   earlier = after[..after.size - 1]
   match after[after.size - 1] {
-    :window(was, now, _) =>
-      to.window == now and explains(before, earlier, from, Speed { ..to, window: was })
+    :window(was, now, _) => to.window.size == now
+      and explains(before, earlier, from, Speed { ..to, window: Stride { ..to.window, size: was } })
     :pace(was, now) =>
       to.round_trip == now and explains(before, earlier, from, Speed { ..to, round_trip: was })
     :resend(_, _, _, _) | :no_resend(_, _, _) | :late(_, _) | :reordering(_, _, _) =>

@@ -1,6 +1,6 @@
 // How many packets may be unacknowledged at once. The window doubles each round trip until the
 // first loss (slow start), and after that it grows by one each round trip and halves on loss.
-import ./trace { LossCause, Trace }
+import ./trace { LossCause, Stride, Trace }
 
 const initial_size = 10
 const min_size = 2
@@ -38,6 +38,11 @@ pub data Slowdown { first_lost: Size, flight_end: Size, size: WindowSize, thresh
 pub fn Window.new() -> Window { Window {} }
 
 pub fn Window.is_in_slow_start(self) -> Bool { @size < @threshold }
+
+// The pace is ahead of one window per round trip, so that the window can fill and grow.
+pub fn Window.stride(self) -> Stride {
+  Stride { size: @size, percent: if @is_in_slow_start() { 200 } else { 125 } }
+}
 
 // `delivered` counts the newly acknowledged packets that were sent since the latest slowdown.
 pub fn Window.grow(edit self, delivered: Size, edit trace: Trace) {
