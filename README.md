@@ -23,10 +23,10 @@ dropped (and counted) if a pipe or a terminal can't keep up. Each line of a down
 
     start caller=127.0.0.1:7081 file=film bytes=5760000
     pace round_trip=333ms->42.205ms why=measured
-    slowdown window=19->9 why=overtaken packet=8
+    slowdown window=19->9 why=overtaken packet=8 pace=200%->125%
     late packet=8 took=79.691ms
     reordering learned=0s->36.257ms why=arrived_late packet=8 by=29.006ms
-    undo window=9->19 why=all_arrived packet=8
+    undo window=9->19 why=all_arrived packet=8 pace=125%->200%
     resend chunk=178 packet=425 replaces=178 why=overtaken waited=122.034ms
     end why=delivered packets=5154 ignored_acks=0
 
@@ -41,6 +41,9 @@ dropped (and counted) if a pipe or a terminal can't keep up. Each line of a down
 | `late` | A packet that was given up on has arrived |
 | `reordering` | The extra time that an overtaken packet gets has grown, or `faded` at a slowdown |
 | `ignored_ack` | The first false acknowledgment. `end` counts them all |
+
+The pace is 200% of the window per round trip in slow start, and 125% otherwise. A `speedup`,
+`slowdown` or `undo` that switches between them says so at the end of its line.
 
 ## The protocol
 A datagram has at most 1,232 bytes. It begins with `F`, `S`, the byte 1, a byte for its kind, and an

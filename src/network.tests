@@ -6,6 +6,7 @@ import /share/wire { AckRanges, Data }
 import ./receipts { Receipts }
 import ./sender { Outgoing, Sender }
 import ./trace { Event, Loss, Trace }
+import ./window { Stride }
 
 pub data Path {
   per_packet: Duration = 1ms,  // how long the bottleneck takes to send one
@@ -29,7 +30,7 @@ pub data Flow {
   chunks: List<Int> = [],  // the chunk in each packet
   sent_chunks: Set<Int> = Set(),
   dropped: Set<Int> = Set(),
-  traced_window: Int = 10,
+  traced_stride: Stride = Stride { size: 10, percent: 200 },
   flight_ends: Map<Int, Int> = Map(),  // for the packet that caused each slowdown
   last_flight_end: Int = 0,
   ledger: Ledger = Ledger {},
@@ -169,12 +170,12 @@ fn Flow.receive(edit self, packet: Data) -> AckRanges {
 
 fn Flow.acknowledge(edit self, ranges: AckRanges, now: Duration) {
   var events = Trace()
-  window_before = @traced_window
+  window_before = @traced_stride.size
   newly_acked = @ledger.acknowledge(ranges, now)
   expect @sender.acknowledge(ranges, now, edit events) succeeds
   @audit(events)
   if not events.any(event => event is :window(_, _, :undo(_))) {
-    expect @traced_window <= window_before + newly_acked
+    expect @traced_stride.size <= window_before + newly_acked
   }
 
   // The latest slowdown only stands while one of its packets is missing.
@@ -190,12 +191,12 @@ fn Flow.step(edit self, now: Duration) -> List<Outgoing> {
   @audit(replace(edit events, []))
   while @sender.next_packet(now, edit events) is some(packet) {
     @audit_skips(edit events, now)
-    expect packet.number == @chunks.size and @sender.in_flight.size() <= @traced_window
+    expect packet.number == @chunks.size and @sender.in_flight.size() <= @traced_stride.size
     @ledger.unacked[packet.number] = now
     @ledger.unreplaced.add(packet.number)
     if @sent_chunks.add(packet.chunk) {
       // Resends go first, so by now the trace has named every packet that was given up on.
-      expect events.is_empty() and @ledger.unreplaced.size <= @traced_window
+      expect events.is_empty() and @ledger.unreplaced.size <= @traced_stride.size
     } else {
       [:resend(number, chunk, replaces, loss)] = events else panic("a resend wasn't traced")
       expect number == packet.number and chunk == packet.chunk and @chunks[replaces] == chunk
@@ -203,7 +204,7 @@ fn Flow.step(edit self, now: Duration) -> List<Outgoing> {
       expect not @has_acked(chunk)
 
       // Others may be waiting to be resent, but none that was sent since the latest slowdown.
-      expect @ledger.unreplaced.count(sent => sent >= @last_flight_end) <= @traced_window
+      expect @ledger.unreplaced.count(sent => sent >= @last_flight_end) <= @traced_stride.size
     }
 
     @chunks.push(packet.chunk)
@@ -242,10 +243,10 @@ fn Flow.audit(edit self, events: [Event]) {
   for event in events {
     @events.push(event)
     :window(from, to, reason) = event else continue
-    expect from == @traced_window
-    @traced_window = to
+    expect from == @traced_stride
+    @traced_stride = to
     match reason {
-      :slow_start(_) | :probe => expect to > from
+      :slow_start(_) | :probe => expect to.size > from.size
       :loss(packet, _) => {
         expect packet >= @last_flight_end
         @last_flight_end = @chunks.size
@@ -258,7 +259,7 @@ fn Flow.audit(edit self, events: [Event]) {
     }
   }
 
-  expect @traced_window == @sender.window.size
+  expect @traced_stride == @sender.window.stride()
 }
 
 pub fn Flow.resends(self) -> Int { @chunks.size - @sent_chunks.size }

@@ -1,6 +1,7 @@
 // Spreads a window's packets over the round trip. Sent all at once, they would overflow a short
 // queue long before the path was full.
-import ./trace { Stride, Trace }
+import ./trace { Trace }
+import ./window { Stride }
 
 // After a pause, this many packets may go together, or this much time's worth if that's more. A
 // timer can be a millisecond late, and a fast download has to be able to catch up.

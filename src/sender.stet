@@ -353,6 +353,8 @@ pub fn Sender.acknowledge(edit self, ranges: [AckRange], now: Duration, edit tra
 
   @learn_reordering(late + delivered, acked_end_before, now, edit trace)
 
+  prove explains(old trace, trace, (old self).speed(), @speed())
+
   // A packet that another has overtaken took longer than the path's round trip.
   if newest is some(packet) and packet.number >= acked_end_before and not packet.is_resend {
     @round_trip.measure(now - packet.sent_at)
@@ -375,7 +377,10 @@ pub fn Sender.acknowledge(edit self, ranges: [AckRange], now: Duration, edit tra
     invariant @window.size == grown.size or @has_restored_size(old @window)
     invariant @window.slowdowns.size < old @window.slowdowns.size or identical(@window, grown)
 
+    spec trace_before = trace
+    spec speed_before = @speed()
     @window.undo(edit trace)
+    prove explains(trace_before, trace, speed_before, @speed())
   }
 }
 

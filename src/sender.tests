@@ -152,7 +152,7 @@ test "losses from one flight cause one slowdown, even if they're found at differ
   bench.wait_until(50ms)
   bench.ack(60ms, 6, 7)
   bench.wait_until(10s)
-  expect bench.lines("slowdown") == ["slowdown window=12->6 why=overtaken packet=0"]
+  expect bench.lines("slowdown") == ["slowdown window=12->6 why=overtaken packet=0 pace=200%->125%"]
   expect bench.send() == [0, 1, 4, 5, 8, 9]
 }
 
@@ -260,7 +260,7 @@ test "a slowdown is undone once all of its packets turn out to be late" {
   bench.ack(55ms, 0, 0)
   expect bench.sender.window.size == 9
   bench.ack(56ms, 1, 1)
-  expect bench.lines("undo") == ["undo window=9->18 why=all_arrived packet=0"]
+  expect bench.lines("undo") == ["undo window=9->18 why=all_arrived packet=0 pace=125%->200%"]
   expect bench.sender.window.is_in_slow_start()
 }
 

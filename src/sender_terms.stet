@@ -133,7 +133,7 @@ spec fn Sender.has_slowed_once(
     and @to_resend.get(first_lost)?.loss is some(loss)
     and @window.size == (if loss.cause is :timeout { 2 } else { max(before.size / 2, 2) })
     and trace.get(trace_before.size)
-      == :window(before.size, @window.size, :loss(first_lost, loss.cause))
+      == :window(before.stride(), @window.stride(), :loss(first_lost, loss.cause))
     and every number: Size {
       if before.flight_end <= number < first_lost { @is_acked(number) }
     }

@@ -1,4 +1,5 @@
 // What a download tells its operator: each resend and each change of speed, with the reason.
+import ./window { Stride }
 
 // Why a packet was taken for lost.
 pub type LossCause =
@@ -14,14 +15,10 @@ pub type WindowReason =
   | loss(packet: Int, cause: LossCause)
   | undo(packet: Int)  // The slowdown that this packet caused was a mistake.
 
-// All that the window has to say about the speed: how many packets may be in flight, and what
-// percentage of that many may be sent in one round trip.
-pub data Stride { size: Int, percent: Int }
-
 pub type ReorderingReason = arrived_late(packet: Int, lateness: Duration) | faded
 
 pub type Event =
-  | window(from: Int, to: Int, reason: WindowReason)
+  | window(from: Stride, to: Stride, reason: WindowReason)
   | pace(from: Duration, to: Duration)  // The window is spread over a new round-trip time.
   | resend(packet: Int, chunk: Int, replaces: Int, loss: Loss)
   | no_resend(packet: Int, chunk: Int, loss: Loss)  // Another packet has delivered the chunk.
@@ -42,8 +39,8 @@ pub spec fn explains(before: [Event], after: [Event], from: Speed, to: Speed) ->
   if after.size <= before.size { return after == before and from == to }
   earlier = after[..after.size - 1]
   match after[after.size - 1] {
-    :window(was, now, _) => to.window.size == now
-      and explains(before, earlier, from, Speed { ..to, window: Stride { ..to.window, size: was } })
+    :window(was, now, _) =>
+      to.window == now and explains(before, earlier, from, Speed { ..to, window: was })
     :pace(was, now) =>
       to.round_trip == now and explains(before, earlier, from, Speed { ..to, round_trip: was })
     :resend(_, _, _, _) | :no_resend(_, _, _) | :late(_, _) | :reordering(_, _, _) =>
@@ -58,11 +55,9 @@ pub proof fn explanations_join(a: [Event], b: [Event], c: [Event], x: Speed, y: 
 
 pub fn describe(event: Event) -> LogLine {
   match event {
-    :window(from, to, reason) => match reason {
-      :slow_start(delivered) => "speedup window={from}->{to} why=slow_start delivered={delivered}"
-      :probe => "speedup window={from}->{to} why=window_delivered"
-      :loss(packet, cause) => "slowdown window={from}->{to} why={cause.name} packet={packet}"
-      :undo(packet) => "undo window={from}->{to} why=all_arrived packet={packet}"
+    :window(from, to, reason) => {
+      line = describe_resize(from.size, to.size, reason)
+      if from.percent == to.percent { line } else { "{line} pace={from.percent}%->{to.percent}%" }
     }
     :pace(from, to) => "pace round_trip={from}->{to} why=measured"
     :resend(packet, chunk, replaces, Loss { cause, waited }) =>
@@ -75,5 +70,14 @@ pub fn describe(event: Event) -> LogLine {
         "reordering learned={from}->{to} why=arrived_late packet={packet} by={lateness}"
       :faded => "reordering learned={from}->{to} why=faded"
     }
+  }
+}
+
+fn describe_resize(from: Int, to: Int, reason: WindowReason) -> LogLine {
+  match reason {
+    :slow_start(delivered) => "speedup window={from}->{to} why=slow_start delivered={delivered}"
+    :probe => "speedup window={from}->{to} why=window_delivered"
+    :loss(packet, cause) => "slowdown window={from}->{to} why={cause.name} packet={packet}"
+    :undo(packet) => "undo window={from}->{to} why=all_arrived packet={packet}"
   }
 }

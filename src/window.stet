@@ -1,6 +1,6 @@
 // How many packets may be unacknowledged at once. The window doubles each round trip until the
 // first loss (slow start), and after that it grows by one each round trip and halves on loss.
-import ./trace { LossCause, Stride, Trace }
+import ./trace { LossCause, Trace }
 
 const initial_size = 10
 const min_size = 2
@@ -35,6 +35,10 @@ pub type Window {
 // the threshold that the window had before it.
 pub data Slowdown { first_lost: Size, flight_end: Size, size: WindowSize, threshold: WindowSize }
 
+// All that the window has to say about the speed: how many packets may be in flight, and what
+// percentage of that many may be sent in one round trip.
+pub data Stride { size: WindowSize, percent: Int } where 100 <= percent <= 200
+
 pub fn Window.new() -> Window { Window {} }
 
 pub fn Window.is_in_slow_start(self) -> Bool { @size < @threshold }
@@ -57,18 +61,18 @@ pub fn Window.grow(edit self, delivered: Size, edit trace: Trace) {
       } else {
         [
           :window(
-            old @size,
-            @size,
+            (old self).stride(),
+            @stride(),
             if old @is_in_slow_start() { :slow_start(delivered) } else { :probe },
           ),
         ]
       }
 
   if delivered == 0 or @size == max_size { return }
-  from = @size
+  from = @stride()
   if @is_in_slow_start() {
     @size = min(@size + delivered, @threshold)
-    trace.push(:window(from, @size, :slow_start(delivered)))
+    trace.push(:window(from, @stride(), :slow_start(delivered)))
     return
   }
 
@@ -76,7 +80,7 @@ pub fn Window.grow(edit self, delivered: Size, edit trace: Trace) {
   if @credit >= @size {
     @credit -= @size
     @size += 1
-    trace.push(:window(from, @size, :probe))
+    trace.push(:window(from, @stride(), :probe))
   }
 }
 
@@ -111,11 +115,12 @@ pub fn Window.on_loss(
   } else {
     @flight_end == next_number
       and @has_recorded_slowdown(old self, number)
-      and trace == old trace + [:window(old @size, @size, :loss(number, cause))]
+      and trace == old trace + [:window((old self).stride(), @stride(), :loss(number, cause))]
       and @size == if cause is :timeout { 2 } else { max(old @size / 2, 2) }
   }
 
   if number < @flight_end { return false }
+  from = @stride()
   if @slowdowns.size >= max_remembered { @slowdowns.remove(0) }
   @slowdowns.push(Slowdown {
     first_lost: number,
@@ -124,7 +129,6 @@ pub fn Window.on_loss(
     threshold: @threshold,
   })
 
-  from = @size
   half = max(@size / 2, min_size)
 
   // A timeout at the smallest window says nothing new about what the path held before it stalled.
@@ -132,7 +136,7 @@ pub fn Window.on_loss(
   @size = if cause is :timeout { min_size } else { half }
   @credit = 0
   @flight_end = next_number
-  trace.push(:window(from, @size, :loss(number, cause)))
+  trace.push(:window(from, @stride(), :loss(number, cause)))
   true
 }
 
@@ -157,14 +161,14 @@ pub fn Window.undo(edit self, edit trace: Trace) {
     and old @slowdowns == @slowdowns + [undone]
     and @size == max(old @size, undone.size)
     and @threshold == max(old @threshold, undone.threshold)
-    and trace == old trace + [:window(old @size, @size, :undo(undone.first_lost))]
+    and trace == old trace + [:window((old self).stride(), @stride(), :undo(undone.first_lost))]
   claim @flight_end == old @flight_end
 
   slowdown = @slowdowns.pop() else panic("there's a slowdown")
-  from = @size
+  from = @stride()
   @size = max(@size, slowdown.size)
   @threshold = max(@threshold, slowdown.threshold)
-  trace.push(:window(from, @size, :undo(slowdown.first_lost)))
+  trace.push(:window(from, @stride(), :undo(slowdown.first_lost)))
 }
 
 // Makes final the slowdowns up to the one that answers for this packet.

@@ -10,7 +10,7 @@ test "the window doubles each round trip until a loss, and then grows by one" {
   expect events.map(event => "{trace.describe(event)}") == [
     "speedup window=10->20 why=slow_start delivered=10",
     "speedup window=20->40 why=slow_start delivered=20",
-    "slowdown window=40->20 why=overtaken packet=35",
+    "slowdown window=40->20 why=overtaken packet=35 pace=200%->125%",
     "speedup window=20->21 why=window_delivered",
   ]
 }

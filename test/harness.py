@@ -37,7 +37,7 @@ def start_get(name, out, port=PORT):
 
 
 def audit_log():
-    """Checks that each delivered download's trace accounts for its window and all its packets."""
+    """Checks that each delivered download's trace accounts for its speed and all its packets."""
     downloads = {}
     for line in open("log"):
         assert "panic" not in line, line
@@ -46,12 +46,16 @@ def audit_log():
             downloads.setdefault(match[1], []).append((match[2], fields))
 
     for events in downloads.values():
-        window = "10"
+        window, pace = "10", "200%"
         for _, fields in events:
             if "window" in fields:
                 before, after = fields["window"].split("->")
                 assert before == window, (window, fields)
                 window = after
+            if "pace" in fields:
+                before, after = fields["pace"].split("->")
+                assert before == pace, (pace, fields)
+                pace = after
 
         (first_kind, start), (last_kind, end) = events[0], events[-1]
         assert (first_kind, last_kind) == ("start", "end")
