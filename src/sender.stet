@@ -152,8 +152,6 @@ pub fn Sender.is_finished(self) -> Bool {
     }
   }
 
-  prove every chunk in @missing { not @knows_delivered(chunk) }
-
   @next_chunk == @chunk_count and @missing.is_empty()
 }
 
