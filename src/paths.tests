@@ -60,6 +60,25 @@ test "a path that only reorders is learned, and every slowdown on it is undone" 
   expect flow.resends() <= 10 and utilization(flow, path) >= 85
 }
 
+test "a long run of mistaken slowdowns is undone, all the way back" {
+  // Each straggler is still out when the next one slows the window, and nothing is dropped.
+  var network = Network.new(Path { one_way: 9ms, detours: 0.15, detour: 300ms, queue: 3000 }, 16)
+  network.add_flow(3000)
+  while network.flows[0].flight_ends.size < 25 {
+    expect network.flows[0].finished_at is none
+    network.run(until: network.now + 100ms)
+  }
+
+  network.path.detours = 0.0
+  network.run()
+  flow = network.flows[0]
+  expect flow.dropped.is_empty() and flow.undos() == flow.slowdowns()
+
+  // A generated test found this one.
+  path = Path { one_way: 9ms, repeats: 0.12, detours: 0.14, detour: 298ms, queue: 9 }
+  expect download(path, 373, seed: 16).chunks_taken == 373
+}
+
 test "reordering doesn't hide real congestion" {
   path = Path { detours: 0.05, detour: 30ms }
   flow = download(path, 4000)
