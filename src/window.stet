@@ -140,10 +140,10 @@ pub fn Window.on_loss(
   true
 }
 
-// The latest slowdown is a new one for this packet's flight. The 15 before it are still there.
+// The latest slowdown is a new one for this packet's flight. The 1,023 before it are still there.
 pub spec fn Window.has_recorded_slowdown(self, before: Window, first_lost: Size) -> Bool {
   @slowdowns
-    == before.slowdowns[max(before.slowdowns.size - 15, 0)..] + [
+    == before.slowdowns[max(before.slowdowns.size - 1023, 0)..] + [
       Slowdown {
         first_lost,
         flight_end: @flight_end,
