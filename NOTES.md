@@ -22,7 +22,7 @@ SPEC.md is a short brief, so these were decided here.
   of it is in use.
 - A flight is everything that had been sent when a slowdown began.
 - Slowdowns are undone latest first, so a mistaken one stands if a later one was right. Only the last
-  16 can be undone, and only while their packets are among the last 16,384 that were resent (or
+  1,024 can be undone, and only while their packets are among the last 16,384 that were resent (or
   passed over, because their chunks had arrived).
 - A packet only counts as late once it's acknowledged. If every acknowledgment of it is lost, its
   slowdown stands.

@@ -6,8 +6,9 @@ const initial_size = 10
 const min_size = 2
 pub const max_size = 16_384  // This bounds a download's memory.
 
-// How many slowdowns in a row can be undone.
-const max_remembered = 16
+// How many slowdowns in a row can be undone. Where stragglers take many round trips, dozens of
+// mistaken ones pile up.
+const max_remembered = 1024
 
 pub type WindowSize = Int where min_size <= it <= max_size
 

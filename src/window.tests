@@ -40,3 +40,11 @@ test "the window stops at its largest size" {
   for _ in 0..3 { window.grow(100_000, edit events) }
   expect window.size == 16_384 and events.size == 1
 }
+
+test "the last 1,024 slowdowns can be undone" {
+  var window = Window { size: 40 }, events = Trace()
+  count = each(1024, 1025)
+  for number in 0..count { window.on_loss(number, :overtaken, number + 1, edit events) }
+  while not window.slowdowns.is_empty() { window.undo(edit events) }
+  expect window.size == if count == 1024 { 40 } else { 20 }
+}
