@@ -122,6 +122,7 @@ fn Download.next_batch(edit self, now: Duration) -> List<Outgoing> {
 // A packet that the system wouldn't take is as good as lost, and the Sender finds that out.
 fn Download.transmit(self, batch: [Outgoing]) -> Udp.reply_all fails Refusal {
   claim Udp.reply_all.calls.size <= 1
+  claim never uses Udp except [Udp.reply_all]
   claim before Udp.reply_all(_, peer, _, sizes) { peer == @key.peer and sizes.size == batch.size }
 
   var datagrams = List<u8>(), sizes = List<Int>()

@@ -8,6 +8,9 @@ import system
 import /share/wire
 import ./client { Client }
 
+// Every datagram goes through the check of its id.
+claim never uses wire.decode except [client.Client.decode]
+
 // Downloads a file.
 data Options {
   from: settings.Peer,  // the server
