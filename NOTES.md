@@ -5,7 +5,22 @@ SPEC.md is a short brief, so these were decided here.
 - **Who may download?** It names no accounts, so anyone who can reach the port may fetch any file
   under the served folder. Nothing is encrypted.
 - **What is a path?** Here it's one download. Each learns its capacity and reordering afresh, even
-  if the same caller had one a moment ago.
+  if the same caller had one a moment ago. So a caller with 64 downloads gets 64 shares of a link.
+- **May a file be rewritten in place while it's served?** Only a new size or modification time is
+  noticed. A rewrite that keeps both gives the caller a mix of two versions and no error, which breaks
+  rule 7. Watching the change time too would catch most of those, but a `chmod` or `mv` would then end
+  downloads. A hash of the whole file would catch all, but changes the protocol. Until that's decided,
+  replace files by a rename.
+- **Should a mistaken slowdown be undone from under a later one?** It isn't. If stragglers are so
+  frequent and slow that one is always still out, nothing is undone, though nothing was lost. The
+  alternative is to double the window for each one that proves mistaken, which is less cautious.
+- **How long may a straggler hide congestion?** Four round trips, or 50 ms on a short path, and the
+  window keeps growing meanwhile. A lower cap would drop fewer packets on such paths, and a higher one
+  would slow down by mistake less often.
+- **Do hostile callers need limits?** Eight addresses can hold all 512 places, with one request a
+  minute for each. Every refused name is logged, so one caller can fill the log's disk, or crowd
+  others' traces out of a pipe, which breaks rule 6. The alternatives are to evict idle downloads, and
+  to limit each address's requests.
 
 ## What must always hold
 1. The server never sends beyond its window, whether the data is new or resent.
@@ -30,14 +45,16 @@ SPEC.md is a short brief, so these were decided here.
   (at least 1 ms) if that's more. What's learned is capped at four round trips (at least 50 ms), both
   when it's learned and when it's used.
 - A timeout is at least 200 ms more than the round trip. It doubles, up to 8 s, until new data gives
-  a measurement. The learned reordering is added to that.
+  a measurement. The learned reordering is added to that. So a round trip of 16 s or more may never be
+  measured, and the download then crawls.
 - A false acknowledgment is ignored whole, and the download goes on.
 - Either side gives up after a minute without progress: the server if no packet is newly
   acknowledged, and `get` if no chunk arrives that it didn't have.
 - A download belongs to one address and port, and doesn't survive a change of either.
 - The server runs 512 downloads at once, and 64 for one IPv4 address or IPv6 /48. More are refused as
   busy.
-- A cookie is good for 30 to 60 seconds, and not after a restart.
+- A cookie is good for 30 to 60 seconds, and not after a restart. A copy of the request that arrives
+  after its download has ended starts another, which holds a place for a minute.
 - Only regular files are served. A link that leads out of the folder is refused.
 - A download is refused partway if its file's size or modification time changes. A file that's
   replaced by a rename is served as it was.

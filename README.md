@@ -14,7 +14,7 @@ slowdowns that prove mistaken, and explains itself in a trace. `get` is its clie
 
 Anyone who can reach the port can fetch any file under `--root`, and nothing is encrypted. `get`
 replaces its output only once the whole file has arrived. Both exit with 2 for a bad option, and 1
-for any other failure.
+for any other failure. To update a file that's being served, rename a new one over it.
 
 ## The trace
 The server writes it to standard error. Send that to a file to keep all of it, since lines are
@@ -115,11 +115,12 @@ arrived if an acknowledgment with the right receipt says so.
 - that messages read back as they were written, that each datagram holds the right bytes of the file,
   and that `get` saves what the receiver gives out, so that files arrive whole;
 - that the server passes on each acknowledgment, looks for losses in time, and logs every event in
-  the right words;
+  the right words, and that each packet that isn't resent gets its `no_resend`;
 - how far apart packets are paced, when the pace follows the estimate, how timeouts double, and what's
   learned about reordering;
 - that downloads fill a path and share it, and that either side gives up after a minute;
-- that a file that changes is refused, and that links can't lead out of the folder.
+- that a file is refused if its size or modification time changes (no other change is noticed), and
+  that links can't lead out of the folder.
 
 The tests use simulated paths that drop, repeat, reorder and stall, with their own count of what's in
 flight. They also run the built programs through a relay, and against hostile callers.

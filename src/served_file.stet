@@ -21,8 +21,8 @@ fn open_path(path: Path) -> ServedFile fails io.Error {
   ServedFile { file, size, when_opened: stat }
 }
 
-// Returns these chunks as they were when the file was opened, so that a caller never gets a mix of
-// two versions.
+// Fails if the file's size or modification time has changed since it was opened, so that a caller
+// doesn't get a mix of two versions. A rewrite that keeps both goes unnoticed.
 pub fn ServedFile.read_chunks(self, chunks: [Size]) -> List<List<u8>> fails Refusal {
   claim if succeeds { result.size == chunks.size }
 
