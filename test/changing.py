@@ -1,11 +1,16 @@
 #!/usr/bin/env python3
 """Files that change on a real disk while they're being downloaded."""
 import os
+import select
+import socket
 import struct
+import subprocess
 import sys
+import time
+from pathlib import Path
 
 sys.dont_write_bytecode = True
-from harness import CHUNK, DATA, REFUSAL, Caller, audit_log, make_file, server
+from harness import CHUNK, DATA, PORT, REFUSAL, Caller, audit_log, make_file, server, start_get
 
 CHUNKS = 30  # This is more than the first window, so the rest is read after the change.
 
@@ -49,3 +54,55 @@ with server():
     assert download("replaced", rename_over) == originals["replaced"]
 
 assert len(audit_log()) == 2
+
+
+def get_through_relay(partway):
+    """Returns the exit code, message and file of `get f out`.
+
+    `partway` maps a count of data packets to a shell line, which runs while the relay stands still.
+    """
+    client = start_get("f", "out", PORT + 1, stderr=subprocess.PIPE)
+    give_up_at, caller, packets = time.monotonic() + 120, None, 0
+    try:
+        while client.poll() is None:
+            assert time.monotonic() < give_up_at
+            while select.select([middle], [], [], 0.05)[0]:
+                datagram, sender = middle.recvfrom(2000)
+                if sender[1] != PORT:
+                    caller = sender
+                elif datagram[3] == DATA:
+                    packets += 1
+                    if packets in partway:
+                        subprocess.run(partway[packets], shell=True, cwd="files", check=True)
+                middle.sendto(datagram, caller if sender[1] == PORT else ("127.0.0.1", PORT))
+    finally:
+        client.kill()
+    return client.returncode, client.stderr.read(), Path("out").read_bytes()
+
+
+def make_versions():
+    Path("out").write_bytes(b"old")
+    for name, contents in [("f", A), ("new", B)]:
+        Path(f"files/{name}").write_bytes(contents)
+        os.utime(f"files/{name}", (0, 0))
+    time.sleep(0.02)  # A write now can't fall in the same tick of the disk's clock.
+
+
+A, B = b"a" * 1_000_000, b"b" * 1_000_000
+CHANGED = (1, b"get: the file changed during the download\n", b"old")
+middle = socket.socket(socket.AF_INET, socket.SOCK_DGRAM)
+middle.bind(("127.0.0.1", PORT + 1))
+
+with server():
+    make_versions()
+    assert get_through_relay({20: "cp -p new f"}) == CHANGED
+    assert get_through_relay({}) == (0, b"", B)
+
+    make_versions()
+    assert get_through_relay({20: "mv new f"}) == (0, b"", A)
+    assert get_through_relay({}) == (0, b"", B)
+
+    make_versions()
+    assert get_through_relay({20: "cat f > /dev/null", 100: "rm f"}) == (0, b"", A)
+
+assert [events[-1][1]["why"] for events in audit_log()] == ["changed"] + ["delivered"] * 4
