@@ -1,0 +1,86 @@
+import file_details
+import system { FakeDisk }
+import tasks
+
+with Fs, Disk, FileInfo, FileControl = FakeDisk.new()
+
+// A file that's being served, and another program that has had it open from the start.
+type Bench {
+  served: ServedFile,
+  other: io.File,
+  versions: List<List<u8>>,  // everything that the file has ever held
+  got: List<List<u8>> = [],  // the chunks that have been read, in order
+}
+
+// The file has a second name, so it can lose two.
+fn Bench.new(chunk_count: Size) -> Bench {
+  contents = List.filled(chunk_count * wire.chunk_size - 1, u8(0))
+  io.make_folders("files")
+  io.save("files/f", contents)
+  file_details.make_hard_link("files/f", "files/alias")
+  Bench { served: open("files", "f"), other: io.open_to_write("files/f"), versions: [contents] }
+}
+
+// Changes one byte, and leaves the size and the modification time as they were.
+fn Bench.write(edit self, chunk: Size) {
+  _ = tasks.sleep(10ms)
+  before = file_details.metadata_of(@other)
+  @other.write_at(chunk * wire.chunk_size, [u8.wrap(@versions.size)])
+  file_details.set_metadata(@other, modified: before.modified)
+  @versions.push(@other.read_all())
+}
+
+fn Bench.read_next(edit self) { @got.append(@served.read_chunks([@got.size])) }
+
+fn Bench.is_complete(self) -> Bool { @got.size == wire.chunk_count(@served.size) }
+
+fn Bench.read_rest(edit self) {
+  while not @is_complete() { @read_next() }
+}
+
+type Chunk = Int where 0 <= it < 4
+
+type Step = read_next | resend(Chunk) | write(Chunk) | delete_alias | rename_over | read_elsewhere
+
+test "whatever happens to a file, its reader gets one version or is told" (steps: List<Step>) {
+  var bench = Bench.new(4), is_hidden = false, is_unseen = false
+  for step in steps + [:read_next, :read_next, :read_next, :read_next] {
+    _ = tasks.sleep(10ms)
+    links = file_details.metadata_of(bench.other).links
+    var wanted: Size? = none
+    match step {
+      :read_next => wanted = bench.got.size
+      :resend(chunk) => if chunk < bench.got.size { wanted = chunk }
+      :write(chunk) => {
+        bench.write(chunk)
+        is_unseen = true
+      }
+      :delete_alias => if io.exists("files/alias") { io.remove("files/alias") }
+      :rename_over => io.save("files/f", "newer")
+      :read_elsewhere => _ = bench.other.read_all()
+    }
+
+    if file_details.metadata_of(bench.other).links != links { is_hidden = true }
+    chunk = wanted else continue
+    contents = bench.served.read_chunks([chunk]) catch refusal {
+      expect refusal == :changed and bench.versions.size > 1
+      return
+    }
+
+    // Only the loss of a name since the last read can hide a write.
+    expect is_hidden or not is_unseen
+    is_hidden = false
+    is_unseen = false
+
+    // A caller may keep either copy of a chunk.
+    if chunk < bench.got.size {
+      expect contents == [bench.got[chunk]]
+    } else {
+      bench.got.append(contents)
+    }
+
+    if bench.is_complete() { break }
+  }
+
+  expect bench.versions.has(bench.got.join([]))
+}
