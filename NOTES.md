@@ -6,11 +6,6 @@ SPEC.md is a short brief, so these were decided here.
   under the served folder. Nothing is encrypted.
 - **What is a path?** Here it's one download. Each learns its capacity and reordering afresh, even
   if the same caller had one a moment ago. So a caller with 64 downloads gets 64 shares of a link.
-- **May a file be rewritten in place while it's served?** Only a new size or modification time is
-  noticed. A rewrite that keeps both gives the caller a mix of two versions and no error, which breaks
-  rule 7. Watching the change time too would catch most of those, but a `chmod` or `mv` would then end
-  downloads. A hash of the whole file would catch all, but changes the protocol. Until that's decided,
-  replace files by a rename.
 - **Should a mistaken slowdown be undone from under a later one?** It isn't. If stragglers are so
   frequent and slow that one is always still out, nothing is undone, though nothing was lost. The
   alternative is to double the window for each one that proves mistaken, which is less cautious.
@@ -29,8 +24,8 @@ SPEC.md is a short brief, so these were decided here.
 4. Acknowledging data that was never sent gains me nothing.
 5. The latest slowdown is undone if its packets were only late, and never if one was really lost.
 6. The trace explains every resend and every change of speed.
-7. I get exactly the file that I asked for or an error, and nobody gets data that they didn't ask
-   for or that's outside the served folder.
+7. I get exactly one version of the file that I asked for, or an error, and nobody gets data that
+   they didn't ask for or that's outside the served folder.
 
 ## Other rules
 - The window starts at 10 packets, and stays between 2 and 16,384. It grows only while at least half
@@ -56,6 +51,4 @@ SPEC.md is a short brief, so these were decided here.
 - A cookie is good for 30 to 60 seconds, and not after a restart. A copy of the request that arrives
   after its download has ended starts another, which holds a place for a minute.
 - Only regular files are served. A link that leads out of the folder is refused.
-- A download is refused partway if its file's size or modification time changes. A file that's
-  replaced by a rename is served as it was.
 - A shutdown ends downloads at once, and tells their callers.

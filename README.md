@@ -14,7 +14,32 @@ slowdowns that prove mistaken, and explains itself in a trace. `get` is its clie
 
 Anyone who can reach the port can fetch any file under `--root`, and nothing is encrypted. `get`
 replaces its output only once the whole file has arrived. Both exit with 2 for a bad option, and 1
-for any other failure. To update a file that's being served, rename a new one over it.
+for any other failure.
+
+## Files that change
+To update a file that's being served, rename a new one over it. The server looks at the file's size,
+times and count of links each time that it has read some chunks to send.
+
+| During a download, the file is | The download |
+|-|-|
+| written to, whatever size and modification time that leaves | ends as "file changed" |
+| given new permissions, a new owner, new times or other attributes | ends as "file changed" |
+| given a new name, by `mv`, or by a new link and a deletion in quick succession | ends as "file changed" |
+| replaced by a rename, deleted, given another hard link, or read | goes on, with the file as it was |
+
+After a deletion, a replacement or a new link, the server reads again what it has sent, and compares
+checksums. That goes on beside the download, but the last chunk waits for it. So a download that's
+nearly done can time out, if it has sent more than the disk can read in a minute.
+
+These writes can still go unnoticed:
+- One that keeps the size and modification time, falls between the same two looks as a deletion, a
+  replacement or a new link, and leaves the bytes that were already sent as they were. The caller then
+  gets the new version, whole.
+- One that doesn't move the file's change time after the download has begun. This can give a mix of
+  two versions. It may be a write through a memory mapping, a single call of `write` that was already
+  under way, or one in the same tick of the disk's clock as the change before the download (a few
+  milliseconds on many systems). Or the disk may keep no true change time, as with FAT, or report it
+  late, as a network's may.
 
 ## The trace
 The server writes it to standard error. Send that to a file to keep all of it, since lines are
@@ -119,8 +144,8 @@ arrived if an acknowledgment with the right receipt says so.
 - how far apart packets are paced, when the pace follows the estimate, how timeouts double, and what's
   learned about reordering;
 - that downloads fill a path and share it, and that either side gives up after a minute;
-- that a file is refused if its size or modification time changes (no other change is noticed), and
-  that links can't lead out of the folder.
+- which changes to a file end its download, so that a caller gets one version, and that links can't
+  lead out of the folder.
 
 The tests use simulated paths that drop, repeat, reorder and stall, with their own count of what's in
 flight. They also run the built programs through a relay, and against hostile callers.

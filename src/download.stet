@@ -120,10 +120,12 @@ fn Download.next_batch(edit self, now: Duration) -> List<Outgoing> {
 }
 
 // A packet that the system wouldn't take is as good as lost, and the Sender finds that out.
-fn Download.transmit(self, batch: [Outgoing]) -> Udp.reply_all fails Refusal {
+fn Download.transmit(edit self, batch: [Outgoing]) -> Udp.reply_all fails Refusal {
   claim Udp.reply_all.calls.size <= 1
   claim never uses Udp except [Udp.reply_all]
-  claim before Udp.reply_all(_, peer, _, sizes) { peer == @key.peer and sizes.size == batch.size }
+  claim before Udp.reply_all(_, peer, _, sizes) {
+    peer == old @key.peer and sizes.size == batch.size
+  }
 
   var datagrams = List<u8>(), sizes = List<Int>()
   for index, bytes in take @file.read_chunks(batch.map(packet => packet.chunk)) {

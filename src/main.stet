@@ -1,6 +1,7 @@
 // The file server. The exit code is 2 for a bad option, and 1 for any other failure.
 import cli
 import error
+import file_details
 import io
 import net
 import serving
@@ -11,7 +12,14 @@ import ./served_file
 import ./server
 
 // Each of these has one way in, so the claims there cover the whole server.
-claim never uses files except [io.stat, io.open, io.File.stat, io.File.read_at]
+claim never uses files except [
+  io.stat,
+  io.open,
+  io.File.stat,
+  file_details.metadata_of,
+  io.File.read_at,
+]
+
 claim never uses io.open except [served_file.open]
 claim never uses io.File.read_at except [download.Download.transmit]
 claim never uses download.Download.transmit except [download.Download.send_file]

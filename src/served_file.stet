@@ -1,9 +1,37 @@
-// A file that's open for one download.
+// A file that's open for one download, which gets one version of it or a refusal.
+//
+// Every write moves a file's change time, and no program can put that back. But deleting the file
+// or renaming another over it moves it too, and must not end the download. Those also change the
+// count of links, and then the chunks that were given out are read again, in case a write came with
+// them.
+import crc
+import file_details
 import io
-import system
+import system { FileTime }
+import tasks
 import /share/wire { Refusal }
 
-pub type ServedFile { file: io.File, pub readonly size: Size, when_opened: io.Stat }
+// This many bytes are read again with each batch, so that a large file doesn't stall its download.
+const reread_step = 256 * wire.chunk_size
+
+pub type ServedFile {
+  file: io.File,
+  pub readonly size: Size,
+  stamp: Stamp,
+  given: Prefix = Prefix {},
+  reread: Prefix? = none,  // This is catching up with `given`, and has to equal it when it does.
+}
+
+// What the system records of changes to a file. Reading the file changes none of it.
+type Stamp { size: Int, modified: FileTime, changed: FileTime, links: Int }
+
+// Stands for the contents of a file's first `size` bytes.
+type Prefix { size: Size = 0, checksum: u64 = 0 }
+
+fn Prefix.add(edit self, bytes: [u8]) {
+  @checksum = crc.crc64(@checksum, bytes)
+  @size += bytes.size
+}
 
 pub fn open(root: Path, name: [u8]) -> ServedFile fails Refusal {
   // `inside` marks the path, so that not even a link can lead out of the folder.
@@ -15,31 +43,81 @@ pub fn open(root: Path, name: [u8]) -> ServedFile fails Refusal {
 
 fn open_path(path: Path) -> ServedFile fails io.Error {
   file = io.open(path)
-  stat = file.stat()
-  if stat.kind is not :file { fail file.error(:not_file) }
-  size = Size.of(stat.size) else fail file.error(:too_large)
-  ServedFile { file, size, when_opened: stat }
+  if file.stat().kind is not :file { fail file.error(:not_file) }
+  stamp = stamp_of(file)
+  size = Size.of(stamp.size) else fail file.error(:too_large)
+  ServedFile { file, size, stamp }
 }
 
-// Fails if the file's size or modification time has changed since it was opened, so that a caller
-// doesn't get a mix of two versions. A rewrite that keeps both goes unnoticed.
-pub fn ServedFile.read_chunks(self, chunks: [Size]) -> List<List<u8>> fails Refusal {
+fn stamp_of(file: io.File) -> Stamp fails io.Error {
+  metadata = file_details.metadata_of(file)
+  Stamp {
+    size: metadata.size,
+    modified: metadata.modified,
+    changed: metadata.changed,
+    links: metadata.links,
+  }
+}
+
+// Fails if the file has been written to. Chunks have to be read for the first time in order.
+pub fn ServedFile.read_chunks(edit self, chunks: [Size]) -> List<List<u8>> fails Refusal {
   claim if succeeds { result.size == chunks.size }
 
+  // Nobody can have the whole file while a write may still be hiding behind a deletion.
+  claim if succeeds and @is_all_given() { @reread is none }
+
   {
-    contents = chunks.map(chunk => @read_chunk(chunk))
+    contents = chunks.map(chunk => @give_chunk(chunk))
 
     // This comes after the reads, so that it also sees a change that was made during them.
-    if @file.stat() != @when_opened { fail @file.error(:changed) }
+    @check_stamp()
+    while @reread is not none {
+      @continue_rereading()
+      @check_stamp()
+      if not @is_all_given() { break }
+      if not tasks.yield_now() { fail @file.error(:canceled) }
+    }
+
     contents
   } catch e {
     fail refusal_for(e)
   }
 }
 
-fn ServedFile.read_chunk(self, chunk: Size) -> List<u8> fails io.Error {
-  var bytes = List.filled(wire.size_of_chunk(@size, chunk), u8(0))
-  if @file.read_at(chunk * wire.chunk_size, edit bytes) < bytes.size { fail @file.error(:changed) }
+fn ServedFile.is_all_given(self) -> Bool { @given.size == @size }
+
+fn ServedFile.give_chunk(edit self, chunk: Size) -> List<u8> fails io.Error {
+  start = chunk * wire.chunk_size
+  if start > @given.size { panic("a chunk was skipped") }
+  bytes = @read_bytes(start, wire.size_of_chunk(@size, chunk))
+  if start == @given.size { @given.add(bytes) }
+  bytes
+}
+
+fn ServedFile.check_stamp(edit self) fails io.Error {
+  if stamp_of(@file) == @stamp { return }
+
+  // The system sets the count of links and the change time one after the other, and a deletion
+  // that's seen in between looks like a write.
+  _ = tasks.sleep(1ms)
+  stamp = stamp_of(@file)
+  is_relinked =
+    stamp.links != @stamp.links and stamp.size == @stamp.size and stamp.modified == @stamp.modified
+  if not is_relinked { fail @file.error(:changed) }
+  @stamp = stamp
+  @reread = Prefix {}
+}
+
+fn ServedFile.continue_rereading(edit self) fails io.Error {
+  var reread = @reread else return
+  reread.add(@read_bytes(reread.size, min(@given.size - reread.size, reread_step)))
+  if reread.size == @given.size and reread != @given { fail @file.error(:changed) }
+  @reread = if reread == @given { none } else { reread }
+}
+
+fn ServedFile.read_bytes(self, start: Size, size: Size) -> List<u8> fails io.Error {
+  var bytes = List.filled(size, u8(0))
+  if @file.read_at(start, edit bytes) < size { fail @file.error(:changed) }
   bytes
 }
 

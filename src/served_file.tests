@@ -84,3 +84,44 @@ test "whatever happens to a file, its reader gets one version or is told" (steps
 
   expect bench.versions.has(bench.got.join([]))
 }
+
+const chunks_per_step = reread_step / wire.chunk_size
+
+test "a write that hides behind a deletion is found before the last chunk is given out" {
+  chunk_count = 3 * chunks_per_step
+  given = each(1, 2 * chunks_per_step + 1, chunk_count - 1)
+  var bench = Bench.new(chunk_count)
+  bench.got = bench.served.read_chunks(List.filled_by(given, chunk => chunk))
+  bench.write(each(0, given - 1))
+  io.remove("files/f")
+  expect bench.read_rest() fails Refusal.changed
+}
+
+test "a large file that's deleted is read again a part at a time, and served whole" {
+  chunk_count = 3 * chunks_per_step
+  given = 2 * chunks_per_step + 1
+  var bench = Bench.new(chunk_count)
+  bench.got = bench.served.read_chunks(List.filled_by(given, chunk => chunk))
+  io.remove("files/f")
+  bench.read_next()
+  expect bench.served.reread?.size == reread_step
+
+  bench.read_rest()
+  expect bench.versions == [bench.got.join([])]
+}
+
+test "a new link leaves a download running, and a new mode, owner or name ends it" {
+  var bench = Bench.new(4)
+  _ = tasks.sleep(10ms)
+  file_details.make_hard_link("files/f", "files/backup")
+  bench.read_next()
+
+  _ = tasks.sleep(10ms)
+  match each(0..3) {
+    0 => file_details.chmod("files/f", 0o400)
+    1 => file_details.chown("files/f", 7, none)
+    else => io.rename("files/f", "files/g")
+  }
+
+  expect bench.read_next() fails Refusal.changed
+}

@@ -105,4 +105,9 @@ with server():
     make_versions()
     assert get_through_relay({20: "cat f > /dev/null", 100: "rm f"}) == (0, b"", A)
 
-assert [events[-1][1]["why"] for events in audit_log()] == ["changed"] + ["delivered"] * 4
+    for line in ["cp -p new f && rm f", "cp -p new f && mv new f", "chmod 600 f", "mv f g"]:
+        make_versions()
+        assert get_through_relay({20: line}) == CHANGED, line
+
+endings = [events[-1][1]["why"] for events in audit_log()]
+assert endings == ["changed"] + ["delivered"] * 4 + ["changed"] * 4, endings
