@@ -1,7 +1,7 @@
 // These tests run the real main on a simulated network and clock.
 import sim
 import server/scenarios {
-  checkpoint, main_host, run_command, send_sigterm, wait, udp_connect_to, write_bytes,
+  Checkpoint, checkpoint, main_host, run_command, send_sigterm, wait, udp_connect_to, write_bytes,
 }
 import /share/wire { AckRange, Body, Data, DownloadId }
 
@@ -158,6 +158,41 @@ test "a name that can't be served is refused" {
     for name in ["", "../secret", "more/../../secret", "/secret", "song\0"] {
       expect ask("ann", name) == :refusal(:bad_name)
     }
+  })
+}
+
+fn refused_lines(since: Checkpoint) -> Int {
+  since.log_lines().count(line => line.starts_with("refused "))
+}
+
+fn unlogged_counts(since: Checkpoint) -> List<Int> {
+  since.log_lines().filter_map(line => line.strip_prefix("refusals_not_logged count=")?.to_int())
+}
+
+test "a refused request is answered and logged each time that it's repeated" {
+  with_server(() => {
+    since = checkpoint()
+    cookie = cookie_for("ann")
+    for _ in 0..3 {
+      expect send("ann", request(cookie, "nope")) == :refusal(:not_found)
+    }
+
+    wait(3s)
+    expect refused_lines(since) == 3 and since.log_lines().size == 3
+  })
+}
+
+test "a flood of refusals takes a few lines, which account for them all" {
+  with_server(() => {
+    since = checkpoint()
+    asking = request(cookie_for("ann"), "x{"/x".repeat(599)}")
+
+    // A simulated round trip takes 3 ms, so it's test/refusals.py that fits 2,000 in a second.
+    for _ in 0..200 { expect send("ann", asking) == :refusal(:not_found) }
+    expect checkpoint().at - since.at < 1000
+
+    if each(true, false) { send_sigterm() } else { wait(2s) }
+    expect refused_lines(since) == 10 and unlogged_counts(since).sum() == 190
   })
 }
 

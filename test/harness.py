@@ -12,11 +12,11 @@ REQUEST, CHALLENGE, DATA, ACK, REFUSAL, CLOSE = range(1, 7)
 
 
 @contextlib.contextmanager
-def server():
-    """Serves ./files, with its log in ./log, and checks that it stops cleanly."""
+def server(log=None):
+    """Serves ./files, with its log in ./log by default, and checks that it stops cleanly."""
     command = [os.environ["PROGRAM"], "--listen", f"127.0.0.1:{PORT}", "--root", "files"]
-    with open("log", "w") as log:
-        process = subprocess.Popen(command, stdout=subprocess.PIPE, stderr=log)
+    with open("log", "w") as file:
+        process = subprocess.Popen(command, stdout=subprocess.PIPE, stderr=log or file)
     try:
         assert process.stdout.readline().startswith(b"listening on")
         yield process
@@ -83,12 +83,15 @@ class Caller:
         assert datagram[:3] == b"FS\x01" and datagram[4:12] == self.id
         return datagram[3], datagram[12:]
 
-    def request(self, name):
-        """Returns the server's first answer after the challenge."""
+    def get_cookie(self, name=b""):
         self.send(REQUEST, bytes(8) + name)
         kind, cookie = self.receive()
         assert kind == CHALLENGE
-        self.send(REQUEST, cookie + name)
+        return cookie
+
+    def request(self, name):
+        """Returns the server's first answer after the challenge."""
+        self.send(REQUEST, self.get_cookie(name) + name)
         return self.receive()
 
     def ack(self, first, last, receipt):
