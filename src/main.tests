@@ -1,4 +1,5 @@
 // These tests run the real main on a simulated network and clock.
+import file_details
 import sim
 import server/scenarios {
   Checkpoint, checkpoint, main_host, run_command, send_sigterm, wait, udp_connect_to, write_bytes,
@@ -193,6 +194,81 @@ test "a flood of refusals takes a few lines, which account for them all" {
 
     if each(true, false) { send_sigterm() } else { wait(2s) }
     expect refused_lines(since) == 10 and unlogged_counts(since).sum() == 190
+  })
+}
+
+// Something happened between these two times, in ms.
+type Span { from: Int, to: Int }
+
+// Follows the log as it's written, and holds it to the limits on refusals.
+type LogAudit {
+  since: Checkpoint,
+  logged: List<Span> = [],
+  uncounted: List<Span> = [],
+  last_count: Span? = none,
+}
+
+// Reads the new lines. `refusal` is what a caller has been told since the last call.
+fn LogAudit.read(edit self, refusal: wire.Refusal? = none) {
+  span = Span { from: @since.at, to: checkpoint().at }
+  refused = refused_lines(@since)
+  counts = unlogged_counts(@since)
+  lines_each = if refusal == :unreadable { 2 } else { 1 }
+  expect @since.log_lines().size == refused * lines_each + counts.size
+  @since = checkpoint()
+
+  if refused > 0 {
+    expect refused == 1 and refusal is not none
+    @logged.push(span)
+    if @logged.size > 10 { expect span.to - @logged[@logged.size - 11].from >= 1000 }
+  } else if refusal is not none {
+    expect @logged.count(earlier => span.from - earlier.to <= 1000) >= 10
+    @uncounted.push(span)
+  }
+
+  for count in counts {
+    expect 0 < count <= @uncounted.size
+    if @last_count is some(earlier) { expect span.to - earlier.from >= 1000 }
+    @last_count = span
+    @uncounted.remove_range(0, count)
+  }
+
+  expect @uncounted.all(earlier => span.to - earlier.from <= 2000)
+}
+
+table WrongName | text: Str | refusal: wire.Refusal {
+  missing       | "nope"    | :not_found
+  outside       | "../up"   | :bad_name
+  link_out      | "link"    | :unreadable
+}
+
+type Burst { name: WrongName, count: Int, pause_tenths: Int }
+  where 1 <= count <= 12 and 0 <= pause_tenths <= 12
+
+test "however requests are refused, the log accounts for them in a few lines a second" (
+  bursts: [Burst; 5],
+) {
+  with_server(() => {
+    main_host().run_function(() => file_details.make_symlink("../secret", "files/link"))
+    callers = ["ann", "bo"]
+    cookies = callers.map(caller => cookie_for(caller))
+    var audit = LogAudit { since: checkpoint() }
+    for index, Burst { name, count, pause_tenths } in bursts {
+      for _ in 0..count {
+        expect send(callers[index % 2], request(cookies[index % 2], name.text))
+          == :refusal(name.refusal)
+        audit.read(name.refusal)
+      }
+
+      for _ in 0..pause_tenths {
+        wait(100ms)
+        audit.read()
+      }
+    }
+
+    send_sigterm()
+    expect unlogged_counts(audit.since).sum() == audit.uncounted.size
+    expect not unlogged_counts(audit.since).has(0)
   })
 }
 
