@@ -13,9 +13,7 @@ SPEC.md is a short brief, so these were decided here.
   window keeps growing meanwhile. A lower cap would drop fewer packets on such paths, and a higher one
   would slow down by mistake less often.
 - **Do hostile callers need limits?** Eight addresses can hold all 512 places, with one request a
-  minute for each. Every refused name is logged, so one caller can fill the log's disk, or crowd
-  others' traces out of a pipe, which breaks rule 6. The alternatives are to evict idle downloads, and
-  to limit each address's requests.
+  minute for each. The alternative is to evict idle downloads.
 
 ## What must always hold
 1. The server never sends beyond its window, whether the data is new or resent.
@@ -26,6 +24,7 @@ SPEC.md is a short brief, so these were decided here.
 6. The trace explains every resend and every change of speed.
 7. I get exactly one version of the file that I asked for, or an error, and nobody gets data that
    they didn't ask for or that's outside the served folder.
+8. However many requests are refused, the log accounts for them in a few lines a second.
 
 ## Other rules
 - The window starts at 10 packets, and stays between 2 and 16,384. It grows only while at least half
@@ -51,4 +50,6 @@ SPEC.md is a short brief, so these were decided here.
 - A cookie is good for 30 to 60 seconds, and not after a restart. A copy of the request that arrives
   after its download has ended starts another, which holds a place for a minute.
 - Only regular files are served. A link that leads out of the folder is refused.
-- A shutdown ends downloads at once, and tells their callers.
+- A request is also refused as busy if the server is out of file descriptors.
+- A shutdown ends downloads at once, and tells their callers. It doesn't wait to write the last count
+  of refusals, so that one may follow another by less than a second.

@@ -70,6 +70,12 @@ dropped (and counted) if a pipe or a terminal can't keep up. Each line of a down
 The pace is 200% of the window per round trip in slow start, and 125% otherwise. A `speedup`,
 `slowdown` or `undo` that switches between them says so at the end of its line.
 
+A refused request gets a `refused` line, after a `couldn't read` if the file was unreadable. At most 10
+are logged in any second, over all callers. The rest are counted, and reported once a second and at a
+shutdown, as `refusals_not_logged count=N`. Requests that are refused as busy are neither logged nor
+counted, and a download's own lines are never held back. Stet's runtime adds one line of advice, the
+first time that a link leads out of the folder.
+
 ## The protocol
 A datagram has at most 1,232 bytes. It begins with `F`, `S`, the byte 1, a byte for its kind, and an
 8-byte id that the caller picks at random for the download. Numbers are 8 bytes, big-endian.
@@ -129,8 +135,10 @@ times. The numbers are those of the rules in NOTES.md.
 **Proved, of the code around those:** the server only reads a file's bytes in order to send the
 batch that was just released, as one datagram for each packet, to the download's own caller. A
 request is only admitted if its cookie passed the check. A file is only opened by a path that
-`Path.inside` made from `--root` and the name. `get` ignores messages with another id, and only stops
-receiving without an error when the receiver is complete.
+`Path.inside` made from `--root` and the name. A request that starts no download is only logged if
+the limit on refusals allowed it, and each that the limit holds back is added to the count. `get`
+ignores messages with another id, and only stops receiving without an error when the receiver is
+complete.
 
 These proofs are about calls that return, and know nothing of the network. To them, a packet has
 arrived if an acknowledgment with the right receipt says so.
@@ -141,6 +149,7 @@ arrived if an acknowledgment with the right receipt says so.
   and that `get` saves what the receiver gives out, so that files arrive whole;
 - that the server passes on each acknowledgment, looks for losses in time, and logs every event in
   the right words, and that each packet that isn't resent gets its `no_resend`;
+- that the limit on refusals is 10 a second, and that their counts are written in time;
 - how far apart packets are paced, when the pace follows the estimate, how timeouts double, and what's
   learned about reordering;
 - that downloads fill a path and share it, and that either side gives up after a minute;

@@ -4,6 +4,7 @@ import tasks
 import /share/wire { Refusal }
 import ./inboxes { DownloadKey, Inboxes, Slot }
 import ./receipts { Receipts }
+import ./refusal_log
 import ./sender { Outgoing, Sender }
 import ./served_file { ServedFile }
 import ./trace { Trace }
@@ -26,9 +27,9 @@ type Ending = delivered | closed_by_caller | abandoned | socket_failed
 
 pub fn run(socket: net.Socket, root: Path, slot: Slot, name: [u8]) {
   caller = slot.key.peer.endpoint() else panic("a UDP caller has an address")
-  file = served_file.open(root, name) catch refusal {
-    Log.line("refused caller={caller} file={name.utf8_lossy()} why={refusal.name}")
-    return refuse(socket, slot.key, refusal)
+  file = served_file.open(root, name) catch e {
+    refusal_log.record(caller, name, e)
+    return refuse(socket, slot.key, served_file.refusal_for(e))
   }
 
   var download = Download {

@@ -197,6 +197,24 @@ test "a flood of refusals takes a few lines, which account for them all" {
   })
 }
 
+test "callers that are refused at once share the limit, and a download's lines are outside it" {
+  with_server(() => {
+    callers = List.filled_by(30, index => "caller-{index}")
+    for caller in callers { udp_connect_to(caller, 8090) }
+    since = checkpoint()
+    expect tasks
+      .map(callers, caller => ask(caller, "nope"))
+      .all(reply => reply == :refusal(:not_found))
+
+    packets = start_download("ann", "film")
+    main_host().write_file("files/film", "shorter")
+    expect send("ann", ack_of(packets)) == :refusal(:changed)
+    wait(2s)
+    expect refused_lines(since) == 10 and unlogged_counts(since) == [20]
+    expect since.was_logged("start caller=") and since.was_logged("end why=changed")
+  })
+}
+
 // Something happened between these two times, in ms.
 type Span { from: Int, to: Int }
 
@@ -293,13 +311,13 @@ test "one address gets 64 downloads at once, and a place is freed when one ends"
   with_server(() => {
     callers = List.filled_by(66, index => "caller-{index}")
     for caller in callers { udp_connect_to(caller, 8090) }
+    since = checkpoint()
     replies = tasks.map(callers, caller => ask(caller, "more/empty"))
     expect replies.count(reply => reply is some(:data(_))) == 64
     expect replies.count(reply => reply == :refusal(:busy)) == 2
 
-    since = checkpoint()
     wait(61s)
-    expect since.was_logged("end why=abandoned")
+    expect since.was_logged("end why=abandoned") and not since.was_logged("refus")
     expect ask("ann", "song") is some(:data(_))
   })
 }

@@ -33,15 +33,11 @@ fn Prefix.add(edit self, bytes: [u8]) {
   @size += bytes.size
 }
 
-pub fn open(root: Path, name: [u8]) -> ServedFile fails Refusal {
+pub fn open(root: Path, name: [u8]) -> ServedFile fails io.Error {
   // `inside` marks the path, so that not even a link can lead out of the folder.
   claim before io.open(path) { root.inside(system.decode_file_name(name)) == path }
 
-  path = root.inside(system.decode_file_name(name)) else fail :bad_name
-  open_path(path) catch e { fail refusal_for(e) }
-}
-
-fn open_path(path: Path) -> ServedFile fails io.Error {
+  path = root.inside(system.decode_file_name(name)) else fail io.error(root, :invalid)
   file = io.open(path)
   if file.stat().kind is not :file { fail file.error(:not_file) }
   stamp = stamp_of(file)
@@ -80,6 +76,7 @@ pub fn ServedFile.read_chunks(edit self, chunks: [Size]) -> List<List<u8>> fails
 
     contents
   } catch e {
+    log_if_unreadable(e)
     fail refusal_for(e)
   }
 }
@@ -121,16 +118,18 @@ fn ServedFile.read_bytes(self, start: Size, size: Size) -> List<u8> fails io.Err
   bytes
 }
 
-fn refusal_for(error: io.Error) -> Refusal {
+pub fn refusal_for(error: io.Error) -> Refusal {
   match error.reason {
     :missing | :not_folder | :is_folder | :not_file => :not_found
     :invalid => :bad_name
     :changed => :changed
     :too_many => :busy
     :canceled => :stopping
-    else => {
-      Log.line("couldn't read {error}")
-      :unreadable
-    }
+    else => :unreadable
   }
+}
+
+// The other refusals say what went wrong by themselves.
+pub fn log_if_unreadable(error: io.Error) {
+  if refusal_for(error) is :unreadable { Log.line("couldn't read {error}") }
 }

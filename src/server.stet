@@ -5,28 +5,44 @@ import /share/wire
 import ./cookies { Cookies }
 import ./download
 import ./inboxes { DownloadKey, Inboxes, Registry, Slot }
+import ./refusal_log { Refusals, Tally }
 
 type Server { socket: read net.Socket, cookies: Cookies, network_secret: u64 }
 type Admitted { slot: Slot, name: List<u8> }
 
-// Returns when it's canceled, or if the socket fails. Each download has a task of its own, so a
-// panic in one leaves the others running.
+// Returns when it's canceled, or if the socket fails.
 pub fn serve(socket: net.Socket, root: Path) {
+  // A request writes nothing to the log unless it starts a download, or is within the limit.
+  claim never uses Log except [
+    download.Download.log,
+    download.Download.transmit,
+    refusal_log.record,
+    refusal_log.report_count,
+  ]
+
   server = Server {
     socket,
     cookies: Cookies.new(Clock.monotonic()),
     network_secret: u64(Random.below(Int.max_value())),
   }
 
-  with Inboxes = Registry.new() {
-    // A full pool would stop reading acknowledgments, so it's the Registry that has the limit.
-    tasks.workers<Admitted>(
-      max_tasks: tasks.unlimited,
-      limits: tasks.request_limits,
-      () => server.next_download(),
-      admitted => download.run(socket, root, admitted.slot, admitted.name),
-    )
+  with Inboxes = Registry.new(), Refusals = Tally.new() {
+    tasks.cancel_when(() => server.run_downloads(root), () => refusal_log.report_every_second())
+
+    // Every task has ended by now, so nothing can add to this count.
+    refusal_log.report_count()
   }
+}
+
+// Each download has a task of its own, so a panic in one leaves the others running.
+fn Server.run_downloads(self, root: Path) {
+  // A full pool would stop reading acknowledgments, so it's the Registry that has the limit.
+  tasks.workers<Admitted>(
+    max_tasks: tasks.unlimited,
+    limits: tasks.request_limits,
+    () => @next_download(),
+    admitted => download.run(@socket, root, admitted.slot, admitted.name),
+  )
 }
 
 // Handles datagrams until one of them starts a download.

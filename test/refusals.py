@@ -3,6 +3,7 @@
 import filecmp
 import os
 import re
+import resource
 import subprocess
 import sys
 import threading
@@ -26,6 +27,8 @@ def flood(name, count=2000):
 
 def check_log(most_logged, lines_each):
     lines = open("log").read().splitlines()
+    if lines[0].startswith("A link that points outside"):  # Stet's runtime says this once.
+        del lines[0]
     counts = [int(line.split("=")[1]) for line in lines if line.startswith("refusals_not_logged ")]
     logged = sum(line.startswith("refused ") for line in lines)
     assert 10 <= logged <= most_logged and logged + sum(counts) == 2000, (logged, counts)
@@ -63,3 +66,12 @@ for name, lines_each in [(LONG_NAME, 1), (b"link", 2)]:
     with server():
         most_logged = flood(name)
     check_log(most_logged, lines_each)
+
+# Being out of file descriptors is one way to be busy.
+with server() as process:
+    assert Caller().request(b"nope") == (REFUSAL, b"\x01")
+    _, hard_limit = resource.prlimit(process.pid, resource.RLIMIT_NOFILE)
+    resource.prlimit(process.pid, resource.RLIMIT_NOFILE, (3, hard_limit))
+    for _ in range(20):
+        assert Caller().request(b"film") == (REFUSAL, b"\x03")
+assert "refus" not in open("log").read().split("\n", 1)[1]
