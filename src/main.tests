@@ -19,6 +19,7 @@ fn with_server(scenario: fn()) {
       ("files/song", "{"a".repeat(1152)}z"),
       ("files/more/empty", ""),
       ("files/film", "f".repeat(30 * 1152)),
+      ("files/note", "ten bytes."),
       ("secret", "x"),
     ],
     () => {
@@ -35,12 +36,15 @@ fn send_bytes(caller: Str, datagram: [u8], limit: Duration = 20ms) -> Body? {
   wire.decode(reply)?.body else panic("the server sent something that isn't a message")
 }
 
-fn send(caller: Str, body: Body) -> Body? { send_bytes(caller, wire.encode(id, body)) }
+fn send(caller: Str, body: Body, download_id: DownloadId = id) -> Body? {
+  send_bytes(caller, wire.encode(download_id, body))
+}
 
 fn request(cookie: u64, name: Str) -> Body { :request(cookie, copy name.bytes) }
 
-fn cookie_for(caller: Str) -> u64 {
-  some(:challenge(cookie)) = send(caller, request(0, "song")) else panic("no challenge came")
+fn cookie_for(caller: Str, download_id: DownloadId = id) -> u64 {
+  some(:challenge(cookie)) =
+    send(caller, request(0, "song"), download_id) else panic("no challenge came")
   cookie
 }
 
@@ -319,6 +323,41 @@ test "one address gets 64 downloads at once, and a place is freed when one ends"
     wait(61s)
     expect since.was_logged("end why=abandoned") and not since.was_logged("refus")
     expect ask("ann", "song") is some(:data(_))
+  })
+}
+
+test "late copies of requests take no places from new downloads" {
+  with_server(() => {
+    since = checkpoint()
+    for number in 0..100 {
+      own_id = DownloadId(u64(number))
+      asking = request(cookie_for("ann", own_id), "note")
+      some(:data(packet)) = send("ann", asking, own_id) else panic("it wasn't served")
+      expect send("ann", ack_of([packet]), own_id) is none and send("ann", :close, own_id) is none
+      expect send("ann", asking, own_id) is none
+    }
+
+    expect since.log_lines().count(line => line.contains(" start ")) == 100
+  })
+}
+
+test "a download that was closed isn't started again, unless it has a new id" {
+  with_server(() => {
+    asking = request(cookie_for("ann"), "film")
+    expect packets_from("ann", send("ann", asking)).size == 10
+    expect send("ann", :close) is none
+    wait(100ms)
+    expect send("ann", asking) is none
+
+    since = checkpoint()
+    new_id = DownloadId(8)
+    var next = send("ann", request(cookie_for("ann", new_id), "film"), new_id), got = List<u8>()
+    while next is some(:data(packet)) {
+      got.extend(packet.bytes)
+      next = send("ann", ack_of([packet]), new_id)
+    }
+
+    expect got.utf8_lossy() == "f".repeat(30 * 1152) and since.was_logged("end why=delivered")
   })
 }
 
