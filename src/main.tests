@@ -361,6 +361,72 @@ test "a download that was closed isn't started again, unless it has a new id" {
   })
 }
 
+type Farewell = ack | close | ack_and_close
+
+// A late copy is of any request for which a cookie has been taken.
+type Visit =
+  | fetch(is_ann: Bool, is_other_id: Bool, farewell: Farewell)
+  | take_cookie(is_ann: Bool, is_other_id: Bool)
+  | late_copy(u8)
+  | wait_16s
+
+type Asked { caller: Text, id: DownloadId, cookie: u64 }
+
+fn Asked.new(is_ann: Bool, is_other_id: Bool) -> Asked {
+  caller = if is_ann { "ann" } else { "bo" }
+  own_id = if is_other_id { DownloadId(8) } else { id }
+  Asked { caller, id: own_id, cookie: cookie_for(caller, own_id) }
+}
+
+test "a finished download is only sent again to a caller who asks afresh" (visits: [Visit; 8]) {
+  with_server(() => {
+    since = checkpoint()
+
+    // A request is spent if its cookie was handed out before a download with its id finished.
+    var history = List<Asked>(), spent = List<Asked>(), served = 0
+    var finished_at = Map<(Text, DownloadId), Int>()
+    for visit in visits {
+      var farewell = Farewell.close
+      asked = match visit {
+        :fetch(is_ann, is_other_id, how) => {
+          farewell = how
+          history.push(Asked.new(is_ann, is_other_id))
+          history[history.size - 1]
+        }
+        :take_cookie(is_ann, is_other_id) => {
+          history.push(Asked.new(is_ann, is_other_id))
+          continue
+        }
+        :late_copy(pick) => history.get(Int(pick) % max(history.size, 1)) else continue
+        :wait_16s => {
+          wait(16s)
+          continue
+        }
+      }
+
+      key = (asked.caller, asked.id)
+      reply = send(asked.caller, request(asked.cookie, "note"), asked.id)
+      if spent.has(asked) { expect reply is none | some(:challenge(_)) }
+      if visit is :fetch(_, _, _)
+          and checkpoint().at - (finished_at.get(key) else -60_000) > 31_000 {
+        expect reply is some(:data(_))
+      }
+
+      some(:data(packet)) = reply else continue
+      if farewell is not :close {
+        expect send(asked.caller, ack_of([packet]), asked.id) is none
+      }
+
+      if farewell is not :ack { expect send(asked.caller, :close, asked.id) is none }
+      served += 1
+      finished_at[key] = checkpoint().at
+      spent.append(history.filter(earlier => (earlier.caller, earlier.id) == key))
+    }
+
+    expect since.log_lines().count(line => line.contains(" start ")) == served
+  })
+}
+
 test "a shutdown doesn't wait for a download, and tells its caller" {
   with_server(() => {
     _ = start_download("ann", "song")
