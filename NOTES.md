@@ -25,6 +25,7 @@ SPEC.md is a short brief, so these were decided here.
 7. I get exactly one version of the file that I asked for, or an error, and nobody gets data that
    they didn't ask for or that's outside the served folder.
 8. However many requests are refused, the log accounts for them in a few lines a second.
+9. A download that I've finished isn't sent to me again unless I ask afresh.
 
 ## Other rules
 - The window starts at 10 packets, and stays between 2 and 16,384. It grows only while at least half
@@ -47,8 +48,10 @@ SPEC.md is a short brief, so these were decided here.
 - A download belongs to one address and port, and doesn't survive a change of either.
 - The server runs 512 downloads at once, and 64 for one IPv4 address or IPv6 /48. More are refused as
   busy.
-- A cookie is good for 30 to 60 seconds, and not after a restart. A copy of the request that arrives
-  after its download has ended starts another, which holds a place for a minute.
+- A cookie is good for 30 to 60 seconds, and not after a restart.
+- A finished download's id can be used again, with a cookie that the server wasn't yet handing out
+  when it finished. That takes up to 30 seconds.
+- A download that was abandoned, or refused partway, starts again if its request is repeated.
 - Only regular files are served. A link that leads out of the folder is refused.
 - A request is also refused as busy if the server is out of file descriptors.
 - A shutdown ends downloads at once, and tells their callers. It doesn't wait to write the last count

@@ -97,6 +97,11 @@ A datagram has at most 1,232 bytes. It begins with `F`, `S`, the byte 1, a byte 
    receiver knows its receipt, so nobody can acknowledge what they didn't get.
 4. Send close when you have the file, or give up.
 
+Once a download has been delivered or closed, copies of its request start nothing, so pick a new id
+for the next. The server remembers at least the last 100,000 such downloads, in under 25 MB. It
+forgets older ones to make room, and a copy of one of those starts it again if its cookie is still
+good, which is for a minute at most.
+
 ## How it's checked
 **Proved, of the part that decides what to send** (src/sender.stet), for any acknowledgments at any
 times. The numbers are those of the rules in NOTES.md.
@@ -140,11 +145,16 @@ the limit on refusals allowed it, and each that the limit holds back is added to
 ignores messages with another id, and only stops receiving without an error when the receiver is
 complete.
 
+**Proved, of finished downloads:** each that's delivered or closed is recorded, with the time. While
+it's remembered, a request for it takes no place unless its cookie is dated later. A request with any
+other id is only turned away if it's running already, or at least 64 downloads are.
+
 These proofs are about calls that return, and know nothing of the network. To them, a packet has
 arrived if an acknowledgment with the right receipt says so.
 
 **Only tested:**
-- that receipts and cookies can't be forged, and that cookies expire;
+- that receipts and cookies can't be forged, and that cookies expire and are dated rightly;
+- that the last 100,000 finished downloads are remembered;
 - that messages read back as they were written, that each datagram holds the right bytes of the file,
   and that `get` saves what the receiver gives out, so that files arrive whole;
 - that the server passes on each acknowledgment, looks for losses in time, and logs every event in

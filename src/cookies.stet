@@ -29,6 +29,19 @@ pub fn Cookies.accepts(
   cookie == @cookie_in(current, caller, id) or cookie == @cookie_in(current - 1, caller, id)
 }
 
+// Returns when the period began in which a good cookie was made.
+pub fn Cookies.earliest_made(
+  self,
+  cookie: u64,
+  caller: Endpoint,
+  id: DownloadId,
+  now: MonotonicTime,
+) -> MonotonicTime {
+  current = (now - @started) / period
+  made_in = if cookie == @cookie_in(current, caller, id) { current } else { current - 1 }
+  @started + period * made_in
+}
+
 fn Cookies.cookie_in(self, period_number: Int, caller: Endpoint, id: DownloadId) -> u64 {
   @hash.of_bytes("{period_number} {caller} {u64(id)}")
 }

@@ -19,3 +19,12 @@ test "a cookie lasts at least 30 seconds, and at most a minute" {
   expect cookies.accepts(cookie, ann, DownloadId(1), made + 30s)
   expect not cookies.accepts(cookie, ann, DownloadId(1), made + 1m)
 }
+
+test "a cookie was made within 30 seconds after its earliest time" {
+  started = Clock.monotonic()
+  cookies = Cookies.new(started)
+  made = started + each(0s, 29s, 30s, 1h)
+  cookie = cookies.make(ann, DownloadId(1), made)
+  earliest = cookies.earliest_made(cookie, ann, DownloadId(1), made + each(0s, 1s, 30s))
+  expect earliest <= made < earliest + 30s
+}

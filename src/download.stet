@@ -23,9 +23,19 @@ type Download {
   false_acks: Size = 0,
 }
 
-type Ending = delivered | closed_by_caller | abandoned | socket_failed
+// After some endings, the caller wants nothing more.
+table Ending       | is_final: Bool {
+  delivered        | true
+  closed_by_caller | true
+  abandoned        | false
+  socket_failed    | false
+}
 
 pub fn run(socket: net.Socket, root: Path, slot: Slot, name: [u8]) {
+  claim after Download.send_file(_, _) returned :delivered | :closed_by_caller {
+    Inboxes.finish(slot.key, _) called
+  }
+
   caller = slot.key.peer.endpoint() else panic("a UDP caller has an address")
   file = served_file.open(root, name) catch e {
     refusal_log.record(caller, name, e)
@@ -47,6 +57,7 @@ pub fn run(socket: net.Socket, root: Path, slot: Slot, name: [u8]) {
     return refuse(socket, slot.key, refusal)
   }
 
+  if ending.is_final { Inboxes.finish(slot.key, Clock.monotonic()) }
   download.log_end(ending.name)
 }
 

@@ -91,9 +91,9 @@ fn Server.admit(self, key: DownloadKey, cookie: u64) -> Slot? {
   }
 
   network = net.PeerKey.of(caller.address, @network_secret, is_public: true).network
-  match Inboxes.open(key, network) {
+  match Inboxes.open(key, network, @cookies.earliest_made(cookie, caller, key.id, now)) {
     :opened(slot) => slot
-    :already_running => none
+    :already_running | :already_finished => none
     :full => {
       download.refuse(@socket, key, :busy)
       none
