@@ -1,19 +1,13 @@
 # Notes
 
 ## Open questions
-SPEC.md is a short brief, so these were decided here.
-- **Who may download?** It names no accounts, so anyone who can reach the port may fetch any file
-  under the served folder. Nothing is encrypted.
-- **What is a path?** Here it's one download. Each learns its capacity and reordering afresh, even
-  if the same caller had one a moment ago. So a caller with 64 downloads gets 64 shares of a link.
-- **Should a mistaken slowdown be undone from under a later one?** It isn't. If stragglers are so
-  frequent and slow that one is always still out, nothing is undone, though nothing was lost. The
-  alternative is to double the window for each one that proves mistaken, which is less cautious.
-- **How long may a straggler hide congestion?** Four round trips, or 50 ms on a short path, and the
-  window keeps growing meanwhile. A lower cap would drop fewer packets on such paths, and a higher one
-  would slow down by mistake less often.
-- **Do hostile callers need limits?** Eight addresses can hold all 512 places, with one request a
-  minute for each. The alternative is to evict idle downloads.
+None. The owner has settled these:
+- Anyone who can reach the port may download, unencrypted. The server is for networks whose callers
+  are trusted, so the limits on places stay, and idle downloads aren't evicted.
+- A path is one download. Each learns its capacity and reordering afresh.
+- Slowdowns are undone latest first.
+- A straggler gets at most four round trips, or 50 ms.
+- Round trips of 16 seconds or more may crawl.
 
 ## What must always hold
 1. The server never sends beyond its window, whether the data is new or resent.

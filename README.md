@@ -12,9 +12,12 @@ slowdowns that prove mistaken, and explains itself in a trace. `get` is its clie
     out/get --from 127.0.0.1:7070 film copy
     cmp files/film copy && kill $!
 
-Anyone who can reach the port can fetch any file under `--root`, and nothing is encrypted. `get`
-replaces its output only once the whole file has arrived. Both exit with 2 for a bad option, and 1
-for any other failure.
+Anyone who can reach the port can fetch any file under `--root`, and nothing is encrypted. The server
+is for networks whose callers are trusted: they can use up its 512 places for downloads, or fill the
+log with real downloads.
+
+`get` replaces its output only once the whole file has arrived. Both programs exit with 2 for a bad
+option, and 1 for any other failure.
 
 ## Files that change
 To update a file that's being served, rename a new one over it. The server looks at the file's size,
