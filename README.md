@@ -35,6 +35,7 @@ checksums. That goes on beside the download, but the last chunk waits for it. So
 nearly done can time out, if it has sent more than the disk can read in a minute.
 
 These writes can still go unnoticed:
+- One that comes after the last chunk has been read. The caller gets the old version, whole.
 - One that keeps the size and modification time, falls between the same two looks as a deletion, a
   replacement or a new link, and leaves the bytes that were already sent as they were. The caller then
   gets the new version, whole.
@@ -148,16 +149,16 @@ the limit on refusals allowed it, and each that the limit holds back is added to
 ignores messages with another id, and only stops receiving without an error when the receiver is
 complete.
 
-**Proved, of finished downloads:** each that's delivered or closed is recorded, with the time. While
-it's remembered, a request for it takes no place unless its cookie is dated later. A request with any
-other id is only turned away if it's running already, or at least 64 downloads are.
+**Proved, of finished downloads:** each that's delivered or closed is recorded. While it's
+remembered, the table of places gives none to a request for it that's dated no later than its end. The
+table only turns away any other download if that's running already, or at least 64 are.
 
 These proofs are about calls that return, and know nothing of the network. To them, a packet has
 arrived if an acknowledgment with the right receipt says so.
 
 **Only tested:**
-- that receipts and cookies can't be forged, and that cookies expire and are dated rightly;
-- that the last 100,000 finished downloads are remembered;
+- that receipts and cookies can't be forged, and that cookies expire;
+- that requests and endings are dated rightly, and the last 100,000 finished downloads are remembered;
 - that messages read back as they were written, that each datagram holds the right bytes of the file,
   and that `get` saves what the receiver gives out, so that files arrive whole;
 - that the server passes on each acknowledgment, looks for losses in time, and logs every event in
