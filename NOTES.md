@@ -1,7 +1,10 @@
 # Notes
 
 ## Open questions
-None. The owner has settled these:
+- Should a slowdown for delay fade the learned reordering, as one for loss does? It doesn't now. The
+  ticket doesn't list that, and they come so often that late packets would be taken for lost again.
+
+The owner has settled these:
 - Anyone who can reach the port may download, unencrypted. The server is for networks whose callers
   are trusted, so the limits on places stay, and idle downloads aren't evicted.
 - A path is one download. Each learns its capacity and reordering afresh.
@@ -11,15 +14,20 @@ None. The owner has settled these:
 
 ## What must always hold
 1. The server never sends beyond its window, whether the data is new or resent.
-2. Several losses from one flight of packets cause only one slowdown.
+2. One flight of packets causes only one slowdown, for loss or for delay, however many are lost.
 3. A packet that was resent never supplies a round-trip measurement.
 4. Acknowledging data that was never sent gains me nothing.
-5. The latest slowdown is undone if its packets were only late, and never if one was really lost.
+5. The latest slowdown is undone if it was for loss and its packets were only late, and never if one
+   was really lost. A slowdown for delay is never undone, so those before it stand too.
 6. The trace explains every resend and every change of speed.
 7. I get exactly one version of the file that I asked for, or an error, and nobody gets data that
    they didn't ask for or that's outside the served folder.
 8. However many requests are refused, the log accounts for them in a few lines a second.
 9. A download that I've finished isn't sent to me again unless I ask afresh.
+10. A download with a limit on delay always slows down when its measurements show a queue, unless its
+    window is already 2, and is never slowed for delay otherwise. They show one when four in a row are
+    more than the base plus the limit, and all are of packets sent since the latest slowdown.
+11. No caller can loosen the server's limit on delay.
 
 ## Other rules
 - The window starts at 10 packets, and stays between 2 and 16,384. It grows only while at least half
@@ -36,6 +44,12 @@ None. The owner has settled these:
 - A timeout is at least 200 ms more than the round trip. It doubles, up to 8 s, until new data gives
   a measurement. The learned reordering is added to that. So a round trip of 16 s or more may never be
   measured, and the download then crawls.
+- High measurements from before a slowdown don't count toward the next, even if it's undone.
+- An acknowledgment that gives no measurement neither adds to a run of high ones nor ends it, and
+  earns growth as usual.
+- The acknowledgment that causes a rebase was high, so it earns no growth. A rebase doesn't end slow
+  start, and doesn't stop an earlier slowdown from being undone.
+- The trace writes a limit like any other time, so 1,000 ms is `max_delay=1s`.
 - A false acknowledgment is ignored whole, and the download goes on.
 - Either side gives up after a minute without progress: the server if no packet is newly
   acknowledged, and `get` if no chunk arrives that it didn't have.
