@@ -47,7 +47,7 @@ pub fn run(socket: net.Socket, root: Path, slot: Slot, name: [u8]) {
     key: slot.key,
     run: Random.bytes(8).be64(0) else panic("there are 8 bytes"),
     started: Clock.monotonic(),
-    sender: Sender.new(wire.chunk_count(file.size), Receipts.new()),
+    sender: Sender.new(wire.chunk_count(file.size), Receipts.new(), none),
     file,
   }
 

@@ -88,7 +88,7 @@ pub type Network {
 pub fn Network.new(path: Path, seed: Int = 0) -> Network { Network { path, rng: random.new(seed) } }
 
 pub fn Network.add_flow(edit self, chunk_count: Size) {
-  @flows.push(Flow { sender: Sender.new(chunk_count, Receipts.new()), chunk_count })
+  @flows.push(Flow { sender: Sender.new(chunk_count, Receipts.new(), none), chunk_count })
 }
 
 fn is_earlier(a: Arrival, b: Arrival) -> Bool { (a.at, a.order) < (b.at, b.order) }

@@ -3,6 +3,7 @@
 part sender_terms
 
 import /share/wire { AckRange }
+import ./delay { Delay }
 import ./pacer { Pacer }
 import ./packets { Packet, Packets, covers, covers_either, is_split }
 import ./receipts { Receipts }
@@ -23,6 +24,7 @@ pub type Sender {
   pub readonly window: Window = Window.new(),
   pub readonly round_trip: RoundTrip = RoundTrip.new(),
   pub readonly reordering: Reordering = Reordering.new(),
+  pub readonly delay: Delay,
   pacer: Pacer = Pacer.new(round_trip.initial_guess),
   // Packets are numbered from 0, and no number is used twice.
   pub readonly next_number: Size = 0,
@@ -131,11 +133,11 @@ pub data Outgoing { number: Size, chunk: Size, receipt: u64 }
 // Why an acknowledgment was ignored.
 pub type FalseAck = never_sent | wrong_receipt
 
-pub fn Sender.new(chunk_count: Size, receipts: Receipts) -> Sender {
+pub fn Sender.new(chunk_count: Size, receipts: Receipts, max_delay: Duration?) -> Sender {
   claim result.chunk_count == chunk_count and result.next_number == 0
   claim result.window.size == 10 and not result.owes_undo()
 
-  Sender { chunk_count, receipts }
+  Sender { chunk_count, receipts, delay: Delay.new(max_delay) }
 }
 
 pub fn Sender.is_finished(self) -> Bool {
@@ -354,16 +356,19 @@ pub fn Sender.acknowledge(edit self, ranges: [AckRange], now: Duration, edit tra
   prove explains(old trace, trace, (old self).speed(), @speed())
 
   // A packet that another has overtaken took longer than the path's round trip.
+  var is_high = false
   if newest is some(packet) and packet.number >= acked_end_before and not packet.is_resend {
     @round_trip.measure(now - packet.sent_at)
     @pacer.follow(@round_trip.smoothed, now, edit trace)
     @timeouts = 0
+    is_high = @delay.measure(now - packet.sent_at)
   }
 
   prove explains(old trace, trace, (old self).speed(), @speed())
 
-  // If most of the window is idle, a delivery doesn't show that the path has room for more.
-  if @window_in_use * 2 >= @window.size {
+  // If most of the window is idle, a delivery doesn't show that the path has room for more. Nor
+  // does one that has waited in a queue.
+  if @window_in_use * 2 >= @window.size and not is_high {
     @window.grow(delivered.count(packet => packet.number >= @window.flight_end), edit trace)
   }
 

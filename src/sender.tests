@@ -1,8 +1,8 @@
 // A sender with a clock and a trace.
 type Bench { sender: Sender, now: Duration = 0s, events: Trace = [] }
 
-fn Bench.new(chunk_count: Size = 1000) -> Bench {
-  Bench { sender: Sender.new(chunk_count, Receipts.new()) }
+fn Bench.new(chunk_count: Size = 1000, max_delay: Duration? = none) -> Bench {
+  Bench { sender: Sender.new(chunk_count, Receipts.new(), max_delay) }
 }
 
 // Sends all that may be sent, and returns the chunks.
@@ -336,4 +336,46 @@ test "a loss that's too old to remember doesn't pass for a late packet" {
 
   // Only the second timeout is undone.
   expect bench.lines("undo").size == 1 and bench.sender.window.size < window.max_size
+}
+
+// The limit is 50 ms and the base is 100 ms. Packets 1 to 9 went out at time 0, and 10 and 11 at
+// 100 ms.
+fn limited(chunk_count: Size = 40) -> Bench {
+  var bench = Bench.new(chunk_count, max_delay: 50ms)
+  _ = bench.send()
+  bench.ack(100ms, 0, 0)
+  expect bench.sender.window.size == 11 and bench.send() == [10, 11]
+  bench.events.clear()
+  bench
+}
+
+test "a measurement earns no growth if it's more than the base plus the limit" {
+  var bench = limited()
+  bench.ack(150ms, 1, 1)
+  expect bench.sender.window.size == 12
+  bench.ack(150ms + 1us, 2, 9)
+  expect bench.sender.window.size == 12
+}
+
+test "the base falls to any lower measurement" {
+  var bench = limited()
+  bench.ack(110ms, 1, 10)
+  expect bench.sender.delay.base == 10ms and bench.sender.window.size == 21
+  bench.ack(161ms, 11, 11)
+  expect bench.sender.delay.base == 10ms and bench.sender.window.size == 21
+}
+
+test "a high measurement earns nothing toward later growth either" {
+  var bench = limited()
+  bench.ack(200ms, 2, 11)
+  expect bench.sender.window.size == 10 and not bench.sender.window.is_in_slow_start()
+
+  // It takes ten deliveries to grow, and the first nine are high.
+  expect bench.send().size == 10
+  bench.ack(400ms, 12, 20)
+  expect bench.send().size == 9
+  bench.ack(500ms, 21, 29)
+  expect bench.sender.window.size == 10
+  bench.ack(500ms, 30, 30)
+  expect bench.sender.window.size == 11
 }
