@@ -252,6 +252,7 @@ fn Flow.audit(edit self, events: [Event]) {
         @last_flight_end = @chunks.size
         @flight_ends[packet] = @chunks.size
       }
+      :delay(_, _, _) => panic("no flow has a limit")
       :undo(packet) => {
         end = @flight_ends.swap_remove(packet) else panic("there's no such slowdown to undo")
         for number in packet..end { expect not @dropped.has(number) }

@@ -3,7 +3,7 @@
 part sender_terms
 
 import /share/wire { AckRange }
-import ./delay { Delay }
+import ./delay { Delay, Measurement }
 import ./pacer { Pacer }
 import ./packets { Packet, Packets, covers, covers_either, is_split }
 import ./receipts { Receipts }
@@ -361,7 +361,7 @@ pub fn Sender.acknowledge(edit self, ranges: [AckRange], now: Duration, edit tra
     @round_trip.measure(now - packet.sent_at)
     @pacer.follow(@round_trip.smoothed, now, edit trace)
     @timeouts = 0
-    is_high = @delay.measure(now - packet.sent_at)
+    is_high = @delay.measure(Measurement { packet: packet.number, took: now - packet.sent_at })
   }
 
   prove explains(old trace, trace, (old self).speed(), @speed())
@@ -384,6 +384,18 @@ pub fn Sender.acknowledge(edit self, ranges: [AckRange], now: Duration, edit tra
     spec speed_before = @speed()
     @window.undo(edit trace)
     prove explains(trace_before, trace, speed_before, @speed())
+  }
+
+  @answer_queue(edit trace)
+}
+
+// If even the smallest window meets a delay, that isn't this download's doing.
+fn Sender.answer_queue(edit self, edit trace: Trace) {
+  queue = @delay.queue(@window.flight_end) else return
+  if @window.size > window.min_size {
+    @window.on_delay(queue, @next_number, edit trace)
+  } else {
+    @delay.rebase(queue, edit trace)
   }
 }
 

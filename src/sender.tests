@@ -379,3 +379,130 @@ test "a high measurement earns nothing toward later growth either" {
   bench.ack(500ms, 30, 30)
   expect bench.sender.window.size == 11
 }
+
+fn Bench.ack_singly(edit self, at: Duration, first: Size, last: Size) {
+  for number in first..=last { @ack(at, number, number) }
+}
+
+// Acknowledges each packet from `first` on as soon as it's sent, until the file has arrived.
+fn Bench.finish(edit self, first: Size) {
+  while not @sender.is_finished() {
+    if @send().is_empty() and @sender.acked_end == @sender.next_number {
+      @wait_until(@sender.wake_time())
+    }
+
+    @ack(@now, first, @sender.next_number - 1)
+  }
+}
+
+test "four high measurements in a row cause a slowdown, which stands though everything arrives" {
+  var bench = limited()
+  bench.ack_singly(200ms, 1, 3)
+  expect bench.lines("slowdown").is_empty()
+  bench.ack(200ms, 4, 4)
+  expect bench.lines("speedup").is_empty()
+  expect bench.lines("slowdown")
+    == ["slowdown window=11->5 why=delay packet=4 took=200ms base=100ms pace=200%->125%"]
+
+  bench.finish(5)
+  expect bench.lines("slowdown").size == 1
+  expect bench.lines("resend").is_empty() and bench.lines("undo").is_empty()
+}
+
+test "a packet that's lost from a flight that slowed for delay is resent, with no second slowdown" {
+  var bench = limited()
+  bench.ack_singly(200ms, 1, 4)
+  bench.finish(6)
+  expect bench.lines("resend") is [resend] and resend.starts_with("resend chunk=5 ")
+  expect bench.lines("slowdown") is [slowdown] and slowdown.contains("why=delay")
+}
+
+test "nor do more high measurements or a timeout slow that flight again" {
+  var bench = limited()
+  bench.ack_singly(200ms, 1, 9)
+  bench.wait_until(5s)
+  expect bench.lines("slowdown").size == 1 and bench.send() == [10, 11, 12, 13, 14]
+}
+
+test "a flight that slowed for loss doesn't slow for delay" {
+  var bench = limited()
+  bench.ack_singly(200ms, 2, 4)
+  bench.wait_until(300ms)
+  bench.ack_singly(300ms, 5, 11)
+  expect bench.lines("slowdown") == ["slowdown window=11->5 why=overtaken packet=1 pace=200%->125%"]
+}
+
+test "only a true, new acknowledgment is measured, and only by its newest packet" {
+  var bench = limited()
+  bench.ack_singly(200ms, 1, 3)
+  bench.ack(200ms, 3, 3)
+  expect bench.try_ack([AckRange { ..bench.range(3, 4), first: 4 }]) fails :wrong_receipt
+  bench.ack(200ms, 4, 11)
+  expect bench.lines("slowdown").is_empty()
+  expect bench.lines("speedup") == ["speedup window=11->19 why=slow_start delivered=8"]
+}
+
+test "a measurement that isn't high starts the count again" {
+  var bench = limited()
+  bench.ack_singly(200ms, 1, 3)
+  bench.ack(200ms, 4, 10)
+  _ = bench.send()
+  bench.ack_singly(400ms, 11, 13)
+  expect bench.lines("slowdown").is_empty()
+  bench.ack(400ms, 14, 14)
+  expect bench.lines("slowdown").size == 1
+}
+
+// Packet 1 is taken for lost, and the window falls from 21 to 10. Packet 12 is its resend, and 13
+// to 15 then give three high measurements.
+fn limited_after_loss() -> Bench {
+  var bench = limited()
+  bench.ack(200ms, 2, 11)
+  expect bench.send().size == 10
+  bench.ack_singly(400ms, 12, 15)
+  expect bench.sender.window.size == 10
+  bench.events.clear()
+  bench
+}
+
+test "a slowdown for delay makes those before it stand, but a later one can be undone" {
+  var bench = limited_after_loss()
+  bench.ack(400ms, 16, 16)
+  bench.ack(400ms, 0, 21)
+  expect bench.sender.window.size == 5 and bench.lines("undo").is_empty()
+
+  bench.fill_window()
+  bench.wait_until(5s)
+  bench.ack(5s, 0, 26)
+  expect bench.lines("undo") == ["undo window=2->5 why=all_arrived packet=22"]
+}
+
+test "if the fourth high acknowledgment also calls for an undo, the undo comes first" {
+  var bench = limited_after_loss()
+  bench.try_ack([bench.range(16, 16), bench.range(1, 1)])
+  expect bench.lines("").last_items(2) == [
+    "undo window=10->21 why=all_arrived packet=1 pace=125%->200%",
+    "slowdown window=21->10 why=delay packet=16 took=200ms base=100ms pace=200%->125%",
+  ]
+}
+
+// Fills the window, and acknowledges all of it after this long.
+fn Bench.round(edit self, took: Duration) {
+  @fill_window()
+  @ack(@now + took, 0, @sender.next_number - 1)
+}
+
+test "at the smallest window, the least of the four becomes the base, and the count starts again" {
+  var bench = limited(chunk_count: 1000)
+  for _ in 0..8 { bench.round(200ms) }
+  expect bench.sender.window.size == 2 and bench.lines("slowdown").size == 2
+
+  for took in [300ms, 200ms, 400ms, 500ms, 600ms, 600ms, 600ms] { bench.round(took) }
+  expect bench.lines("rebase") == ["rebase base=100ms->200ms why=smallest_window"]
+  bench.round(550ms)
+  expect bench.lines("rebase").last() == "rebase base=200ms->550ms why=smallest_window"
+  expect bench.lines("slowdown").size == 2 and bench.lines("speedup").is_empty()
+
+  bench.round(600ms)
+  expect bench.sender.window.size == 3
+}

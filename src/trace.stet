@@ -13,6 +13,7 @@ pub type WindowReason =
   | slow_start(delivered: Int)
   | probe
   | loss(packet: Int, cause: LossCause)
+  | delay(packet: Int, took: Duration, base: Duration)
   | undo(packet: Int)  // The slowdown that this packet caused was a mistake.
 
 pub type ReorderingReason = arrived_late(packet: Int, lateness: Duration) | faded
@@ -24,6 +25,7 @@ pub type Event =
   | no_resend(packet: Int, chunk: Int, loss: Loss)  // Another packet has delivered the chunk.
   | late(packet: Int, took: Duration)               // A packet that was taken for lost has arrived.
   | reordering(from: Duration, to: Duration, reason: ReorderingReason)
+  | rebase(from: Duration, to: Duration)  // Delay is now measured from a longer round trip.
 
 // Events are added at the end, in the order that they happen.
 pub type Trace = List<Event>
@@ -43,8 +45,11 @@ pub spec fn explains(before: [Event], after: [Event], from: Speed, to: Speed) ->
       to.window == now and explains(before, earlier, from, Speed { ..to, window: was })
     :pace(was, now) =>
       to.round_trip == now and explains(before, earlier, from, Speed { ..to, round_trip: was })
-    :resend(_, _, _, _) | :no_resend(_, _, _) | :late(_, _) | :reordering(_, _, _) =>
-      explains(before, earlier, from, to)
+    :resend(_, _, _, _)
+      | :no_resend(_, _, _)
+      | :late(_, _)
+      | :reordering(_, _, _)
+      | :rebase(_, _) => explains(before, earlier, from, to)
   }
 }
 
@@ -70,6 +75,7 @@ pub fn describe(event: Event) -> LogLine {
         "reordering learned={from}->{to} why=arrived_late packet={packet} by={lateness}"
       :faded => "reordering learned={from}->{to} why=faded"
     }
+    :rebase(from, to) => "rebase base={from}->{to} why=smallest_window"
   }
 }
 
@@ -78,6 +84,8 @@ fn describe_resize(from: Int, to: Int, reason: WindowReason) -> LogLine {
     :slow_start(delivered) => "speedup window={from}->{to} why=slow_start delivered={delivered}"
     :probe => "speedup window={from}->{to} why=window_delivered"
     :loss(packet, cause) => "slowdown window={from}->{to} why={cause.name} packet={packet}"
+    :delay(packet, took, base) =>
+      "slowdown window={from}->{to} why=delay packet={packet} took={took} base={base}"
     :undo(packet) => "undo window={from}->{to} why=all_arrived packet={packet}"
   }
 }

@@ -1,9 +1,11 @@
 // How many packets may be unacknowledged at once. The window doubles each round trip until the
-// first loss (slow start), and after that it grows by one each round trip and halves on loss.
+// first slowdown (slow start). After that it grows by one each round trip, and halves on loss or
+// delay.
+import ./delay { Queue }
 import ./trace { LossCause, Trace }
 
 const initial_size = 10
-const min_size = 2
+pub const min_size = 2
 pub const max_size = 16_384  // This bounds a download's memory.
 
 // How many slowdowns in a row can be undone. Where stragglers take many round trips, dozens of
@@ -152,6 +154,18 @@ pub spec fn Window.has_recorded_slowdown(self, before: Window, first_lost: Size)
         threshold: before.threshold,
       },
     ]
+}
+
+// Slows down for a queue. Its packets are expected to arrive, so that can't show this to be a
+// mistake, and undoing an earlier slowdown would take this one with it.
+pub fn Window.on_delay(edit self, queue: Queue, next_number: Size, edit trace: Trace) {
+  from = @stride()
+  @size = max(@size / 2, min_size)
+  @threshold = @size
+  @credit = 0
+  @flight_end = next_number
+  @slowdowns.clear()
+  trace.push(:window(from, @stride(), :delay(queue.latest.packet, queue.latest.took, queue.base)))
 }
 
 // Goes back to the speed from before the latest slowdown.
