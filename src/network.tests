@@ -29,11 +29,21 @@ pub data Flow {
   events: Trace = [],
   chunks: List<Int> = [],  // the chunk in each packet
   sent_chunks: Set<Int> = Set(),
+  resent_as: Set<Int> = Set(),  // the packets that are resends
   dropped: Set<Int> = Set(),
   traced_stride: Stride = Stride { size: 10, percent: 200 },
-  flight_ends: Map<Int, Int> = Map(),  // for the packet that caused each slowdown
+  flight_ends: Map<Int, Int> = Map(),  // by its packet, for each slowdown that may be undone
   last_flight_end: Int = 0,
   ledger: Ledger = Ledger {},
+  delay_rules: DelayRules,
+}
+
+// The rules for a limit on delay, in their plainest form.
+data DelayRules {
+  limit: Duration?,
+  base: Duration = forever,
+  // The high measurements in a row, of packets that were sent since the latest slowdown.
+  run: List<Duration> = [],
 }
 
 // What's in flight, worked out from the packets, the acknowledgments and the trace. It never asks
@@ -78,6 +88,7 @@ pub type Network {
   pub path: Path,
   pub flows: List<Flow> = [],
   pub now: Duration = 0s,
+  pub delays: List<Duration> = [],  // each packet's time in the bottleneck's queue
   rng: random.Rng,
   arrivals: Heap<Arrival> = Heap(),
   posted: Int = 0,
@@ -87,8 +98,9 @@ pub type Network {
 
 pub fn Network.new(path: Path, seed: Int = 0) -> Network { Network { path, rng: random.new(seed) } }
 
-pub fn Network.add_flow(edit self, chunk_count: Size) {
-  @flows.push(Flow { sender: Sender.new(chunk_count, Receipts.new(), none), chunk_count })
+pub fn Network.add_flow(edit self, chunk_count: Size, max_delay: Duration? = none) {
+  sender = Sender.new(chunk_count, Receipts.new(), max_delay)
+  @flows.push(Flow { sender, chunk_count, delay_rules: DelayRules { limit: max_delay } })
 }
 
 fn is_earlier(a: Arrival, b: Arrival) -> Bool { (a.at, a.order) < (b.at, b.order) }
@@ -122,6 +134,7 @@ fn Network.forward(edit self, flow: Size, packet: Outgoing) {
   stall_end = @path.stall_at + @path.stall
   if @path.stall_at <= @busy_until < stall_end { @busy_until = stall_end }
   @queued.push_back(@busy_until)
+  @delays.push(@busy_until - @now)
 
   Outgoing { number, chunk, receipt } = packet
   file_size = @flows[flow].chunk_count * wire.chunk_size
@@ -171,8 +184,10 @@ fn Flow.receive(edit self, packet: Data) -> AckRanges {
 fn Flow.acknowledge(edit self, ranges: AckRanges, now: Duration) {
   var events = Trace()
   window_before = @traced_stride.size
+  measurement = @measurement(ranges, now)
   newly_acked = @ledger.acknowledge(ranges, now)
   expect @sender.acknowledge(ranges, now, edit events) succeeds
+  @audit_delay(measurement, events)
   @audit(events)
   if not events.any(event => event is :window(_, _, :undo(_))) {
     expect @traced_stride.size <= window_before + newly_acked
@@ -182,6 +197,51 @@ fn Flow.acknowledge(edit self, ranges: AckRanges, now: Duration) {
   if @flight_ends.keys().max() is some(first) and @flight_ends.get(first) is some(end) {
     expect @ledger.unacked.any((number, _) => first <= number < end)
   }
+}
+
+// Returns the packet that an acknowledgment measures, and how long it took. Only the sender knows
+// which packets it has given up on, until it resends them.
+fn Flow.measurement(self, ranges: AckRanges, now: Duration) -> (Int, Duration)? {
+  newest = try ranges.map(range => range.last).max()
+  oldest_in_flight = try @sender.in_flight.oldest()
+  if newest < max(@ledger.acked_end, oldest_in_flight.number) or @resent_as.has(newest) {
+    return none
+  }
+
+  (newest, now - try @ledger.unacked.get(newest))
+}
+
+// `events` are those of one acknowledgment.
+fn Flow.audit_delay(edit self, measurement: (Int, Duration)?, events: [Event]) {
+  edit rules = @delay_rules
+  answers = events.filter(event => event is :window(_, _, :delay(_, _, _)) | :rebase(_, _))
+  if measurement is some((packet, took)) and rules.limit is some(limit) {
+    rules.base = min(rules.base, took)
+    is_high = took - rules.base > limit
+    if is_high {
+      expect not events.any(event => event is :window(_, _, :slow_start(_) | :probe))
+    }
+
+    if is_high and packet >= @last_flight_end { rules.run.push(took) } else { rules.run.clear() }
+  }
+
+  if rules.run.size < 4 {
+    expect answers.is_empty()
+    return
+  }
+
+  // The answer comes after any undo, and `audit` checks that it starts from that window.
+  expect answers.size == 1 and events.last() == answers[0]
+  if answers[0] is :window(from, to, :delay(packet, took, base)) {
+    expect from.size > 2 and to == Stride { size: max(from.size / 2, 2), percent: 125 }
+    expect measurement == (packet, took) and base == rules.base
+  } else {
+    least = rules.run.sorted()[0]
+    expect @sender.window.size == 2 and answers[0] == :rebase(rules.base, least)
+    rules.base = least
+  }
+
+  rules.run.clear()
 }
 
 fn Flow.step(edit self, now: Duration) -> List<Outgoing> {
@@ -201,6 +261,7 @@ fn Flow.step(edit self, now: Duration) -> List<Outgoing> {
       [:resend(number, chunk, replaces, loss)] = events else panic("a resend wasn't traced")
       expect number == packet.number and chunk == packet.chunk and @chunks[replaces] == chunk
       @ledger.replace(replaces, loss, now)
+      @resent_as.add(number)
       expect not @has_acked(chunk)
 
       // Others may be waiting to be resent, but none that was sent since the latest slowdown.
@@ -251,8 +312,13 @@ fn Flow.audit(edit self, events: [Event]) {
         expect packet >= @last_flight_end
         @last_flight_end = @chunks.size
         @flight_ends[packet] = @chunks.size
+        @delay_rules.run.clear()
       }
-      :delay(_, _, _) => panic("no flow has a limit")
+      :delay(packet, _, _) => {
+        expect packet >= @last_flight_end
+        @last_flight_end = @chunks.size
+        @flight_ends.clear()
+      }
       :undo(packet) => {
         end = @flight_ends.swap_remove(packet) else panic("there's no such slowdown to undo")
         for number in packet..end { expect not @dropped.has(number) }
@@ -266,5 +332,9 @@ fn Flow.audit(edit self, events: [Event]) {
 pub fn Flow.resends(self) -> Int { @chunks.size - @sent_chunks.size }
 
 pub fn Flow.slowdowns(self) -> Int { @events.count(event => event is :window(_, _, :loss(_, _))) }
+
+pub fn Flow.delay_slowdowns(self) -> Int {
+  @events.count(event => event is :window(_, _, :delay(_, _, _)))
+}
 
 pub fn Flow.undos(self) -> Int { @events.count(event => event is :window(_, _, :undo(_))) }

@@ -2,9 +2,9 @@
 // trip of 40 ms and a queue of as much again.
 import ./network { Flow, Network, Path }
 
-fn download(path: Path, chunk_count: Size, seed: Int = 0) -> Flow {
+fn download(path: Path, chunk_count: Size, seed: Int = 0, max_delay: Duration? = none) -> Flow {
   var network = Network.new(path, seed)
-  network.add_flow(chunk_count)
+  network.add_flow(chunk_count, max_delay)
   network.run()
   network.flows[0]
 }
@@ -104,6 +104,79 @@ test "a download ends even if every packet times out before its acknowledgment c
   expect network.flows[0].finished_at is not none
 }
 
+const deep_queue = Path { queue: 2000 }
+
+// No test runs for long enough to send this many chunks.
+const endless = 1_000_000
+
+fn median(delays: [Duration]) -> Duration { delays.sorted()[delays.size / 2] }
+
+// `shares` has the percentage of the link that each download used.
+data Period { shares: List<Int>, median_delay: Duration }
+
+fn watch(edit network: Network, from: Duration, to: Duration) -> Period {
+  network.run(until: from)
+  taken = network.flows.map(flow => flow.chunks_taken)
+  network.delays.clear()
+  network.run(until: to)
+  shares = List.filled_by(taken.size, index => {
+    network.path.per_packet * (network.flows[index].chunks_taken - taken[index]) * 100 / (to - from)
+  })
+
+  Period { shares, median_delay: median(network.delays) }
+}
+
+test "a limit keeps a deep queue short" {
+  var network = Network.new(deep_queue)
+  network.add_flow(8000, max_delay: 25ms)
+  network.run(until: 10s)
+  flow = network.flows[0]
+  expect flow.finished_at is not none and flow.dropped.is_empty()
+  expect median(network.delays) <= 25ms and network.delays.all(delay => delay <= 150ms)
+  expect flow.delay_slowdowns() > 1 and flow.undos() == 0
+}
+
+test "with no limit, a download fills a deep queue and ignores the delay" {
+  flow = download(deep_queue, 8000)
+  expect flow.dropped.size > 0 and flow.delay_slowdowns() == 0
+  expect not flow.events.any(event => event is :rebase(_, _))
+}
+
+test "a limit still holds after ten minutes on a short round trip" {
+  set_time_limit(120s)
+  var network = Network.new(Path { ..deep_queue, one_way: 1ms })
+  network.add_flow(endless, max_delay: 25ms)
+  period = watch(edit network, 9m, 10m)
+  expect period.shares[0] >= 90 and period.median_delay <= 30ms
+}
+
+test "a download with a limit gets its speed back when the route becomes longer" {
+  var network = Network.new(deep_queue)
+  network.add_flow(endless, max_delay: 25ms)
+  network.run(until: 10s)
+  network.path.one_way = 60ms
+  expect watch(edit network, 30s, 60s).shares[0] >= 75
+  expect network.flows[0].events.any(event => event is :rebase(_, base) and 120ms <= base <= 125ms)
+}
+
+// Watches a download with a limit of 25 ms, and another that begins 3 s later.
+fn joined_by(max_delay: Duration?) -> Period {
+  var network = Network.new(deep_queue)
+  network.add_flow(endless, max_delay: 25ms)
+  network.run(until: 3s)
+  network.add_flow(endless, max_delay)
+  watch(edit network, 10s, 40s)
+}
+
+test "two downloads with limits share a link, and keep its queue short" {
+  period = joined_by(max_delay: 25ms)
+  expect period.shares.all(share => share >= 35) and period.median_delay <= 25ms
+}
+
+test "a download with a limit gives way to one that has none" {
+  expect joined_by(max_delay: none).shares[1] >= 85
+}
+
 type Percent = Int where 0 <= it <= 15
 type Millis = Int where 0 <= it <= 300
 type Count = Int where 1 <= it <= 400
@@ -119,12 +192,8 @@ data Weather {
   stall: Millis,
 }
 
-test "on any path, the file arrives whole and the rules hold" (
-  weather: Weather,
-  chunk_count: Count,
-  seed: Int,
-) {
-  path = Path {
+fn path_in(weather: Weather) -> Path {
+  Path {
     one_way: weather.one_way * 1ms,
     queue: weather.queue,
     loss: F64(weather.loss) / 100.0,
@@ -134,6 +203,24 @@ test "on any path, the file arrives whole and the rules hold" (
     stall_at: weather.stall_at * 10ms,
     stall: weather.stall * 10ms,
   }
+}
 
-  expect download(path, chunk_count, seed).chunks_taken == chunk_count
+test "on any path, the file arrives whole and the rules hold" (
+  weather: Weather,
+  chunk_count: Count,
+  seed: Int,
+) {
+  expect download(path_in(weather), chunk_count, seed).chunks_taken == chunk_count
+}
+
+// A short download only builds a queue on the slower link.
+test "on any path, a download with a limit arrives whole and keeps the rules for delay" (
+  weather: Weather,
+  chunk_count: Count,
+  seed: Int,
+) {
+  for (per_packet, max_delay) in [(1ms, 5ms), (10ms, 5ms), (10ms, 50ms)] {
+    path = Path { ..path_in(weather), per_packet }
+    expect download(path, chunk_count, seed, max_delay).chunks_taken == chunk_count
+  }
 }
