@@ -17,6 +17,9 @@ const magic: [u8] = ['F', 'S', 1]
 // A caller picks one at random for each download, and every message carries it.
 pub type DownloadId = distinct u64
 
+// How many milliseconds of queueing a download may cause before it backs off.
+pub type MaxDelay = Int where 5 <= it <= 1000
+
 // One chunk of a file, in a numbered packet. A resend has the same chunk under a new number.
 pub data Data {
   // The server picks this at random when it opens the file. A repeated request can open it again,

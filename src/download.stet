@@ -1,7 +1,7 @@
 // Runs one download: it connects a Sender to the file, the socket, the clock and the log.
 import net
 import tasks
-import /share/wire { Refusal }
+import /share/wire { MaxDelay, Refusal }
 import ./inboxes { DownloadKey, Inboxes, Slot }
 import ./receipts { Receipts }
 import ./refusal_log
@@ -31,7 +31,7 @@ table Ending       | is_final: Bool {
   socket_failed    | false
 }
 
-pub fn run(socket: net.Socket, root: Path, slot: Slot, name: [u8]) {
+pub fn run(socket: net.Socket, root: Path, slot: Slot, name: [u8], max_delay: MaxDelay?) {
   claim after Download.send_file(_, _) returned :delivered | :closed_by_caller {
     Inboxes.finish(slot.key, _) called
   }
@@ -42,16 +42,18 @@ pub fn run(socket: net.Socket, root: Path, slot: Slot, name: [u8]) {
     return refuse(socket, slot.key, served_file.refusal_for(e))
   }
 
+  limit = max_delay.map(ms => Duration.from_ms(ms))
   var download = Download {
     socket,
     key: slot.key,
     run: Random.bytes(8).be64(0) else panic("there are 8 bytes"),
     started: Clock.monotonic(),
-    sender: Sender.new(wire.chunk_count(file.size), Receipts.new(), none),
+    sender: Sender.new(wire.chunk_count(file.size), Receipts.new(), limit),
     file,
   }
 
-  download.log("start caller={caller} file={name.utf8_lossy()} bytes={download.file.size}")
+  start: LogLine = "start caller={caller} file={name.utf8_lossy()} bytes={download.file.size}"
+  download.log(if limit is some(time) { "{start} max_delay={time}" } else { start })
   ending = download.send_file(slot.arrival) catch refusal {
     download.log_end(refusal.name)
     return refuse(socket, slot.key, refusal)

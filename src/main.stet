@@ -6,6 +6,7 @@ import io
 import net
 import serving
 import tasks
+import /share/wire { MaxDelay }
 import ./download
 import ./inboxes
 import ./served_file
@@ -26,10 +27,13 @@ claim never uses download.Download.transmit except [download.Download.send_file]
 claim never uses inboxes.Inboxes.open except [server.Server.admit]
 
 // Serves files over UDP, as fast as each caller's path allows.
-data Options is cli.Cli {
-  listen: net.Address,  // where callers send their requests
-  root: cli.File,       // the folder to serve
+data Options {
+  listen: net.Address,   // where callers send their requests
+  root: cli.File,        // the folder to serve
+  max_delay: MaxDelay?,  // slow every download when it meets a queue of more than this
 }
+
+Options is cli.Cli { max_delay as "--max-delay MS" }
 
 pub fn main() {
   options = cli.read<Options>("server")
@@ -46,7 +50,7 @@ pub fn main() {
 
   was_told_to_stop = tasks.cancel_when(
     () => {
-      server.serve(socket, root)
+      server.serve(socket, root, options.max_delay)
       tasks.is_canceled()
     },
     () => { _ = Signal.wait_for_term() },

@@ -10,11 +10,11 @@ with scenarios
 
 const id = DownloadId(7)
 
-fn with_server(scenario: fn()) {
+fn with_server(options: [Str] = [], scenario: fn()) {
   sim.set_max_delay(0ms)  // The tests take 20 ms of quiet to mean that nothing more is coming.
   scenarios.run(
     main,
-    settings: ["--listen", "127.0.0.1:8090", "--root", "files"],
+    settings: ["--listen", "127.0.0.1:8090", "--root", "files"] + options,
     files: [
       ("files/song", "{"a".repeat(1152)}z"),
       ("files/more/empty", ""),
@@ -441,5 +441,35 @@ test "the server doesn't start without its folder" {
   scenarios.run(main, autostart: false, files: [("song", "a")], () => {
     result = run_command("--listen 127.0.0.1:8090 --root {each("nowhere", "song")}")
     expect result.exit_code == 2 and result.stderr.contains("--root isn't a folder")
+  })
+}
+
+fn start_line(since: Checkpoint) -> Text {
+  [line] = since.log_lines().filter(line => line.contains(" start "))
+    else panic("there isn't just one download")
+  line
+}
+
+test "the server's limit on delay applies to a plain request" {
+  has_limit = each(true, false)
+  with_server(if has_limit { ["--max-delay", "25"] } else { [] }, () => {
+    since = checkpoint()
+    packets = start_download("ann", "film")
+    _ = packets_from("ann", send("ann", ack_of(packets[..1])))
+    wait(50ms)
+    for packet in packets[1..5] { _ = send("ann", ack_of([packet])) }
+
+    expect start_line(since)
+      .ends_with(if has_limit { " bytes=34560 max_delay=25ms" } else { " bytes=34560" })
+    expect since.was_logged("why=delay") == has_limit
+  })
+}
+
+test "the server doesn't start with a bad limit on delay" {
+  scenarios.run(main, autostart: false, files: [("files/song", "a")], () => {
+    for limit in ["4", "1001", "2.5", "25ms", "-25", "1e2", "0x19"] {
+      result = run_command("--listen 127.0.0.1:8090 --root files --max-delay {limit}")
+      expect result.exit_code == 2 and result.stderr.contains("--max-delay")
+    }
   })
 }

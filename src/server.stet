@@ -1,17 +1,17 @@
 // Reads the server's one socket, and decides what each datagram is for.
 import net
 import tasks
-import /share/wire
+import /share/wire { MaxDelay }
 import ./cookies { Cookies }
 import ./download
 import ./inboxes { DownloadKey, Inboxes, Registry, Slot }
 import ./refusal_log { Refusals, Tally }
 
-type Server { socket: read net.Socket, cookies: Cookies, network_secret: u64 }
+type Server { socket: read net.Socket, cookies: Cookies, network_secret: u64, max_delay: MaxDelay? }
 type Admitted { slot: Slot, name: List<u8> }
 
 // Returns when it's canceled, or if the socket fails.
-pub fn serve(socket: net.Socket, root: Path) {
+pub fn serve(socket: net.Socket, root: Path, max_delay: MaxDelay?) {
   // A request writes nothing to the log unless it starts a download, or is within the limit.
   claim never uses Log except [
     download.Download.log,
@@ -24,6 +24,7 @@ pub fn serve(socket: net.Socket, root: Path) {
     socket,
     cookies: Cookies.new(Clock.monotonic()),
     network_secret: u64(Random.below(Int.max_value())),
+    max_delay,
   }
 
   with Inboxes = Registry.new(), Refusals = Tally.new() {
@@ -41,7 +42,7 @@ fn Server.run_downloads(self, root: Path) {
     max_tasks: tasks.unlimited,
     limits: tasks.request_limits,
     () => @next_download(),
-    admitted => download.run(@socket, root, admitted.slot, admitted.name),
+    admitted => download.run(@socket, root, admitted.slot, admitted.name, @max_delay),
   )
 }
 
