@@ -7,9 +7,6 @@ pub const max_datagram_size = 1232
 // Every chunk of a file has this many bytes, apart from the last.
 pub const chunk_size = 1152
 
-// The rest of a request is a header of 12 bytes and a cookie of 8.
-pub const max_name_size = max_datagram_size - 20
-
 pub const max_ack_ranges = 16
 
 const magic: [u8] = ['F', 'S', 1]
@@ -47,7 +44,7 @@ pub table Refusal | code: u8 | message: LogLine {
 }
 
 pub type Body =
-  | request(cookie: u64, name: List<u8>)
+  | request(cookie: u64, max_delay: MaxDelay?, name: List<u8>)
   | challenge(cookie: u64)
   | data(Data)
   | ack(AckRanges)
@@ -56,16 +53,22 @@ pub type Body =
 
 pub data Message { id: DownloadId, body: Body }
 
-table Kind  | code: u8 {
-  request   | 1
-  challenge | 2
-  data      | 3
-  ack       | 4
-  refusal   | 5
-  close     | 6
+table Kind        | code: u8 {
+  request         | 1
+  challenge       | 2
+  data            | 3
+  ack             | 4
+  refusal         | 5
+  close           | 6
+  limited_request | 7
 }
 
 type Malformed {}
+
+// The rest of a request is a header of 12 bytes, a cookie of 8, and 8 for any limit.
+pub fn max_name_size(max_delay: MaxDelay?) -> Size {
+  max_datagram_size - (if max_delay is none { 20 } else { 28 })
+}
 
 // An empty file has one empty chunk, so that there's a packet to carry its size.
 pub fn chunk_count(file_size: Size) -> Size { max(file_size.ceil_div(chunk_size), 1) }
@@ -85,9 +88,10 @@ pub fn encode(id: DownloadId, body: Body) -> List<u8> {
 // Adds a message to the end of `out`.
 pub fn write(edit out: List<u8>, id: DownloadId, body: Body) {
   match body {
-    :request(cookie, name) => {
-      write_header(edit out, :request, id)
+    :request(cookie, max_delay, name) => {
+      write_header(edit out, if max_delay is none { :request } else { :limited_request }, id)
       out.put_be64(cookie)
+      if max_delay is some(ms) { out.put_be64(u64(ms)) }
       out.extend(name)
     }
     :challenge(cookie) => {
@@ -131,7 +135,8 @@ fn read_message(edit input: Cursor) -> Message {
   kind = Kind.all.first_where(kind => kind.code == code) else fail Malformed {}
   id = DownloadId(input.be64())
   body: Body = match kind {
-    :request => :request(input.be64(), read_rest(edit input))
+    :request => :request(input.be64(), none, read_rest(edit input))
+    :limited_request => :request(input.be64(), read_max_delay(edit input), read_rest(edit input))
     :challenge => :challenge(input.be64())
     :data => :data(read_data(edit input))
     :ack => :ack(read_ranges(edit input))
@@ -168,6 +173,10 @@ fn read_ranges(edit input: Cursor) -> AckRanges {
 fn read_refusal(edit input: Cursor) -> Refusal {
   code = input.u8()
   Refusal.all.first_where(refusal => refusal.code == code) else fail Malformed {}
+}
+
+fn read_max_delay(edit input: Cursor) -> MaxDelay {
+  MaxDelay.of(read_size(edit input)) else fail Malformed {}
 }
 
 fn read_size(edit input: Cursor) -> Size { Size.of(input.be64()) else fail Malformed {} }

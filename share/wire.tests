@@ -5,8 +5,28 @@ test "every message reads back the same" (message: Message) {
 }
 
 test "a request has the documented bytes" {
-  expect encode(id, :request(9, ['a']))
+  expect encode(id, :request(9, none, ['a']))
     == ['F', 'S', 1, 1, 1, 2, 3, 4, 5, 6, 7, 8, 0, 0, 0, 0, 0, 0, 0, 9, 'a']
+}
+
+fn limited_request_bytes(limit: u64) -> List<u8> {
+  var bytes: List<u8> = ['F', 'S', 1, 7, 1, 2, 3, 4, 5, 6, 7, 8, 0, 0, 0, 0, 0, 0, 0, 9]
+  bytes.put_be64(limit)
+  bytes
+}
+
+test "a request with a limit has the documented bytes" {
+  limit: MaxDelay = each(5, 1000)
+  bytes = limited_request_bytes(u64(limit)) + ['a']
+  expect encode(id, :request(9, limit, ['a'])) == bytes
+  expect decode(bytes)?.body == :request(9, limit, ['a'])
+}
+
+test "a request whose limit is cut short or out of range isn't a message" {
+  bytes = limited_request_bytes(25)
+  for size in 0..bytes.size { expect decode(bytes[..size]) is none }
+  limit: u64 = each(0, 4, 1001, (1 << 32) + 25, u64.max_value())
+  expect decode(limited_request_bytes(limit) + ['a']) is none
 }
 
 test "a datagram that's cut short, too long or of another protocol isn't a message" {
@@ -17,7 +37,7 @@ test "a datagram that's cut short, too long or of another protocol isn't a messa
 }
 
 test "an unknown kind or refusal isn't a message" {
-  code: u8 = each(0, 7, 255)
+  code: u8 = each(0, 7, 8, 255)
   var close = encode(id, :close), refusal = encode(id, :refusal(:busy))
   close[3] = code
   refusal[12] = code

@@ -8,7 +8,7 @@ import ./inboxes { DownloadKey, Inboxes, Registry, Slot }
 import ./refusal_log { Refusals, Tally }
 
 type Server { socket: read net.Socket, cookies: Cookies, network_secret: u64, max_delay: MaxDelay? }
-type Admitted { slot: Slot, name: List<u8> }
+type Admitted { slot: Slot, name: List<u8>, asked_delay: MaxDelay? }
 
 // Returns when it's canceled, or if the socket fails.
 pub fn serve(socket: net.Socket, root: Path, max_delay: MaxDelay?) {
@@ -42,8 +42,15 @@ fn Server.run_downloads(self, root: Path) {
     max_tasks: tasks.unlimited,
     limits: tasks.request_limits,
     () => @next_download(),
-    admitted => download.run(@socket, root, admitted.slot, admitted.name, @max_delay),
+    admitted => {
+      max_delay = stricter(@max_delay, admitted.asked_delay)
+      download.run(@socket, root, admitted.slot, admitted.name, max_delay)
+    },
   )
+}
+
+fn stricter(a: MaxDelay?, b: MaxDelay?) -> MaxDelay? {
+  if a is some(first) and b is some(second) { min(first, second) } else { a else b }
 }
 
 // Handles datagrams until one of them starts a download.
@@ -65,7 +72,11 @@ fn Server.handle(self, peer: net.Peer, datagram: [u8]) -> Admitted? {
   wire.Message { id, body } = try wire.decode(datagram)
   key = DownloadKey { peer, id }
   match body {
-    :request(cookie, name) => return Admitted { slot: try @admit(key, cookie), name }
+    :request(cookie, asked_delay, name) => return Admitted {
+      slot: try @admit(key, cookie),
+      name,
+      asked_delay,
+    }
     :ack(ranges) => Inboxes.deliver_ack(key, ranges)
     :close => Inboxes.deliver_close(key)
     // Two servers that answered each other's replies would never stop.

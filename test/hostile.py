@@ -44,7 +44,7 @@ with server():
     client = start_get("film", "film")
     rng = random.Random(1)
     for count in range(20_000):
-        kind = rng.choice([0, 2, 3, ACK, ACK, 5, 7])
+        kind = rng.choice([0, 2, 3, ACK, ACK, 5, 7, 8])
         noisy.send(kind, rng.choice([rng.randbytes(rng.randrange(1400)), bytes(24 * rng.randrange(20))]))
         if count % 100 == 0:
             time.sleep(0.001)

@@ -2,7 +2,7 @@
 import net
 import tasks
 import /share/receiver { Receiver }
-import /share/wire { Body, Data, DownloadId, Refusal }
+import /share/wire { Body, Data, DownloadId, MaxDelay, Refusal }
 
 // This is how long to wait for a first packet, and after that for a new chunk.
 const max_wait = 1m
@@ -32,11 +32,11 @@ pub fn Client.new(take socket: net.Socket) -> Client {
 }
 
 // Asks until the file begins to arrive, and returns its first packet.
-pub fn Client.request(self, name: [u8]) -> Data fails Problem {
+pub fn Client.request(self, name: [u8], max_delay: MaxDelay?) -> Data fails Problem {
   give_up_at = Clock.monotonic() + max_wait
   var cookie = u64(0), wait = first_retry
   while Clock.monotonic() < give_up_at {
-    @send(:request(cookie, copy name))
+    @send(:request(cookie, max_delay, copy name))
     retry_at = min(Clock.monotonic() + wait, give_up_at)
     wait = min(wait * 2, longest_retry)
     while @receive(retry_at, is_started: false) is some(body) {
@@ -47,7 +47,7 @@ pub fn Client.request(self, name: [u8]) -> Data fails Problem {
           cookie = given
           break
         }
-        :challenge(_) | :request(_, _) | :ack(_) | :close => {}
+        :challenge(_) | :request(_, _, _) | :ack(_) | :close => {}
       }
     }
   }
@@ -113,7 +113,7 @@ fn packet_in(take body: Body) -> Data? fails Problem {
   match take body {
     :data(packet) => packet
     :refusal(refusal) => fail :refused(refusal)
-    :challenge(_) | :request(_, _) | :ack(_) | :close => none
+    :challenge(_) | :request(_, _, _) | :ack(_) | :close => none
   }
 }
 

@@ -13,18 +13,18 @@ fn contents(size: Size) -> List<u8> {
   rng.bytes(size)
 }
 
-fn with_server(size: Size, scenario: fn()) {
+fn with_server(size: Size, options: [Str] = [], scenario: fn()) {
   scenarios.run(
     server_program.main,
-    settings: ["--listen", "0.0.0.0:8090", "--root", "files"],
+    settings: ["--listen", "0.0.0.0:8090", "--root", "files"] + options,
     files: [("files/film", contents(size))],
     other_programs: _ => main(),
     scenario,
   )
 }
 
-fn get(machine: Str, name: Str = "film") -> CommandResult {
-  host(machine).run_command("--from server:8090 {name} saved", program: "get")
+fn get(machine: Str, name: Str = "film", options: Str = "") -> CommandResult {
+  host(machine).run_command("--from server:8090 {name} saved {options}", program: "get")
 }
 
 fn saved_on(machine: Str) -> List<u8>? { host(machine).read_file_bytes("saved") }
@@ -41,7 +41,7 @@ test "a refusal is reported, and nothing is saved" {
   with_server(1, () => {
     expect get("desk", "poem")
       == CommandResult { exit_code: 1, stderr: "get: there's no such file\n" }
-    expect get("desk", "n".repeat(wire.max_name_size + 1)).exit_code == 2
+    expect get("desk", "n".repeat(wire.max_name_size(none) + 1)).exit_code == 2
     expect saved_on("desk") is none
   })
 }
@@ -114,5 +114,48 @@ test "a download that keeps making progress may take longer than a minute" {
     }
 
     expect client.wait_for_exit(1m) == 0 and saved_on("desk") == contents(500_000)
+  })
+}
+
+// Returns the last word of each download's first line.
+fn start_endings(since: scenarios.Checkpoint) -> List<Text> {
+  starts = since.log_lines().filter(line => line.contains(" start "))
+  starts.map(line => "{line.split(' ').last() else ""}")
+}
+
+test "callers that download at once can each tighten the server's limit, but not loosen it" {
+  with_server(20_000, ["--max-delay", "25"], () => {
+    since = checkpoint()
+    callers: [(Str, Str)] = [("a", ""), ("b", "--max-delay 1000"), ("c", "--max-delay 5")]
+    results = tasks.map(callers, ((machine, options)) => get(machine, options: options))
+    expect results.all(result => result == CommandResult {})
+    for (machine, _) in callers { expect saved_on(machine) == contents(20_000) }
+    expect start_endings(since).sorted() == ["max_delay=25ms", "max_delay=25ms", "max_delay=5ms"]
+  })
+}
+
+test "if the server has no limit, a caller's applies to just its own download" {
+  with_server(1, () => {
+    since = checkpoint()
+    for options in ["--max-delay 50", "", "--max-delay 1000"] {
+      expect get("desk", options: options) == CommandResult {}
+    }
+
+    expect start_endings(since) == ["max_delay=50ms", "bytes=1", "max_delay=1s"]
+  })
+}
+
+test "a bad limit is a bad option, and so is a name that leaves no room for the limit" {
+  with_server(1, () => {
+    for limit in ["4", "1001", "2.5", "25ms"] {
+      expect get("desk", options: "--max-delay {limit}").exit_code == 2
+    }
+
+    name = "{"n/".repeat(601)}nn"
+    missing = CommandResult { exit_code: 1, stderr: "get: there's no such file\n" }
+    expect name.size == 1204 and get("desk", name, "--max-delay 25") == missing
+    too_long = get("desk", "{name}n", "--max-delay 25")
+    expect too_long.exit_code == 2 and too_long.stderr.contains("NAME is too long")
+    expect get("desk", "{name}n") == missing
   })
 }
