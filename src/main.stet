@@ -9,8 +9,10 @@ import tasks
 import /share/wire { MaxDelay }
 import ./download
 import ./inboxes
+import ./sender
 import ./served_file
 import ./server
+import ./window
 
 // Each of these has one way in, so the claims there cover the whole server.
 claim never uses files except [
@@ -25,6 +27,7 @@ claim never uses io.open except [served_file.open]
 claim never uses io.File.read_at except [download.Download.transmit]
 claim never uses download.Download.transmit except [download.Download.send_file]
 claim never uses inboxes.Inboxes.open except [server.Server.admit]
+claim never uses window.Window.undo except [sender.Sender.undo_mistakes]
 
 // Serves files over UDP, as fast as each caller's path allows.
 data Options {

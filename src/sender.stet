@@ -118,12 +118,15 @@ pub type Sender {
       and @round_trip == old @round_trip
       and @pacer.round_trip == old @pacer.round_trip
       and @progress_at == old @progress_at
+      and identical(@delay, old @delay)
   }
   claim every pub method except [next_packet] {
     @history == old @history and @window_in_use == old @window_in_use
   }
   claim every pub method {
-    @chunk_count == old @chunk_count and identical(@receipts, old @receipts)
+    @chunk_count == old @chunk_count
+      and identical(@receipts, old @receipts)
+      and @delay.limit == old @delay.limit
   }
   // A flight that has caused a slowdown can never be charged again.
   claim every method { @window.flight_end >= old @window.flight_end }
@@ -136,6 +139,8 @@ pub type FalseAck = never_sent | wrong_receipt
 pub fn Sender.new(chunk_count: Size, receipts: Receipts, max_delay: Duration?) -> Sender {
   claim result.chunk_count == chunk_count and result.next_number == 0
   claim result.window.size == 10 and not result.owes_undo()
+  claim result.delay.limit == max_delay
+  claim result.delay.base is none and result.delay.measurements.is_empty()
 
   Sender { chunk_count, receipts, delay: Delay.new(max_delay) }
 }
@@ -297,37 +302,58 @@ pub fn Sender.acknowledge(edit self, ranges: [AckRange], now: Duration, edit tra
       old @progress_at
     }
 
+  // Only a slowdown for delay can narrow the window here, and it comes after any undo.
+  claim if @has_slowed(old self) { @has_slowed_for_delay(old @window, trace) }
+
   // Slowdowns are undone latest first, and only if every one of their packets has arrived.
-  claim @has_only_undone_mistakes(old @window)
-  claim @window.size >= old @window.size
+  claim @has_slowed(old self) or @has_only_undone_mistakes(old @window)
+  claim @has_slowed(old self) or @window.size >= old @window.size
 
   // The window widens by no more than the packets that this took out of the flight, or else goes
   // back to the size from before a slowdown that it undid.
-  claim @window.size <= old @window.size + old @in_flight.size() - @in_flight.size()
+  claim @has_slowed(old self)
+    or @window.size <= old @window.size + old @in_flight.size() - @in_flight.size()
     or @has_restored_size(old @window)
 
   // With no undo, it grows as the packets since the latest slowdown have earned.
-  claim if @window.slowdowns.size == old @window.slowdowns.size {
+  claim if not @has_slowed(old self) and @window.slowdowns.size == old @window.slowdowns.size {
     @window.has_grown(old @window, @earned_since(old self))
   }
 
+  // While packets wait in a queue, nothing but an undo adds to it.
+  claim if @has_measured_high(old self) and not @has_slowed(old self) {
+    @window.size == old @window.size or @has_restored_size(old @window)
+  }
+
+  // A download that has no limit is never slowed for delay.
+  claim if @delay.limit is none { not @has_slowed(old self) }
+
   // The estimates and the pace only move by the time of one acknowledged packet, whose chunk was
-  // sent exactly once.
-  claim (@round_trip == old @round_trip and @pacer == old @pacer and @timeouts == old @timeouts)
+  // sent exactly once. Nothing else counts as a sign of a queue.
+  claim (@round_trip == old @round_trip
+      and @pacer == old @pacer
+      and @timeouts == old @timeouts
+      and identical(@delay, old @delay)
+      and not @has_slowed(old self))
     or any packet: Packet {
-      @is_measurable(packet, old self) and @has_measured(packet, old self, now)
+      @is_measurable(packet, old self)
+        and @has_measured(packet, old self, now)
+        and @has_heeded_delay(packet, old self, now, trace)
     }
 
   // Such a packet does give a measurement, unless another has overtaken it.
   claim every packet: Packet {
     if @is_measurable(packet, old self) and not @is_overtaken(packet) {
-      @has_measured(packet, old self, now)
+      @has_measured(packet, old self, now) and @has_heeded_delay(packet, old self, now, trace)
     }
   }
 
   // The trace gives every change of speed, and names each slowdown that's undone.
   claim explains(old trace, trace, (old self).speed(), @speed())
-  claim @has_traced_undos(old @window, trace)
+  claim @has_slowed(old self)
+    or @has_traced_undos(old @window, trace, trace.size)
+    or (trace.last() is some(:rebase(_, _))
+      and @has_traced_undos(old @window, trace, trace.size - 1))
 
   if ranges.any(range => range.last >= @next_number) { fail :never_sent }
   if not ranges.all(range => @receipts.confirms(range)) { fail :wrong_receipt }
@@ -341,6 +367,9 @@ pub fn Sender.acknowledge(edit self, ranges: [AckRange], now: Duration, edit tra
       newest == packet and packet.number >= acked_end_before and not packet.is_resend
     }
   }
+
+  prove if newest is some(packet) { (old @in_flight).has(packet) }
+  prove if newest is some(packet) and not packet.is_resend { @is_measurable(packet, old self) }
 
   if delivered.is_empty() and late.is_empty() { return }
 
@@ -362,9 +391,13 @@ pub fn Sender.acknowledge(edit self, ranges: [AckRange], now: Duration, edit tra
     @pacer.follow(@round_trip.smoothed, now, edit trace)
     @timeouts = 0
     is_high = @delay.measure(Measurement { packet: packet.number, took: now - packet.sent_at })
+    prove is_high
+      or not delay.shows_queue(@delay.measurements, @delay.base, @delay.limit, @window.flight_end)
   }
 
   prove explains(old trace, trace, (old self).speed(), @speed())
+  spec trace_before = trace
+  spec speed_before = @speed()
 
   // If most of the window is idle, a delivery doesn't show that the path has room for more. Nor
   // does one that has waited in a queue.
@@ -372,25 +405,76 @@ pub fn Sender.acknowledge(edit self, ranges: [AckRange], now: Duration, edit tra
     @window.grow(delivered.count(packet => packet.number >= @window.flight_end), edit trace)
   }
 
-  spec grown = @window
+  prove explains(trace_before, trace, speed_before, @speed())
+  @undo_mistakes(edit trace)
+  prove explains(trace_before, trace, speed_before, @speed())
+  prove explains(old trace, trace, (old self).speed(), @speed())
+  prove @has_only_undone_mistakes(old @window)
+  prove @has_traced_undos(old @window, trace, trace.size)
+  if is_high { @answer_queue(edit trace) }
+
+  prove if newest is some(packet) and packet.number >= acked_end_before and not packet.is_resend {
+    @is_measurable(packet, old self) and @has_measured(packet, old self, now)
+  }
+
+  prove if newest is some(packet) and packet.number >= acked_end_before and not packet.is_resend {
+    @has_heeded_delay(packet, old self, now, trace)
+  }
+}
+
+fn Sender.undo_mistakes(edit self, edit trace: Trace) {
+  claim identical(self, Sender { ..old self, window: @window })
+  claim @window.flight_end == old @window.flight_end and @window.size >= old @window.size
+  claim @has_only_undone_mistakes(old @window) and not @owes_undo()
+  claim @has_traced_undos(old @window, trace, trace.size)
+  claim explains(old trace, trace, (old self).speed(), @speed())
+  claim @window.size == old @window.size or @has_restored_size(old @window)
+  claim @window.slowdowns.size < old @window.slowdowns.size or identical(@window, old @window)
+
   while @window.slowdowns.last() is some(slowdown) and @was_mistaken(slowdown) {
     invariant @has_only_undone_mistakes(old @window)
-    invariant @has_traced_undos(old @window, trace)
+    invariant @has_traced_undos(old @window, trace, trace.size)
     invariant explains(old trace, trace, (old self).speed(), @speed())
-    invariant @window.size == grown.size or @has_restored_size(old @window)
-    invariant @window.slowdowns.size < old @window.slowdowns.size or identical(@window, grown)
+    invariant @window.size == old @window.size or @has_restored_size(old @window)
+    invariant @window.slowdowns.size < old @window.slowdowns.size or identical(@window, old @window)
 
     spec trace_before = trace
     spec speed_before = @speed()
     @window.undo(edit trace)
     prove explains(trace_before, trace, speed_before, @speed())
   }
-
-  @answer_queue(edit trace)
 }
 
 // If even the smallest window meets a delay, that isn't this download's doing.
 fn Sender.answer_queue(edit self, edit trace: Trace) {
+  proved require @delay.measurements.last() is some(latest) and latest.packet < @next_number
+
+  claim identical(self, Sender { ..old self, window: @window, delay: @delay })
+  claim explains(old trace, trace, (old self).speed(), @speed())
+  claim if (old @delay).queue(old @window.flight_end) is some(queue) {
+    if old @window.size > 2 {
+      @window.has_halved_for_good(old @window.size)
+        and @window.flight_end == @next_number
+        and @has_slowed(old self)
+        and identical(@delay, old @delay)
+        and trace
+          == old trace + [
+            :window(
+              (old @window).stride(),
+              @window.stride(),
+              :delay(queue.latest.packet, queue.latest.took, queue.base),
+            ),
+          ]
+    } else {
+      identical(@window, old @window)
+        and @delay.base == queue.least
+        and @delay.measurements.is_empty()
+        and trace == old trace + [:rebase(queue.base, queue.least)]
+    }
+  } else {
+    identical(self, old self) and trace == old trace
+  }
+
   queue = @delay.queue(@window.flight_end) else return
   if @window.size > window.min_size {
     @window.on_delay(queue, @next_number, edit trace)

@@ -166,10 +166,11 @@ spec fn Sender.has_restored_size(self, before: Window) -> Bool {
   }
 }
 
-// How many deliveries count toward growth. None do if most of the window was idle.
+// How many deliveries count toward growth. None do if most of the window was idle, or if the
+// measurement was high.
 spec fn Sender.earned_since(self, before: Sender) -> Int {
   flight_end = before.window.flight_end
-  if before.window_in_use * 2 < before.window.size { return 0 }
+  if before.window_in_use * 2 < before.window.size or @has_measured_high(before) { return 0 }
   before.in_flight.count_from(flight_end) - @in_flight.count_from(flight_end)
 }
 
@@ -184,14 +185,66 @@ spec fn Sender.has_measured(self, packet: Packet, before: Sender, now: Duration)
     and @timeouts == 0
 }
 
+// Each slowdown starts a new flight.
+spec fn Sender.has_slowed(self, before: Sender) -> Bool {
+  @window.flight_end != before.window.flight_end
+}
+
+spec fn Sender.has_measured_high(self, before: Sender) -> Bool {
+  @delay.measurements.size != before.delay.measurements.size
+    and delay.is_over(@round_trip.latest, before.delay.base, before.delay.limit)
+}
+
+// If this packet's measurement shows a queue, there has been a slowdown, or a rebase at the
+// smallest window, and the trace ends with it. If not, there has been neither.
+spec fn Sender.has_heeded_delay(
+  self,
+  packet: Packet,
+  before: Sender,
+  now: Duration,
+  trace: [Event],
+) -> Bool {
+  took = now - packet.sent_at
+  measurements = before.delay.measurements + [Measurement { packet: packet.number, took }]
+  base = min(before.delay.base else took, took)
+  is_recorded = @delay.measurements == measurements and @delay.base == base
+  if not delay.shows_queue(measurements, base, before.delay.limit, before.window.flight_end) {
+    is_recorded and not @has_slowed(before)
+  } else if @has_slowed(before) {
+    is_recorded
+      and trace.last() is some(:window(_, _, why))
+      and why == :delay(packet.number, took, base)
+  } else {
+    @window.size == 2
+      and @delay.measurements.is_empty()
+      and @delay.base is some(least)
+      and delay.least_of_last_four(measurements) == least
+      and trace.last() == :rebase(base, least)
+  }
+}
+
+// The slowdown covers all that's been sent. It halves the window as it was, or as an undo left it.
+spec fn Sender.has_slowed_for_delay(self, before: Window, trace: [Event]) -> Bool {
+  trace.last() is some(:window(from, _, :delay(_, _, _)))
+    and from.size > 2
+    and @window.has_halved_for_good(from.size)
+    and @window.flight_end == @next_number
+    and from.size >= before.size
+    and (from.size == before.size
+      or any undone in before.slowdowns { @has_all_arrived(undone) and from.size == undone.size })
+    and if before.slowdowns.last() is some(latest) and @has_all_arrived(latest) {
+      from.size >= latest.size
+    }
+}
+
 spec fn Sender.speed(self) -> Speed {
   Speed { window: @window.stride(), round_trip: @pacer.round_trip }
 }
 
-// The trace ends with a line for each, in the order that they were undone.
-spec fn Sender.has_traced_undos(self, before: Window, trace: [Event]) -> Bool {
+// Just before `end`, the trace has a line for each, in the order that they were undone.
+spec fn Sender.has_traced_undos(self, before: Window, trace: [Event], end: Int) -> Bool {
   every at in @window.slowdowns.size..before.slowdowns.size {
-    trace.get(trace.size - 1 - (at - @window.slowdowns.size)) is some(:window(_, _, :undo(packet)))
+    trace.get(end - 1 - (at - @window.slowdowns.size)) is some(:window(_, _, :undo(packet)))
       and packet == before.slowdowns[at].first_lost
   }
 }

@@ -159,6 +159,11 @@ pub spec fn Window.has_recorded_slowdown(self, before: Window, first_lost: Size)
 // Slows down for a queue. Its packets are expected to arrive, so that can't show this to be a
 // mistake, and undoing an earlier slowdown would take this one with it.
 pub fn Window.on_delay(edit self, queue: Queue, next_number: Size, edit trace: Trace) {
+  // No flight slows twice.
+  proved require @flight_end <= queue.latest.packet < next_number
+
+  claim @has_halved_for_good(old @size) and @flight_end == next_number
+
   from = @stride()
   @size = max(@size / 2, min_size)
   @threshold = @size
@@ -166,6 +171,11 @@ pub fn Window.on_delay(edit self, queue: Queue, next_number: Size, edit trace: T
   @flight_end = next_number
   @slowdowns.clear()
   trace.push(:window(from, @stride(), :delay(queue.latest.packet, queue.latest.took, queue.base)))
+}
+
+// Slow start is over, no growth is saved up, and nothing is left that an undo could go back to.
+pub spec fn Window.has_halved_for_good(self, from: Int) -> Bool {
+  @size == max(from / 2, 2) and @threshold == @size and @credit == 0 and @slowdowns.is_empty()
 }
 
 // Goes back to the speed from before the latest slowdown.
