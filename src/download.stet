@@ -36,6 +36,10 @@ pub fn run(socket: net.Socket, root: Path, slot: Slot, name: [u8], max_delay: Ma
     Inboxes.finish(slot.key, _) called
   }
 
+  claim before Download.send_file(started, _) {
+    started.sender.delay.limit == max_delay.map(ms => ms * 1ms)
+  }
+
   caller = slot.key.peer.endpoint() else panic("a UDP caller has an address")
   file = served_file.open(root, name) catch e {
     refusal_log.record(caller, name, e)

@@ -37,6 +37,9 @@ pub fn serve(socket: net.Socket, root: Path, max_delay: MaxDelay?) {
 
 // Each download has a task of its own, so a panic in one leaves the others running.
 fn Server.run_downloads(self, root: Path) {
+  // No caller can loosen the server's limit.
+  claim before download.run(max_delay: limit) { is_within(limit, @max_delay) }
+
   // A full pool would stop reading acknowledgments, so it's the Registry that has the limit.
   tasks.workers<Admitted>(
     max_tasks: tasks.unlimited,
@@ -50,7 +53,13 @@ fn Server.run_downloads(self, root: Path) {
 }
 
 fn stricter(a: MaxDelay?, b: MaxDelay?) -> MaxDelay? {
+  claim is_within(result, a) and is_within(result, b) and (result == a or result == b)
+
   if a is some(first) and b is some(second) { min(first, second) } else { a else b }
+}
+
+spec fn is_within(limit: MaxDelay?, bound: MaxDelay?) -> Bool {
+  if bound is some(most) { limit is some(ms) and ms <= most } else { true }
 }
 
 // Handles datagrams until one of them starts a download.
