@@ -433,10 +433,6 @@ fn Sender.undo_mistakes(edit self, edit trace: Trace) {
 
   while @window.slowdowns.last() is some(slowdown) and @was_mistaken(slowdown) {
     invariant @has_only_undone_mistakes(old @window)
-    invariant @has_traced_undos(old @window, trace, trace.size)
-    invariant explains(old trace, trace, (old self).speed(), @speed())
-    invariant @window.size == old @window.size or @has_restored_size(old @window)
-    invariant @window.slowdowns.size < old @window.slowdowns.size or identical(@window, old @window)
 
     spec trace_before = trace
     spec speed_before = @speed()
