@@ -32,8 +32,8 @@ def make_file(name, size):
         file.write(os.urandom(size))
 
 
-def start_get(name, out, port=PORT, stderr=None):
-    command = [f"{os.environ['BIN']}/get", "--from", f"127.0.0.1:{port}", name, out]
+def start_get(name, out, port=PORT, stderr=None, options=()):
+    command = [f"{os.environ['BIN']}/get", "--from", f"127.0.0.1:{port}", *options, name, out]
     return subprocess.Popen(command, stderr=stderr)
 
 
