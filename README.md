@@ -19,6 +19,34 @@ log with real downloads.
 `get` replaces its output only once the whole file has arrived. Both programs exit with 2 for a bad
 option, and 1 for any other failure.
 
+## Keeping the queue short
+A deep queue loses nothing until it's full, so a plain download can add a second or more of delay for
+everyone on its link. With `--max-delay MS`, a whole number from 5 to 1,000, it backs off as soon as a
+queue builds. The server's limit applies to every download, and `get`'s to its own. With both, the
+smaller applies.
+
+A download's *base* is the least round trip that it has measured, and a measurement is *high* if it's
+more than the base plus the limit. A high one earns no growth. Four in a row, all of packets sent since
+the latest slowdown, halve the window and end slow start, and that's never undone. If the window is
+already 2, the route may have become longer, so the least of the four becomes the base instead.
+
+Choose the most extra delay that the link's other users can stand, such as 25 ms for calls and remote
+shells. Keep it above the path's jitter, which would otherwise pass for a queue. A limit below the
+round trip costs some speed, since the link is partly idle after each halving. On a link of 1,000
+packets a second with a round trip of 40 ms, a limit of 25 fetched 8,000 chunks in 8.4 s, with a median
+delay of 13 ms, and 89 ms at most.
+
+What it can't do:
+- It isn't a hard bound. Slow start overshoots it briefly, and a very slow link or many downloads at
+  once can stay above it. A queue that's there from the start counts as part of the base.
+- A download with a limit gets little of a deep queue that it shares with one that has none.
+- It goes by when acknowledgments arrive. So a queue on the way back slows a download too, and a caller
+  that times its acknowledgments to deceive can hide a queue.
+- An older server doesn't answer a request with a limit (kind 7). `get` then gives up after a minute,
+  saying that the server has been silent.
+
+The limit takes room in the request, so with it `get` allows a name of 1,204 bytes, and not 1,212.
+
 ## Files that change
 To update a file that's being served, rename a new one over it. The server looks at the file's size,
 times and count of links each time that it has read some chunks to send.
@@ -62,17 +90,25 @@ dropped (and counted) if a pipe or a terminal can't keep up. Each line of a down
 | Line | Meaning |
 |-|-|
 | `speedup` | The window grew: by each delivered packet in `slow_start`, or by one for a `window_delivered` |
-| `slowdown` | It halved because a packet was `overtaken` and stayed missing, or fell to 2 after a `timeout` |
+| `slowdown` | It halved because a packet was `overtaken` and stayed missing, or because of `delay`, or it fell to 2 after a `timeout` |
+| `rebase` | The delay stayed high at the smallest window, so the base has risen |
 | `undo` | Every packet in that slowdown's flight arrived after all, so the old window is back |
 | `pace` | The window is now spread over a different round-trip time |
 | `resend` | A chunk went out again, in place of a packet that was given up on after `waited` |
 | `no_resend` | A packet was given up on, but another copy of its chunk has been acknowledged |
 | `late` | A packet that was given up on has arrived |
-| `reordering` | The extra time that an overtaken packet gets has grown, or `faded` at a slowdown |
+| `reordering` | The extra time that an overtaken packet gets has grown, or `faded` at a slowdown for loss |
 | `ignored_ack` | The first false acknowledgment. `end` counts them all |
 
 The pace is 200% of the window per round trip in slow start, and 125% otherwise. A `speedup`,
 `slowdown` or `undo` that switches between them says so at the end of its line.
+
+If a download has a limit on delay, its `start` line ends with it, as in `max_delay=25ms`, and it can
+have these lines. `packet` and `took` are those of the fourth high measurement. A base that falls gets
+no line.
+
+    slowdown window=66->33 why=delay packet=812 took=67.1ms base=41.02ms
+    rebase base=41.02ms->121.3ms why=smallest_window
 
 A refused request gets a `refused` line, after a `couldn't read` if the file was unreadable. At most 10
 are logged in any second, over all callers. The rest are counted, and reported once a second and at a
@@ -92,9 +128,11 @@ A datagram has at most 1,232 bytes. It begins with `F`, `S`, the byte 1, a byte 
 | 4 ack | caller | 1 to 16 ranges, each a first packet number, a last one, and the XOR of their receipts |
 | 5 refusal | server | a byte: 1 not found, 2 bad name, 3 busy, 4 unreadable, 5 file changed, 6 shutting down |
 | 6 close | caller | nothing |
+| 7 request with a limit | caller | cookie, the limit on delay in ms, then the file's name. It's ignored unless the limit is 5 to 1,000 |
 
 1. Send a request with cookie 0, and then again with the challenge's cookie, which shows that the
-   address is yours. Repeat it until data or a refusal comes.
+   address is yours. Repeat it until data or a refusal comes. The one that starts the download fixes
+   its limit.
 2. Chunk n is the 1,152 bytes at n × 1,152, or fewer for the last. An empty file has one empty
    chunk. A resend has a new packet number. Ignore data whose run differs from the first packet's.
 3. Acknowledge promptly, and put the ranges that packets last fell in first. Only a packet's
@@ -118,8 +156,8 @@ times. The numbers are those of the rules in NOTES.md.
      that's more.
    - An acknowledgment widens the window by at most the packets in flight that it's the first to
      cover, or else by an undo. Without an undo, the window grows by exactly what they have earned.
-2. The window is cut only for the loss of a packet that was sent since the last slowdown, and only
-   once, however many are found lost together. Each such loss does cause a slowdown.
+2. The window is cut only for the loss or the delay of packets that were sent since the last slowdown,
+   and only once, however many are found lost together. Each such loss does cause a slowdown.
 3. The latest round-trip time, the smoothed one, its variation and the one that sets the pace only
    move by the time of an acknowledged packet whose chunk was sent exactly once. Such a packet does
    give a measurement, if it was still in flight and nothing had overtaken it.
@@ -127,12 +165,20 @@ times. The numbers are those of the rules in NOTES.md.
    Every other is accepted.
 5. A slowdown is only undone when every packet that it answers for has been acknowledged. The latest
    one is undone as soon as they all have, unless it's past the limits in NOTES.md on what's
-   remembered.
+   remembered. A slowdown for delay leaves none to undo, neither itself nor an earlier one.
 6. Each call only adds to the trace, and what it adds leads step by step from the old window and pace
    to the new ones. Each resend and slowdown has an event with its packet and its cause, and each
    undo has one that names its slowdown.
 7. It's only finished when every chunk has been acknowledged, and one copy of each is enough. It never
    sends a chunk that has been acknowledged, unless that was in a packet too old to be remembered.
+
+**Proved, of a limit on delay** (rules 10 and 11):
+- A measurement causes a slowdown just when it's the fourth high one in a row of packets sent since the
+  latest slowdown, or a rebase if the window is 2. A slowdown halves the window as any undo has left
+  it. A download with no limit never slows for delay.
+- The base only moves by falling to a measurement, or by a rebase to the least of those four.
+- A high measurement earns no growth, and saves none up.
+- Every download starts with a limit that's no looser than the server's, and its sender never changes it.
 
 **Proved, of the part that receives** (share/receiver.stet), for any packets in any order:
 - It keeps every packet of the download that isn't too far ahead, and ignores all others.
@@ -166,12 +212,15 @@ arrived if an acknowledgment with the right receipt says so.
 - that the limit on refusals is 10 a second, and that their counts are written in time;
 - how far apart packets are paced, when the pace follows the estimate, how timeouts double, and what's
   learned about reordering;
+- that `--max-delay` is read rightly, that a caller's limit reaches its download, and that a limit
+  keeps the queue short;
 - that downloads fill a path and share it, and that either side gives up after a minute;
 - which changes to a file end its download, so that a caller gets one version, and that links can't
   lead out of the folder.
 
 The tests use simulated paths that drop, repeat, reorder and stall, with their own count of what's in
-flight. They also run the built programs through a relay, and against hostile callers.
+flight and their own version of the rules for delay. They also run the built programs through a relay,
+and against hostile callers.
 
 **Checked as it runs:** the server can read only `--root`, and write no file. No packet number is in
 flight twice. A panic in a download ends only that download.
