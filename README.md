@@ -155,7 +155,8 @@ times. The numbers are those of the rules in NOTES.md.
      reordering was learned, the extra time is at most four of the current round trips, or 50 ms if
      that's more.
    - An acknowledgment widens the window by at most the packets in flight that it's the first to
-     cover, or else by an undo. Without an undo, the window grows by exactly what they have earned.
+     cover, or else by an undo. Without an undo or a slowdown for delay, the window grows by exactly
+     what they have earned.
 2. The window is cut only for the loss or the delay of packets that were sent since the last slowdown,
    and only once, however many are found lost together. Each such loss does cause a slowdown.
 3. The latest round-trip time, the smoothed one, its variation and the one that sets the pace only
