@@ -1,8 +1,10 @@
 # Notes
 
 ## Open questions
-- Should a slowdown for delay fade the learned reordering, as one for loss does? It doesn't now. The
-  ticket doesn't list that, and they come so often that late packets would be taken for lost again.
+- May a probe go beyond a full window? It doesn't now, because rule 1 outranks the ticket. So a
+  download whose last packets fill the window, and are all lost, still waits for a timeout.
+- May the packet that a probe repeats still give a measurement? It doesn't now, because of rule 3. So
+  its acknowledgment doesn't end the doubling of timeouts, as it would have without the probe.
 
 The owner has settled these:
 - Anyone who can reach the port may download, unencrypted. The server is for networks whose callers
@@ -11,9 +13,10 @@ The owner has settled these:
 - Slowdowns are undone latest first.
 - A straggler gets at most four round trips, or 50 ms.
 - Round trips of 16 seconds or more may crawl.
+- A slowdown for delay doesn't fade the learned reordering.
 
 ## What must always hold
-1. The server never sends beyond its window, whether the data is new or resent.
+1. The server never sends beyond its window, whether the data is new, resent or a probe.
 2. One flight of packets causes only one slowdown, for loss or for delay, however many are lost.
 3. A packet that was resent never supplies a round-trip measurement.
 4. Acknowledging data that was never sent gains me nothing.
@@ -28,6 +31,8 @@ The owner has settled these:
     window is already 2, and is never slowed for delay otherwise. They show one when four in a row are
     more than the base plus the limit, and all are of packets sent since the latest slowdown.
 11. No caller can loosen the server's limit on delay.
+12. Sending a probe never narrows the window, and never puts off a timeout.
+13. A caller that has gone silent gets one probe at most.
 
 ## Other rules
 - The window starts at 10 packets, and stays between 2 and 16,384. It grows only while at least half
@@ -50,6 +55,12 @@ The owner has settled these:
 - The acknowledgment that causes a rebase was high, so it earns no growth. A rebase doesn't end slow
   start, and doesn't stop an earlier slowdown from being undone.
 - The trace writes a limit like any other time, so 1,000 ms is `max_delay=1s`.
+- A probe counts against the window and keeps to the pace, like any other packet. If it's taken for
+  lost, that's a loss like any other: it slows a flight that hasn't slowed yet, and holds up an undo.
+- A probe that's taken for lost is never resent, and gets a `no_resend` line. The packet that it
+  repeats is resent as usual, even while the probe is still out.
+- A timeout counts from the oldest packet in flight that isn't a probe. Only if probes alone are in
+  flight does it count from the oldest of them.
 - A false acknowledgment is ignored whole, and the download goes on.
 - Either side gives up after a minute without progress: the server if no packet is newly
   acknowledged, and `get` if no chunk arrives that it didn't have.
