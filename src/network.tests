@@ -219,7 +219,7 @@ fn Flow.audit_delay(edit self, measurement: (Int, Duration)?, events: [Event]) {
     rules.base = min(rules.base, took)
     is_high = took - rules.base > limit
     if is_high {
-      expect not events.any(event => event is :window(_, _, :slow_start(_) | :probe))
+      expect not events.any(event => event is :window(_, _, :slow_start(_) | :window_delivered))
     }
 
     if is_high and packet >= @last_flight_end { rules.run.push(took) } else { rules.run.clear() }
@@ -307,7 +307,7 @@ fn Flow.audit(edit self, events: [Event]) {
     expect from == @traced_stride
     @traced_stride = to
     match reason {
-      :slow_start(_) | :probe => expect to.size > from.size
+      :slow_start(_) | :window_delivered => expect to.size > from.size
       :loss(packet, _) => {
         expect packet >= @last_flight_end
         @last_flight_end = @chunks.size

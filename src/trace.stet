@@ -11,7 +11,7 @@ pub data Loss { cause: LossCause, waited: Duration }
 
 pub type WindowReason =
   | slow_start(delivered: Int)
-  | probe
+  | window_delivered
   | loss(packet: Int, cause: LossCause)
   | delay(packet: Int, took: Duration, base: Duration)
   | undo(packet: Int)  // The slowdown that this packet caused was a mistake.
@@ -82,7 +82,7 @@ pub fn describe(event: Event) -> LogLine {
 fn describe_resize(from: Int, to: Int, reason: WindowReason) -> LogLine {
   match reason {
     :slow_start(delivered) => "speedup window={from}->{to} why=slow_start delivered={delivered}"
-    :probe => "speedup window={from}->{to} why=window_delivered"
+    :window_delivered => "speedup window={from}->{to} why=window_delivered"
     :loss(packet, cause) => "slowdown window={from}->{to} why={cause.name} packet={packet}"
     :delay(packet, took, base) =>
       "slowdown window={from}->{to} why=delay packet={packet} took={took} base={base}"

@@ -66,7 +66,7 @@ pub fn Window.grow(edit self, delivered: Size, edit trace: Trace) {
           :window(
             (old self).stride(),
             @stride(),
-            if old @is_in_slow_start() { :slow_start(delivered) } else { :probe },
+            if old @is_in_slow_start() { :slow_start(delivered) } else { :window_delivered },
           ),
         ]
       }
@@ -83,7 +83,7 @@ pub fn Window.grow(edit self, delivered: Size, edit trace: Trace) {
   if @credit >= @size {
     @credit -= @size
     @size += 1
-    trace.push(:window(from, @stride(), :probe))
+    trace.push(:window(from, @stride(), :window_delivered))
   }
 }
 
