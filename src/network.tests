@@ -29,7 +29,9 @@ pub data Flow {
   events: Trace = [],
   chunks: List<Int> = [],  // the chunk in each packet
   sent_chunks: Set<Int> = Set(),
-  resent_as: Set<Int> = Set(),  // the packets that are resends
+  resent_chunks: Set<Int> = Set(),
+  probes: Set<Int> = Set(),  // the packets that are probes
+  has_news: Bool = false,  // A packet has been newly acknowledged since the last probe or timeout.
   dropped: Set<Int> = Set(),
   traced_stride: Stride = Stride { size: 10, percent: 200 },
   flight_ends: Map<Int, Int> = Map(),  // by its packet, for each slowdown that may be undone
@@ -52,6 +54,7 @@ data Ledger {
   unacked: Map<Int, Duration> = Map(),  // when each was sent
   unreplaced: Set<Int> = Set(),         // the unacknowledged packets that haven't been resent
   acked_end: Int = 0,
+  last_sent_at: Duration = 0s,
   progress: List<Duration> = [],  // each time that a packet was first acknowledged
 }
 
@@ -186,6 +189,7 @@ fn Flow.acknowledge(edit self, ranges: AckRanges, now: Duration) {
   window_before = @traced_stride.size
   measurement = @measurement(ranges, now)
   newly_acked = @ledger.acknowledge(ranges, now)
+  if newly_acked > 0 { @has_news = true }
   expect @sender.acknowledge(ranges, now, edit events) succeeds
   @audit_delay(measurement, events)
   @audit(events)
@@ -204,7 +208,8 @@ fn Flow.acknowledge(edit self, ranges: AckRanges, now: Duration) {
 fn Flow.measurement(self, ranges: AckRanges, now: Duration) -> (Int, Duration)? {
   newest = try ranges.map(range => range.last).max()
   oldest_in_flight = try @sender.in_flight.oldest()
-  if newest < max(@ledger.acked_end, oldest_in_flight.number) or @resent_as.has(newest) {
+  if newest < max(@ledger.acked_end, oldest_in_flight.number)
+      or @resent_chunks.has(@chunks[newest]) {
     return none
   }
 
@@ -257,11 +262,14 @@ fn Flow.step(edit self, now: Duration) -> List<Outgoing> {
     if @sent_chunks.add(packet.chunk) {
       // Resends go first, so by now the trace has named every packet that was given up on.
       expect events.is_empty() and @ledger.unreplaced.size <= @traced_stride.size
+    } else if events is [:probe(number, chunk, replaces, waited)] {
+      expect number == packet.number and chunk == packet.chunk
+      @audit_probe(chunk, replaces, waited, now)
     } else {
       [:resend(number, chunk, replaces, loss)] = events else panic("a resend wasn't traced")
       expect number == packet.number and chunk == packet.chunk and @chunks[replaces] == chunk
       @ledger.replace(replaces, loss, now)
-      @resent_as.add(number)
+      @resent_chunks.add(chunk)
       expect not @has_acked(chunk)
 
       // Others may be waiting to be resent, but none that was sent since the latest slowdown.
@@ -269,6 +277,7 @@ fn Flow.step(edit self, now: Duration) -> List<Outgoing> {
     }
 
     @chunks.push(packet.chunk)
+    @ledger.last_sent_at = now
     @audit(replace(edit events, []))
     packets.push(packet)
   }
@@ -281,6 +290,24 @@ fn Flow.step(edit self, now: Duration) -> List<Outgoing> {
   }
 
   packets
+}
+
+// The probe is in the ledger, but not yet in `chunks`.
+fn Flow.audit_probe(edit self, chunk: Int, replaces: Int, waited: Duration, now: Duration) {
+  expect @has_news and @sender.round_trip.has_sample and @sent_chunks.size == @chunk_count
+  expect @ledger.unreplaced.size <= @traced_stride.size
+
+  quiet = max(@sender.round_trip.smoothed * 2, 10ms)
+  expect now - @ledger.last_sent_at >= quiet and @ledger.progress.all(time => now - time >= quiet)
+
+  expect not @has_acked(chunk)
+  for higher in chunk + 1..@chunk_count { expect @has_acked(higher) }
+  expect @chunks.find_last_where(carried => carried == chunk) == replaces
+  expect @ledger.unacked.get(replaces) == now - waited
+
+  @has_news = false
+  @probes.add(@chunks.size)
+  @resent_chunks.add(chunk)
 }
 
 // Takes the leading events about packets that were given up on and not resent.
@@ -308,7 +335,8 @@ fn Flow.audit(edit self, events: [Event]) {
     @traced_stride = to
     match reason {
       :slow_start(_) | :window_delivered => expect to.size > from.size
-      :loss(packet, _) => {
+      :loss(packet, cause) => {
+        if cause is :timeout { @has_news = false }
         expect packet >= @last_flight_end
         @last_flight_end = @chunks.size
         @flight_ends[packet] = @chunks.size

@@ -61,6 +61,13 @@ pub fn Packets.oldest(self) -> Packet? {
   @by_number.first()?.value
 }
 
+// The latest packet with the highest of these chunks. This looks at every packet.
+pub fn Packets.latest_with_highest(self, chunks: Set<Size>) -> Packet? {
+  @by_number.values()
+    .filter(packet => chunks.has(packet.chunk))
+    .max_by(packet => (packet.chunk, packet.number))
+}
+
 pub fn Packets.take_oldest(edit self) -> Packet? {
   claim result == (old self).oldest()
   claim (result is none) == (old @size() == 0)

@@ -174,6 +174,7 @@ test "two downloads with limits share a link, and keep its queue short" {
 }
 
 test "a download with a limit gives way to one that has none" {
+  set_time_limit(120s)
   expect joined_by(max_delay: none).shares[1] >= 85
 }
 

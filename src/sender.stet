@@ -18,6 +18,9 @@ const max_silence = 1m
 // This is enough to remember the whole of the largest flight.
 const max_replaced = window.max_size
 
+// However short the round trip, a probe waits for this much quiet.
+const min_quiet = 10ms
+
 pub type Sender {
   chunk_count: Size,
   receipts: Receipts,
@@ -45,6 +48,11 @@ pub type Sender {
   acked_end: Size = 0,
   // When a packet was last acknowledged for the first time.
   progress_at: Duration = 0s,
+  last_sent_at: Duration = 0s,
+  // Whether a packet has been newly acknowledged since the last probe or timeout.
+  may_probe: Bool = false,
+  // The chunks that a probe has repeated. Their first packets may still be in flight.
+  probed: Set<Size> = Set(),
   // Timeouts since the last measurement. Resends give none, so if the path has become slower, it
   // takes a longer wait for new data to get one (Karn's algorithm).
   timeouts: Size = 0,
@@ -175,12 +183,20 @@ pub fn Sender.wake_time(self) -> Duration {
 
 // Returns none if there's nothing to send, or no room for it.
 fn Sender.send_time(self) -> Duration? {
-  if @in_flight.size() >= @window.size or not @has_chunk_to_send() { return none }
-  @pacer.next_turn(@window.stride())
+  if @in_flight.size() >= @window.size { return none }
+  turn = @pacer.next_turn(@window.stride())
+  if @has_chunk_to_send() { turn } else { max(turn, try @probe_time()) }
+}
+
+// Nothing overtakes a download's last packet, so without a probe only a timeout would find it lost.
+fn Sender.probe_time(self) -> Duration? {
+  if not @may_probe or not @round_trip.has_sample or @missing.is_empty() { return none }
+  max(@last_sent_at, @progress_at) + max(@round_trip.smoothed * 2, min_quiet)
 }
 
 // Returns a packet that has to be sent now, if there is one, and counts it as sent. Resends go
-// first.
+// first, and a probe only when nothing else is left. Call `detect_losses` before this, so that a
+// timeout wins over a probe.
 pub fn Sender.next_packet(edit self, now: Duration, edit trace: Trace) -> Outgoing? {
   // Only a full window or the pace holds back a chunk that's waiting.
   claim (result is not none)
@@ -230,11 +246,18 @@ pub fn Sender.next_packet(edit self, now: Duration, edit trace: Trace) -> Outgoi
     trace.push(:resend(number, lost.chunk, lost.number, lost.known_loss()))
     @replaced.add(lost)
     @resent_end = proof_only(lost.number + 1)
-  } else {
+  } else if @next_chunk < @chunk_count {
     @missing.add(@next_chunk)
     @next_chunk += 1
+  } else {
+    previous = @in_flight.latest_with_highest(@missing) else panic("a missing chunk is in flight")
+    packet = Packet { ..packet, chunk: previous.chunk, is_resend: true }
+    trace.push(:probe(number, previous.chunk, previous.number, now - previous.sent_at))
+    @probed.add(previous.chunk)
+    @may_probe = false
   }
 
+  @last_sent_at = now
   @next_number += 1
   @history = proof_only(@history + [packet.chunk])
   @in_flight.add(packet)
@@ -364,16 +387,17 @@ pub fn Sender.acknowledge(edit self, ranges: [AckRange], now: Duration, edit tra
   // The proof is much slower without this.
   prove every packet: Packet {
     if @is_measurable(packet, old self) and not @is_overtaken(packet) {
-      newest == packet and packet.number >= acked_end_before and not packet.is_resend
+      newest == packet and packet.number >= acked_end_before and @is_only_copy(packet)
     }
   }
 
   prove if newest is some(packet) { (old @in_flight).has(packet) }
-  prove if newest is some(packet) and not packet.is_resend { @is_measurable(packet, old self) }
+  prove if newest is some(packet) and @is_only_copy(packet) { @is_measurable(packet, old self) }
 
   if delivered.is_empty() and late.is_empty() { return }
 
   @progress_at = now
+  @may_probe = true
   for packet in late {
     invariant explains(old trace, trace, @speed(), @speed())
 
@@ -386,7 +410,7 @@ pub fn Sender.acknowledge(edit self, ranges: [AckRange], now: Duration, edit tra
 
   // A packet that another has overtaken took longer than the path's round trip.
   var is_high = false
-  if newest is some(packet) and packet.number >= acked_end_before and not packet.is_resend {
+  if newest is some(packet) and packet.number >= acked_end_before and @is_only_copy(packet) {
     @round_trip.measure(now - packet.sent_at)
     @pacer.follow(@round_trip.smoothed, now, edit trace)
     @timeouts = 0
@@ -413,13 +437,18 @@ pub fn Sender.acknowledge(edit self, ranges: [AckRange], now: Duration, edit tra
   prove @has_traced_undos(old @window, trace, trace.size)
   if is_high { @answer_queue(edit trace) }
 
-  prove if newest is some(packet) and packet.number >= acked_end_before and not packet.is_resend {
+  prove if newest is some(packet) and packet.number >= acked_end_before and @is_only_copy(packet) {
     @is_measurable(packet, old self) and @has_measured(packet, old self, now)
   }
 
-  prove if newest is some(packet) and packet.number >= acked_end_before and not packet.is_resend {
+  prove if newest is some(packet) and packet.number >= acked_end_before and @is_only_copy(packet) {
     @has_heeded_delay(packet, old self, now, trace)
   }
+}
+
+// Whether a packet that was in flight is the only one that has carried its chunk.
+fn Sender.is_only_copy(self, packet: Packet) -> Bool {
+  not packet.is_resend and not @probed.has(packet.chunk)
 }
 
 fn Sender.undo_mistakes(edit self, edit trace: Trace) {
@@ -644,6 +673,7 @@ pub fn Sender.detect_losses(edit self, now: Duration, edit trace: Trace) {
     } else {
       prove (old self).has_timed_out(now)
       @timeouts += 1
+      @may_probe = false
       while @in_flight.size() > 0 {
         invariant @has_only_lost_overdue(old self, now)
         invariant (identical(@window, old @window) and trace == old trace)

@@ -506,3 +506,118 @@ test "at the smallest window, the least of the four becomes the base, and the co
   bench.round(600ms)
   expect bench.sender.window.size == 3
 }
+
+// Wakes whenever the sender asks to, as a download does. Returns each packet's time and chunk.
+fn Bench.run_until(edit self, end: Duration) -> List<(Duration, Int)> {
+  var sent = List<(Duration, Int)>()
+  loop {
+    for chunk in @send() { sent.push((@now, chunk)) }
+    if @now >= end { return sent }
+    expect @sender.wake_time() > @now
+    @wait_until(min(@sender.wake_time(), end))
+  }
+}
+
+// Five chunks went out at time 0, and those up to `last` were acknowledged at 50 ms.
+fn five_acked_to(last: Size) -> Bench {
+  var bench = started(chunk_count: 5)
+  bench.ack(50ms, 0, last)
+  bench
+}
+
+test "after two round trips of quiet, a probe repeats the last chunk and leaves the window alone" {
+  var bench = five_acked_to(3)
+  expect bench.sender.window.size == 14
+  expect bench.run_until(200ms) == [(150ms, 4)] and bench.sender.window.size == 14
+  expect bench.lines("resend") == ["resend chunk=4 packet=5 replaces=4 why=probe waited=150ms"]
+
+  bench.ack(200ms, 5, 5)
+  expect bench.sender.is_finished() and bench.run_until(1s).is_empty()
+  expect not bench.lines("").any(line => line.contains("timeout"))
+}
+
+test "a probe that's acknowledged overtakes the packets before it" {
+  var bench = five_acked_to(1)
+  expect bench.run_until(200ms) == [(150ms, 4)]
+  bench.ack(200ms, 5, 5)
+  expect bench.run_until(250ms) == [(200ms, 2), (200ms, 3)]
+  bench.ack(250ms, 6, 7)
+  expect bench.sender.is_finished() and bench.sender.next_number == 8
+  expect bench.lines("slowdown") == ["slowdown window=12->6 why=overtaken packet=2 pace=200%->125%"]
+  expect bench.lines("resend")[1..] == [
+    "resend chunk=2 packet=6 replaces=2 why=overtaken waited=200ms",
+    "resend chunk=3 packet=7 replaces=3 why=overtaken waited=200ms",
+  ]
+}
+
+test "only news breaks the quiet" {
+  var bench = five_acked_to(2)
+  expect bench.run_until(130ms).is_empty()
+  bench.ack(130ms, 3, 3)
+  expect bench.sender.round_trip.smoothed == 60ms and bench.run_until(200ms).is_empty()
+  bench.ack(200ms, 3, 3)
+  expect bench.try_ack([bench.range(4, 5)]) fails :never_sent
+  expect bench.run_until(300ms) == [(250ms, 4)]
+}
+
+test "a probe waits for at least 10 ms of quiet" {
+  var bench = started(chunk_count: 5)
+  bench.ack(1ms, 0, 3)
+  expect bench.run_until(100ms) == [(11ms, 4)]
+}
+
+test "there's no probe before the first measurement, even once a resend is acknowledged" {
+  var bench = started(chunk_count: 5)
+  expect bench.run_until(1s) == [(999ms, 0), (999ms, 1)]
+  bench.ack(1s, 0, 3)
+  bench.ack(1s, 5, 6)
+  expect bench.run_until(2900ms) == [(1s, 4)]
+  expect bench.lines("resend").all(line => line.contains("why=timeout"))
+}
+
+test "a resend breaks the quiet, and the probe is of the highest chunk and not the latest" {
+  var bench = started(chunk_count: 5)
+  bench.ack(40ms, 1, 3)
+  expect bench.run_until(200ms) == [(50ms, 0), (130ms, 4)]
+}
+
+test "news allows another probe, which replaces the first" {
+  var bench = five_acked_to(2)
+  expect bench.run_until(160ms) == [(150ms, 4)]
+  bench.ack(160ms, 0, 2)
+  expect bench.run_until(290ms).is_empty()
+  bench.ack(290ms, 3, 3)
+  expect bench.run_until(500ms) == [(450ms, 4)]
+  expect bench.lines("resend").last() == "resend chunk=4 packet=6 replaces=5 why=probe waited=300ms"
+}
+
+test "a probe passes over a packet in flight whose chunk has arrived in another" {
+  var bench = after_two_losses()
+  bench.ack(55ms, 1, 1)
+  expect bench.run_until(200ms) == [(135ms, 0)]
+  expect bench.lines("resend").last()
+    == "resend chunk=0 packet=12 replaces=10 why=probe waited=85ms"
+}
+
+test "a timeout wins if a probe is due too, and none follows it" {
+  var bench = five_acked_to(3)
+  bench.wait_until(300ms)
+  expect bench.run_until(799ms) == [(300ms, 4)]
+  expect bench.lines("resend") == ["resend chunk=4 packet=5 replaces=4 why=timeout waited=300ms"]
+}
+
+test "a probe doesn't go beyond the window" {
+  var bench = started(chunk_count: 12)
+  bench.ack(50ms, 0, 0)
+  expect bench.send() == [10, 11] and bench.sender.in_flight.size() == bench.sender.window.size
+  expect bench.run_until(299ms).is_empty()
+}
+
+test "neither a probe nor the packet that it repeats measures the round trip" {
+  var bench = five_acked_to(3)
+  before = bench.sender.round_trip
+  expect bench.run_until(200ms) == [(150ms, 4)]
+  copy_number = each(4, 5)
+  bench.ack(200ms, copy_number, copy_number)
+  expect bench.sender.is_finished() and bench.sender.round_trip == before
+}

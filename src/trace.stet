@@ -22,6 +22,7 @@ pub type Event =
   | window(from: Stride, to: Stride, reason: WindowReason)
   | pace(from: Duration, to: Duration)  // The window is spread over a new round-trip time.
   | resend(packet: Int, chunk: Int, replaces: Int, loss: Loss)
+  | probe(packet: Int, chunk: Int, replaces: Int, waited: Duration)
   | no_resend(packet: Int, chunk: Int, loss: Loss)  // Another packet has delivered the chunk.
   | late(packet: Int, took: Duration)               // A packet that was taken for lost has arrived.
   | reordering(from: Duration, to: Duration, reason: ReorderingReason)
@@ -46,6 +47,7 @@ pub spec fn explains(before: [Event], after: [Event], from: Speed, to: Speed) ->
     :pace(was, now) =>
       to.round_trip == now and explains(before, earlier, from, Speed { ..to, round_trip: was })
     :resend(_, _, _, _)
+      | :probe(_, _, _, _)
       | :no_resend(_, _, _)
       | :late(_, _)
       | :reordering(_, _, _)
@@ -67,6 +69,8 @@ pub fn describe(event: Event) -> LogLine {
     :pace(from, to) => "pace round_trip={from}->{to} why=measured"
     :resend(packet, chunk, replaces, Loss { cause, waited }) =>
       "resend chunk={chunk} packet={packet} replaces={replaces} why={cause.name} waited={waited}"
+    :probe(packet, chunk, replaces, waited) =>
+      "resend chunk={chunk} packet={packet} replaces={replaces} why=probe waited={waited}"
     :no_resend(packet, chunk, Loss { cause, waited }) =>
       "no_resend chunk={chunk} packet={packet} why=chunk_arrived loss={cause.name} waited={waited}"
     :late(packet, took) => "late packet={packet} took={took}"
