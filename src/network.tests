@@ -272,6 +272,11 @@ fn Flow.step(edit self, now: Duration) -> List<Outgoing> {
       @resent_chunks.add(chunk)
       expect not @has_acked(chunk)
 
+      // Probes aside, this is now the only copy on the books.
+      expect @ledger.unreplaced.all(
+        sent => sent == number or @chunks[sent] != chunk or @probes.has(sent)
+      )
+
       // Others may be waiting to be resent, but none that was sent since the latest slowdown.
       expect @ledger.unreplaced.count(sent => sent >= @last_flight_end) <= @traced_stride.size
     }
@@ -312,8 +317,12 @@ fn Flow.audit_probe(edit self, chunk: Int, replaces: Int, waited: Duration, now:
 
 // Takes the leading events about packets that were given up on and not resent.
 fn Flow.audit_skips(edit self, edit events: Trace, now: Duration) {
-  while events.first() is some(:no_resend(number, chunk, loss)) {
-    expect @chunks[number] == chunk and @has_acked(chunk)
+  while events.first() is some(:no_resend(number, chunk, reason, loss)) {
+    expect @chunks[number] == chunk and @has_acked(chunk) == (reason is :chunk_arrived)
+    if reason is :already_resent {
+      expect @probes.has(number) and @chunks[number + 1..].has(chunk)
+    }
+
     @ledger.replace(number, loss, now)
     @events.push(events.remove(0))
   }

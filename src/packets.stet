@@ -8,7 +8,8 @@ pub data Packet {
   chunk: Size,
   sent_at: Duration,
   is_resend: Bool = false,
-  loss: Loss? = none,  // This is set once the packet is taken for lost.
+  is_probe: Bool = false,  // A probe is a resend too.
+  loss: Loss? = none,      // This is set once the packet is taken for lost.
 }
 
 pub fn Packet.known_loss(self) -> Loss { @loss else panic("the packet was taken for lost") }

@@ -9,7 +9,7 @@ import ./packets { Packet, Packets, covers, covers_either, is_split }
 import ./receipts { Receipts }
 import ./reordering { Reordering }
 import ./round_trip { RoundTrip }
-import ./trace { Event, Loss, LossCause, Speed, Trace, explains }
+import ./trace { Event, Loss, LossCause, SkipReason, Speed, Trace, explains }
 import ./window { Slowdown, Window }
 
 // A download ends if no new packet is acknowledged for this long.
@@ -39,8 +39,8 @@ pub type Sender {
   pub readonly in_flight: Packets = Packets.new(),
   // Packets that were taken for lost, and whose chunks haven't been sent again yet.
   to_resend: Packets = Packets.new(),
-  // Packets that were taken for lost and resent, or whose chunks arrived in another packet. They
-  // may yet turn out to be late.
+  // Packets that were taken for lost, and then resent or passed over. They may yet turn out to be
+  // late.
   replaced: Packets = Packets.new(),
   // How many were in flight just after the latest send.
   window_in_use: Size = 0,
@@ -251,7 +251,7 @@ pub fn Sender.next_packet(edit self, now: Duration, edit trace: Trace) -> Outgoi
     @next_chunk += 1
   } else {
     previous = @in_flight.latest_with_highest(@missing) else panic("a missing chunk is in flight")
-    packet = Packet { ..packet, chunk: previous.chunk, is_resend: true }
+    packet = Packet { ..packet, chunk: previous.chunk, is_resend: true, is_probe: true }
     trace.push(:probe(number, previous.chunk, previous.number, now - previous.sent_at))
     @probed.add(previous.chunk)
     @may_probe = false
@@ -266,18 +266,24 @@ pub fn Sender.next_packet(edit self, now: Duration, edit trace: Trace) -> Outgoi
   Outgoing { number, chunk: packet.chunk, receipt: @receipts.for_packet(number) }
 }
 
-// Passes over the packets at the head of the queue whose chunks have arrived in another packet.
+// A probe is queued behind the packet that it repeats, so by its turn that one has been resent.
+fn Sender.reason_to_skip(self, lost: Packet) -> SkipReason? {
+  if not @missing.has(lost.chunk) { return :chunk_arrived }
+  if lost.is_probe { :already_resent } else { none }
+}
+
+// Passes over the packets at the head of the queue that needn't be resent.
 fn Sender.skip_delivered(edit self, edit trace: Trace) {
   claim @has_only_skipped(old self) and adds_only_skips(old trace, trace)
   claim if @to_resend.oldest() is some(lost) { @missing.has(lost.chunk) }
   claim @window.slowdowns == old @window.slowdowns or @replaced.size() >= 16_384
 
-  while @to_resend.oldest() is some(lost) and not @missing.has(lost.chunk) {
+  while @to_resend.oldest() is some(lost) and @reason_to_skip(lost) is some(reason) {
     invariant @has_only_skipped(old self) and adds_only_skips(old trace, trace)
     invariant @window.slowdowns == old @window.slowdowns or @replaced.size() >= 16_384
 
     _ = @to_resend.take_oldest()
-    trace.push(:no_resend(lost.number, lost.chunk, lost.known_loss()))
+    trace.push(:no_resend(lost.number, lost.chunk, reason, lost.known_loss()))
     @replaced.add(lost)
     @resent_end = proof_only(lost.number + 1)
     if @replaced.size() > max_replaced { @forget_oldest() }

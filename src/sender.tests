@@ -621,3 +621,27 @@ test "neither a probe nor the packet that it repeats measures the round trip" {
   bench.ack(200ms, copy_number, copy_number)
   expect bench.sender.is_finished() and bench.sender.round_trip == before
 }
+
+test "a silent caller gets one probe, and a timeout that takes both copies resends the chunk once" {
+  var bench = five_acked_to(3)
+  expect bench.run_until(799ms) == [(150ms, 4), (300ms, 4)]
+  expect bench.lines("").last_items(3) == [
+    "slowdown window=14->2 why=timeout packet=4",
+    "resend chunk=4 packet=6 replaces=4 why=timeout waited=300ms",
+    "no_resend chunk=4 packet=5 why=already_resent loss=timeout waited=150ms",
+  ]
+
+  expect bench.run_until(1m).first() == (800ms, 4)
+  expect bench.lines("resend").count(line => line.contains("why=probe")) == 1
+}
+
+test "a chunk is also resent once if both copies are overtaken" {
+  var bench = five_acked_to(1)
+  expect bench.run_until(160ms) == [(150ms, 4)]
+  bench.ack(160ms, 3, 3)
+  expect bench.run_until(210ms) is [(_, 2)]
+  bench.ack(210ms, 6, 6)
+  expect bench.run_until(330ms) == [(210ms, 4)]
+  expect bench.lines("no_resend") is [line]
+    and line.starts_with("no_resend chunk=4 packet=5 why=already_resent loss=overtaken ")
+}

@@ -58,7 +58,7 @@ spec fn Sender.has_only_skipped(self, before: Sender) -> Bool {
 
 spec fn adds_only_skips(before: [Event], after: [Event]) -> Bool {
   before.is_prefix_of(after)
-    and every at in before.size..after.size { after[at] is :no_resend(_, _, _) }
+    and every at in before.size..after.size { after[at] is :no_resend(_, _, _, _) }
 }
 
 spec fn Sender.is_overtaken(self, packet: Packet) -> Bool {

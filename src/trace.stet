@@ -18,13 +18,18 @@ pub type WindowReason =
 
 pub type ReorderingReason = arrived_late(packet: Int, lateness: Duration) | faded
 
+// Why a packet that was taken for lost isn't resent.
+pub type SkipReason =
+  | chunk_arrived   // Another packet has delivered the chunk.
+  | already_resent  // It's a probe, and the packet that it repeats has been resent.
+
 pub type Event =
   | window(from: Stride, to: Stride, reason: WindowReason)
   | pace(from: Duration, to: Duration)  // The window is spread over a new round-trip time.
   | resend(packet: Int, chunk: Int, replaces: Int, loss: Loss)
   | probe(packet: Int, chunk: Int, replaces: Int, waited: Duration)
-  | no_resend(packet: Int, chunk: Int, loss: Loss)  // Another packet has delivered the chunk.
-  | late(packet: Int, took: Duration)               // A packet that was taken for lost has arrived.
+  | no_resend(packet: Int, chunk: Int, reason: SkipReason, loss: Loss)
+  | late(packet: Int, took: Duration)  // A packet that was taken for lost has arrived.
   | reordering(from: Duration, to: Duration, reason: ReorderingReason)
   | rebase(from: Duration, to: Duration)  // Delay is now measured from a longer round trip.
 
@@ -48,7 +53,7 @@ pub spec fn explains(before: [Event], after: [Event], from: Speed, to: Speed) ->
       to.round_trip == now and explains(before, earlier, from, Speed { ..to, round_trip: was })
     :resend(_, _, _, _)
       | :probe(_, _, _, _)
-      | :no_resend(_, _, _)
+      | :no_resend(_, _, _, _)
       | :late(_, _)
       | :reordering(_, _, _)
       | :rebase(_, _) => explains(before, earlier, from, to)
@@ -71,8 +76,8 @@ pub fn describe(event: Event) -> LogLine {
       "resend chunk={chunk} packet={packet} replaces={replaces} why={cause.name} waited={waited}"
     :probe(packet, chunk, replaces, waited) =>
       "resend chunk={chunk} packet={packet} replaces={replaces} why=probe waited={waited}"
-    :no_resend(packet, chunk, Loss { cause, waited }) =>
-      "no_resend chunk={chunk} packet={packet} why=chunk_arrived loss={cause.name} waited={waited}"
+    :no_resend(packet, chunk, reason, Loss { cause, waited }) =>
+      "no_resend chunk={chunk} packet={packet} why={reason.name} loss={cause.name} waited={waited}"
     :late(packet, took) => "late packet={packet} took={took}"
     :reordering(from, to, reason) => match reason {
       :arrived_late(packet, lateness) =>
