@@ -2,7 +2,8 @@
 
 ## Open questions
 - May a probe go beyond a full window? It doesn't now, because rule 1 outranks the ticket. So a
-  download whose last packets fill the window, and are all lost, still waits for a timeout.
+  download whose last packets fill the window, and are all lost, still waits for a timeout. And a
+  probe that's still out when the window halves can keep a resend waiting.
 - May the packet that a probe repeats still give a measurement? It doesn't now, because of rule 3. So
   its acknowledgment doesn't end the doubling of timeouts, as it would have without the probe.
 
@@ -55,12 +56,12 @@ The owner has settled these:
 - The acknowledgment that causes a rebase was high, so it earns no growth. A rebase doesn't end slow
   start, and doesn't stop an earlier slowdown from being undone.
 - The trace writes a limit like any other time, so 1,000 ms is `max_delay=1s`.
-- A probe counts against the window and keeps to the pace, like any other packet. If it's taken for
-  lost, that's a loss like any other: it slows a flight that hasn't slowed yet, and holds up an undo.
+- A probe counts against the window, but not against the pace. If it's taken for lost, that's a loss
+  like any other: it slows a flight that hasn't slowed yet, and holds up an undo.
 - A probe that's taken for lost is never resent, and gets a `no_resend` line. The packet that it
   repeats is resent as usual, even while the probe is still out.
-- A timeout counts from the oldest packet in flight that isn't a probe. Only if probes alone are in
-  flight does it count from the oldest of them.
+- A timeout counts from the oldest packet in flight that isn't a probe. If probes have kept a resend
+  out of the window, it counts from when that would have gone, if that's earlier.
 - A false acknowledgment is ignored whole, and the download goes on.
 - Either side gives up after a minute without progress: the server if no packet is newly
   acknowledged, and `get` if no chunk arrives that it didn't have.

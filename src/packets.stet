@@ -16,7 +16,10 @@ pub fn Packet.known_loss(self) -> Loss { @loss else panic("the packet was taken 
 
 // Packets in order of number. A caller chooses which to acknowledge, so removing one has to be
 // quick wherever it is.
-pub type Packets { by_number: SortedMap<Size, Packet> = SortedMap.new() }
+pub type Packets {
+  by_number: SortedMap<Size, Packet> = SortedMap.new(),
+  pub readonly probe_count: Int = 0,
+}
   claim @by_number.is_valid()
   claim every number: Size {
     if @by_number.get(number) is some(packet) { packet.number == number }
@@ -51,6 +54,7 @@ pub fn Packets.add(edit self, packet: Packet) {
   }
 
   if @by_number.put(packet.number, packet) is not none { panic("a number was used twice") }
+  @probe_count += Int(packet.is_probe)
 }
 
 pub fn Packets.oldest(self) -> Packet? {
@@ -60,6 +64,10 @@ pub fn Packets.oldest(self) -> Packet? {
   }
 
   @by_number.first()?.value
+}
+
+pub fn Packets.oldest_except_probes(self) -> Packet? {
+  @by_number.iter().first_where(entry => not entry.value.is_probe)?.value
 }
 
 // The latest packet with the highest of these chunks. This looks at every packet.
@@ -77,7 +85,9 @@ pub fn Packets.take_oldest(edit self) -> Packet? {
     @get(number) == if result?.number == number { none } else { (old self).get(number) }
   }
 
-  @by_number.pop_first()?.value
+  oldest = (try @by_number.pop_first()).value
+  @probe_count -= Int(oldest.is_probe)
+  oldest
 }
 
 pub spec fn covers(ranges: [AckRange], number: Int) -> Bool {
@@ -150,7 +160,10 @@ fn Packets.take_first_in(edit self, range: AckRange) -> Packet? {
   }
 
   number = try @first_number_from(range.first)
-  if range.first <= number <= range.last { @by_number.remove(number) } else { none }
+  if not range.first <= number <= range.last { return none }
+  packet = try @by_number.remove(number)
+  @probe_count -= Int(packet.is_probe)
+  packet
 }
 
 // Whether there's a packet numbered from `first` up to, but not including, `end`.

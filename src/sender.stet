@@ -53,6 +53,9 @@ pub type Sender {
   may_probe: Bool = false,
   // The chunks that a probe has repeated. Their first packets may still be in flight.
   probed: Set<Size> = Set(),
+  // When a resend would first have gone, if probes hadn't taken its place in the window. This is
+  // forever if none has been kept waiting since the last news or timeout.
+  crowded_at: Duration = forever,
   // Timeouts since the last measurement. Resends give none, so if the path has become slower, it
   // takes a longer wait for new data to get one (Karn's algorithm).
   timeouts: Size = 0,
@@ -184,8 +187,13 @@ pub fn Sender.wake_time(self) -> Duration {
 // Returns none if there's nothing to send, or no room for it.
 fn Sender.send_time(self) -> Duration? {
   if @in_flight.size() >= @window.size { return none }
-  turn = @pacer.next_turn(@window.stride())
-  if @has_chunk_to_send() { turn } else { max(turn, try @probe_time()) }
+  if @has_chunk_to_send() { @pacer.next_turn(@window.stride()) } else { @probe_time() }
+}
+
+// A resend is waiting, and there would be room for it without the probes.
+fn Sender.is_crowded(self) -> Bool {
+  @to_resend.size() > 0
+    and @in_flight.size() - @in_flight.probe_count < @window.size <= @in_flight.size()
 }
 
 // Nothing overtakes a download's last packet, so without a probe only a timeout would find it lost.
@@ -237,8 +245,14 @@ pub fn Sender.next_packet(edit self, now: Duration, edit trace: Trace) -> Outgoi
   claim @window.slowdowns == old @window.slowdowns or @replaced.size() >= 16_384
 
   @skip_delivered(edit trace)
+  if @is_crowded() {
+    @crowded_at = min(@crowded_at, max(now, @pacer.next_turn(@window.stride())))
+  }
+
   if now < try @send_time() { return none }
-  @pacer.use_turn(@window.stride(), now)
+
+  // A probe takes no turn, or it could delay a resend, and so that resend's timeout.
+  if @has_chunk_to_send() { @pacer.use_turn(@window.stride(), now) }
   number = @next_number
   var packet = Packet { number, chunk: @next_chunk, sent_at: now }
   if @to_resend.take_oldest() is some(lost) {
@@ -404,6 +418,7 @@ pub fn Sender.acknowledge(edit self, ranges: [AckRange], now: Duration, edit tra
 
   @progress_at = now
   @may_probe = true
+  @crowded_at = forever
   for packet in late {
     invariant explains(old trace, trace, @speed(), @speed())
 
@@ -645,7 +660,9 @@ fn Sender.loss_time(self) -> Duration? {
   if oldest.number < @acked_end {
     oldest.sent_at + @round_trip.expected() + @reordering.allowance(@round_trip.smoothed)
   } else {
-    max(oldest.sent_at, @progress_at)
+    // A timeout comes just when it would have without any probe.
+    sent_at = @in_flight.oldest_except_probes()?.sent_at else forever
+    max(min(sent_at, @crowded_at), @progress_at)
       + @round_trip.timeout(@timeouts)
       + @reordering.usable(@round_trip.smoothed)
   }
@@ -680,6 +697,7 @@ pub fn Sender.detect_losses(edit self, now: Duration, edit trace: Trace) {
       prove (old self).has_timed_out(now)
       @timeouts += 1
       @may_probe = false
+      @crowded_at = forever
       while @in_flight.size() > 0 {
         invariant @has_only_lost_overdue(old self, now)
         invariant (identical(@window, old @window) and trace == old trace)

@@ -645,3 +645,102 @@ test "a chunk is also resent once if both copies are overtaken" {
   expect bench.lines("no_resend") is [line]
     and line.starts_with("no_resend chunk=4 packet=5 why=already_resent loss=overtaken ")
 }
+
+test "a probe that's the oldest packet in flight doesn't bring the timeout forward" {
+  var bench = started(chunk_count: 12)
+  bench.ack(40ms, 1, 9)
+  bench.ack(168ms, 0, 9)
+  expect bench.sender.reordering.learned == 160ms and bench.send() == [10, 11]
+
+  // Packet 10 is given up on after its probe. Its resend gets 240 ms, plus the faded reordering.
+  bench.ack(208ms, 11, 11)
+  expect bench.run_until(800ms) == [(288ms, 10), (368ms, 10), (748ms, 10)]
+}
+
+test "if probes keep a resend out of the window, the timeout counts from when it would have gone" {
+  var bench = started(chunk_count: 12)
+  bench.ack(40ms, 1, 1)
+  bench.wait_until(50ms)
+  bench.ack(50ms, 1, 7)
+  expect bench.run_until(60ms) == [(50ms, 0), (50ms, 10), (50ms, 11)]
+  for number in [8, 9] {
+    bench.ack(bench.now, number, number)
+    expect bench.run_until(bench.sender.wake_time()) is [(_, 11)]
+  }
+
+  // Packet 10 is overtaken, which leaves a window of 2, with two probes in it.
+  bench.ack(300ms, 11, 12)
+  expect bench.send().is_empty() and bench.sender.window.size == 2
+  due = 300ms + bench.sender.round_trip.timeout(0)
+  expect bench.run_until(due) == [(due, 0)] and bench.sender.timeouts == 1
+}
+
+data Lull {
+  resend_times: List<Duration> = [],
+  // A resend had to wait, because a probe that was sent in the lull had the window's last place.
+  was_crowded: Bool = false,
+}
+
+fn Bench.run_to_timeout(edit self) -> Lull {
+  timeouts = @sender.timeouts
+  var lull = Lull {}, has_probed = false
+  while @sender.timeouts == timeouts {
+    before = (@sender.loss_time(), @sender.window.size)
+    while @sender.next_packet(@now, edit @events) is not none {
+      if @events.last() is some(:probe(_, _, _, _)) {
+        expect (@sender.loss_time(), @sender.window.size) == before
+        has_probed = true
+      } else {
+        lull.resend_times.push(@now)
+      }
+    }
+
+    if has_probed
+        and @sender.has_chunk_to_send()
+        and @sender.in_flight.size() == @sender.window.size {
+      lull.was_crowded = true
+    }
+
+    @wait_until(@sender.wake_time())
+  }
+
+  lull
+}
+
+type LoneAck { pause_ms: Int, pick: u8 } where 0 <= pause_ms <= 300
+
+// After each acknowledgment, this compares a silence that may have a probe with one that may not.
+fn try_silences(acks: [LoneAck]) {
+  var bench = started(chunk_count: 10)
+  for LoneAck { pause_ms, pick } in acks {
+    _ = bench.run_until(bench.now + pause_ms * 1ms)
+    number = Int(pick) % bench.sender.next_number
+    bench.ack(bench.now, number, number)
+    bench.events.clear()
+
+    var probing = copy bench, plain = copy bench
+    plain.sender.may_probe = false
+    lull = probing.run_to_timeout()
+    plain_lull = plain.run_to_timeout()
+    expect probing.now == plain.now
+    expect lull.was_crowded or lull.resend_times == plain_lull.resend_times
+
+    _ = probing.run_until(bench.now + 30s)
+    expect probing.events.count(event => event is :probe(_, _, _, _)) <= 1
+  }
+}
+
+test "whenever a caller goes silent, it gets one probe at most, which doesn't move the timeout" (
+  acks: [LoneAck; 8],
+) {
+  try_silences(acks)
+}
+
+// The generated test found these.
+test "a probe that takes the window's last place from a resend doesn't move the timeout" {
+  acks: [(Int, u8); 8] = each(
+    [(0, 92), (1, 1), (5, 0), (0, 249), (0, 0), (0, 0), (1, 3), (7, 238)],
+    [(0, 11), (8, 235), (3, 72), (0, 10), (0, 33), (0, 0), (1, 175), (0, 0)],
+  )
+  try_silences(acks.map(((pause_ms, pick)) => LoneAck { pause_ms, pick }))
+}
