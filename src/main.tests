@@ -130,6 +130,21 @@ test "a packet that isn't acknowledged is resent, and the log says why" {
   })
 }
 
+test "a caller that goes silent before the last packet gets one probe, and then timeouts" {
+  with_server(() => {
+    since = checkpoint()
+    packets = start_download("ann", "song")
+    expect send("ann", ack_of(packets[..1])) is none
+    wait(2m)
+
+    resends = since.log_lines().filter(line => line.contains(" resend "))
+    expect resends[0].contains(" resend chunk=1 packet=2 replaces=1 why=probe waited=")
+    expect resends[1].contains(" resend chunk=1 packet=3 replaces=1 why=timeout waited=")
+    expect resends[2..].all(line => line.contains("why=timeout"))
+    expect since.was_logged("no_resend chunk=1 packet=2 why=already_resent loss=timeout")
+  })
+}
+
 test "a mistaken slowdown's whole story reaches the log, once and in order" {
   with_server(() => {
     since = checkpoint()

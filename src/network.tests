@@ -18,6 +18,7 @@ pub data Path {
   detour: Duration = 0s,
   stall_at: Duration = 0s,  // The bottleneck then holds everything for `stall`.
   stall: Duration = 0s,
+  doomed: Int? = none,  // the number of a packet that's lost in any case
 }
 
 pub data Flow {
@@ -128,7 +129,7 @@ pub fn Network.run(edit self, until: Duration = forever) {
 
 fn Network.forward(edit self, flow: Size, packet: Outgoing) {
   while @queued.first() is some(leaves) and leaves <= @now { @queued.pop_front() }
-  if @queued.size > @path.queue or @rng.chance(@path.loss) {
+  if @queued.size > @path.queue or @rng.chance(@path.loss) or @path.doomed == packet.number {
     @flows[flow].dropped.add(packet.number)
     return
   }

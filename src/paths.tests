@@ -104,6 +104,15 @@ test "a download ends even if every packet times out before its acknowledgment c
   expect network.flows[0].finished_at is not none
 }
 
+test "a short download gets a probe if its last packet is lost, and none if it isn't" {
+  path = Path { per_packet: 10us, one_way: 10ms }
+  expect download(path, 20).chunks.size == 20
+
+  flow = download(Path { ..path, doomed: 19 }, 20)
+  expect flow.chunks.size == 21 and flow.probes.has(20) and flow.chunks_taken == 20
+  expect flow.finished_at is some(time) and time <= 150ms
+}
+
 const deep_queue = Path { queue: 2000 }
 
 // No test runs for long enough to send this many chunks.
