@@ -21,6 +21,7 @@ pub type Packets {
   pub readonly probe_count: Int = 0,
 }
   claim @by_number.is_valid()
+  claim @probe_count == @by_number.entries().count(entry => entry.value.is_probe)
   claim every number: Size {
     if @by_number.get(number) is some(packet) { packet.number == number }
   }
@@ -67,14 +68,31 @@ pub fn Packets.oldest(self) -> Packet? {
 }
 
 pub fn Packets.oldest_except_probes(self) -> Packet? {
+  claim if result is some(oldest) { @has(oldest) and not oldest.is_probe }
+  claim every number: Size {
+    if @get(number) is some(packet) and not packet.is_probe {
+      result is some(oldest) and oldest.number <= number
+    }
+  }
+
   @by_number.iter().first_where(entry => not entry.value.is_probe)?.value
 }
 
 // The latest packet with the highest of these chunks. This looks at every packet.
 pub fn Packets.latest_with_highest(self, chunks: Set<Size>) -> Packet? {
-  @by_number.values()
-    .filter(packet => chunks.has(packet.chunk))
-    .max_by(packet => (packet.chunk, packet.number))
+  claim if result is some(found) { @has(found) and chunks.has(found.chunk) }
+  claim every number: Size {
+    if @get(number) is some(packet) and chunks.has(packet.chunk) {
+      result is some(found)
+        and packet.chunk <= found.chunk
+        and (packet.chunk < found.chunk or number <= found.number)
+    }
+  }
+
+  candidates = @by_number.values().filter(packet => chunks.has(packet.chunk))
+  prove every packet in @by_number.entries().map(entry => entry.value) { @has(packet) }
+  prove every packet in candidates { @has(packet) }
+  candidates.max_by(packet => (packet.chunk, packet.number))
 }
 
 pub fn Packets.take_oldest(edit self) -> Packet? {

@@ -61,6 +61,8 @@ pub type Sender {
   timeouts: Size = 0,
   // The chunk in every packet that has been sent, by its number.
   history: ProofOnly<List<Size>> = proof_only([]),
+  // The numbers of those that were probes.
+  probes: ProofOnly<SpecSet<Size>> = proof_only(SpecSet<Size>()),
   // Every range of every acknowledgment that has been accepted.
   acks: ProofOnly<List<AckRange>> = proof_only([]),
   // Packets are given up on, resent (or passed over) and forgotten in order of number, and these
@@ -71,24 +73,34 @@ pub type Sender {
 }
   claim @history.size == @next_number and @window.flight_end <= @next_number
   claim @next_chunk <= @chunk_count and every chunk in @history { chunk < @next_chunk }
+  claim every chunk in @probed { chunk < @next_chunk }
+  claim every number: Size {
+    if @probes.has(number) { number < @next_number }
+  }
   // No chunk is skipped: each has a packet that has arrived, or that would be resent if it didn't.
   claim every chunk in 0..@next_chunk {
     @missing.has(chunk)
       or any number in 0..@history.size { @history[number] == chunk and @is_acked(number) }
   }
   claim every chunk in @missing {
-    any number in @resent_end..@history.size { @history[number] == chunk }
+    any number in @resent_end..@history.size {
+      @history[number] == chunk and not @probes.has(number)
+    }
   }
   claim every number in @forgotten_end..@history.size {
     if @is_acked(number) { not @missing.has(@history[number]) }
   }
   claim every packet: Packet {
     if @in_flight.has(packet) {
-      is_in(@history, packet) and packet.is_resend != was_sent_once(@history, packet)
+      is_in(@history, packet)
+        and packet.is_probe == @probes.has(packet.number)
+        and (packet.is_resend or @probed.has(packet.chunk)) != was_sent_once(@history, packet)
     }
   }
   claim every lost: Packet {
-    if @to_resend.has(lost) { is_in(@history, lost) }
+    if @to_resend.has(lost) {
+      is_in(@history, lost) and lost.is_probe == @probes.has(lost.number)
+    }
   }
   claim every number: Size {
     if @replaced.get(number) is some(lost) { is_in(@history, lost) }
@@ -122,7 +134,8 @@ pub type Sender {
       if (old @to_resend).has(lost) and @to_resend.has_number(lost.number) { @to_resend.has(lost) }
     }
   }
-  // Only an acknowledgment can widen the window, measure the path or put off a timeout.
+  // Only an acknowledgment can widen the window, measure the path, put off a timeout or allow a
+  // probe.
   claim every pub method except [acknowledge] {
     @acks == old @acks
       and @window.size <= old @window.size
@@ -130,9 +143,13 @@ pub type Sender {
       and @pacer.round_trip == old @pacer.round_trip
       and @progress_at == old @progress_at
       and identical(@delay, old @delay)
+      and (old @may_probe or not @may_probe)
   }
   claim every pub method except [next_packet] {
-    @history == old @history and @window_in_use == old @window_in_use
+    @history == old @history
+      and @window_in_use == old @window_in_use
+      and @last_sent_at == old @last_sent_at
+      and (@crowded_at == old @crowded_at or @crowded_at == forever)
   }
   claim every pub method {
     @chunk_count == old @chunk_count
@@ -150,6 +167,7 @@ pub type FalseAck = never_sent | wrong_receipt
 pub fn Sender.new(chunk_count: Size, receipts: Receipts, max_delay: Duration?) -> Sender {
   claim result.chunk_count == chunk_count and result.next_number == 0
   claim result.window.size == 10 and not result.owes_undo()
+  claim not result.round_trip.has_sample and result.crowded_at == forever
   claim result.delay.limit == max_delay
   claim result.delay.base is none and result.delay.measurements.is_empty()
 
@@ -179,7 +197,7 @@ pub fn Sender.is_abandoned(self, now: Duration) -> Bool { now >= @progress_at + 
 
 // When there will next be something to do, unless an acknowledgment comes first.
 pub fn Sender.wake_time(self) -> Duration {
-  claim if @in_flight.oldest() is some(oldest) { result <= @deadline(oldest) }
+  claim if @in_flight.oldest() is some(oldest) { result <= @deadline(@first_due(oldest)) }
 
   min(@progress_at + max_silence, min(@loss_time() else forever, @send_time() else forever))
 }
@@ -206,11 +224,15 @@ fn Sender.probe_time(self) -> Duration? {
 // first, and a probe only when nothing else is left. Call `detect_losses` before this, so that a
 // timeout wins over a probe.
 pub fn Sender.next_packet(edit self, now: Duration, edit trace: Trace) -> Outgoing? {
-  // Only a full window or the pace holds back a chunk that's waiting.
+  // Only a full window or the pace holds back a chunk that's waiting, and only a full window holds
+  // back a probe that's due.
   claim (result is not none)
     == (old @in_flight.size() < old @window.size
-      and (old self).has_waiting_chunk()
-      and now >= (old @pacer).next_turn((old @window).stride()))
+      and if (old self).has_waiting_chunk() {
+        now >= (old @pacer).next_turn((old @window).stride())
+      } else {
+        (old self).is_probe_due(now)
+      })
 
   claim @window.size == old @window.size and @window.threshold == old @window.threshold
   claim if result is some(packet) {
@@ -221,8 +243,33 @@ pub fn Sender.next_packet(edit self, now: Duration, edit trace: Trace) -> Outgoi
       and packet.number == old @next_number
       and packet.receipt == @receipts.for_packet(packet.number)
       and @next_number == packet.number + 1
+      and @last_sent_at == now
+      and @crowded_at == old @crowded_at
   } else {
     @has_only_skipped(old self)
+  }
+
+  // A timeout is only brought forward if probes are keeping a resend out of the window.
+  claim @crowded_at == old @crowded_at
+    or (now <= @crowded_at < old @crowded_at
+      and (old self).has_waiting_chunk()
+      and @in_flight.size() - @in_flight.probe_count < @window.size <= @in_flight.size())
+
+  // Whatever goes when no chunk is waiting is a probe, and nothing else is.
+  claim if result is some(packet) {
+    @in_flight.get(packet.number)?.is_probe == not (old self).has_waiting_chunk()
+  }
+
+  // A probe repeats the highest chunk that's missing, and the next one has to wait for news.
+  claim if result is some(packet) and not (old self).has_waiting_chunk() {
+    @missing.has(packet.chunk)
+      and (every chunk in @missing { chunk <= packet.chunk })
+      and not @may_probe
+  }
+
+  // It moves no deadline, and leaves the pace alone.
+  claim if result is not none and not (old self).has_waiting_chunk() {
+    @loss_time() == (old self).loss_time() and @pacer == old @pacer
   }
 
   claim if result is some(packet) { @history == old @history + [packet.chunk] }
@@ -232,11 +279,20 @@ pub fn Sender.next_packet(edit self, now: Duration, edit trace: Trace) -> Outgoi
 
   // A chunk never goes out again without a line in the trace, which says why.
   claim if result is some(packet) and (old @history).has(packet.chunk) {
-    (old @to_resend).get(@resent_end - 1) is some(lost)
-      and lost.chunk == packet.chunk
-      and lost.loss is some(loss)
-      and trace.last() == :resend(packet.number, packet.chunk, lost.number, loss)
-      and adds_only_skips(old trace, trace[..trace.size - 1])
+    if (old self).has_waiting_chunk() {
+      (old @to_resend).get(@resent_end - 1) is some(lost)
+        and lost.chunk == packet.chunk
+        and not lost.is_probe
+        and lost.loss is some(loss)
+        and trace.last() == :resend(packet.number, packet.chunk, lost.number, loss)
+        and adds_only_skips(old trace, trace[..trace.size - 1])
+    } else {
+      (old @in_flight).latest_with_highest(@missing) is some(previous)
+        and previous.chunk == packet.chunk
+        and trace.last()
+          == :probe(packet.number, packet.chunk, previous.number, now - previous.sent_at)
+        and adds_only_skips(old trace, trace[..trace.size - 1])
+    }
   } else {
     adds_only_skips(old trace, trace)
   }
@@ -268,6 +324,7 @@ pub fn Sender.next_packet(edit self, now: Duration, edit trace: Trace) -> Outgoi
     packet = Packet { ..packet, chunk: previous.chunk, is_resend: true, is_probe: true }
     trace.push(:probe(number, previous.chunk, previous.number, now - previous.sent_at))
     @probed.add(previous.chunk)
+    @probes = proof_only(@probes.with_key(number))
     @may_probe = false
   }
 
@@ -289,7 +346,9 @@ fn Sender.reason_to_skip(self, lost: Packet) -> SkipReason? {
 // Passes over the packets at the head of the queue that needn't be resent.
 fn Sender.skip_delivered(edit self, edit trace: Trace) {
   claim @has_only_skipped(old self) and adds_only_skips(old trace, trace)
-  claim if @to_resend.oldest() is some(lost) { @missing.has(lost.chunk) }
+  claim @crowded_at == old @crowded_at
+  claim if @to_resend.oldest() is some(lost) { @missing.has(lost.chunk) and not lost.is_probe }
+  claim @has_chunk_to_send() == (old self).has_waiting_chunk()
   claim @window.slowdowns == old @window.slowdowns or @replaced.size() >= 16_384
 
   while @to_resend.oldest() is some(lost) and @reason_to_skip(lost) is some(reason) {
@@ -344,6 +403,13 @@ pub fn Sender.acknowledge(edit self, ranges: [AckRange], now: Duration, edit tra
     } else {
       old @progress_at
     }
+
+  // And only news allows a probe.
+  claim if any number: Size { (old self).remembers(number) and @is_acked(number) } {
+    @may_probe and @crowded_at == forever
+  } else {
+    @may_probe == old @may_probe and @crowded_at == old @crowded_at
+  }
 
   // Only a slowdown for delay can narrow the window here, and it comes after any undo.
   claim if @has_slowed(old self) { @has_slowed_for_delay(old @window, trace) }
@@ -654,14 +720,18 @@ fn Sender.learn_reordering(
 // When the oldest packet in flight will be taken for lost. Counting time, and not the packets that
 // have overtaken it, works however large the window is (RACK, RFC 8985).
 fn Sender.loss_time(self) -> Duration? {
-  claim result == @in_flight.oldest().map(oldest => @deadline(oldest))
+  claim result == @in_flight.oldest().map(oldest => @deadline(@first_due(oldest)))
 
   oldest = try @in_flight.oldest()
   if oldest.number < @acked_end {
     oldest.sent_at + @round_trip.expected() + @reordering.allowance(@round_trip.smoothed)
   } else {
     // A timeout comes just when it would have without any probe.
-    sent_at = @in_flight.oldest_except_probes()?.sent_at else forever
+    sent_at = @in_flight.oldest_except_probes()?.sent_at else @crowded_at
+    prove oldest.is_probe or @in_flight.oldest_except_probes() == oldest
+    prove not @is_overtaken(oldest)
+    prove if @in_flight.oldest_except_probes() is some(packet) { not @is_overtaken(packet) }
+    prove @timed_from(@first_due(oldest)) == max(min(sent_at, @crowded_at), @progress_at)
     max(min(sent_at, @crowded_at), @progress_at)
       + @round_trip.timeout(@timeouts)
       + @reordering.usable(@round_trip.smoothed)
@@ -678,10 +748,17 @@ pub fn Sender.detect_losses(edit self, now: Duration, edit trace: Trace) {
   claim @has_only_lost_overdue(old self, now)
 
   // No loss is overlooked.
-  claim if @in_flight.oldest() is some(oldest) { now < @deadline(oldest) }
+  claim if @in_flight.oldest() is some(oldest) { now < @deadline(@first_due(oldest)) }
 
   // Whatever the path has taught it, congestion isn't hidden for long.
-  claim if @in_flight.oldest() is some(oldest) { now < @end_of_patience(oldest) }
+  claim if @in_flight.oldest() is some(oldest) { now < @end_of_patience(@first_due(oldest)) }
+
+  // After a timeout, a probe has to wait for news, and the next timeout is counted afresh.
+  claim if @has_lost_to_timeout(old self) {
+    not @may_probe and @crowded_at == forever
+  } else {
+    @may_probe == old @may_probe and @crowded_at == old @crowded_at
+  }
 
   claim explains(old trace, trace, (old self).speed(), @speed())
 
@@ -689,7 +766,14 @@ pub fn Sender.detect_losses(edit self, now: Duration, edit trace: Trace) {
     invariant @has_only_lost_overdue(old self, now)
     invariant (identical(@window, old @window) and trace == old trace)
       or @has_slowed_once(old @window, old trace, trace)
-    invariant @in_flight.size() == 0 or @timeouts == old @timeouts
+    invariant if @has_lost_to_timeout(old self) {
+      not @may_probe and @crowded_at == forever
+    } else {
+      @may_probe == old @may_probe and @crowded_at == old @crowded_at
+    }
+
+    invariant @in_flight.size() == 0
+      or (@timeouts == old @timeouts and @crowded_at == old @crowded_at)
 
     if @in_flight.oldest() is some(oldest) and oldest.number < @acked_end {
       @lose_oldest(:overtaken, now, edit trace)

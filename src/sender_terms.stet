@@ -30,13 +30,26 @@ spec fn Sender.knows_delivered(self, chunk: Int) -> Bool {
   any number in @forgotten_end..@history.size { @history[number] == chunk and @is_acked(number) }
 }
 
-// A chunk has never been sent, or is still missing and its packet has been given up on.
+// A chunk has never been sent, or is still missing and its packet has been given up on. A probe
+// doesn't count, or the chunk would be resent twice.
 spec fn Sender.has_waiting_chunk(self) -> Bool {
-  @next_chunk < @chunk_count
-    or any lost: Packet { @to_resend.has(lost) and @missing.has(lost.chunk) }
+  @next_chunk < @chunk_count or any lost: Packet {
+    @to_resend.has(lost) and @missing.has(lost.chunk) and not lost.is_probe
+  }
 }
 
-// Nothing has changed, but that packets whose chunks have arrived have left the queue.
+// There has been a measurement, news since the last probe or timeout, and then enough quiet.
+spec fn Sender.is_probe_due(self, now: Duration) -> Bool {
+  quiet = max(@round_trip.smoothed * 2, 10ms)
+  @may_probe
+    and @round_trip.has_sample
+    and not @missing.is_empty()
+    and now >= @last_sent_at + quiet
+    and now >= @progress_at + quiet
+}
+
+// Nothing has changed but `crowded_at`, and that probes, and packets whose chunks have arrived,
+// have left the queue.
 spec fn Sender.has_only_skipped(self, before: Sender) -> Bool {
   identical(self, Sender {
     ..before,
@@ -45,6 +58,7 @@ spec fn Sender.has_only_skipped(self, before: Sender) -> Bool {
     resent_end: @resent_end,
     forgotten_end: @forgotten_end,
     window: @window,
+    crowded_at: @crowded_at,
   })
     and @window.size == before.window.size
     and @window.threshold == before.window.threshold
@@ -52,7 +66,8 @@ spec fn Sender.has_only_skipped(self, before: Sender) -> Bool {
     and (@window.slowdowns.is_empty() or @window.slowdowns.last() == before.window.slowdowns.last())
     and every number: Size {
       @to_resend.get(number) == before.to_resend.get(number)
-        or (not @to_resend.has_number(number) and not @missing.has(@history[number]))
+        or (not @to_resend.has_number(number)
+          and (@probes.has(number) or not @missing.has(@history[number])))
     }
 }
 
@@ -65,6 +80,16 @@ spec fn Sender.is_overtaken(self, packet: Packet) -> Bool {
   any later: Size { later > packet.number and @is_acked(later) }
 }
 
+// The packet whose deadline is waited for. A probe that hasn't been overtaken is passed over.
+spec fn Sender.first_due(self, oldest: Packet) -> Packet {
+  if @is_overtaken(oldest) { oldest } else { @in_flight.oldest_except_probes() else oldest }
+}
+
+// When the wait for a timeout begins. A probe begins none, but a resend that it keeps waiting does.
+spec fn Sender.timed_from(self, packet: Packet) -> Duration {
+  max(if packet.is_probe { @crowded_at } else { min(packet.sent_at, @crowded_at) }, @progress_at)
+}
+
 // When a packet in flight is overdue. NOTES.md has the same rule in words.
 spec fn Sender.deadline(self, packet: Packet) -> Duration {
   smoothed = @round_trip.smoothed
@@ -72,7 +97,7 @@ spec fn Sender.deadline(self, packet: Packet) -> Duration {
   if @is_overtaken(packet) {
     packet.sent_at + max(smoothed, @round_trip.latest) + max(learned, max(smoothed / 4, 1ms))
   } else {
-    max(packet.sent_at, @progress_at) + @round_trip.timeout(@timeouts) + learned
+    @timed_from(packet) + @round_trip.timeout(@timeouts) + learned
   }
 }
 
@@ -83,7 +108,7 @@ spec fn Sender.end_of_patience(self, packet: Packet) -> Duration {
   due = if @is_overtaken(packet) {
     packet.sent_at + round_trip
   } else {
-    max(packet.sent_at, @progress_at) + @round_trip.timeout(@timeouts)
+    @timed_from(packet) + @round_trip.timeout(@timeouts)
   }
 
   due + max(round_trip * 4, 50ms)
@@ -111,10 +136,15 @@ spec fn Sender.has_given_up(self, packet: Packet, before: Sender, now: Duration)
     }
 }
 
+spec fn Sender.has_lost_to_timeout(self, before: Sender) -> Bool {
+  any packet: Packet {
+    before.in_flight.has(packet) and not @in_flight.has(packet) and not @is_overtaken(packet)
+  }
+}
+
 spec fn Sender.has_timed_out(self, now: Duration) -> Bool {
   any packet: Packet {
-    @in_flight.has(packet)
-      and now >= max(packet.sent_at, @progress_at) + @round_trip.timeout(@timeouts)
+    @in_flight.has(packet) and now >= @timed_from(packet) + @round_trip.timeout(@timeouts)
   }
 }
 
