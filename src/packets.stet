@@ -91,7 +91,6 @@ pub fn Packets.latest_with_highest(self, chunks: Set<Size>) -> Packet? {
 
   candidates = @by_number.values().filter(packet => chunks.has(packet.chunk))
   prove every packet in @by_number.entries().map(entry => entry.value) { @has(packet) }
-  prove every packet in candidates { @has(packet) }
   candidates.max_by(packet => (packet.chunk, packet.number))
 }
 

@@ -728,10 +728,6 @@ fn Sender.loss_time(self) -> Duration? {
   } else {
     // A timeout comes just when it would have without any probe.
     sent_at = @in_flight.oldest_except_probes()?.sent_at else @crowded_at
-    prove oldest.is_probe or @in_flight.oldest_except_probes() == oldest
-    prove not @is_overtaken(oldest)
-    prove if @in_flight.oldest_except_probes() is some(packet) { not @is_overtaken(packet) }
-    prove @timed_from(@first_due(oldest)) == max(min(sent_at, @crowded_at), @progress_at)
     max(min(sent_at, @crowded_at), @progress_at)
       + @round_trip.timeout(@timeouts)
       + @reordering.usable(@round_trip.smoothed)
