@@ -47,6 +47,18 @@ What it can't do:
 
 The limit takes room in the request, so with it `get` allows a name of 1,204 bytes, and not 1,212.
 
+## When the last packet is lost
+Nothing overtakes a download's last packet, so the server tries once more before the timeout. Once
+every chunk has been sent and none is waiting to be resent, it watches for two smoothed round trips (at
+least 10 ms) in which no packet is sent or newly acknowledged. It then sends a *probe*: the highest
+chunk that's still unacknowledged, in a new packet. On a round trip of 20 ms, a file of 20 chunks takes
+42 ms, or 106 ms if its last packet is lost.
+
+A probe gives up on no packet, isn't a slowdown and doesn't move the timeout, which wins if both are
+due. If it's acknowledged, it overtakes the packets before it. There's none before the first
+measurement, or while the window is full. After a probe or a timeout, there's none until some packet is
+newly acknowledged. On a steady path with a round trip of 200 ms or more, the timeout comes first.
+
 ## Files that change
 To update a file that's being served, rename a new one over it. The server looks at the file's size,
 times and count of links each time that it has read some chunks to send.
@@ -94,8 +106,8 @@ dropped (and counted) if a pipe or a terminal can't keep up. Each line of a down
 | `rebase` | The delay stayed high at the smallest window, so the base has risen |
 | `undo` | Every packet in that slowdown's flight arrived after all, so the old window is back |
 | `pace` | The window is now spread over a different round-trip time |
-| `resend` | A chunk went out again, in place of a packet that was given up on after `waited` |
-| `no_resend` | A packet was given up on, but another copy of its chunk has been acknowledged |
+| `resend` | A chunk went out again, in place of a packet that was given up on after `waited`. With `why=probe`, that's the chunk's previous packet, which is still in flight |
+| `no_resend` | A packet was given up on, but another copy of its chunk has been acknowledged (`chunk_arrived`), or it's a probe whose chunk was `already_resent` |
 | `late` | A packet that was given up on has arrived |
 | `reordering` | The extra time that an overtaken packet gets has grown, or `faded` at a slowdown for loss |
 | `ignored_ack` | The first false acknowledgment. `end` counts them all |
@@ -147,13 +159,13 @@ good, which is for a minute at most.
 ## How it's checked
 **Proved, of the part that decides what to send** (src/sender.stet), for any acknowledgments at any
 times. The numbers are those of the rules in NOTES.md.
-1. It never releases a packet, new or resent, that would put more in flight than the window holds.
-   In flight are just the packets that were sent, and neither acknowledged nor given up on. Only a
-   full window or the pace holds back a chunk that's waiting.
+1. It never releases a packet, new, resent or a probe, that would put more in flight than the window
+   holds. In flight are just the packets that were sent, and neither acknowledged nor given up on. Only
+   a full window or the pace holds back a chunk that's waiting.
    - A packet is only given up on when it has been overtaken and has had its extra time, or when its
-     flight has timed out. A search for losses never leaves the oldest packet overdue. Whatever
-     reordering was learned, the extra time is at most four of the current round trips, or 50 ms if
-     that's more.
+     flight has timed out. A search for losses never leaves the oldest packet overdue, passing over
+     probes that nothing has overtaken. Whatever reordering was learned, the extra time is at most four
+     of the current round trips, or 50 ms if that's more.
    - An acknowledgment widens the window by at most the packets in flight that it's the first to
      cover, or else by an undo. Without an undo or a slowdown for delay, the window grows by exactly
      what they have earned.
@@ -180,6 +192,17 @@ times. The numbers are those of the rules in NOTES.md.
 - The base only moves by falling to a measurement, or by a rebase to the least of those four.
 - A high measurement earns no growth, and saves none up.
 - Every download starts with a limit that's no looser than the server's, and its sender never changes it.
+
+**Proved, of probes** (rules 12 and 13):
+- The sender releases one just when no chunk is waiting and some are missing, the window has room, there
+  has been a measurement, a packet has been newly acknowledged since the last probe or timeout, and the
+  quiet has lasted long enough. So a caller that has gone silent gets one at most.
+- It repeats the highest chunk that's missing. Its event names the latest packet in flight with that
+  chunk, and the time since that was sent.
+- Sending one gives up on no packet, and changes neither the window's size, the pace, nor when a packet
+  will next be taken for lost.
+- A probe that's lost causes no resend of its own. Each missing chunk has another packet, which is in
+  flight or waiting to be resent.
 
 **Proved, of the part that receives** (share/receiver.stet), for any packets in any order:
 - It keeps every packet of the download that isn't too far ahead, and ignores all others.
@@ -210,6 +233,8 @@ arrived if an acknowledgment with the right receipt says so.
   and that `get` saves what the receiver gives out, so that files arrive whole;
 - that the server passes on each acknowledgment, looks for losses in time, and logs every event in
   the right words, and that each packet that isn't resent gets its `no_resend`;
+- that the server wakes in time for a probe, that a timeout wins if both are due, and that a timeout
+  also stays where it was if a probe later keeps a resend out of the window;
 - that the limit on refusals is 10 a second, and that their counts are written in time;
 - how far apart packets are paced, when the pace follows the estimate, how timeouts double, and what's
   learned about reordering;
