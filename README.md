@@ -57,7 +57,7 @@ chunk that's still unacknowledged, in a new packet. On a round trip of 20 ms, a 
 A probe gives up on no packet, isn't a slowdown and doesn't move the timeout, which wins if both are
 due. If it's acknowledged, it overtakes the packets before it. There's none before the first
 measurement, or while the window is full. After a probe or a timeout, there's none until some packet is
-newly acknowledged. On a steady path with a round trip of 200 ms or more, the timeout comes first.
+newly acknowledged. On a steady path with a round trip of 200 ms or more, the timeout may come first.
 
 ## Files that change
 To update a file that's being served, rename a new one over it. The server looks at the file's size,
