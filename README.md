@@ -158,17 +158,19 @@ good, which is for a minute at most.
 
 ## How it's checked
 **Proved, of the part that decides what to send** (src/sender.stet), for any acknowledgments at any
-times. The numbers are those of the rules in NOTES.md.
+times. Each item is the proved part of the rule with that number in NOTES.md.
 1. It never releases a packet, new, resent or a probe, that would put more in flight than the window
    holds. In flight are just the packets that were sent, and neither acknowledged nor given up on. Only
    a full window or the pace holds back a chunk that's waiting.
-   - A packet is only given up on when it has been overtaken and has had its extra time, or when its
-     flight has timed out. A search for losses never leaves the oldest packet overdue, passing over
-     probes that nothing has overtaken. Whatever reordering was learned, the extra time is at most four
-     of the current round trips, or 50 ms if that's more.
-   - An acknowledgment widens the window by at most the packets in flight that it's the first to
-     cover, or else by an undo. Without an undo or a slowdown for delay, the window grows by exactly
-     what they have earned.
+   - A packet is only given up on at a timeout, or when a later one has arrived and it has had some
+     extra time. That's at most four round trips, or 50 ms if that's more.
+   - Each look for losses gives up on the oldest packets if they're overdue. A probe starts no timeout
+     of its own.
+   - Apart from an undo, an acknowledgment widens the window by at most the packets in flight that it's
+     the first to cover.
+   - If it causes no undo or slowdown, the window grows by one for each of those packets in slow
+     start, and after that by one for each window of them. Packets from before the latest slowdown
+     don't count, and none do while over half of the window is idle.
 2. The window is cut only for the loss or the delay of packets that were sent since the last slowdown,
    and only once, however many are found lost together. Each such loss does cause a slowdown.
 3. The latest round-trip time, the smoothed one, its variation and the one that sets the pace only
@@ -176,14 +178,14 @@ times. The numbers are those of the rules in NOTES.md.
    give a measurement, if it was still in flight and nothing had overtaken it.
 4. An acknowledgment that names an unsent packet, or fails the check of its receipts, changes nothing.
    Every other is accepted.
-5. A slowdown is only undone when every packet that it answers for has been acknowledged. The latest
-   one is undone as soon as they all have, unless it's past the limits in NOTES.md on what's
-   remembered. A slowdown for delay leaves none to undo, neither itself nor an earlier one.
-6. Each call only adds to the trace, and what it adds leads step by step from the old window and pace
-   to the new ones. Each resend and slowdown has an event with its packet and its cause, and each
-   undo has one that names its slowdown.
-7. It's only finished when every chunk has been acknowledged, and one copy of each is enough. It never
-   sends a chunk that has been acknowledged, unless that was in a packet too old to be remembered.
+5. A slowdown is only undone when the packet that caused it, and every later one of its flight, have
+   been acknowledged. The latest is undone as soon as they have, unless it's past the limits in
+   NOTES.md on what's remembered. A slowdown for delay is final, and makes those before it final.
+6. Every change of the window or the pace has an event for the trace, in order. Each resend and
+   slowdown has one with its packet and its cause, and each undo has one that names its slowdown.
+7. A download is only finished when every chunk has been acknowledged. One copy of each is enough, and
+   that chunk isn't sent again, unless the copy was in a packet too old to be remembered. That the
+   chunks are all of one version of the file isn't proved.
 
 **Proved, of a limit on delay** (rules 10 and 11):
 - A measurement causes a slowdown just when it's the fourth high one in a row of packets sent since the
@@ -194,9 +196,10 @@ times. The numbers are those of the rules in NOTES.md.
 - Every download starts with a limit that's no looser than the server's, and its sender never changes it.
 
 **Proved, of probes** (rules 12 and 13):
-- The sender releases one just when no chunk is waiting and some are missing, the window has room, there
-  has been a measurement, a packet has been newly acknowledged since the last probe or timeout, and the
-  quiet has lasted long enough. So a caller that has gone silent gets one at most.
+- There's none unless a packet has been newly acknowledged since the last probe or timeout. So a caller
+  that has gone silent gets one at most.
+- Given that, the sender releases one just when chunks are missing but none is waiting to be sent, the
+  window has room, there has been a measurement, and the quiet has lasted long enough.
 - It repeats the highest chunk that's missing. Its event names the latest packet in flight with that
   chunk, and the time since that was sent.
 - Sending one gives up on no packet, and changes neither the window's size, the pace, nor when a packet
@@ -211,24 +214,30 @@ times. The numbers are those of the rules in NOTES.md.
 - It acknowledges only packets that it has kept, and always the latest. If their receipts were true,
   so is each range's.
 
-**Proved, of the code around those:** the server only reads a file's bytes in order to send the
-batch that was just released, as one datagram for each packet, to the download's own caller. A
-request is only admitted if its cookie passed the check. A file is only opened by a path that
-`Path.inside` made from `--root` and the name. A request that starts no download is only logged if
-the limit on refusals allowed it, and each that the limit holds back is added to the count. `get`
-ignores messages with another id, and only stops receiving without an error when the receiver is
-complete.
+**Proved, of the code around those:**
+- The server only reads a file while it's sending packets that the sender has just released. They go
+  out at most once, as one datagram each, and only to the download's own caller.
+- A request only starts a download if its cookie passed the check.
+- A file is only opened by a name that has passed the check against leaving its folder.
+- A request that starts no download is only logged if the limit on refusals allows it. Each that the
+  limit holds back is counted.
+- `get` ignores messages with another id. It keeps receiving until it has every chunk, or else fails.
 
-**Proved, of finished downloads:** each that's delivered or closed is recorded. While it's
-remembered, the table of places gives none to a request for it that's dated no later than its end. The
-table only turns away any other download if that's running already, or at least 64 are.
+**Proved, of finished downloads** (rule 9):
+- Each that ends as delivered or closed is remembered. Until it's forgotten, a request that's dated no
+  later than its end can't start it again.
+- A new download always gets a place if fewer than 64 are running on the whole server.
 
-These proofs are about calls that return, and know nothing of the network. To them, a packet has
-arrived if an acknowledgment with the right receipt says so.
+**What the proofs leave out:** they don't say that a download ends, how fast it goes, or that the code
+can't panic. The pace may hold a packet back for any length of time without breaking them. They know
+nothing of the network, so to them a packet has arrived if an acknowledgment with the right receipt
+says so.
 
 **Only tested:**
 - that receipts and cookies can't be forged, and that cookies expire;
-- that requests and endings are dated rightly, and the last 100,000 finished downloads are remembered;
+- that requests and endings are dated rightly, that the last 100,000 finished downloads are remembered,
+  and that a caller who asks afresh gets one again;
+- that each address gets its own 64 places, and that a request's name is looked up under `--root`;
 - that messages read back as they were written, that each datagram holds the right bytes of the file,
   and that `get` saves what the receiver gives out, so that files arrive whole;
 - that the server passes on each acknowledgment, looks for losses in time, and logs every event in
