@@ -1,5 +1,74 @@
 # Reviews
 
+## 2027-01-07, of 614e40e
+Three new bugs, all seen on the released programs. The code is as it was at the review below, so that
+one's two bugs still stand.
+
+### 1. Beside 16 or more fast downloads, a new one waits for many seconds, or fails
+**Input.** Over loopback, with no relay, 40 `get`s fetch a file of 1 GB to /dev/null. From 2 s later, ten
+more fetch a file of 6 bytes, 0.3 s apart. The server has a core to itself. It takes a network that's
+faster than the server, which sent about 400 MB a second here.
+
+**Right answer.** Each small file arrives within a second or so, as it does beside 8 large downloads,
+when the server is sending just as much. The path loses nothing, and 50 downloads are within the 64 that
+NOTES.md allows one address. A server with no room should say that it's busy.
+
+**What it did.** Some `get`s exited with 1 after 60 s, saying "the server has been silent for a minute".
+The log has no line for them. The system counted millions of datagrams dropped at the server's socket,
+and none with 8 large downloads.
+
+| Large downloads | The small ones that arrived took | Failed |
+|-|-|-|
+| 8 | 0.01 s at most | none |
+| 16 | 0.07 to 38 s | none |
+| 40 | 0.2 to 40 s | 1 small |
+| 41, started 0.2 s apart | 1.7 to 28 s | 4 small, and 2 large |
+| 48, of a sparse file of 100 GB, with shared cores | 7 to 56 s | 5 small |
+
+### 2. A file whose listed size is 0, but which has contents, arrives empty
+This needs an unusual folder, but gives no warning.
+
+**Input.** `--root` is procfs's `sys/kernel`, and `get` fetches `ostype`, which is a regular file.
+
+**Right answer.** `Linux` and a newline, as `cat` gives, or an error. Rule 7 promises one version of the
+file or an error, and this file was never empty.
+
+**What it did.** `get` exited with 0 and saved an empty file. The trace has `bytes=0` and `why=delivered`.
+
+### 3. Renaming a new file over a served one can end a download as "file changed"
+This is rare, and asking again works.
+
+**Input.** A loop writes a line to `files/.t`, closes it, renames it over `files/f`, and sleeps 1 ms.
+Meanwhile two loops run `get` for `f`, for 40 s.
+
+**Right answer.** Each gets one version. README.md says to update a file in this way, and that a download
+then "goes on, with the file as it was". No version was written to once it had that name.
+
+**What it did.** 3 of 55,119 exited with 1, saying "the file changed during the download", and the trace
+has `end why=changed packets=1`. With no sleep it was 15 of 51,238, and with 10 ms, none of 55,654.
+
+### For the owner to decide
+- **May a damaged packet give a wrong file?** A relay flipped one bit of a chunk, and sent it on with a
+  good UDP checksum, as a faulty router might. `get` exited with 0 and saved the damage. One flipped bit
+  in a receipt made every later acknowledgment false, and the download failed after a minute.
+- **Should one file that's slow to open stop the whole server?** Another program held a write lease on a
+  file (`F_SETLEASE`, as Samba can), and didn't give it up. A request for that file stopped every other
+  download and request for 45 s. With two such files, a download of 3 s took 95 s.
+- **Should a rate limiter on a short path cost a timeout for each burst?** A relay with no delay passed
+  10,000 packets a second, with bursts of 55 (64 KB), and dropped the rest. 80,000 chunks took 190 s in
+  place of 8 s, with 410 timeouts. With a round trip of 0.4 ms, they took 8.1 s. Probes only go at the end.
+
+### Tried, with nothing found
+- IPv6, host names, odd options, a port in use, `nohup`, a log on a full disk, a file that isn't cached,
+  swapping the `--root` folder, and outputs with other modes and owners. `kill -9` of `get` leaves a
+  hidden partial file beside the output.
+- A server from before `--max-delay`, which does as README.md says, and a false server that sends huge
+  sizes and packet numbers.
+- About 180 paths through a relay, with rate limiters, queues of 1 to 100,000, bunched or scarce
+  acknowledgments, stalls, routes and rates that change, and up to 64 downloads on one link. Every file
+  that arrived was whole. A queue of 1, or a slow way back, made a download up to 10 times slower.
+- Not tried: listening on every address, and a network's disk.
+
 ## 2027-01-07, of a8482c4
 Two bugs, both seen on the built programs.
 
