@@ -18,7 +18,8 @@ pub data Path {
   detour: Duration = 0s,
   stall_at: Duration = 0s,  // The bottleneck then holds everything for `stall`.
   stall: Duration = 0s,
-  doomed: Int? = none,  // the number of a packet that's lost in any case
+  doomed: Int? = none,    // the number of a packet that's lost in any case
+  is_down: Bool = false,  // Every packet is lost, though those that are queued still arrive.
 }
 
 pub data Flow {
@@ -127,9 +128,18 @@ pub fn Network.run(edit self, until: Duration = forever) {
   }
 }
 
+// Runs until the end of an outage between these times.
+pub fn Network.run_outage(edit self, from: Duration, to: Duration) {
+  @run(until: from)
+  @path.is_down = true
+  @run(until: to)
+  @path.is_down = false
+}
+
 fn Network.forward(edit self, flow: Size, packet: Outgoing) {
   while @queued.first() is some(leaves) and leaves <= @now { @queued.pop_front() }
-  if @queued.size > @path.queue or @rng.chance(@path.loss) or @path.doomed == packet.number {
+  is_doomed = @path.is_down or @path.doomed == packet.number
+  if @queued.size > @path.queue or @rng.chance(@path.loss) or is_doomed {
     @flows[flow].dropped.add(packet.number)
     return
   }

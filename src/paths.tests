@@ -187,6 +187,26 @@ test "a download with a limit gives way to one that has none" {
   expect joined_by(max_delay: none).shares[1] >= 85
 }
 
+const short_and_deep = Path { one_way: 10ms, queue: 2000 }
+
+test "a download on a deep queue gets its speed back after an outage" {
+  set_time_limit(120s)
+  (chunk_count, from, to, loss_after, allowed) = each(
+    (8000, 0s, 0s, 0.0, 8200ms),
+    (8000, 1s, 3s, 0.0, 20s),
+    (3500, 1s, 3s, 0.0, 15s),  // Only resends are left.
+    (8000, 2s, 6s, 0.0, 30s),
+    (20_000, 10s, 13s, 0.0, 45s),
+    (8000, 1s, 3s, 0.01, 45s),
+  )
+  var network = Network.new(short_and_deep)
+  network.add_flow(chunk_count)
+  network.run_outage(from, to)
+  network.path.loss = loss_after
+  network.run(until: allowed)
+  expect network.flows[0].chunks_taken == chunk_count
+}
+
 type Percent = Int where 0 <= it <= 15
 type Millis = Int where 0 <= it <= 300
 type Count = Int where 1 <= it <= 400
