@@ -1,5 +1,6 @@
 // Whole downloads over simulated paths. The usual one carries 1,000 packets a second, with a round
 // trip of 40 ms and a queue of as much again.
+import random
 import ./network { Flow, Network, Path }
 
 fn download(path: Path, chunk_count: Size, seed: Int = 0, max_delay: Duration? = none) -> Flow {
@@ -9,9 +10,11 @@ fn download(path: Path, chunk_count: Size, seed: Int = 0, max_delay: Duration? =
   network.flows[0]
 }
 
+fn time_taken(flow: Flow) -> Duration { flow.finished_at else panic("it has finished") }
+
 // The share of the bottleneck's capacity that the download used, in percent.
 fn utilization(flow: Flow, path: Path) -> Int {
-  path.per_packet * flow.chunk_count * 100 / (flow.finished_at else panic("it has finished"))
+  path.per_packet * flow.chunk_count * 100 / time_taken(flow)
 }
 
 test "a download fills a slow or a fast path, and resends only what was dropped" {
@@ -205,6 +208,55 @@ test "a download on a deep queue gets its speed back after an outage" {
   network.path.loss = loss_after
   network.run(until: allowed)
   expect network.flows[0].chunks_taken == chunk_count
+}
+
+data Outage { path: Path, chunk_count: Size, from: Duration, to: Duration, loss_after: F64 }
+
+// Generated numbers lean toward small ones, and it takes a large flight for much to be lost.
+fn Outage.draw(seed: Int) -> Outage {
+  var rng = random.new(seed)
+  from = rng.below(5000) * 1ms
+  Outage {
+    path: Path {
+      per_packet: 2ms + rng.below(3) * 1ms,
+      one_way: 1ms + rng.below(100) * 1ms,
+      queue: 10 + rng.below(if rng.chance(0.25) { 100 } else { 1000 }),
+    },
+    chunk_count: 500 + rng.below(3000),
+    from,
+    to: from + rng.below(6000) * 1ms,
+    loss_after: if rng.chance(0.25) { 0.01 } else { 0.0 },
+  }
+}
+
+// Returns how long the rest of the download takes once its packets are getting through again, and
+// how long a new download of that many chunks would.
+fn recovery(outage: Outage, max_delay: Duration?) -> (Duration, Duration) {
+  var network = Network.new(outage.path)
+  network.add_flow(outage.chunk_count, max_delay)
+  network.run_outage(outage.from, outage.to)
+  network.path.loss = outage.loss_after
+  carried = network.delays.size
+  while network.delays.size == carried and network.flows[0].finished_at is none {
+    network.run(until: network.now + 10ms)
+  }
+
+  back_at = network.now
+  chunks_left = max(outage.chunk_count - network.flows[0].chunks_taken, 1)
+  network.run()
+  afresh = download(network.path, chunks_left, max_delay: max_delay)
+  (time_taken(network.flows[0]) - back_at, time_taken(afresh))
+}
+
+test "after any outage, a download is within seconds of one that starts afresh" (seed: Int) {
+  set_time_limit(120s)
+  outage = Outage.draw(seed)
+  for max_delay in [none, some(25ms)] {
+    (took, afresh) = recovery(outage, max_delay)
+
+    // Where losses are random, either download may be the unlucky one.
+    expect took <= afresh * (if outage.loss_after > 0.0 { 2 } else { 1 }) + 5s
+  }
 }
 
 type Percent = Int where 0 <= it <= 15
