@@ -1,11 +1,7 @@
 # Notes
 
 ## Open questions
-- May a probe go beyond a full window? It doesn't now, because rule 1 outranks the ticket. So a
-  download whose last packets fill the window, and are all lost, still waits for a timeout. And a
-  probe that's still out when the window halves can keep a resend waiting.
-- May the packet that a probe repeats still give a measurement? It doesn't now, because of rule 3. So
-  its acknowledgment doesn't end the doubling of timeouts, as it would have without the probe.
+None.
 
 The owner has settled these:
 - Anyone who can reach the port may download, unencrypted. The server is for networks whose callers
@@ -15,6 +11,7 @@ The owner has settled these:
 - A straggler gets at most four round trips, or 50 ms.
 - Round trips of 16 seconds or more may crawl.
 - A slowdown for delay doesn't fade the learned reordering.
+- No probe goes beyond a full window, and the packet that a probe repeats gives no measurement.
 
 ## What must always hold
 1. The server never sends beyond its window, whether the data is new, resent or a probe.
@@ -34,10 +31,13 @@ The owner has settled these:
 11. No caller can loosen the server's limit on delay.
 12. Sending a probe never narrows the window, and never puts off a timeout.
 13. A caller that has gone silent gets one probe at most.
+14. Once an outage is over, my download doesn't crawl on an idle path.
 
 ## Other rules
 - The window starts at 10 packets, and stays between 2 and 16,384. It grows only while at least half
   of it is in use.
+- The pace doubles when a resend is acknowledged while others are waiting and over half of the window
+  is idle. That resend has to have gone since the pace last changed, which is at most every 20 ms.
 - A flight is everything that had been sent when a slowdown began.
 - Slowdowns are undone latest first, so a mistaken one stands if a later one was right. Only the last
   1,024 can be undone, and only while their packets are among the last 16,384 that were resent (or

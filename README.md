@@ -59,6 +59,14 @@ due. If it's acknowledged, it overtakes the packets before it. There's none befo
 measurement, or while the window is full. After a probe or a timeout, there's none until some packet is
 newly acknowledged. On a steady path with a round trip of 200 ms or more, the timeout may come first.
 
+## After an outage
+Once its packets get through again, a download is back to speed within seconds. It finds that out at
+its next timeout, which can be up to 8 s away after a long outage.
+
+Resends give no measurement, so the pace may still allow for a long queue that has since drained. If
+they're being acknowledged while over half of the window is idle, the pace doubles each round trip
+until the window is in use. The next measurement sets it as usual.
+
 ## Files that change
 To update a file that's being served, rename a new one over it. The server looks at the file's size,
 times and count of links each time that it has read some chunks to send.
@@ -105,7 +113,7 @@ dropped (and counted) if a pipe or a terminal can't keep up. Each line of a down
 | `slowdown` | It halved because a packet was `overtaken` and stayed missing, or because of `delay`, or it fell to 2 after a `timeout` |
 | `rebase` | The delay stayed high at the smallest window, so the base has risen |
 | `undo` | Every packet in that slowdown's flight arrived after all, so the old window is back |
-| `pace` | The window is now spread over a different round-trip time |
+| `pace` | The window is now spread over a different round-trip time: one that was `measured`, or half of the last, because that left the `window_idle` with resends waiting |
 | `resend` | A chunk went out again, in place of a packet that was given up on after `waited`. With `why=probe`, that's the chunk's previous packet, which is still in flight |
 | `no_resend` | A packet was given up on, but another copy of its chunk has been acknowledged (`chunk_arrived`), or it's a probe whose chunk was `already_resent` |
 | `late` | A packet that was given up on has arrived |
@@ -173,9 +181,10 @@ times. Each item is the proved part of the rule with that number in NOTES.md.
      don't count, and none do while over half of the window is idle.
 2. The window is cut only for the loss or the delay of packets that were sent since the last slowdown,
    and only once, however many are found lost together. Each such loss does cause a slowdown.
-3. The latest round-trip time, the smoothed one, its variation and the one that sets the pace only
-   move by the time of an acknowledged packet whose chunk was sent exactly once. Such a packet does
-   give a measurement, if it was still in flight and nothing had overtaken it.
+3. The latest round-trip time, the smoothed one and its variation only move by the time of an
+   acknowledged packet whose chunk was sent exactly once. Such a packet does give a measurement, if it
+   was still in flight and nothing had overtaken it. The time that sets the pace only moves to the
+   smoothed one, or halves while resends are waiting and over half of the window is idle.
 4. An acknowledgment that names an unsent packet, or fails the check of its receipts, changes nothing.
    Every other is accepted.
 5. A slowdown is only undone when the packet that caused it, and every later one of its flight, have
@@ -249,7 +258,8 @@ says so.
   learned about reordering;
 - that `--max-delay` is read rightly, that a caller's limit reaches its download, and that a limit
   keeps the queue short;
-- that downloads fill a path and share it, and that either side gives up after a minute;
+- that downloads fill a path, share it and get their speed back after an outage, and that either side
+  gives up after a minute;
 - which changes to a file end its download, so that a caller gets one version, and that links can't
   lead out of the folder.
 

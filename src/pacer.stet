@@ -40,7 +40,18 @@ pub fn Pacer.follow(edit self, smoothed: Duration, now: Duration, edit trace: Tr
 
   if now < @changed_at + min_time_between_changes { return }
   if (smoothed - @round_trip).abs() <= @round_trip / 8 { return }
-  trace.push(:pace(@round_trip, smoothed))
+  trace.push(:pace(@round_trip, smoothed, :measured))
   @round_trip = smoothed
+  @changed_at = now
+}
+
+// Doubles the pace, which has proved too slow for a packet that went at `sent_at`. One that went
+// before the latest change says nothing about the pace since.
+pub fn Pacer.hasten(edit self, sent_at: Duration, now: Duration, edit trace: Trace) {
+  claim identical(self, old self) or @round_trip == old @round_trip / 2
+
+  if sent_at < @changed_at or now < @changed_at + min_time_between_changes { return }
+  trace.push(:pace(@round_trip, @round_trip / 2, :window_idle))
+  @round_trip = @round_trip / 2
   @changed_at = now
 }

@@ -27,7 +27,7 @@ test "a fast download can catch up two milliseconds" {
 test "a small change in the round trip leaves the pace alone" {
   var pacer = Pacer.new(80ms), events = Trace()
   for smoothed in [90ms, 70ms, 91ms] { pacer.follow(smoothed, 0s, edit events) }
-  expect events == [:pace(80ms, 91ms)]
+  expect events == [:pace(80ms, 91ms, :measured)]
 }
 
 test "the pace changes at most every 20 ms" {
@@ -36,5 +36,15 @@ test "the pace changes at most every 20 ms" {
     pacer.follow(smoothed, now, edit events)
   }
 
-  expect events == [:pace(80ms, 1ms), :pace(1ms, 3ms)]
+  expect events == [:pace(80ms, 1ms, :measured), :pace(1ms, 3ms, :measured)]
+}
+
+test "the pace only doubles for a packet that went at that pace, and at most every 20 ms" {
+  var pacer = Pacer.new(80ms), events = Trace()
+  for (sent_at, now) in [(0ms, 10ms), (10ms, 29ms), (9ms, 30ms), (10ms, 30ms)] {
+    pacer.hasten(sent_at, now, edit events)
+    expect pacer.round_trip == if (sent_at, now) == (10ms, 30ms) { 20ms } else { 40ms }
+  }
+
+  expect events == [:pace(80ms, 40ms, :window_idle), :pace(40ms, 20ms, :window_idle)]
 }

@@ -438,9 +438,9 @@ pub fn Sender.acknowledge(edit self, ranges: [AckRange], now: Duration, edit tra
   claim if @delay.limit is none { not @has_slowed(old self) }
 
   // The estimates and the pace only move by the time of one acknowledged packet, whose chunk was
-  // sent exactly once. Nothing else counts as a sign of a queue.
+  // sent exactly once, except that the pace may double. Nothing else counts as a sign of a queue.
   claim (@round_trip == old @round_trip
-      and @pacer == old @pacer
+      and (@pacer == old @pacer or @has_hastened(old self))
       and @timeouts == old @timeouts
       and identical(@delay, old @delay)
       and not @has_slowed(old self))
@@ -504,6 +504,8 @@ pub fn Sender.acknowledge(edit self, ranges: [AckRange], now: Duration, edit tra
     is_high = @delay.measure(Measurement { packet: packet.number, took: now - packet.sent_at })
     prove is_high
       or not delay.shows_queue(@delay.measurements, @delay.base, @delay.limit, @window.flight_end)
+  } else if newest is some(packet) and packet.is_resend and @is_pace_too_slow() {
+    @pacer.hasten(packet.sent_at, now, edit trace)
   }
 
   prove explains(old trace, trace, (old self).speed(), @speed())
@@ -512,7 +514,7 @@ pub fn Sender.acknowledge(edit self, ranges: [AckRange], now: Duration, edit tra
 
   // If most of the window is idle, a delivery doesn't show that the path has room for more. Nor
   // does one that has waited in a queue.
-  if @window_in_use * 2 >= @window.size and not is_high {
+  if not @is_mostly_idle() and not is_high {
     @window.grow(delivered.count(packet => packet.number >= @window.flight_end), edit trace)
   }
 
@@ -532,6 +534,12 @@ pub fn Sender.acknowledge(edit self, ranges: [AckRange], now: Duration, edit tra
     @has_heeded_delay(packet, old self, now, trace)
   }
 }
+
+fn Sender.is_mostly_idle(self) -> Bool { @window_in_use * 2 < @window.size }
+
+// The right pace fills the window within a round trip. But resends give no measurement, so while
+// they last, the pace may still allow for a long queue that has since drained.
+fn Sender.is_pace_too_slow(self) -> Bool { @to_resend.size() > 0 and @is_mostly_idle() }
 
 // Whether a packet that was in flight is the only one that has carried its chunk.
 fn Sender.is_only_copy(self, packet: Packet) -> Bool {

@@ -194,6 +194,30 @@ test "neither copy of a resent chunk measures the round trip, but new data does"
   expect bench.sender.round_trip == before
 }
 
+test "resends that leave most of the window idle double the pace, and measure nothing" {
+  var bench = started()
+  for _ in 0..5 { bench.round(800ms) }
+  bench.fill_window()
+  bench.wait_until(bench.now + 10s)
+  before = bench.sender.round_trip
+  first_resend = bench.sender.next_number
+  bench.events.clear()
+
+  // The round trip is now 20 ms, and all that's lost is resent within a second.
+  for _ in 0..50 {
+    _ = bench.send()
+    bench.ack(bench.now + 20ms, first_resend, bench.sender.next_number - 1)
+    if bench.sender.to_resend.size() == 0 { break }
+    expect bench.sender.round_trip == before
+  }
+
+  expect bench.lines("resend").size == 320
+  expect bench.lines("pace").first_items(2) == [
+    "pace round_trip=800ms->400ms why=window_idle",
+    "pace round_trip=400ms->200ms why=window_idle",
+  ]
+}
+
 test "a late packet teaches the sender to wait for the next one" {
   var bench = started()
   bench.ack(40ms, 1, 9)

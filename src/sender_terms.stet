@@ -215,6 +215,14 @@ spec fn Sender.has_measured(self, packet: Packet, before: Sender, now: Duration)
     and @timeouts == 0
 }
 
+// The pace has doubled, with resends waiting and over half of the window idle. How long any packet
+// took plays no part in the new pace.
+spec fn Sender.has_hastened(self, before: Sender) -> Bool {
+  @pacer.round_trip == before.pacer.round_trip / 2
+    and @to_resend.size() > 0
+    and before.window_in_use * 2 < before.window.size
+}
+
 // Each slowdown starts a new flight.
 spec fn Sender.has_slowed(self, before: Sender) -> Bool {
   @window.flight_end != before.window.flight_end

@@ -16,6 +16,10 @@ pub type WindowReason =
   | delay(packet: Int, took: Duration, base: Duration)
   | undo(packet: Int)  // The slowdown that this packet caused was a mistake.
 
+pub type PaceReason =
+  | measured
+  | window_idle  // The pace was leaving most of the window unused, with resends waiting.
+
 pub type ReorderingReason = arrived_late(packet: Int, lateness: Duration) | faded
 
 // Why a packet that was taken for lost isn't resent.
@@ -25,7 +29,7 @@ pub type SkipReason =
 
 pub type Event =
   | window(from: Stride, to: Stride, reason: WindowReason)
-  | pace(from: Duration, to: Duration)  // The window is spread over a new round-trip time.
+  | pace(from: Duration, to: Duration, reason: PaceReason)  // The window is spread over this time.
   | resend(packet: Int, chunk: Int, replaces: Int, loss: Loss)
   | probe(packet: Int, chunk: Int, replaces: Int, waited: Duration)
   | no_resend(packet: Int, chunk: Int, reason: SkipReason, loss: Loss)
@@ -49,7 +53,7 @@ pub spec fn explains(before: [Event], after: [Event], from: Speed, to: Speed) ->
   match after[after.size - 1] {
     :window(was, now, _) =>
       to.window == now and explains(before, earlier, from, Speed { ..to, window: was })
-    :pace(was, now) =>
+    :pace(was, now, _) =>
       to.round_trip == now and explains(before, earlier, from, Speed { ..to, round_trip: was })
     :resend(_, _, _, _)
       | :probe(_, _, _, _)
@@ -71,7 +75,7 @@ pub fn describe(event: Event) -> LogLine {
       line = describe_resize(from.size, to.size, reason)
       if from.percent == to.percent { line } else { "{line} pace={from.percent}%->{to.percent}%" }
     }
-    :pace(from, to) => "pace round_trip={from}->{to} why=measured"
+    :pace(from, to, reason) => "pace round_trip={from}->{to} why={reason.name}"
     :resend(packet, chunk, replaces, Loss { cause, waited }) =>
       "resend chunk={chunk} packet={packet} replaces={replaces} why={cause.name} waited={waited}"
     :probe(packet, chunk, replaces, waited) =>
