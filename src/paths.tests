@@ -210,6 +210,14 @@ test "a download on a deep queue gets its speed back after an outage" {
   expect network.flows[0].chunks_taken == chunk_count
 }
 
+test "an outage doesn't leave a download on a long, fast path to grow by one each round trip" {
+  set_time_limit(120s)
+  path = Path { per_packet: 1ms, one_way: 100ms, queue: 200 }
+  outage = Outage { path, chunk_count: 8000, from: each(0s, 300ms, 3s), to: 5s, loss_after: 0.0 }
+  (took, afresh) = recovery(outage, each(none, 25ms))
+  expect took <= afresh + 2s
+}
+
 data Outage { path: Path, chunk_count: Size, from: Duration, to: Duration, loss_after: F64 }
 
 // Generated numbers lean toward small ones, and it takes a large flight for much to be lost.
