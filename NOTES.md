@@ -1,7 +1,8 @@
 # Notes
 
 ## Open questions
-None.
+- Is a gap that's shorter than a round trip an outage? The server can't tell it from congestion, so it
+  halves the window and ends slow start. On a long, fast path, growing back then takes a while.
 
 The owner has settled these:
 - Anyone who can reach the port may download, unencrypted. The server is for networks whose callers

@@ -63,6 +63,10 @@ newly acknowledged. On a steady path with a round trip of 200 ms or more, the ti
 Once its packets get through again, a download is back to speed within seconds. It finds that out at
 its next timeout, which can be up to 8 s away after a long outage.
 
+A timeout takes the window to 2. Slow start then brings it back to what it was, and goes on from there
+if the outage had cut slow start short. An outage that's shorter than a round trip causes no timeout,
+and halves the window like any other loss.
+
 Resends give no measurement, so the pace may still allow for a long queue that has since drained. If
 they're being acknowledged while over half of the window is idle, the pace doubles each round trip
 until the window is in use. The next measurement sets it as usual.

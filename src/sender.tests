@@ -83,23 +83,24 @@ test "a window that opens all at once is spread over the round trip" {
 
 test "the trace says so when the end of slow start lowers the pace" {
   var bench = started()
-  bench.ack(40ms, 0, 9)
+  bench.ack(40ms, 1, 9)
+  bench.wait_until(50ms)
   bench.fill_window()
   bench.wait_until(1s)
 
-  // The timeout took the window from 20 to 2, and slow start will end at 10.
+  // A loss took the window to 9, where slow start will end, and a timeout then took it to 2.
   for size in [4, 8] {
     bench.fill_window()
-    bench.ack(bench.now + 40ms, 30, bench.sender.next_number - 1)
+    bench.ack(bench.now + 40ms, 19, bench.sender.next_number - 1)
     expect bench.sender.window.size == size
   }
 
   gap_before = bench.gap()
   bench.fill_window()
-  bench.ack(bench.now + 40ms, 30, bench.sender.next_number - 1)
-  expect gap_before == 2500us and bench.gap() == 3200us
+  bench.ack(bench.now + 40ms, 19, bench.sender.next_number - 1)
+  expect gap_before == 2500us and bench.gap() == 32ms / 9
   expect bench.lines("speedup").last()
-    == "speedup window=8->10 why=slow_start delivered=8 pace=200%->125%"
+    == "speedup window=8->9 why=slow_start delivered=8 pace=200%->125%"
 }
 
 test "a download is finished when every chunk is acknowledged" {
@@ -359,7 +360,7 @@ test "a loss that's too old to remember doesn't pass for a late packet" {
   bench.ack(bench.now, first + 2, bench.sender.next_number - 1)
 
   // Only the second timeout is undone.
-  expect bench.lines("undo").size == 1 and bench.sender.window.size < window.max_size
+  expect bench.lines("undo") is [line] and line.ends_with(" packet={resends}")
 }
 
 // The limit is 50 ms and the base is 100 ms. Packets 1 to 9 went out at time 0, and 10 and 11 at
@@ -498,7 +499,7 @@ test "a slowdown for delay makes those before it stand, but a later one can be u
   bench.fill_window()
   bench.wait_until(5s)
   bench.ack(5s, 0, 26)
-  expect bench.lines("undo") == ["undo window=2->5 why=all_arrived packet=22"]
+  expect bench.lines("undo") == ["undo window=2->5 why=all_arrived packet=22 pace=200%->125%"]
 }
 
 test "if the fourth high acknowledgment also calls for an undo, the undo comes first" {

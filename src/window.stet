@@ -1,6 +1,6 @@
-// How many packets may be unacknowledged at once. The window doubles each round trip until the
-// first slowdown (slow start). After that it grows by one each round trip, and halves on loss or
-// delay.
+// How many packets may be unacknowledged at once. The window doubles each round trip (slow start)
+// until it first halves, on loss or delay. After that it grows by one each round trip. A timeout
+// takes it to its smallest, and slow start brings it back.
 import ./delay { Queue }
 import ./trace { LossCause, Trace }
 
@@ -122,6 +122,9 @@ pub fn Window.on_loss(
       and @size == if cause is :timeout { 2 } else { max(old @size / 2, 2) }
   }
 
+  // However many timeouts an outage causes, slow start leads back to the window from before it.
+  claim if result and cause is :timeout { @threshold == max(old @threshold, old @size) }
+
   if number < @flight_end { return false }
   from = @stride()
   if @slowdowns.size >= max_remembered { @slowdowns.remove(0) }
@@ -132,11 +135,9 @@ pub fn Window.on_loss(
     threshold: @threshold,
   })
 
-  half = max(@size / 2, min_size)
-
-  // A timeout at the smallest window says nothing new about what the path held before it stalled.
-  if cause is :overtaken or @size > min_size { @threshold = half }
-  @size = if cause is :timeout { min_size } else { half }
+  // An outage says nothing about what the path holds, so slow start may go back to where it was.
+  @threshold = if cause is :timeout { max(@threshold, @size) } else { max(@size / 2, min_size) }
+  @size = if cause is :timeout { min_size } else { @threshold }
   @credit = 0
   @flight_end = next_number
   trace.push(:window(from, @stride(), :loss(number, cause)))

@@ -25,14 +25,21 @@ test "only a loss from a later flight slows the window again" {
   expect window.size == 10
 }
 
-test "after timeouts, slow start climbs back to half of the old window" {
-  var window = Window { size: 40 }, events = Trace()
+test "after timeouts, slow start climbs back to the old window" {
+  var window = Window { size: 40, threshold: 30 }, events = Trace()
   window.on_loss(0, :timeout, 40, edit events)
   window.on_loss(40, :timeout, 42, edit events)
   expect window.size == 2
 
   window.grow(100, edit events)
-  expect window.size == 20 and not window.is_in_slow_start()
+  expect window.size == 40 and not window.is_in_slow_start()
+}
+
+test "a timeout doesn't end a slow start that had met no loss" {
+  var window = Window.new(), events = Trace()
+  window.on_loss(0, :timeout, 10, edit events)
+  window.grow(100, edit events)
+  expect window.size == 102 and window.is_in_slow_start()
 }
 
 test "the window stops at its largest size" {
