@@ -1,0 +1,69 @@
+#!/usr/bin/env python3
+"""Downloads over a path that flips bits, and passes them on with a good UDP checksum."""
+import filecmp
+import random
+import struct
+import sys
+
+sys.dont_write_bytecode = True
+from harness import CHUNK, DATA, REQUEST, audit_log, make_file, server
+from relay import get_through
+
+
+def flip(datagram, at, bit=0):
+    return datagram[:at] + bytes([datagram[at] ^ 1 << bit]) + datagram[at + 1:]
+
+
+def flip_first(is_target, at):
+    """Returns a path that flips a bit of this byte, in the first datagram that's a target."""
+    def tamper(datagram, _is_from_server, _seconds):
+        if tamper.has_flipped or not is_target(datagram):
+            return datagram
+        tamper.has_flipped = True
+        return flip(datagram, at)
+
+    tamper.has_flipped = False
+    return tamper
+
+
+def download(name, tamper):
+    """Checks that the file arrives whole, and that no other was sent. Returns the trace."""
+    with server():
+        exit_code, message, _ = get_through(tamper, name)
+    assert exit_code == 0, message
+    assert filecmp.cmp("out", f"files/{name}", shallow=False)
+    [events] = audit_log()
+    assert events[0][1]["file"] == name and events[-1][1]["ignored_acks"] == "0"
+    return events
+
+
+def has_chunk_1000(datagram):
+    return datagram[3] == DATA and struct.unpack_from(">Q", datagram, 44)[0] == 1000
+
+
+def has_cookie(datagram):
+    return datagram[3] == REQUEST and any(datagram[12:20])
+
+
+# The bit is in the chunk's bytes, its number, the packet's number or its receipt.
+make_file("film", 8000 * CHUNK)
+for at in [600, 51, 35, 43]:
+    events = download("film", flip_first(has_chunk_1000, at))
+    assert any(kind == "resend" and fields["chunk"] == "1000" for kind, fields in events), at
+
+make_file("part0", 5000)
+make_file("part1", 5000)
+to_part1 = flip_first(has_cookie, 24)
+download("part0", to_part1)
+assert to_part1.has_flipped
+
+
+def flip_some(datagram, _is_from_server, _seconds):
+    if rng.random() >= 0.01:
+        return datagram
+    return flip(datagram, rng.randrange(len(datagram)), rng.randrange(8))
+
+
+rng = random.Random(1)
+make_file("film", 2000 * CHUNK)
+download("film", flip_some)
