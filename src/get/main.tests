@@ -1,5 +1,7 @@
 // These tests run the real client against the real server, on simulated machines.
+import net
 import random
+import sim
 import tasks
 import server/scenarios {
   CommandResult, checkpoint, heal_network, host, kill, main_host, partition, send_sigterm, wait,
@@ -158,4 +160,86 @@ test "a bad limit is a bad option, and so is a name that leaves no room for the 
     expect too_long.exit_code == 2 and too_long.stderr.contains("NAME is too long")
     expect get("desk", "{name}n") == missing
   })
+}
+
+type Damage =
+  | flip(at: u16, bit: u8)
+  | overwrite(at: u16, bytes: List<u8>)
+  | cut(size: u16)
+  | extend(List<u8>)
+
+fn Damage.apply(self, datagram: [u8]) -> List<u8> {
+  var damaged = copy datagram
+  match self {
+    :flip(at, bit) => damaged[Int(at) % datagram.size] ^= 1 << (bit % 8)
+    :overwrite(at, bytes) => for index, byte in bytes {
+      damaged[(Int(at) + index) % datagram.size] = byte
+    }
+    :cut(size) => damaged.truncate(Int(size) % datagram.size)
+    :extend(bytes) => damaged.extend(bytes)
+  }
+
+  damaged
+}
+
+// Carries datagrams between a caller and the server. It damages one of them, counting from 0, or
+// loses it if the damage would change it.
+fn relay(victim: Int, damage: Damage, is_lost: Bool) -> u8 {
+  :ok(socket) = Udp.listen("0.0.0.0", 9000) else return 1
+  var caller: net.Peer? = none, count = 0
+  loop {
+    var datagram = List<u8>()
+    :ok(_, peer) = Udp.receive(socket, edit datagram, wire.max_datagram_size) else return 0
+    passed = if count == victim { damage.apply(datagram) } else { copy datagram }
+    count += 1
+    if is_lost and passed != datagram { continue }
+    if caller is some(first) and first != peer {
+      _ = Udp.reply(socket, first, passed)
+    } else {
+      caller = peer
+      _ = Udp.send(socket, "server", 8090, passed)
+    }
+  }
+}
+
+// Fetches three chunks through each kind of relay, and compares what the server did.
+fn expect_as_if_lost(victim: Int, damage: Damage, options: Str) {
+  sim.set_max_delay(0ms)
+  scenarios.run(
+    server_program.main,
+    settings: ["--listen", "0.0.0.0:8090", "--root", "files"],
+    files: [("files/part0", contents(3000)), ("files/part1", contents(3001))],
+    other_programs: name => {
+      if name == "get" { main() } else { relay(victim, damage, is_lost: name == "losing") }
+    },
+    () => {
+      stories = ["losing", "damaging"].map(path => {
+        since = checkpoint()
+        _ = host(path).start_command("", program: path)
+        result =
+          host("desk").run_command("--from {path}:9000 part0 saved {options}", program: "get")
+        expect result == CommandResult {} and saved_on("desk") == contents(3000)
+        wait(100ms)
+        since.log_lines()
+          .flat_map(line => line.words().filter(is_part_of_story).map(word => "{word}"))
+      })
+
+      expect stories[0] == stories[1]
+    },
+  )
+}
+
+// Times and addresses differ from one download to the next.
+fn is_part_of_story(word: Str) -> Bool {
+  word.cut('=').0 is "file" | "max_delay" | "why" | "chunk" | "packets" | "ignored_acks"
+}
+
+type Victim = Int where 0 <= it < 10
+
+test "whichever datagram is damaged, and however, it's as if it had been lost" (
+  victim: Victim,
+  damage: Damage,
+  has_limit: Bool,
+) {
+  expect_as_if_lost(victim, damage, if has_limit { "--max-delay 25" } else { "" })
 }
