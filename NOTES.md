@@ -22,8 +22,8 @@ The owner has settled these:
 5. The latest slowdown is undone if it was for loss and its packets were only late, and never if one
    was really lost. A slowdown for delay is never undone, so those before it stand too.
 6. The trace explains every resend and every change of speed.
-7. I get exactly one version of the file that I asked for, or an error, and nobody gets data that
-   they didn't ask for or that's outside the served folder.
+7. I get exactly one version of the file that I asked for, or an error, even if the network damages
+   datagrams. Nobody gets data that they didn't ask for or that's outside the served folder.
 8. However many requests are refused, the log accounts for them in a few lines a second.
 9. A download that I've finished isn't sent to me again unless I ask afresh.
 10. A download with a limit on delay always slows down when its measurements show a queue, unless its

@@ -42,10 +42,8 @@ What it can't do:
 - A download with a limit gets little of a deep queue that it shares with one that has none.
 - It goes by when acknowledgments arrive. So a queue on the way back slows a download too, and a caller
   that times its acknowledgments to deceive can hide a queue.
-- An older server doesn't answer a request with a limit (kind 7). `get` then gives up after a minute,
-  saying that the server has been silent.
 
-The limit takes room in the request, so with it `get` allows a name of 1,204 bytes, and not 1,212.
+The limit takes room in the request, so with it `get` allows a name of 1,196 bytes, and not 1,204.
 
 ## When the last packet is lost
 Nothing overtakes a download's last packet, so the server tries once more before the timeout. Once
@@ -141,8 +139,19 @@ counted, and a download's own lines are never held back. Stet's runtime adds one
 first time that a link leads out of the folder.
 
 ## The protocol
-A datagram has at most 1,232 bytes. It begins with `F`, `S`, the byte 1, a byte for its kind, and an
-8-byte id that the caller picks at random for the download. Numbers are 8 bytes, big-endian.
+A datagram has at most 1,232 bytes. It begins with `F`, `S`, a byte for its version, a byte for its
+kind, and an 8-byte id that the caller picks at random for the download. Numbers are 8 bytes,
+big-endian.
+
+| Version | After the fields below |
+|-|-|
+| 1 plain | nothing |
+| 2 checked | a number: the CRC-64 of all the bytes before it. It's the one that xz uses, which is 0x995dc9bbdf1939fa for `123456789` |
+
+A datagram with the wrong checksum is ignored, as if it had been lost. The server answers in the
+request's version. That's part of a download's id, so a cookie, an ack or a close only counts in the
+version that it belongs to. `get` only speaks version 2. An older server doesn't answer that, so `get`
+gives up after a minute, saying that the server has been silent.
 
 | Kind | From | The rest |
 |-|-|-|
@@ -167,6 +176,12 @@ Once a download has been delivered or closed, copies of its request start nothin
 for the next. The server remembers at least the last 100,000 such downloads, in under 25 MB. It
 forgets older ones to make room, and a copy of one of those starts it again if its cookie is still
 good, which is for a minute at most.
+
+**What the checksum doesn't protect:**
+- Callers that speak version 1, such as an older `get`. They have only UDP's own checksum.
+- Deliberate tampering, since anyone on the path can work out a new checksum.
+- Bytes that are damaged on either machine's disk or in its memory. Nothing checks the file as a whole.
+- About one in 2^64 of datagrams that are damaged at random. A single flipped bit is always found.
 
 ## How it's checked
 **Proved, of the part that decides what to send** (src/sender.stet), for any acknowledgments at any
@@ -234,6 +249,7 @@ times. Each item is the proved part of the rule with that number in NOTES.md.
 - A file is only opened by a name that has passed the check against leaving its folder.
 - A request that starts no download is only logged if the limit on refusals allows it. Each that the
   limit holds back is counted.
+- A checked message is only read if its checksum is right, and `get` reads no other kind.
 - `get` ignores messages with another id. It keeps receiving until it has every chunk, or else fails.
 
 **Proved, of finished downloads** (rule 9):
@@ -253,6 +269,7 @@ says so.
 - that each address gets its own 64 places, and that a request's name is looked up under `--root`;
 - that messages read back as they were written, that each datagram holds the right bytes of the file,
   and that `get` saves what the receiver gives out, so that files arrive whole;
+- that damage to a datagram makes its checksum wrong, and so counts as a loss;
 - that the server passes on each acknowledgment, looks for losses in time, and logs every event in
   the right words, and that each packet that isn't resent gets its `no_resend`;
 - that the server wakes in time for a probe, that a timeout wins if both are due, and that a timeout
@@ -267,8 +284,8 @@ says so.
 - which changes to a file end its download, so that a caller gets one version, and that links can't
   lead out of the folder.
 
-The tests use simulated paths that drop, repeat, reorder and stall, with their own count of what's in
-flight and their own version of the rules for delay. They also run the built programs through a relay,
+The tests use simulated paths that drop, repeat, reorder, stall and go down, with their own count of
+what's in flight and their own version of the rules for delay. They also run the built programs through a relay,
 and against hostile callers.
 
 **Checked as it runs:** the server can read only `--root`, and write no file. No packet number is in

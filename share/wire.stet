@@ -1,4 +1,5 @@
 // The protocol's messages, and their bytes. Each datagram holds one message.
+import crc
 import cursor { Cursor }
 
 // This fits IPv6's smallest MTU, so that no datagram has to be fragmented.
@@ -9,10 +10,17 @@ pub const chunk_size = 1152
 
 pub const max_ack_ranges = 16
 
-const magic: [u8] = ['F', 'S', 1]
+const magic: [u8] = ['F', 'S']
 
-// A caller picks one at random for each download, and every message carries it.
-pub type DownloadId = distinct u64
+// A checked message ends with the CRC-64 of the rest. Older callers send plain ones.
+pub table Version | code: u8 | checksum_size: Size {
+  plain           | 1        | 0
+  checked         | 2        | 8
+}
+
+// A caller picks a number at random for each download, and every message carries it. The version is
+// part of the id, so a checked message that's damaged into a plain one isn't for the same download.
+pub data DownloadId { number: u64, version: Version }
 
 // How many milliseconds of queueing a download may cause before it backs off.
 pub type MaxDelay = Int where 5 <= it <= 1000
@@ -65,9 +73,10 @@ table Kind        | code: u8 {
 
 type Malformed {}
 
-// The rest of a request is a header of 12 bytes, a cookie of 8, and 8 for any limit.
+// The rest of a checked request is a header of 12 bytes, a cookie of 8, a checksum of 8, and 8 for
+// any limit.
 pub fn max_name_size(max_delay: MaxDelay?) -> Size {
-  max_datagram_size - (if max_delay is none { 20 } else { 28 })
+  max_datagram_size - (if max_delay is none { 28 } else { 36 })
 }
 
 // An empty file has one empty chunk, so that there's a packet to carry its size.
@@ -87,6 +96,7 @@ pub fn encode(id: DownloadId, body: Body) -> List<u8> {
 
 // Adds a message to the end of `out`.
 pub fn write(edit out: List<u8>, id: DownloadId, body: Body) {
+  start = out.size
   match body {
     :request(cookie, max_delay, name) => {
       write_header(edit out, if max_delay is none { :request } else { :limited_request }, id)
@@ -115,25 +125,38 @@ pub fn write(edit out: List<u8>, id: DownloadId, body: Body) {
     }
     :close => write_header(edit out, :close, id)
   }
+
+  if id.version is :checked { out.put_be64(crc.crc64(0, out[start..])) }
 }
 
 fn write_header(edit out: List<u8>, kind: Kind, id: DownloadId) {
   out.extend(magic)
+  out.push(id.version.code)
   out.push(kind.code)
-  out.put_be64(u64(id))
+  out.put_be64(id.number)
 }
 
-// Returns none for anything that isn't exactly one message.
+// Returns none for anything that isn't exactly one message, or has the wrong checksum.
 pub fn decode(datagram: [u8]) -> Message? {
-  var input = cursor.new(try datagram.strip_prefix(magic))
-  message = read_message(edit input) catch _ { return none }
+  claim if result is some(message) and message.id.version is :checked {
+    datagram.size >= 8
+      and datagram.be64(datagram.size - 8) == crc.crc64(0, datagram[..datagram.size - 8])
+  }
+
+  code = try datagram.get(magic.size)
+  version = try Version.all.first_where(version => version.code == code)
+  covered = try datagram.slice(0, datagram.size - version.checksum_size)
+  if version is :checked and datagram.be64(covered.size) != crc.crc64(0, covered) { return none }
+
+  var input = cursor.new(try covered.strip_prefix(magic)?.strip_prefix([code]))
+  message = read_message(edit input, version) catch _ { return none }
   if input.is_at_end() { message } else { none }
 }
 
-fn read_message(edit input: Cursor) -> Message {
+fn read_message(edit input: Cursor, version: Version) -> Message {
   code = input.u8()
   kind = Kind.all.first_where(kind => kind.code == code) else fail Malformed {}
-  id = DownloadId(input.be64())
+  id = DownloadId { number: input.be64(), version }
   body: Body = match kind {
     :request => :request(input.be64(), none, read_rest(edit input))
     :limited_request => :request(input.be64(), read_max_delay(edit input), read_rest(edit input))

@@ -1,4 +1,5 @@
-const id = DownloadId(0x0102_0304_0506_0708)
+const id = DownloadId { number: 0x0102_0304_0506_0708, version: :plain }
+const checked_id = DownloadId { ..id, version: :checked }
 
 test "every message reads back the same" (message: Message) {
   expect decode(encode(message.id, message.body)) == message
@@ -7,6 +8,31 @@ test "every message reads back the same" (message: Message) {
 test "a request has the documented bytes" {
   expect encode(id, :request(9, none, ['a']))
     == ['F', 'S', 1, 1, 1, 2, 3, 4, 5, 6, 7, 8, 0, 0, 0, 0, 0, 0, 0, 9, 'a']
+}
+
+test "a checked message has version 2, and ends with the CRC-64 of the rest" (body: Body) {
+  var bytes = encode(id, body)
+  bytes[2] = 2
+  bytes.put_be64(crc.crc64(0, bytes))
+  expect encode(checked_id, body) == bytes
+}
+
+test "a checked message with any one bit flipped, or cut short, isn't a message" (body: Body) {
+  bytes = encode(checked_id, body)
+  for at in 0..bytes.size {
+    expect decode(bytes[..at]) is none
+    for bit in 0..8 {
+      var damaged = copy bytes
+      damaged[at] ^= 1 << bit
+      expect decode(damaged) is none
+    }
+  }
+}
+
+test "the longest name just fills a datagram" {
+  limit: MaxDelay? = each(none, 25)
+  name = List.filled(max_name_size(limit), u8('n'))
+  expect encode(checked_id, :request(9, limit, name)).size == max_datagram_size
 }
 
 fn limited_request_bytes(limit: u64) -> List<u8> {
@@ -64,7 +90,7 @@ test "an acknowledgment needs 1 to 16 whole ranges, none of them backward or abs
 test "a full chunk fits in a datagram" {
   bytes = List.filled(chunk_size, u8(0))
   full = Data { run: 0, file_size: 0, number: 0, receipt: 0, chunk: 0, bytes }
-  expect encode(id, :data(full)).size <= max_datagram_size
+  expect encode(checked_id, :data(full)).size <= max_datagram_size
 }
 
 test chunk_count {

@@ -43,5 +43,5 @@ pub fn Cookies.earliest_made(
 }
 
 fn Cookies.cookie_in(self, period_number: Int, caller: Endpoint, id: DownloadId) -> u64 {
-  @hash.of_bytes("{period_number} {caller} {u64(id)}")
+  @hash.of_bytes("{period_number} {caller} {id.version.code} {id.number}")
 }

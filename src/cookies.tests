@@ -1,30 +1,32 @@
 const ann = Endpoint { address: :v4(1), port: 5000 }
+const id = DownloadId { number: 1, version: :checked }
 
 test "a cookie is good only for its own address, port, download and server" {
   now = Clock.monotonic()
   cookies = Cookies.new(now)
-  cookie = cookies.make(ann, DownloadId(1), now)
-  expect cookies.accepts(cookie, ann, DownloadId(1), now)
-  expect not cookies.accepts(cookie, Endpoint { ..ann, address: :v4(2) }, DownloadId(1), now)
-  expect not cookies.accepts(cookie, Endpoint { ..ann, port: 5001 }, DownloadId(1), now)
-  expect not cookies.accepts(cookie, ann, DownloadId(2), now)
-  expect not Cookies.new(now).accepts(cookie, ann, DownloadId(1), now)
+  cookie = cookies.make(ann, id, now)
+  expect cookies.accepts(cookie, ann, id, now)
+  expect not cookies.accepts(cookie, Endpoint { ..ann, address: :v4(2) }, id, now)
+  expect not cookies.accepts(cookie, Endpoint { ..ann, port: 5001 }, id, now)
+  expect not cookies.accepts(cookie, ann, DownloadId { ..id, number: 2 }, now)
+  expect not cookies.accepts(cookie, ann, DownloadId { ..id, version: :plain }, now)
+  expect not Cookies.new(now).accepts(cookie, ann, id, now)
 }
 
 test "a cookie lasts at least 30 seconds, and at most a minute" {
   started = Clock.monotonic()
   cookies = Cookies.new(started)
   made = started + each(0s, 29s, 30s, 1h)
-  cookie = cookies.make(ann, DownloadId(1), made)
-  expect cookies.accepts(cookie, ann, DownloadId(1), made + 30s)
-  expect not cookies.accepts(cookie, ann, DownloadId(1), made + 1m)
+  cookie = cookies.make(ann, id, made)
+  expect cookies.accepts(cookie, ann, id, made + 30s)
+  expect not cookies.accepts(cookie, ann, id, made + 1m)
 }
 
 test "a cookie was made within 30 seconds after its earliest time" {
   started = Clock.monotonic()
   cookies = Cookies.new(started)
   made = started + each(0s, 29s, 30s, 1h)
-  cookie = cookies.make(ann, DownloadId(1), made)
-  earliest = cookies.earliest_made(cookie, ann, DownloadId(1), made + each(0s, 1s, 30s))
+  cookie = cookies.make(ann, id, made)
+  earliest = cookies.earliest_made(cookie, ann, id, made + each(0s, 1s, 30s))
   expect earliest <= made < earliest + 30s
 }

@@ -8,7 +8,9 @@ import /share/wire { AckRange, Body, Data, DownloadId, MaxDelay }
 
 with scenarios
 
-const id = DownloadId(7)
+// These are an older caller's. The tests of `get` use checked messages.
+const id = DownloadId { number: 7, version: :plain }
+const other_id = DownloadId { ..id, number: 8 }
 
 fn with_server(options: [Str] = [], scenario: fn()) {
   sim.set_max_delay(0ms)  // The tests take 20 ms of quiet to mean that nothing more is coming.
@@ -76,8 +78,10 @@ fn ack_of(packets: [Data]) -> Body {
 
 test "a request without a good cookie gets just a challenge, which is no larger" {
   with_server(() => {
-    datagram = wire.encode(id, request(0, each("", "song")))
+    own_id = DownloadId { ..id, version: each(wire.Version.all) }
+    datagram = wire.encode(own_id, request(0, each("", "song")))
     reply = write_bytes("ann", datagram, 20ms).bytes()
+    expect wire.decode(reply)?.id == own_id
     expect wire.decode(reply)?.body is some(:challenge(_)) and reply.size <= datagram.size
     expect send_bytes("ann", [], limit: 10s) is none
   })
@@ -92,11 +96,24 @@ test "one caller's cookie is no good to another" {
 test "an expired cookie, or one for another download, gets just a challenge" {
   with_server(() => {
     cookie = cookie_for("ann")
-    expect send_bytes("ann", wire.encode(DownloadId(8), request(cookie, "song")))
-      is some(:challenge(_))
+    expect send_bytes("ann", wire.encode(other_id, request(cookie, "song"))) is some(:challenge(_))
 
     wait(1m)
     expect send("ann", request(cookie, "song")) is some(:challenge(_))
+  })
+}
+
+test "a checked message that's damaged into a plain one neither starts nor ends a download" {
+  with_server(() => {
+    since = checkpoint()
+    checked_id = DownloadId { ..id, version: :checked }
+    asking = request(cookie_for("ann", checked_id), "song")
+    expect send("ann", asking) is some(:challenge(_))
+
+    packets = packets_from("ann", send("ann", asking, checked_id))
+    expect send("ann", :close) is none and send("ann", ack_of(packets)) is none
+    expect not since.was_logged("end why=")
+    expect send("ann", ack_of(packets), checked_id) is none and since.was_logged("why=delivered")
   })
 }
 
@@ -347,7 +364,7 @@ test "late copies of requests take no places from new downloads" {
   with_server(() => {
     since = checkpoint()
     for number in 0..100 {
-      own_id = DownloadId(u64(number))
+      own_id = DownloadId { ..id, number: u64(number) }
       asking = request(cookie_for("ann", own_id), "note")
       some(:data(packet)) = send("ann", asking, own_id) else panic("it wasn't served")
       expect send("ann", ack_of([packet]), own_id) is none and send("ann", :close, own_id) is none
@@ -367,11 +384,10 @@ test "a download that was closed isn't started again, unless it has a new id" {
     expect send("ann", asking) is none
 
     since = checkpoint()
-    new_id = DownloadId(8)
-    var next = send("ann", request(cookie_for("ann", new_id), "film"), new_id), got = List<u8>()
+    var next = send("ann", request(cookie_for("ann", other_id), "film"), other_id), got = List<u8>()
     while next is some(:data(packet)) {
       got.extend(packet.bytes)
-      next = send("ann", ack_of([packet]), new_id)
+      next = send("ann", ack_of([packet]), other_id)
     }
 
     expect got.utf8_lossy() == "f".repeat(30 * 1152) and since.was_logged("end why=delivered")
@@ -391,7 +407,7 @@ type Asked { caller: Text, id: DownloadId, cookie: u64 }
 
 fn Asked.new(is_ann: Bool, is_other_id: Bool) -> Asked {
   caller = if is_ann { "ann" } else { "bo" }
-  own_id = if is_other_id { DownloadId(8) } else { id }
+  own_id = if is_other_id { other_id } else { id }
   Asked { caller, id: own_id, cookie: cookie_for(caller, own_id) }
 }
 

@@ -70,7 +70,7 @@ counts = collections.Counter(kind for kind, _ in events)
 assert dropped < 500 and counts["slowdown"] > 0 and counts["reordering"] > 0, counts
 
 # The queue is deep, and the download has a limit on delay and the longest name that allows.
-folder = "/".join(["d" * 199] * 6)
+folder = "/".join(["d" * 199] * 5 + ["d" * 191])
 os.makedirs(f"files/{folder}")
 events, dropped, median = download(
     f"{folder}/film", chunks=8000, queue=2000, detours=0, options=["--max-delay", "25"]

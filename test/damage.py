@@ -6,7 +6,7 @@ import struct
 import sys
 
 sys.dont_write_bytecode = True
-from harness import CHUNK, DATA, REQUEST, audit_log, make_file, server
+from harness import CHUNK, DATA, REQUEST, audit_log, crc64, make_file, server
 from relay import get_through
 
 
@@ -56,6 +56,14 @@ make_file("part1", 5000)
 to_part1 = flip_first(has_cookie, 24)
 download("part0", to_part1)
 assert to_part1.has_flipped
+
+
+def check_form(datagram, _is_from_server, _seconds):
+    assert datagram[:3] == b"FS\x02" and datagram[-8:] == struct.pack(">Q", crc64(datagram[:-8]))
+    return datagram
+
+
+download("part0", check_form)
 
 
 def flip_some(datagram, _is_from_server, _seconds):

@@ -32,6 +32,16 @@ def make_file(name, size):
         file.write(os.urandom(size))
 
 
+def crc64(data):
+    """The CRC that xz uses."""
+    crc = ones = (1 << 64) - 1
+    for byte in data:
+        crc ^= byte
+        for _ in range(8):
+            crc = crc >> 1 ^ (0xC96C5795D7870F42 if crc & 1 else 0)
+    return crc ^ ones
+
+
 def start_get(name, out, port=PORT, stderr=None, options=()):
     command = [f"{os.environ['BIN']}/get", "--from", f"127.0.0.1:{port}", *options, name, out]
     return subprocess.Popen(command, stderr=stderr)

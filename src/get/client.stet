@@ -11,6 +11,8 @@ const longest_retry = 8s
 
 // A socket that's connected to the server, and the id of this download.
 pub type Client { socket: net.Socket, id: DownloadId }
+  // Nothing goes out or is taken in without a checksum.
+  claim @id.version is :checked
 
 pub type Problem = refused(Refusal) | no_server | silence | stalled | socket_failed | interrupted
 
@@ -28,7 +30,8 @@ pub Problem is Shown {
 }
 
 pub fn Client.new(take socket: net.Socket) -> Client {
-  Client { socket, id: DownloadId(Random.bytes(8).be64(0) else panic("there are 8 bytes")) }
+  number = Random.bytes(8).be64(0) else panic("there are 8 bytes")
+  Client { socket, id: DownloadId { number, version: :checked } }
 }
 
 // Asks until the file begins to arrive, and returns its first packet.

@@ -153,9 +153,9 @@ test "a bad limit is a bad option, and so is a name that leaves no room for the 
       expect get("desk", options: "--max-delay {limit}").exit_code == 2
     }
 
-    name = "{"n/".repeat(601)}nn"
+    name = "{"n/".repeat(597)}nn"
     missing = CommandResult { exit_code: 1, stderr: "get: there's no such file\n" }
-    expect name.size == 1204 and get("desk", name, "--max-delay 25") == missing
+    expect name.size == 1196 and get("desk", name, "--max-delay 25") == missing
     too_long = get("desk", "{name}n", "--max-delay 25")
     expect too_long.exit_code == 2 and too_long.stderr.contains("NAME is too long")
     expect get("desk", "{name}n") == missing
@@ -242,4 +242,8 @@ test "whichever datagram is damaged, and however, it's as if it had been lost" (
   has_limit: Bool,
 ) {
   expect_as_if_lost(victim, damage, if has_limit { "--max-delay 25" } else { "" })
+}
+
+test "so is one that's damaged into the older protocol's version" {
+  expect_as_if_lost(each(0..10), :overwrite(2, [1]), "")
 }
