@@ -1,6 +1,7 @@
 #!/usr/bin/env python3
 """New downloads over loopback, beside ones that take all that the server can send."""
 import contextlib
+import random
 import sys
 import time
 from pathlib import Path
@@ -45,3 +46,13 @@ with busy_server(fast_count=40) as start:
     for _ in range(10):
         assert start("note").wait(2) == 0
         time.sleep(0.3)
+
+# However many of an address's 64 places the fast ones have, new ones can use all the rest at once.
+rng = random.Random(1)
+for fast_count in [rng.randrange(low, low + 20) for low in [4, 24, 44]]:
+    names = [f"new-{index}" for index in range(64 - fast_count)]
+    for name in names:
+        make_file(name, rng.randrange(200_000))
+    with busy_server(fast_count) as start:
+        for client in [start(name) for name in names]:
+            assert client.wait(2) == 0, fast_count
