@@ -33,6 +33,7 @@ The owner has settled these:
 12. Sending a probe never narrows the window, and never puts off a timeout.
 13. A caller that has gone silent gets one probe at most.
 14. Once an outage is over, my download doesn't crawl on an idle path.
+15. Other downloads on a server never keep it from answering me.
 
 ## Other rules
 - The window starts at 10 packets, and stays between 2 and 16,384. It grows only while at least half

@@ -19,6 +19,9 @@ log with real downloads.
 `get` replaces its output only once the whole file has arrived. Both programs exit with 2 for a bad
 option, and 1 for any other failure.
 
+When the server is the bottleneck, downloads take turns, each sending up to 32 packets, and it reads
+its socket between any two. So a new one starts promptly, however fast the others are.
+
 ## Keeping the queue short
 A deep queue loses nothing until it's full, so a plain download can add a second or more of delay for
 everyone on its link. With `--max-delay MS`, a whole number from 5 to 1,000, it backs off as soon as a
@@ -245,6 +248,7 @@ times. Each item is the proved part of the rule with that number in NOTES.md.
 **Proved, of the code around those:**
 - The server only reads a file while it's sending packets that the sender has just released. They go
   out at most once, as one datagram each, and only to the download's own caller.
+- A download waits for a turn before each batch of packets that it sends.
 - A request only starts a download if its cookie passed the check.
 - A file is only opened by a name that has passed the check against leaving its folder.
 - A request that starts no download is only logged if the limit on refusals allows it. Each that the
@@ -279,6 +283,7 @@ says so.
   learned about reordering;
 - that `--max-delay` is read rightly, that a caller's limit reaches its download, and that a limit
   keeps the queue short;
+- that turns come in order, so that a busy server still starts a new download and keeps each moving;
 - that downloads fill a path, share it and get their speed back after an outage, and that either side
   gives up after a minute;
 - which changes to a file end its download, so that a caller gets one version, and that links can't

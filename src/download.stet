@@ -8,6 +8,7 @@ import ./refusal_log
 import ./sender { Outgoing, Sender }
 import ./served_file { ServedFile }
 import ./trace { Trace }
+import ./turns
 
 // After this many packets, acknowledgments and other downloads get a turn.
 const max_batch = 32
@@ -87,11 +88,16 @@ fn Download.send_file(edit self, arrival: tasks.Notify) -> Ending fails Refusal 
     after Download.transmit(_, _) returned _ { Download.next_batch called }
   }
 
+  // Nor does one go without its own turn, however much this download has to send.
+  claim before Download.transmit(_, _) {
+    last turns.wait returned true and after Download.transmit(_, _) returned _ { turns.wait called }
+  }
+
   claim if succeeds { @events.is_empty() }
   claim if succeeds and result is :delivered { last Sender.is_finished returned true }
 
   key = @key
-  while not tasks.is_canceled() {
+  while turns.wait() {
     mail = Inboxes.collect(key) else panic("a download has an inbox while it holds its slot")
     now = @now()
     for ranges in mail.acks { @acknowledge(ranges, now) }
@@ -105,9 +111,7 @@ fn Download.send_file(edit self, arrival: tasks.Notify) -> Ending fails Refusal 
     @log_events()
     if not batch.is_empty() and @transmit(batch) is :closed | :malformed { return :socket_failed }
 
-    if batch.size == max_batch {
-      _ = tasks.sleep(0s)
-    } else {
+    if batch.size < max_batch {
       _ = arrival.wait_until(@sender.wake_time() - @now(), () => Inboxes.has_mail(key))
     }
   }

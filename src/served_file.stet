@@ -10,9 +10,13 @@ import io
 import system { FileTime }
 import tasks
 import /share/wire { Refusal }
+import ./turns
 
 // This many bytes are read again with each batch, so that a large file doesn't stall its download.
 const reread_step = 256 * wire.chunk_size
+
+// The last chunk waits for the rest to be read again, so then a turn takes about a millisecond.
+const last_reread_step = 8 * reread_step
 
 pub type ServedFile {
   file: io.File,
@@ -71,7 +75,7 @@ pub fn ServedFile.read_chunks(edit self, chunks: [Size]) -> List<List<u8>> fails
       @continue_rereading()
       @check_stamp()
       if not @is_all_given() { break }
-      if not tasks.yield_now() { fail @file.error(:canceled) }
+      if @reread is not none and not turns.wait() { fail @file.error(:canceled) }
     }
 
     contents
@@ -107,7 +111,8 @@ fn ServedFile.check_stamp(edit self) fails io.Error {
 
 fn ServedFile.continue_rereading(edit self) fails io.Error {
   var reread = @reread else return
-  reread.add(@read_bytes(reread.size, min(@given.size - reread.size, reread_step)))
+  step = if @is_all_given() { last_reread_step } else { reread_step }
+  reread.add(@read_bytes(reread.size, min(@given.size - reread.size, step)))
   if reread.size == @given.size and reread != @given { fail @file.error(:changed) }
   @reread = if reread == @given { none } else { reread }
 }

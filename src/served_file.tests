@@ -1,8 +1,9 @@
 import file_details
 import system { FakeDisk }
 import tasks
+import ./turns { Turns }
 
-with Fs, Disk, FileInfo, FileControl = FakeDisk.new()
+with Fs, Disk, FileInfo, FileControl = FakeDisk.new(), Turns = turns.new()
 
 // A file that's being served, and another program that has had it open from the start.
 type Bench {
@@ -88,7 +89,7 @@ test "whatever happens to a file, its reader gets one version or is told" (steps
 const chunks_per_step = reread_step / wire.chunk_size
 
 test "a write that hides behind a deletion is found before the last chunk is given out" {
-  chunk_count = 3 * chunks_per_step
+  chunk_count = 3 * chunks_per_step + each(0, last_reread_step / wire.chunk_size)
   given = each(1, 2 * chunks_per_step + 1, chunk_count - 1)
   var bench = Bench.new(chunk_count)
   bench.got = bench.served.read_chunks(List.filled_by(given, chunk => chunk))

@@ -6,6 +6,7 @@ import ./cookies { Cookies }
 import ./download
 import ./inboxes { DownloadKey, Inboxes, Registry, Slot }
 import ./refusal_log { Refusals, Tally }
+import ./turns { Turns }
 
 type Server { socket: read net.Socket, cookies: Cookies, network_secret: u64, max_delay: MaxDelay? }
 type Admitted { slot: Slot, name: List<u8>, asked_delay: MaxDelay? }
@@ -27,7 +28,7 @@ pub fn serve(socket: net.Socket, root: Path, max_delay: MaxDelay?) {
     max_delay,
   }
 
-  with Inboxes = Registry.new(), Refusals = Tally.new() {
+  with Inboxes = Registry.new(), Refusals = Tally.new(), Turns = turns.new() {
     tasks.cancel_when(() => server.run_downloads(root), () => refusal_log.report_every_second())
 
     // Every task has ended by now, so nothing can add to this count.
