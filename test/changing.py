@@ -10,9 +10,10 @@ import time
 from pathlib import Path
 
 sys.dont_write_bytecode = True
-from harness import CHUNK, DATA, PORT, REFUSAL, Caller, audit_log, make_file, server, start_get
+from harness import CHUNK, DATA, PORT, REFUSAL, Caller, audit_log, crc64, make_file, server, start_get
 
 CHUNKS = 30  # This is more than the first window, so the rest is read after the change.
+A, B = b"a" * 1_000_000, b"b" * 1_000_000
 
 
 def download(name, change):
@@ -80,15 +81,14 @@ def get_through_relay(partway):
     return client.returncode, client.stderr.read(), Path("out").read_bytes()
 
 
-def make_versions():
+def make_versions(old=A, new=B):
     Path("out").write_bytes(b"old")
-    for name, contents in [("f", A), ("new", B)]:
+    for name, contents in [("f", old), ("new", new)]:
         Path(f"files/{name}").write_bytes(contents)
         os.utime(f"files/{name}", (0, 0))
     time.sleep(0.02)  # A write now can't fall in the same tick of the disk's clock.
 
 
-A, B = b"a" * 1_000_000, b"b" * 1_000_000
 CHANGED = (1, b"get: the file changed during the download\n", b"old")
 middle = socket.socket(socket.AF_INET, socket.SOCK_DGRAM)
 middle.bind(("127.0.0.1", PORT + 1))
@@ -111,3 +111,19 @@ with server():
 
 endings = [events[-1][1]["why"] for events in audit_log()]
 assert endings == ["changed"] + ["delivered"] * 4 + ["changed"] * 4, endings
+
+
+def page(letter):
+    return letter * 4088 + struct.pack("<Q", crc64(letter * 4088))
+
+
+# Pages that end with their own CRC-64 all look alike to that CRC.
+OLD, NEW = page(b"a") * 2000, page(b"b") + page(b"a") * 1998 + page(b"b")
+with server():
+    for line, expected in [
+        ("cp -p new f; ln f bak", CHANGED),
+        ("cp -p new f; rm f", CHANGED),
+        ("ln f bak2", (0, b"", OLD)),
+    ]:
+        make_versions(OLD, NEW)
+        assert get_through_relay({1000: f"sleep 0.03; {line}"}) == expected, line
