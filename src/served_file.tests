@@ -1,3 +1,4 @@
+import crc
 import file_details
 import system { FakeDisk }
 import tasks
@@ -22,11 +23,13 @@ fn Bench.new(chunk_count: Size) -> Bench {
   Bench { served: open("files", "f"), other: io.open_to_write("files/f"), versions: [contents] }
 }
 
-// Changes one byte, and leaves the size and the modification time as they were.
-fn Bench.write(edit self, chunk: Size) {
+fn Bench.write(edit self, chunk: Size) { @overwrite(chunk, [u8.wrap(@versions.size)]) }
+
+// Leaves the size and the modification time as they were.
+fn Bench.overwrite(edit self, chunk: Size, bytes: [u8]) {
   _ = tasks.sleep(10ms)
   before = file_details.metadata_of(@other)
-  @other.write_at(chunk * wire.chunk_size, [u8.wrap(@versions.size)])
+  @other.write_at(chunk * wire.chunk_size, bytes)
   file_details.set_metadata(@other, modified: before.modified)
   @versions.push(@other.read_all())
 }
@@ -96,6 +99,78 @@ test "a write that hides behind a deletion is found before the last chunk is giv
   bench.write(each(0, given - 1))
   io.remove("files/f")
   expect bench.read_rest() fails Refusal.changed
+}
+
+// What follows a record in a file. Each hides the record from some kind of checksum.
+type Seal = nothing | same_bytes | negated | crc32 | crc32c | crc64
+
+fn Seal.close(self, record: [u8; 8]) -> List<u8> {
+  var bytes = copy record[..]
+  match self {
+    :nothing => {}
+    :same_bytes => bytes.extend(record)
+    :negated => bytes.extend(record.map(byte => 0 -% byte))
+    :crc32 => bytes.put_le32(crc.crc32(0, record))
+    :crc32c => bytes.put_le32(crc.crc32c(0, record))
+    :crc64 => bytes.put_le64(crc.crc64(0, record))
+  }
+
+  bytes
+}
+
+// A copy puts the other version in place, and is hidden behind a new link.
+type Move = copy_over | read_next | resend_record
+
+// The versions differ in a record that has been given out, and in the last chunk. The file is long
+// enough that reading it again takes several moves.
+fn expect_one_version(records: [[u8; 8]; 2], seal: Seal, is_early: Bool, moves: [Move]) {
+  given = 2 * chunks_per_step + 1
+  spot = if is_early { 0 } else { given - 1 }
+  io.remove_tree("files")
+  var bench = Bench.new(given + 3), copies = 0, resent = List<List<u8>>()
+  bench.overwrite(spot, seal.close(records[0]))
+  bench.served = open("files", "f")
+  bench.versions = [bench.other.read_all()]
+  bench.got = bench.served.read_chunks(List.filled_by(given, chunk => chunk))
+  {
+    for move in moves {
+      match move {
+        :copy_over => {
+          copies += 1
+          bench.overwrite(spot, seal.close(records[copies % 2]))
+          bench.overwrite(given + 2, [u8(copies % 2)])
+          file_details.make_hard_link("files/f", "files/link-{copies}")
+        }
+        :read_next => if not bench.is_complete() { bench.read_next() }
+        :resend_record => resent.append(bench.served.read_chunks([spot]))
+      }
+    }
+
+    bench.read_rest()
+  } catch Refusal(refusal) {
+    expect refusal == :changed and copies > 0
+    return
+  }
+
+  // A caller may keep any copy of a chunk.
+  expect resent.all(bytes => bytes == bench.got[spot])
+  is_one_version = bench.versions.has(bench.got.join([]))
+  expect is_one_version
+}
+
+test "whatever two versions hold, and however they alternate, a reader gets one or is told" (
+  records: [[u8; 8]; 2],
+  is_early: Bool,
+  moves: [Move; 5],
+) {
+  set_time_limit(120s)
+  for seal in Seal.all { expect_one_version(records, seal, is_early, moves) }
+}
+
+// The generated test found this.
+test "a chunk that's resent from another version is found, though the first is then put back" {
+  moves: [Move] = [:copy_over, :resend_record, :copy_over]
+  expect_one_version([[0; 8], [1; 8]], :nothing, is_early: false, moves: moves)
 }
 
 test "a large file that's deleted is read again a part at a time, and served whole" {
