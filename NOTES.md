@@ -3,6 +3,9 @@
 ## Open questions
 - Is a gap that's shorter than a round trip an outage? The server can't tell it from congestion, so it
   halves the window and ends slow start. On a long, fast path, growing back then takes a while.
+- Must a copy that hides behind a link end as "file changed" even if it only changes bytes that haven't
+  been sent? It doesn't now, and the caller gets the new version whole. Telling that from a link alone
+  would mean reading the whole file before its download starts.
 
 The owner has settled these:
 - Anyone who can reach the port may download, unencrypted. The server is for networks whose callers

@@ -84,8 +84,9 @@ times and count of links each time that it has read some chunks to send.
 | replaced by a rename, deleted, given another hard link, or read | goes on, with the file as it was |
 
 After a deletion, a replacement or a new link, the server reads again what it has sent, and compares
-checksums. That goes on beside the download, but the last chunk waits for it. So a download that's
-nearly done can time out, if it has sent more than the disk can read in a minute.
+hashes. They have a secret key, so it makes no difference what the versions hold. That goes on beside
+the download, but the last chunk waits for it. So a download that's nearly done can time out, if it has
+sent more than the server can read in a minute.
 
 These writes can still go unnoticed:
 - One that comes after the last chunk has been read. The caller gets the old version, whole.

@@ -10,3 +10,8 @@ pub fn KeyedHash.new() -> KeyedHash {
 }
 
 pub fn KeyedHash.of_bytes(self, bytes: [u8]) -> u64 { siphash.siphash(@key, bytes) }
+
+// This is SipHash's quicker form, for long inputs. The number is hashed along with the bytes.
+pub fn KeyedHash.of_numbered(self, number: Size, bytes: [u8]) -> u64 {
+  siphash.siphash13(@key, u64(number), bytes)
+}

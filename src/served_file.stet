@@ -4,12 +4,12 @@
 // or renaming another over it moves it too, and must not end the download. Those also change the
 // count of links, and then the chunks that were given out are read again, in case a write came with
 // them.
-import crc
 import file_details
 import io
 import system { FileTime }
 import tasks
 import /share/wire { Refusal }
+import ./keyed_hash { KeyedHash }
 import ./turns
 
 // This many bytes are read again with each batch, so that a large file doesn't stall its download.
@@ -22,6 +22,10 @@ pub type ServedFile {
   file: io.File,
   pub readonly size: Size,
   stamp: Stamp,
+  // With a checksum that anyone can work out, such as a CRC, some files' versions all look alike.
+  hash: KeyedHash,
+  // The hashes of the chunks that have been given out again since the file was last known to match.
+  resent: Map<Size, u64> = Map(),
   given: Prefix = Prefix {},
   reread: Prefix? = none,  // This is catching up with `given`, and has to equal it when it does.
 }
@@ -29,12 +33,12 @@ pub type ServedFile {
 // What the system records of changes to a file. Reading the file changes none of it.
 type Stamp { size: Int, modified: FileTime, changed: FileTime, links: Int }
 
-// Stands for the contents of a file's first `size` bytes.
+// Stands for the contents of a file's first `size` bytes, by the XOR of its chunks' hashes.
 type Prefix { size: Size = 0, checksum: u64 = 0 }
 
-fn Prefix.add(edit self, bytes: [u8]) {
-  @checksum = crc.crc64(@checksum, bytes)
-  @size += bytes.size
+fn Prefix.add(edit self, size: Size, hash: u64) {
+  @checksum ^= hash
+  @size += size
 }
 
 pub fn open(root: Path, name: [u8]) -> ServedFile fails io.Error {
@@ -46,7 +50,7 @@ pub fn open(root: Path, name: [u8]) -> ServedFile fails io.Error {
   if file.stat().kind is not :file { fail file.error(:not_file) }
   stamp = stamp_of(file)
   size = Size.of(stamp.size) else fail file.error(:too_large)
-  ServedFile { file, size, stamp }
+  ServedFile { file, size, stamp, hash: KeyedHash.new() }
 }
 
 fn stamp_of(file: io.File) -> Stamp fails io.Error {
@@ -78,6 +82,7 @@ pub fn ServedFile.read_chunks(edit self, chunks: [Size]) -> List<List<u8>> fails
       if @reread is not none and not turns.wait() { fail @file.error(:canceled) }
     }
 
+    if @reread is none { @resent.clear() }
     contents
   } catch e {
     log_if_unreadable(e)
@@ -91,7 +96,13 @@ fn ServedFile.give_chunk(edit self, chunk: Size) -> List<u8> fails io.Error {
   start = chunk * wire.chunk_size
   if start > @given.size { panic("a chunk was skipped") }
   bytes = @read_bytes(start, wire.size_of_chunk(@size, chunk))
-  if start == @given.size { @given.add(bytes) }
+  hash = @hash.of_numbered(chunk, bytes)
+  if start + bytes.size > @given.size {
+    @given.add(bytes.size, hash)
+  } else if @resent.get_or_insert(chunk, hash) != hash {
+    fail @file.error(:changed)
+  }
+
   bytes
 }
 
@@ -112,7 +123,14 @@ fn ServedFile.check_stamp(edit self) fails io.Error {
 fn ServedFile.continue_rereading(edit self) fails io.Error {
   var reread = @reread else return
   step = if @is_all_given() { last_reread_step } else { reread_step }
-  reread.add(@read_bytes(reread.size, min(@given.size - reread.size, step)))
+  contents = @read_bytes(reread.size, min(@given.size - reread.size, step))
+  for bytes in contents.chunks(wire.chunk_size) {
+    chunk = reread.size / wire.chunk_size
+    hash = @hash.of_numbered(chunk, bytes)
+    if @resent.get(chunk) is some(sent) and sent != hash { fail @file.error(:changed) }
+    reread.add(bytes.size, hash)
+  }
+
   if reread.size == @given.size and reread != @given { fail @file.error(:changed) }
   @reread = if reread == @given { none } else { reread }
 }

@@ -186,6 +186,13 @@ test "a large file that's deleted is read again a part at a time, and served who
   expect bench.versions == [bench.got.join([])]
 }
 
+test "an empty file that's deleted is still served" {
+  io.save("empty", "")
+  var served = open(".", "empty")
+  io.remove("empty")
+  for _ in 0..3 { expect served.read_chunks([0]) == [[]] }
+}
+
 test "a new link leaves a download running, and a new mode, owner or name ends it" {
   var bench = Bench.new(4)
   _ = tasks.sleep(10ms)
