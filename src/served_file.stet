@@ -71,7 +71,8 @@ pub fn ServedFile.read_chunks(edit self, chunks: [Size]) -> List<List<u8>> fails
   claim if succeeds and @is_all_given() { @reread is none }
 
   {
-    contents = chunks.map(chunk => @give_chunk(chunk))
+    contents = @read_together(chunks)
+    for index, chunk in chunks { @record(chunk, contents[index]) }
 
     // This comes after the reads, so that it also sees a change that was made during them.
     @check_stamp()
@@ -92,18 +93,35 @@ pub fn ServedFile.read_chunks(edit self, chunks: [Size]) -> List<List<u8>> fails
 
 fn ServedFile.is_all_given(self) -> Bool { @given.size == @size }
 
-fn ServedFile.give_chunk(edit self, chunk: Size) -> List<u8> fails io.Error {
+// Chunks that follow one another take just one call of the system.
+fn ServedFile.read_together(self, chunks: [Size]) -> List<List<u8>> fails io.Error {
+  claim if succeeds { result.size == chunks.size }
+
+  var contents = List<List<u8>>()
+  while chunks.get(contents.size) is some(first) {
+    var count = 1
+    while chunks.get(contents.size + count) == first + count { count += 1 }
+    start = first * wire.chunk_size
+    bytes = @read_bytes(start, min(count * wire.chunk_size, @size - start))
+    for index in 0..count {
+      part = bytes[index * wire.chunk_size..]
+      contents.push(copy part[..wire.size_of_chunk(@size, first + index)])
+    }
+  }
+
+  contents
+}
+
+// Remembers that a chunk has been given out with these bytes.
+fn ServedFile.record(edit self, chunk: Size, bytes: [u8]) fails io.Error {
   start = chunk * wire.chunk_size
   if start > @given.size { panic("a chunk was skipped") }
-  bytes = @read_bytes(start, wire.size_of_chunk(@size, chunk))
   hash = @hash.of_numbered(chunk, bytes)
   if start + bytes.size > @given.size {
     @given.add(bytes.size, hash)
   } else if @resent.get_or_insert(chunk, hash) != hash {
     fail @file.error(:changed)
   }
-
-  bytes
 }
 
 fn ServedFile.check_stamp(edit self) fails io.Error {

@@ -89,6 +89,18 @@ test "whatever happens to a file, its reader gets one version or is told" (steps
   expect bench.versions.has(bench.got.join([]))
 }
 
+test "a batch has each chunk's own bytes, whichever of them follow one another" (
+  resends: List<Chunk>,
+) {
+  contents = List.filled_by(6 * wire.chunk_size - 1, at => u8(at % 251))
+  io.save("f", contents)
+  var served = open(".", "f")
+  for chunks in [[0, 1, 2, 3], resends.map(chunk => Size(chunk)) + [4, 5]] {
+    expect served.read_chunks(chunks)
+      == chunks.map(chunk => copy contents[chunk * 1152..].first_items(1152))
+  }
+}
+
 const chunks_per_step = reread_step / wire.chunk_size
 
 test "a write that hides behind a deletion is found before the last chunk is given out" {
