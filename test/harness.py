@@ -12,9 +12,9 @@ REQUEST, CHALLENGE, DATA, ACK, REFUSAL, CLOSE = range(1, 7)
 
 
 @contextlib.contextmanager
-def server(log=None):
-    """Serves ./files, with its log in ./log by default, and checks that it stops cleanly."""
-    command = [os.environ["PROGRAM"], "--listen", f"127.0.0.1:{PORT}", "--root", "files"]
+def server(log=None, root="files"):
+    """Serves a folder, with its log in ./log by default, and checks that it stops cleanly."""
+    command = [os.environ["PROGRAM"], "--listen", f"127.0.0.1:{PORT}", "--root", root]
     with open("log", "w") as file:
         process = subprocess.Popen(command, stdout=subprocess.PIPE, stderr=log or file)
     try:

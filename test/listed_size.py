@@ -1,0 +1,26 @@
+#!/usr/bin/env python3
+"""Files that hold more than their listed size, as procfs's do."""
+import subprocess
+import sys
+from pathlib import Path
+
+sys.dont_write_bytecode = True
+from harness import REFUSAL, Caller, make_file, server, start_get
+
+
+def get(name):
+    """Returns the exit code, message and file of `get NAME out`."""
+    Path("out").write_bytes(b"old")
+    client = start_get(name, "out", stderr=subprocess.PIPE)
+    return client.wait(60), client.stderr.read(), Path("out").read_bytes()
+
+
+UNREADABLE = (1, b"get: the server couldn't read the file\n", b"old")
+
+with server(root="/proc/sys/kernel"):
+    assert Caller().request(b"ostype") == (REFUSAL, b"\x04")
+    assert get("ostype") == UNREADABLE
+
+make_file("empty", 0)
+with server():
+    assert get("empty") == (0, b"", b"")
