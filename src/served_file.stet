@@ -45,6 +45,9 @@ pub fn open(root: Path, name: [u8]) -> ServedFile fails io.Error {
   // `inside` marks the path, so that not even a link can lead out of the folder.
   claim before io.open(path) { root.inside(system.decode_file_name(name)) == path }
 
+  // The file really ends at the size that its caller is told.
+  claim if succeeds { io.File.read_at(at: result.size) returned 0 }
+
   path = root.inside(system.decode_file_name(name)) else fail io.error(root, :invalid)
   file = io.open(path)
   if file.stat().kind is not :file { fail file.error(:not_file) }

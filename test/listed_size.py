@@ -24,3 +24,11 @@ with server(root="/proc/sys/kernel"):
 make_file("empty", 0)
 with server():
     assert get("empty") == (0, b"", b"")
+
+# Whatever a file in the kernel's folders lists, it arrives as `cat` gives it, or is refused.
+for root in ["/proc/sys/kernel", "/proc/sys/fs"]:
+    with server(root=root):
+        for path in filter(Path.is_file, Path(root).iterdir()):
+            if path.stat().st_mode & 0o444:
+                result = get(path.name)
+                assert result == UNREADABLE or result == (0, b"", path.read_bytes()), path
