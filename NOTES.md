@@ -78,6 +78,7 @@ The owner has settled these:
   when it finished. That takes up to 30 seconds.
 - A download that was abandoned, or refused partway, starts again if its request is repeated.
 - Only regular files are served. A link that leads out of the folder is refused.
+- A file that grows just as it's opened is refused as changed, and not as unreadable.
 - A request is also refused as busy if the server is out of file descriptors.
 - A shutdown ends downloads at once, and tells their callers. It doesn't wait to write the last count
   of refusals, so that one may follow another by less than a second.

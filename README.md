@@ -16,6 +16,8 @@ Anyone who can reach the port can fetch any file under `--root`, and nothing is 
 is for networks whose callers are trusted: they can use up its 512 places for downloads, or fill the
 log with real downloads.
 
+A file that holds more than its listed size, as most of procfs's do, is refused as unreadable.
+
 `get` replaces its output only once the whole file has arrived. Both programs exit with 2 for a bad
 option, and 1 for any other failure.
 
@@ -247,8 +249,9 @@ times. Each item is the proved part of the rule with that number in NOTES.md.
   so is each range's.
 
 **Proved, of the code around those:**
-- The server only reads a file while it's sending packets that the sender has just released. They go
-  out at most once, as one datagram each, and only to the download's own caller.
+- The server only reads a file as it opens it, or while it's sending packets that the sender has just
+  released. They go out at most once, as one datagram each, and only to the download's own caller.
+- A file is only served if a read at its listed size found nothing more.
 - A download waits for a turn before each batch of packets that it sends.
 - A request only starts a download if its cookie passed the check.
 - A file is only opened by a name that has passed the check against leaving its folder.

@@ -24,7 +24,7 @@ claim never uses files except [
 ]
 
 claim never uses io.open except [served_file.open]
-claim never uses io.File.read_at except [download.Download.transmit]
+claim never uses io.File.read_at except [download.Download.transmit, served_file.open]
 claim never uses download.Download.transmit except [download.Download.send_file]
 claim never uses download.run except [server.Server.run_downloads]
 claim never uses inboxes.Inboxes.open except [server.Server.admit]

@@ -53,6 +53,14 @@ pub fn open(root: Path, name: [u8]) -> ServedFile fails io.Error {
   if file.stat().kind is not :file { fail file.error(:not_file) }
   stamp = stamp_of(file)
   size = Size.of(stamp.size) else fail file.error(:too_large)
+
+  // Some of procfs's files give nothing to a read that's too short for their contents.
+  var beyond = [u8(0); wire.chunk_size]
+  if file.read_at(size, edit beyond) > 0 {
+    if stamp_of(file) != stamp { fail file.error(:changed) }
+    fail io.Error { path: "{file.name} (it holds more than its listed size)", reason: :too_large }
+  }
+
   ServedFile { file, size, stamp, hash: KeyedHash.new() }
 }
 
