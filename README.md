@@ -101,6 +101,14 @@ These writes can still go unnoticed:
   milliseconds on many systems). Or the disk may keep no true change time, as with FAT, or report it
   late, as a network's may.
 
+## Limits
+- A file that's slow to open, as when another program holds a lease on it, stalls the whole server.
+- A rate limiter on a very short path can cost a timeout for each burst.
+- If a refusal is lost partway through a download, or the server is killed and restarted, `get` waits
+  a minute before it gives up.
+- Renaming over a file just as its download starts can, rarely, end it as "file changed". Asking again
+  works.
+
 ## The trace
 The server writes it to standard error. Send that to a file to keep all of it, since lines are
 dropped (and counted) if a pipe or a terminal can't keep up. Each line of a download begins with
