@@ -162,9 +162,11 @@ test "a bad limit is a bad option, and so is a name that leaves no room for the 
   })
 }
 
+// Ids, cookies and receipts are random, so a byte that was overwritten might change in one download
+// and not in another. A mask changes it in both.
 type Damage =
   | flip(at: u16, bit: u8)
-  | overwrite(at: u16, bytes: List<u8>)
+  | scramble(at: u16, masks: List<u8>)
   | cut(size: u16)
   | extend(List<u8>)
 
@@ -172,8 +174,8 @@ fn Damage.apply(self, datagram: [u8]) -> List<u8> {
   var damaged = copy datagram
   match self {
     :flip(at, bit) => damaged[Int(at) % datagram.size] ^= 1 << (bit % 8)
-    :overwrite(at, bytes) => for index, byte in bytes {
-      damaged[(Int(at) + index) % datagram.size] = byte
+    :scramble(at, masks) => for index, mask in masks {
+      damaged[(Int(at) + index) % datagram.size] ^= mask
     }
     :cut(size) => damaged.truncate(Int(size) % datagram.size)
     :extend(bytes) => damaged.extend(bytes)
@@ -244,6 +246,6 @@ test "whichever datagram is damaged, and however, it's as if it had been lost" (
   expect_as_if_lost(victim, damage, if has_limit { "--max-delay 25" } else { "" })
 }
 
-test "so is one that's damaged into the older protocol's version" {
-  expect_as_if_lost(each(0..10), :overwrite(2, [1]), "")
+test "a datagram that's damaged into the older version is as good as lost too" {
+  expect_as_if_lost(each(0..10), :scramble(2, [2 ^ 1]), "")
 }
