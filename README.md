@@ -260,7 +260,8 @@ times. Each item is the proved part of the rule with that number in NOTES.md.
 - The server only reads a file as it opens it, or while it's sending packets that the sender has just
   released. They go out at most once, as one datagram each, and only to the download's own caller.
 - A file is only served if a read at its listed size found nothing more.
-- A download waits for a turn before each batch of packets that it sends.
+- A download waits for a turn before each batch of packets that it sends. That the socket is read
+  between turns is only tested.
 - A request only starts a download if its cookie passed the check.
 - A file is only opened by a name that has passed the check against leaving its folder.
 - A request that starts no download is only logged if the limit on refusals allows it. Each that the
@@ -291,8 +292,8 @@ says so.
 - that the server wakes in time for a probe, that a timeout wins if both are due, and that a timeout
   also stays where it was if a probe later keeps a resend out of the window;
 - that the limit on refusals is 10 a second, and that their counts are written in time;
-- how far apart packets are paced, when the pace follows the estimate, how timeouts double, and what's
-  learned about reordering;
+- how far apart packets are paced, when the pace follows the estimate or doubles, how timeouts double,
+  and what's learned about reordering;
 - that `--max-delay` is read rightly, that a caller's limit reaches its download, and that a limit
   keeps the queue short;
 - that turns come in order, so that a busy server still starts a new download and keeps each moving;
@@ -302,8 +303,8 @@ says so.
   lead out of the folder.
 
 The tests use simulated paths that drop, repeat, reorder, stall and go down, with their own count of
-what's in flight and their own version of the rules for delay. They also run the built programs through a relay,
-and against hostile callers.
+what's in flight and their own version of the rules for delay. They also run the built programs through
+relays that lose and damage datagrams, beside many fast downloads, and against hostile callers.
 
 **Checked as it runs:** the server can read only `--root`, and write no file. No packet number is in
 flight twice. A panic in a download ends only that download.
