@@ -1,26 +1,11 @@
 # Notes
 
-## Open questions
-- Is a gap that's shorter than a round trip an outage? The server can't tell it from congestion, so it
-  halves the window and ends slow start. On a long, fast path, growing back then takes a while.
-- Must a copy that hides behind a link end as "file changed" even if it only changes bytes that haven't
-  been sent? It doesn't now, and the caller gets the new version whole. Telling that from a link alone
-  would mean reading the whole file before its download starts.
-
-The owner has settled these:
-- Anyone who can reach the port may download, unencrypted. The server is for networks whose callers
-  are trusted, so the limits on places stay, and idle downloads aren't evicted.
-- A path is one download. Each learns its capacity and reordering afresh.
-- Slowdowns are undone latest first.
-- A straggler gets at most four round trips, or 50 ms.
-- Round trips of 16 seconds or more may crawl.
-- A slowdown for delay doesn't fade the learned reordering.
-- No probe goes beyond a full window, and the packet that a probe repeats gives no measurement.
+There are no open questions about the spec.
 
 ## What must always hold
 1. The server never sends beyond its window, whether the data is new, resent or a probe.
 2. One flight of packets causes only one slowdown, for loss or for delay, however many are lost.
-3. A packet that was resent never supplies a round-trip measurement.
+3. A packet that was resent, even by a probe, never supplies a round-trip measurement.
 4. Acknowledging data that was never sent gains me nothing.
 5. The latest slowdown is undone if it was for loss and its packets were only late, and never if one
    was really lost. A slowdown for delay is never undone, so those before it stand too.
@@ -39,46 +24,48 @@ The owner has settled these:
 15. Other downloads on a server never keep it from answering me.
 
 ## Other rules
-- The window starts at 10 packets, and stays between 2 and 16,384. It grows only while at least half
-  of it is in use.
-- The pace doubles when a resend is acknowledged while others are waiting and over half of the window
-  is idle. That resend has to have gone since the pace last changed, which is at most every 20 ms.
+These are the ones that neither SPEC.md nor README.md gives.
+
+### Speed
+- Each download learns its path's capacity and reordering afresh.
+- The window starts at 10 packets, and stays between 2 and 16,384.
 - A flight is everything that had been sent when a slowdown began.
-- Slowdowns are undone latest first, so a mistaken one stands if a later one was right. Only the last
-  1,024 can be undone, and only while their packets are among the last 16,384 that were resent (or
-  passed over, because their chunks had arrived).
-- A packet only counts as late once it's acknowledged. If every acknowledgment of it is lost, its
-  slowdown stands.
+- Slowdowns are undone latest first, so a mistaken one stands if a later one was right. It also stands
+  if every acknowledgment of one of its packets is lost. Only the last 1,024 can be undone, and only
+  while their packets are among the last 16,384 that were resent or passed over.
+- The pace changes at most every 20 ms, and only doubles for a resend that went since it last changed.
+
+### Losses and probes
 - An overtaken packet gets a round trip plus the learned reordering, or plus a quarter of a round trip
   (at least 1 ms) if that's more. What's learned is capped at four round trips (at least 50 ms), both
-  when it's learned and when it's used.
+  when it's learned and when it's used. It fades by an eighth at a slowdown for loss, and not at one
+  for delay.
 - A timeout is at least 200 ms more than the round trip. It doubles, up to 8 s, until new data gives
   a measurement. The learned reordering is added to that. So a round trip of 16 s or more may never be
   measured, and the download then crawls.
-- High measurements from before a slowdown don't count toward the next, even if it's undone.
-- An acknowledgment that gives no measurement neither adds to a run of high ones nor ends it, and
-  earns growth as usual.
-- The acknowledgment that causes a rebase was high, so it earns no growth. A rebase doesn't end slow
-  start, and doesn't stop an earlier slowdown from being undone.
-- The trace writes a limit like any other time, so 1,000 ms is `max_delay=1s`.
-- A probe counts against the window, but not against the pace. If it's taken for lost, that's a loss
-  like any other: it slows a flight that hasn't slowed yet, and holds up an undo.
-- A probe that's taken for lost is never resent, and gets a `no_resend` line. The packet that it
-  repeats is resent as usual, even while the probe is still out.
 - A timeout counts from the oldest packet in flight that isn't a probe. If probes have kept a resend
   out of the window, it counts from when that would have gone, if that's earlier.
-- A false acknowledgment is ignored whole, and the download goes on.
-- Either side gives up after a minute without progress: the server if no packet is newly
-  acknowledged, and `get` if no chunk arrives that it didn't have.
-- A download belongs to one address and port, and doesn't survive a change of either.
-- The server runs 512 downloads at once, and 64 for one IPv4 address or IPv6 /48. More are refused as
-  busy.
+- A probe that's taken for lost is a loss like any other: it slows a flight that hasn't slowed yet, and
+  holds up an undo. The packet that it repeats is resent as usual, even while the probe is still out.
+
+### Limits on delay
+- High measurements from before a slowdown don't count toward the next, even if it's undone.
+- An acknowledgment that gives no measurement neither adds to a run of high ones nor ends it, and can
+  earn growth.
+- A rebase doesn't end slow start, and doesn't stop an earlier slowdown from being undone.
+- The trace writes a limit of 1,000 ms as `max_delay=1s`.
+
+### Starting and ending
 - A cookie is good for 30 to 60 seconds, and not after a restart.
-- A finished download's id can be used again, with a cookie that the server wasn't yet handing out
-  when it finished. That takes up to 30 seconds.
-- A download that was abandoned, or refused partway, starts again if its request is repeated.
+- A download belongs to one address and port, and doesn't survive a change of either.
+- The server runs 512 downloads at once, and 64 for one IPv4 address or IPv6 /48, and never evicts an
+  idle one. More are refused as busy, as is any request while it's out of file descriptors.
 - Only regular files are served. A link that leads out of the folder is refused.
 - A file that grows just as it's opened is refused as changed, and not as unreadable.
-- A request is also refused as busy if the server is out of file descriptors.
+- Either side gives up after a minute without progress: the server if no packet is newly
+  acknowledged, and `get` if no chunk arrives that it didn't have.
+- A finished download's id can be used again, with a cookie that the server wasn't yet handing out
+  when it finished. That takes up to 30 seconds. One that was abandoned, or refused partway, starts
+  again as soon as its request is repeated.
 - A shutdown ends downloads at once, and tells their callers. It doesn't wait to write the last count
   of refusals, so that one may follow another by less than a second.
