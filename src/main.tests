@@ -1,4 +1,5 @@
 // These tests run the real main on a simulated network and clock.
+import codec
 import file_details
 import sim
 import server/scenarios {
@@ -114,6 +115,40 @@ test "a checked message that's damaged into a plain one neither starts nor ends 
     expect send("ann", :close) is none and send("ann", ack_of(packets)) is none
     expect not since.was_logged("end why=")
     expect send("ann", ack_of(packets), checked_id) is none and since.was_logged("why=delivered")
+  })
+}
+
+test "a checked request for a missing file gets a challenge and a refusal with these bytes" {
+  with_server(() => {
+    checked_id = DownloadId { number: 0x0102_0304_0506_0708, version: :checked }
+    challenge = write_bytes("ann", wire.encode(checked_id, request(0, "nope")), 20ms).bytes()
+    expect challenge.size == 28
+    some(:challenge(cookie)) = wire.decode(challenge)?.body else panic("no challenge came")
+    refusal = write_bytes("ann", wire.encode(checked_id, request(cookie, "nope")), 20ms).bytes()
+    expect codec.hex(refusal) == "465302050102030405060708010fc615f28f78e497"
+  })
+}
+
+test "one port and one id can have a download in each version, and each ends by itself" {
+  with_server(() => {
+    since = checkpoint()
+    checked_id = DownloadId { ..id, version: :checked }
+    [plain, checked] = [id, checked_id].map(own_id => {
+      asking = request(cookie_for("ann", own_id), "note")
+      copy write_bytes("ann", wire.encode(own_id, asking), 20ms).bytes()
+    }) else panic("there are two replies")
+
+    expect plain.size == 62 and checked.size == 70
+
+    some(:data(packet)) = wire.decode(checked)?.body else panic("it wasn't served")
+    expect send("ann", :close) is none and send("ann", ack_of([packet]), checked_id) is none
+    lines = since.log_lines()
+    runs = lines.filter(line => line.contains(" start ")).map(line => "{line.cut(' ').0}")
+    [first_end, second_end] =
+      lines.filter(line => line.contains(" end ")) else panic("there aren't two endings")
+    expect runs.size == 2 and runs[0] != runs[1]
+    expect first_end.starts_with(runs[0]) and first_end.contains(" why=closed_by_caller ")
+    expect second_end.starts_with(runs[1]) and second_end.contains(" why=delivered ")
   })
 }
 
