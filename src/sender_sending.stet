@@ -1,0 +1,193 @@
+// Which packet goes next, and when.
+part of sender
+
+// This is enough to remember the whole of the largest flight.
+const max_replaced = window.max_size
+
+// However short the round trip, a probe waits for this much quiet.
+const min_quiet = 10ms
+
+pub data Outgoing { number: Size, chunk: Size, receipt: u64 }
+
+fn Sender.has_chunk_to_send(self) -> Bool { @next_chunk < @chunk_count or @to_resend.size() > 0 }
+
+// Returns none if there's nothing to send, or no room for it.
+fn Sender.send_time(self) -> Duration? {
+  if @in_flight.size() >= @window.size { return none }
+  if @has_chunk_to_send() { @pacer.next_turn(@window.stride()) } else { @probe_time() }
+}
+
+// A resend is waiting, and there would be room for it without the probes.
+fn Sender.is_crowded(self) -> Bool {
+  @to_resend.size() > 0
+    and @in_flight.size() - @in_flight.probe_count < @window.size <= @in_flight.size()
+}
+
+// Nothing overtakes a download's last packet, so without a probe only a timeout would find it lost.
+fn Sender.probe_time(self) -> Duration? {
+  if not @may_probe or not @round_trip.has_sample or @missing.is_empty() { return none }
+  max(@last_sent_at, @progress_at) + max(@round_trip.smoothed * 2, min_quiet)
+}
+
+// Returns a packet that has to be sent now, if there is one, and counts it as sent. Resends go
+// first, and a probe only when nothing else is left. Call `detect_losses` before this, so that a
+// timeout wins over a probe.
+pub fn Sender.next_packet(edit self, now: Duration, edit trace: Trace) -> Outgoing? {
+  // Only a full window or the pace holds back a chunk that's waiting, and only a full window holds
+  // back a probe that's due.
+  claim (result is not none)
+    == (old @in_flight.size() < old @window.size
+      and if (old self).has_waiting_chunk() {
+        now >= (old @pacer).next_turn((old @window).stride())
+      } else {
+        (old self).is_probe_due(now)
+      })
+
+  claim @window.size == old @window.size and @window.threshold == old @window.threshold
+  claim if result is some(packet) {
+    @in_flight.size() == old @in_flight.size() + 1
+      and @in_flight.size() <= @window.size
+      and @window_in_use == @in_flight.size()
+      and @in_flight.get(packet.number)?.sent_at == now
+      and packet.number == old @next_number
+      and packet.receipt == @receipts.for_packet(packet.number)
+      and @next_number == packet.number + 1
+      and @last_sent_at == now
+      and @crowded_at == old @crowded_at
+  } else {
+    @has_only_skipped(old self)
+  }
+
+  // A timeout is only brought forward if probes are keeping a resend out of the window.
+  claim @crowded_at == old @crowded_at
+    or (now <= @crowded_at < old @crowded_at
+      and (old self).has_waiting_chunk()
+      and @in_flight.size() - @in_flight.probe_count < @window.size <= @in_flight.size())
+
+  // Whatever goes when no chunk is waiting is a probe, and nothing else is.
+  claim if result is some(packet) {
+    @in_flight.get(packet.number)?.is_probe == not (old self).has_waiting_chunk()
+  }
+
+  // A probe repeats the highest chunk that's missing, and the next one has to wait for news.
+  claim if result is some(packet) and not (old self).has_waiting_chunk() {
+    @missing.has(packet.chunk)
+      and (every chunk in @missing { chunk <= packet.chunk })
+      and not @may_probe
+  }
+
+  // It moves no deadline, and leaves the pace alone.
+  claim if result is not none and not (old self).has_waiting_chunk() {
+    @loss_time() == (old self).loss_time() and @pacer == old @pacer
+  }
+
+  claim if result is some(packet) { @history == old @history + [packet.chunk] }
+
+  // The path is never spent on a chunk that the caller has said it has.
+  claim if result is some(packet) { not (old self).knows_delivered(packet.chunk) }
+
+  // A chunk never goes out again without a line in the trace, which says why.
+  claim if result is some(packet) and (old @history).has(packet.chunk) {
+    if (old self).has_waiting_chunk() {
+      (old @to_resend).get(@resent_end - 1) is some(lost)
+        and lost.chunk == packet.chunk
+        and not lost.is_probe
+        and lost.loss is some(loss)
+        and trace.last() == :resend(packet.number, packet.chunk, lost.number, loss)
+        and adds_only_skips(old trace, trace[..trace.size - 1])
+    } else {
+      (old @in_flight).latest_with_highest(@missing) is some(previous)
+        and previous.chunk == packet.chunk
+        and trace.last()
+          == :probe(packet.number, packet.chunk, previous.number, now - previous.sent_at)
+        and adds_only_skips(old trace, trace[..trace.size - 1])
+    }
+  } else {
+    adds_only_skips(old trace, trace)
+  }
+
+  // Slowdowns only become final here if the memory of resent packets is full.
+  claim @window.slowdowns == old @window.slowdowns or @replaced.size() >= 16_384
+
+  @skip_delivered(edit trace)
+  if @is_crowded() {
+    @crowded_at = min(@crowded_at, max(now, @pacer.next_turn(@window.stride())))
+  }
+
+  if now < try @send_time() { return none }
+
+  // A probe takes no turn, or it could delay a resend, and so that resend's timeout.
+  if @has_chunk_to_send() { @pacer.use_turn(@window.stride(), now) }
+  number = @next_number
+  var packet = Packet { number, chunk: @next_chunk, sent_at: now }
+  if @to_resend.take_oldest() is some(lost) {
+    packet = Packet { ..packet, chunk: lost.chunk, is_resend: true }
+    trace.push(:resend(number, lost.chunk, lost.number, lost.known_loss()))
+    @replaced.add(lost)
+    @resent_end = proof_only(lost.number + 1)
+  } else if @next_chunk < @chunk_count {
+    @missing.add(@next_chunk)
+    @next_chunk += 1
+  } else {
+    previous = @in_flight.latest_with_highest(@missing) else panic("a missing chunk is in flight")
+    packet = Packet { ..packet, chunk: previous.chunk, is_resend: true, is_probe: true }
+    trace.push(:probe(number, previous.chunk, previous.number, now - previous.sent_at))
+    @probed.add(previous.chunk)
+    @probes = proof_only(@probes.with_key(number))
+    @may_probe = false
+  }
+
+  @last_sent_at = now
+  @next_number += 1
+  @history = proof_only(@history + [packet.chunk])
+  @in_flight.add(packet)
+  @window_in_use = @in_flight.size()
+  if @replaced.size() > max_replaced { @forget_oldest() }
+  Outgoing { number, chunk: packet.chunk, receipt: @receipts.for_packet(number) }
+}
+
+// A probe is queued behind the packet that it repeats, so by its turn that one has been resent.
+fn Sender.reason_to_skip(self, lost: Packet) -> SkipReason? {
+  if not @missing.has(lost.chunk) { return :chunk_arrived }
+  if lost.is_probe { :already_resent } else { none }
+}
+
+// Passes over the packets at the head of the queue that needn't be resent.
+fn Sender.skip_delivered(edit self, edit trace: Trace) {
+  claim @has_only_skipped(old self) and adds_only_skips(old trace, trace)
+  claim @crowded_at == old @crowded_at
+  claim if @to_resend.oldest() is some(lost) { @missing.has(lost.chunk) and not lost.is_probe }
+  claim @has_chunk_to_send() == (old self).has_waiting_chunk()
+  claim @window.slowdowns == old @window.slowdowns or @replaced.size() >= 16_384
+
+  while @to_resend.oldest() is some(lost) and @reason_to_skip(lost) is some(reason) {
+    invariant @has_only_skipped(old self) and adds_only_skips(old trace, trace)
+    invariant @window.slowdowns == old @window.slowdowns or @replaced.size() >= 16_384
+
+    _ = @to_resend.take_oldest()
+    trace.push(:no_resend(lost.number, lost.chunk, reason, lost.known_loss()))
+    @replaced.add(lost)
+    @resent_end = proof_only(lost.number + 1)
+    if @replaced.size() > max_replaced { @forget_oldest() }
+  }
+}
+
+// A packet that's forgotten mustn't pass for one that has arrived.
+fn Sender.forget_oldest(edit self) {
+  claim identical(self, Sender {
+    ..old self,
+    replaced: @replaced,
+    forgotten_end: @forgotten_end,
+    window: @window,
+  })
+
+  claim @window.size == old @window.size
+    and @window.threshold == old @window.threshold
+    and @window.flight_end == old @window.flight_end
+  claim @window.slowdowns.is_empty() or @window.slowdowns.last() == old @window.slowdowns.last()
+  claim @replaced.size() == old @replaced.size() - 1
+
+  forgotten = @replaced.take_oldest() else panic("a packet has been resent")
+  @window.confirm_loss(forgotten.number)
+  @forgotten_end = proof_only(forgotten.number + 1)
+}
