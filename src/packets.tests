@@ -7,7 +7,7 @@ test "ranges in any order, even overlapping, take just the packets in them" (
   held = numbers.keys().sorted()
   var packets = Packets.new()
   for number in held {
-    packets.add(Packet { number, chunk: 0, sent_at: 0s, is_probe: number % 3 == 0 })
+    packets.add(Packet { number, chunk: 0, sent_at: 0s, kind: Kind.all[number % 3] })
   }
 
   ranges = ends.map(((a, b)) => AckRange { first: min(a, b), last: max(a, b), receipt: 0 })
@@ -18,5 +18,5 @@ test "ranges in any order, even overlapping, take just the packets in them" (
   expect packets.by_number.keys() == held.filter(number => not taken.has(number))
 
   _ = packets.take_oldest()
-  expect packets.probe_count == packets.by_number.values().count(packet => packet.is_probe)
+  expect packets.probe_count == packets.by_number.values().count(packet => packet.kind is :probe)
 }

@@ -125,7 +125,7 @@ pub fn Sender.acknowledge(edit self, ranges: [AckRange], now: Duration, edit tra
     is_high = @delay.measure(Measurement { packet: packet.number, took: now - packet.sent_at })
     prove is_high
       or not delay.shows_queue(@delay.measurements, @delay.base, @delay.limit, @window.flight_end)
-  } else if newest is some(packet) and packet.is_resend and @is_pace_too_slow() {
+  } else if newest is some(packet) and packet.kind is not :fresh and @is_pace_too_slow() {
     @pacer.hasten(packet.sent_at, now, edit trace)
   }
 
@@ -164,7 +164,7 @@ fn Sender.is_pace_too_slow(self) -> Bool { @to_resend.size() > 0 and @is_mostly_
 
 // Whether a packet that was in flight is the only one that has carried its chunk.
 fn Sender.is_only_copy(self, packet: Packet) -> Bool {
-  not packet.is_resend and not @probed.has(packet.chunk)
+  packet.kind is :fresh and not @probed.has(packet.chunk)
 }
 
 fn Sender.undo_mistakes(edit self, edit trace: Trace) {
@@ -339,7 +339,7 @@ fn Sender.learn_reordering(
   claim explains(old trace, trace, @speed(), @speed())
 
   for packet in arrived {
-    if packet.number < acked_end and not packet.is_resend {
+    if packet.number < acked_end and packet.kind is :fresh {
       lateness = now - packet.sent_at - @round_trip.expected()
       @reordering.observe(packet.number, lateness, @round_trip.smoothed, edit trace)
     }

@@ -66,7 +66,7 @@ pub fn Sender.next_packet(edit self, now: Duration, edit trace: Trace) -> Outgoi
 
   // Whatever goes when no chunk is waiting is a probe, and nothing else is.
   claim if result is some(packet) {
-    @in_flight.get(packet.number)?.is_probe == not (old self).has_waiting_chunk()
+    @in_flight.get(packet.number)?.is_probe() == not (old self).has_waiting_chunk()
   }
 
   // A probe repeats the highest chunk that's missing, and the next one has to wait for news.
@@ -91,7 +91,7 @@ pub fn Sender.next_packet(edit self, now: Duration, edit trace: Trace) -> Outgoi
     if (old self).has_waiting_chunk() {
       (old @to_resend).get(@resent_end - 1) is some(lost)
         and lost.chunk == packet.chunk
-        and not lost.is_probe
+        and not lost.is_probe()
         and lost.loss is some(loss)
         and trace.last() == :resend(packet.number, packet.chunk, lost.number, loss)
         and adds_only_skips(old trace, trace[..trace.size - 1])
@@ -119,9 +119,9 @@ pub fn Sender.next_packet(edit self, now: Duration, edit trace: Trace) -> Outgoi
   // A probe takes no turn, or it could delay a resend, and so that resend's timeout.
   if @has_chunk_to_send() { @pacer.use_turn(@window.stride(), now) }
   number = @next_number
-  var packet = Packet { number, chunk: @next_chunk, sent_at: now }
+  var packet = Packet { number, chunk: @next_chunk, sent_at: now, kind: :fresh }
   if @to_resend.take_oldest() is some(lost) {
-    packet = Packet { ..packet, chunk: lost.chunk, is_resend: true }
+    packet = Packet { ..packet, chunk: lost.chunk, kind: :resend }
     trace.push(:resend(number, lost.chunk, lost.number, lost.known_loss()))
     @replaced.add(lost)
     @resent_end = proof_only(lost.number + 1)
@@ -130,7 +130,7 @@ pub fn Sender.next_packet(edit self, now: Duration, edit trace: Trace) -> Outgoi
     @next_chunk += 1
   } else {
     previous = @in_flight.latest_with_highest(@missing) else panic("a missing chunk is in flight")
-    packet = Packet { ..packet, chunk: previous.chunk, is_resend: true, is_probe: true }
+    packet = Packet { ..packet, chunk: previous.chunk, kind: :probe }
     trace.push(:probe(number, previous.chunk, previous.number, now - previous.sent_at))
     @probed.add(previous.chunk)
     @probes = proof_only(@probes.with_key(number))
@@ -149,14 +149,14 @@ pub fn Sender.next_packet(edit self, now: Duration, edit trace: Trace) -> Outgoi
 // A probe is queued behind the packet that it repeats, so by its turn that one has been resent.
 fn Sender.reason_to_skip(self, lost: Packet) -> SkipReason? {
   if not @missing.has(lost.chunk) { return :chunk_arrived }
-  if lost.is_probe { :already_resent } else { none }
+  if lost.is_probe() { :already_resent } else { none }
 }
 
 // Passes over the packets at the head of the queue that needn't be resent.
 fn Sender.skip_delivered(edit self, edit trace: Trace) {
   claim @has_only_skipped(old self) and adds_only_skips(old trace, trace)
   claim @crowded_at == old @crowded_at
-  claim if @to_resend.oldest() is some(lost) { @missing.has(lost.chunk) and not lost.is_probe }
+  claim if @to_resend.oldest() is some(lost) { @missing.has(lost.chunk) and not lost.is_probe() }
   claim @has_chunk_to_send() == (old self).has_waiting_chunk()
   claim @window.slowdowns == old @window.slowdowns or @replaced.size() >= 16_384
 

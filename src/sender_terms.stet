@@ -34,7 +34,7 @@ spec fn Sender.knows_delivered(self, chunk: Int) -> Bool {
 // doesn't count, or the chunk would be resent twice.
 spec fn Sender.has_waiting_chunk(self) -> Bool {
   @next_chunk < @chunk_count or any lost: Packet {
-    @to_resend.has(lost) and @missing.has(lost.chunk) and not lost.is_probe
+    @to_resend.has(lost) and @missing.has(lost.chunk) and not lost.is_probe()
   }
 }
 
@@ -87,7 +87,7 @@ spec fn Sender.first_due(self, oldest: Packet) -> Packet {
 
 // When the wait for a timeout begins. A probe begins none, but a resend that it keeps waiting does.
 spec fn Sender.timed_from(self, packet: Packet) -> Duration {
-  max(if packet.is_probe { @crowded_at } else { min(packet.sent_at, @crowded_at) }, @progress_at)
+  max(if packet.is_probe() { @crowded_at } else { min(packet.sent_at, @crowded_at) }, @progress_at)
 }
 
 // When a packet in flight is overdue. NOTES.md has the same rule in words.
