@@ -9,6 +9,7 @@ import /share/wire { AckRange }
 import ./delay { Delay, Measurement }
 import ./pacer { Pacer }
 import ./packets { Packet, Packets, covers, covers_either, is_split }
+import ./probes { Probes }
 import ./receipts { Receipts }
 import ./reordering { Reordering }
 import ./round_trip { RoundTrip }
@@ -45,21 +46,12 @@ pub type Sender {
   acked_end: Size = 0,
   // When a packet was last acknowledged for the first time.
   progress_at: Duration = 0s,
-  last_sent_at: Duration = 0s,
-  // Whether a packet has been newly acknowledged since the last probe or timeout.
-  may_probe: Bool = false,
-  // The chunks that a probe has repeated. Their first packets may still be in flight.
-  probed: Set<Size> = Set(),
-  // When a resend would first have gone, if probes hadn't taken its place in the window. This is
-  // forever if none has been kept waiting since the last news or timeout.
-  crowded_at: Duration = forever,
+  probes: Probes = Probes.new(),
   // Timeouts since the last measurement. Resends give none, so if the path has become slower, it
   // takes a longer wait for new data to get one (Karn's algorithm).
   timeouts: Size = 0,
   // The chunk in every packet that has been sent, by its number.
   history: ProofOnly<List<Size>> = proof_only([]),
-  // The numbers of those that were probes.
-  probes: ProofOnly<SpecSet<Size>> = proof_only(SpecSet<Size>()),
   // Every range of every acknowledgment that has been accepted.
   acks: ProofOnly<List<AckRange>> = proof_only([]),
   // Packets are given up on, resent (or passed over) and forgotten in order of number, and these
@@ -70,9 +62,9 @@ pub type Sender {
 }
   claim @history.size == @next_number and @window.flight_end <= @next_number
   claim @next_chunk <= @chunk_count and every chunk in @history { chunk < @next_chunk }
-  claim every chunk in @probed { chunk < @next_chunk }
+  claim every chunk in @probes.chunks { chunk < @next_chunk }
   claim every number: Size {
-    if @probes.has(number) { number < @next_number }
+    if @probes.numbers.has(number) { number < @next_number }
   }
   // No chunk is skipped: each has a packet that has arrived, or that would be resent if it didn't.
   claim every chunk in 0..@next_chunk {
@@ -81,7 +73,7 @@ pub type Sender {
   }
   claim every chunk in @missing {
     any number in @resent_end..@history.size {
-      @history[number] == chunk and not @probes.has(number)
+      @history[number] == chunk and not @probes.numbers.has(number)
     }
   }
   claim every number in @forgotten_end..@history.size {
@@ -90,14 +82,14 @@ pub type Sender {
   claim every packet: Packet {
     if @in_flight.has(packet) {
       is_in(@history, packet)
-        and packet.is_probe() == @probes.has(packet.number)
-        and (packet.kind is not :fresh or @probed.has(packet.chunk))
+        and packet.is_probe() == @probes.numbers.has(packet.number)
+        and (packet.kind is not :fresh or @probes.chunks.has(packet.chunk))
           != was_sent_once(@history, packet)
     }
   }
   claim every lost: Packet {
     if @to_resend.has(lost) {
-      is_in(@history, lost) and lost.is_probe() == @probes.has(lost.number)
+      is_in(@history, lost) and lost.is_probe() == @probes.numbers.has(lost.number)
     }
   }
   claim every number: Size {
@@ -141,13 +133,13 @@ pub type Sender {
       and @pacer.round_trip == old @pacer.round_trip
       and @progress_at == old @progress_at
       and identical(@delay, old @delay)
-      and (old @may_probe or not @may_probe)
+      and (old @probes.is_allowed or not @probes.is_allowed)
   }
   claim every pub method except [next_packet] {
     @history == old @history
       and @window_in_use == old @window_in_use
-      and @last_sent_at == old @last_sent_at
-      and (@crowded_at == old @crowded_at or @crowded_at == forever)
+      and @probes.last_sent_at == old @probes.last_sent_at
+      and (@probes.crowded_at == old @probes.crowded_at or @probes.crowded_at == forever)
   }
   claim every pub method {
     @chunk_count == old @chunk_count
@@ -160,7 +152,7 @@ pub type Sender {
 pub fn Sender.new(chunk_count: Size, receipts: Receipts, max_delay: Duration?) -> Sender {
   claim result.chunk_count == chunk_count and result.next_number == 0
   claim result.window.size == 10 and not result.owes_undo()
-  claim not result.round_trip.has_sample and result.crowded_at == forever
+  claim not result.round_trip.has_sample and result.probes.crowded_at == forever
   claim result.delay.limit == max_delay
   claim result.delay.base is none and result.delay.measurements.is_empty()
 

@@ -744,7 +744,7 @@ fn try_silences(acks: [LoneAck]) {
     bench.events.clear()
 
     var probing = copy bench, plain = copy bench
-    plain.sender.may_probe = false
+    probes.forbid(edit plain.sender.probes)
     lull = probing.run_to_timeout()
     plain_lull = plain.run_to_timeout()
     expect probing.now == plain.now

@@ -27,9 +27,9 @@ pub fn Sender.acknowledge(edit self, ranges: [AckRange], now: Duration, edit tra
 
   // And only news allows a probe.
   claim if any number: Size { (old self).remembers(number) and @is_acked(number) } {
-    @may_probe and @crowded_at == forever
+    @probes.is_allowed and @probes.crowded_at == forever
   } else {
-    @may_probe == old @may_probe and @crowded_at == old @crowded_at
+    @probes.is_allowed == old @probes.is_allowed and @probes.crowded_at == old @probes.crowded_at
   }
 
   // Only a slowdown for delay can narrow the window here, and it comes after any undo.
@@ -104,8 +104,7 @@ pub fn Sender.acknowledge(edit self, ranges: [AckRange], now: Duration, edit tra
   if delivered.is_empty() and late.is_empty() { return }
 
   @progress_at = now
-  @may_probe = true
-  @crowded_at = forever
+  @probes.on_news()
   for packet in late {
     invariant explains(old trace, trace, @speed(), @speed())
 
@@ -164,7 +163,7 @@ fn Sender.is_pace_too_slow(self) -> Bool { @to_resend.size() > 0 and @is_mostly_
 
 // Whether a packet that was in flight is the only one that has carried its chunk.
 fn Sender.is_only_copy(self, packet: Packet) -> Bool {
-  packet.kind is :fresh and not @probed.has(packet.chunk)
+  packet.kind is :fresh and not @probes.chunks.has(packet.chunk)
 }
 
 fn Sender.undo_mistakes(edit self, edit trace: Trace) {

@@ -10,9 +10,7 @@ fn Sender.loss_time(self) -> Duration? {
   if oldest.number < @acked_end {
     oldest.sent_at + @round_trip.expected() + @reordering.allowance(@round_trip.smoothed)
   } else {
-    // A timeout comes just when it would have without any probe.
-    sent_at = @in_flight.oldest_except_probes()?.sent_at else @crowded_at
-    max(min(sent_at, @crowded_at), @progress_at)
+    max(@probes.timeout_start(@in_flight), @progress_at)
       + @round_trip.timeout(@timeouts)
       + @reordering.usable(@round_trip.smoothed)
   }
@@ -34,11 +32,7 @@ pub fn Sender.detect_losses(edit self, now: Duration, edit trace: Trace) {
   claim if @in_flight.oldest() is some(oldest) { now < @end_of_patience(@first_due(oldest)) }
 
   // After a timeout, a probe has to wait for news, and the next timeout is counted afresh.
-  claim if @has_lost_to_timeout(old self) {
-    not @may_probe and @crowded_at == forever
-  } else {
-    @may_probe == old @may_probe and @crowded_at == old @crowded_at
-  }
+  claim @has_reset_probes_on_timeout(old self)
 
   claim explains(old trace, trace, (old self).speed(), @speed())
 
@@ -46,22 +40,16 @@ pub fn Sender.detect_losses(edit self, now: Duration, edit trace: Trace) {
     invariant @has_only_lost_overdue(old self, now)
     invariant (identical(@window, old @window) and trace == old trace)
       or @has_slowed_once(old @window, old trace, trace)
-    invariant if @has_lost_to_timeout(old self) {
-      not @may_probe and @crowded_at == forever
-    } else {
-      @may_probe == old @may_probe and @crowded_at == old @crowded_at
-    }
-
+    invariant @has_reset_probes_on_timeout(old self)
     invariant @in_flight.size() == 0
-      or (@timeouts == old @timeouts and @crowded_at == old @crowded_at)
+      or (@timeouts == old @timeouts and @probes.crowded_at == old @probes.crowded_at)
 
     if @in_flight.oldest() is some(oldest) and oldest.number < @acked_end {
       @lose_oldest(:overtaken, now, edit trace)
     } else {
       prove (old self).has_timed_out(now)
       @timeouts += 1
-      @may_probe = false
-      @crowded_at = forever
+      @probes.on_timeout()
       while @in_flight.size() > 0 {
         invariant @has_only_lost_overdue(old self, now)
         invariant (identical(@window, old @window) and trace == old trace)

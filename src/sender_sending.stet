@@ -4,9 +4,6 @@ part of sender
 // This is enough to remember the whole of the largest flight.
 const max_replaced = window.max_size
 
-// However short the round trip, a probe waits for this much quiet.
-const min_quiet = 10ms
-
 pub data Outgoing { number: Size, chunk: Size, receipt: u64 }
 
 fn Sender.has_chunk_to_send(self) -> Bool { @next_chunk < @chunk_count or @to_resend.size() > 0 }
@@ -14,19 +11,14 @@ fn Sender.has_chunk_to_send(self) -> Bool { @next_chunk < @chunk_count or @to_re
 // Returns none if there's nothing to send, or no room for it.
 fn Sender.send_time(self) -> Duration? {
   if @in_flight.size() >= @window.size { return none }
-  if @has_chunk_to_send() { @pacer.next_turn(@window.stride()) } else { @probe_time() }
+  if @has_chunk_to_send() { return @pacer.next_turn(@window.stride()) }
+  if @missing.is_empty() { none } else { @probes.due_time(@round_trip, @progress_at) }
 }
 
 // A resend is waiting, and there would be room for it without the probes.
 fn Sender.is_crowded(self) -> Bool {
   @to_resend.size() > 0
     and @in_flight.size() - @in_flight.probe_count < @window.size <= @in_flight.size()
-}
-
-// Nothing overtakes a download's last packet, so without a probe only a timeout would find it lost.
-fn Sender.probe_time(self) -> Duration? {
-  if not @may_probe or not @round_trip.has_sample or @missing.is_empty() { return none }
-  max(@last_sent_at, @progress_at) + max(@round_trip.smoothed * 2, min_quiet)
 }
 
 // Returns a packet that has to be sent now, if there is one, and counts it as sent. Resends go
@@ -52,15 +44,15 @@ pub fn Sender.next_packet(edit self, now: Duration, edit trace: Trace) -> Outgoi
       and packet.number == old @next_number
       and packet.receipt == @receipts.for_packet(packet.number)
       and @next_number == packet.number + 1
-      and @last_sent_at == now
-      and @crowded_at == old @crowded_at
+      and @probes.last_sent_at == now
+      and @probes.crowded_at == old @probes.crowded_at
   } else {
     @has_only_skipped(old self)
   }
 
   // A timeout is only brought forward if probes are keeping a resend out of the window.
-  claim @crowded_at == old @crowded_at
-    or (now <= @crowded_at < old @crowded_at
+  claim @probes.crowded_at == old @probes.crowded_at
+    or (now <= @probes.crowded_at < old @probes.crowded_at
       and (old self).has_waiting_chunk()
       and @in_flight.size() - @in_flight.probe_count < @window.size <= @in_flight.size())
 
@@ -73,7 +65,7 @@ pub fn Sender.next_packet(edit self, now: Duration, edit trace: Trace) -> Outgoi
   claim if result is some(packet) and not (old self).has_waiting_chunk() {
     @missing.has(packet.chunk)
       and (every chunk in @missing { chunk <= packet.chunk })
-      and not @may_probe
+      and not @probes.is_allowed
   }
 
   // It moves no deadline, and leaves the pace alone.
@@ -111,7 +103,7 @@ pub fn Sender.next_packet(edit self, now: Duration, edit trace: Trace) -> Outgoi
 
   @skip_delivered(edit trace)
   if @is_crowded() {
-    @crowded_at = min(@crowded_at, max(now, @pacer.next_turn(@window.stride())))
+    @probes.on_crowding(max(now, @pacer.next_turn(@window.stride())))
   }
 
   if now < try @send_time() { return none }
@@ -132,12 +124,9 @@ pub fn Sender.next_packet(edit self, now: Duration, edit trace: Trace) -> Outgoi
     previous = @in_flight.latest_with_highest(@missing) else panic("a missing chunk is in flight")
     packet = Packet { ..packet, chunk: previous.chunk, kind: :probe }
     trace.push(:probe(number, previous.chunk, previous.number, now - previous.sent_at))
-    @probed.add(previous.chunk)
-    @probes = proof_only(@probes.with_key(number))
-    @may_probe = false
   }
 
-  @last_sent_at = now
+  @probes.on_send(packet)
   @next_number += 1
   @history = proof_only(@history + [packet.chunk])
   @in_flight.add(packet)
@@ -155,7 +144,7 @@ fn Sender.reason_to_skip(self, lost: Packet) -> SkipReason? {
 // Passes over the packets at the head of the queue that needn't be resent.
 fn Sender.skip_delivered(edit self, edit trace: Trace) {
   claim @has_only_skipped(old self) and adds_only_skips(old trace, trace)
-  claim @crowded_at == old @crowded_at
+  claim identical(@probes, old @probes)
   claim if @to_resend.oldest() is some(lost) { @missing.has(lost.chunk) and not lost.is_probe() }
   claim @has_chunk_to_send() == (old self).has_waiting_chunk()
   claim @window.slowdowns == old @window.slowdowns or @replaced.size() >= 16_384

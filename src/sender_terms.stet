@@ -41,15 +41,15 @@ spec fn Sender.has_waiting_chunk(self) -> Bool {
 // There has been a measurement, news since the last probe or timeout, and then enough quiet.
 spec fn Sender.is_probe_due(self, now: Duration) -> Bool {
   quiet = max(@round_trip.smoothed * 2, 10ms)
-  @may_probe
+  @probes.is_allowed
     and @round_trip.has_sample
     and not @missing.is_empty()
-    and now >= @last_sent_at + quiet
+    and now >= @probes.last_sent_at + quiet
     and now >= @progress_at + quiet
 }
 
-// Nothing has changed but `crowded_at`, and that probes, and packets whose chunks have arrived,
-// have left the queue.
+// Nothing has changed but `probes.crowded_at`, and that probes, and packets whose chunks have
+// arrived, have left the queue.
 spec fn Sender.has_only_skipped(self, before: Sender) -> Bool {
   identical(self, Sender {
     ..before,
@@ -58,8 +58,9 @@ spec fn Sender.has_only_skipped(self, before: Sender) -> Bool {
     resent_end: @resent_end,
     forgotten_end: @forgotten_end,
     window: @window,
-    crowded_at: @crowded_at,
+    probes: @probes,
   })
+    and @probes.is_same_but_for_crowding(before.probes)
     and @window.size == before.window.size
     and @window.threshold == before.window.threshold
     and @window.flight_end == before.window.flight_end
@@ -67,7 +68,7 @@ spec fn Sender.has_only_skipped(self, before: Sender) -> Bool {
     and every number: Size {
       @to_resend.get(number) == before.to_resend.get(number)
         or (not @to_resend.has_number(number)
-          and (@probes.has(number) or not @missing.has(@history[number])))
+          and (@probes.numbers.has(number) or not @missing.has(@history[number])))
     }
 }
 
@@ -87,7 +88,10 @@ spec fn Sender.first_due(self, oldest: Packet) -> Packet {
 
 // When the wait for a timeout begins. A probe begins none, but a resend that it keeps waiting does.
 spec fn Sender.timed_from(self, packet: Packet) -> Duration {
-  max(if packet.is_probe() { @crowded_at } else { min(packet.sent_at, @crowded_at) }, @progress_at)
+  max(
+    if packet.is_probe() { @probes.crowded_at } else { min(packet.sent_at, @probes.crowded_at) },
+    @progress_at,
+  )
 }
 
 // When a packet in flight is overdue. NOTES.md has the same rule in words.
@@ -139,6 +143,15 @@ spec fn Sender.has_given_up(self, packet: Packet, before: Sender, now: Duration)
 spec fn Sender.has_lost_to_timeout(self, before: Sender) -> Bool {
   any packet: Packet {
     before.in_flight.has(packet) and not @in_flight.has(packet) and not @is_overtaken(packet)
+  }
+}
+
+spec fn Sender.has_reset_probes_on_timeout(self, before: Sender) -> Bool {
+  if @has_lost_to_timeout(before) {
+    not @probes.is_allowed and @probes.crowded_at == forever
+  } else {
+    @probes.is_allowed == before.probes.is_allowed
+      and @probes.crowded_at == before.probes.crowded_at
   }
 }
 
