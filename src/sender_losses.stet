@@ -54,6 +54,7 @@ pub fn Sender.detect_losses(edit self, now: Duration, edit trace: Trace) {
         invariant @has_only_lost_overdue(old self, now)
         invariant (identical(@window, old @window) and trace == old trace)
           or @has_slowed_once(old @window, old trace, trace)
+        invariant not @probes.is_allowed and @probes.crowded_at == forever
         invariant every number: Size {
           if @in_flight.has_number(number) { number >= @acked_end }
         }
@@ -80,7 +81,7 @@ fn Sender.lose_oldest(edit self, cause: LossCause, now: Duration, edit trace: Tr
     identical(@window, old @window) and trace == old trace
   }
 
-  claim @reordering.learned <= old @reordering.learned
+  claim @reordering.learned <= old @reordering.learned and identical(@probes, old @probes)
   claim explains(old trace, trace, (old self).speed(), @speed())
 
   packet = @in_flight.take_oldest() else panic("a packet is in flight")

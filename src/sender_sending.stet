@@ -8,10 +8,12 @@ pub data Outgoing { number: Size, chunk: Size, receipt: u64 }
 
 fn Sender.has_chunk_to_send(self) -> Bool { @next_chunk < @chunk_count or @to_resend.size() > 0 }
 
+fn Sender.next_turn(self) -> Duration { @pacer.next_turn(@window.stride()) }
+
 // Returns none if there's nothing to send, or no room for it.
 fn Sender.send_time(self) -> Duration? {
   if @in_flight.size() >= @window.size { return none }
-  if @has_chunk_to_send() { return @pacer.next_turn(@window.stride()) }
+  if @has_chunk_to_send() { return @next_turn() }
   if @missing.is_empty() { none } else { @probes.due_time(@round_trip, @progress_at) }
 }
 
@@ -21,9 +23,8 @@ fn Sender.is_crowded(self) -> Bool {
     and @in_flight.size() - @in_flight.probe_count < @window.size <= @in_flight.size()
 }
 
-// Returns a packet that has to be sent now, if there is one, and counts it as sent. Resends go
-// first, and a probe only when nothing else is left. Call `detect_losses` before this, so that a
-// timeout wins over a probe.
+// Returns a packet that has to be sent now, if there is one, and counts it as sent. Call
+// `detect_losses` before this, so that a timeout wins over a probe.
 pub fn Sender.next_packet(edit self, now: Duration, edit trace: Trace) -> Outgoing? {
   // Only a full window or the pace holds back a chunk that's waiting, and only a full window holds
   // back a probe that's due.
@@ -101,38 +102,50 @@ pub fn Sender.next_packet(edit self, now: Duration, edit trace: Trace) -> Outgoi
   // Slowdowns only become final here if the memory of resent packets is full.
   claim @window.slowdowns == old @window.slowdowns or @replaced.size() >= 16_384
 
-  @skip_delivered(edit trace)
-  if @is_crowded() {
-    @probes.on_crowding(max(now, @pacer.next_turn(@window.stride())))
-  }
-
+  @skip_needless_resends(edit trace)
+  if @is_crowded() { @probes.on_crowding(max(now, @next_turn())) }
   if now < try @send_time() { return none }
 
-  // A probe takes no turn, or it could delay a resend, and so that resend's timeout.
-  if @has_chunk_to_send() { @pacer.use_turn(@window.stride(), now) }
+  packet = @choose_packet(now, edit trace)
+  @count_as_sent(packet)
+  if packet.kind is :resend { @retire_oldest_lost() }
+  Outgoing {
+    number: packet.number,
+    chunk: packet.chunk,
+    receipt: @receipts.for_packet(packet.number),
+  }
+}
+
+// Resends go first, and a probe only when nothing else is left. The trace says why either is sent.
+fn Sender.choose_packet(self, now: Duration, edit trace: Trace) -> Packet {
   number = @next_number
-  var packet = Packet { number, chunk: @next_chunk, sent_at: now, kind: :fresh }
-  if @to_resend.take_oldest() is some(lost) {
-    packet = Packet { ..packet, chunk: lost.chunk, kind: :resend }
+  if @to_resend.oldest() is some(lost) {
     trace.push(:resend(number, lost.chunk, lost.number, lost.known_loss()))
-    @replaced.add(lost)
-    @resent_end = proof_only(lost.number + 1)
+    Packet { number, chunk: lost.chunk, sent_at: now, kind: :resend }
   } else if @next_chunk < @chunk_count {
-    @missing.add(@next_chunk)
-    @next_chunk += 1
+    Packet { number, chunk: @next_chunk, sent_at: now, kind: :fresh }
   } else {
     previous = @in_flight.latest_with_highest(@missing) else panic("a missing chunk is in flight")
-    packet = Packet { ..packet, chunk: previous.chunk, kind: :probe }
     trace.push(:probe(number, previous.chunk, previous.number, now - previous.sent_at))
+    Packet { number, chunk: previous.chunk, sent_at: now, kind: :probe }
+  }
+}
+
+fn Sender.count_as_sent(edit self, packet: Packet) {
+  proved require @may_send(packet)
+
+  if packet.kind is :fresh {
+    @missing.add(packet.chunk)
+    @next_chunk += 1
   }
 
+  // A probe takes no turn, or it could delay a resend, and so that resend's timeout.
+  if not packet.is_probe() { @pacer.use_turn(@window.stride(), packet.sent_at) }
   @probes.on_send(packet)
   @next_number += 1
   @history = proof_only(@history + [packet.chunk])
   @in_flight.add(packet)
   @window_in_use = @in_flight.size()
-  if @replaced.size() > max_replaced { @forget_oldest() }
-  Outgoing { number, chunk: packet.chunk, receipt: @receipts.for_packet(number) }
 }
 
 // A probe is queued behind the packet that it repeats, so by its turn that one has been resent.
@@ -142,7 +155,7 @@ fn Sender.reason_to_skip(self, lost: Packet) -> SkipReason? {
 }
 
 // Passes over the packets at the head of the queue that needn't be resent.
-fn Sender.skip_delivered(edit self, edit trace: Trace) {
+fn Sender.skip_needless_resends(edit self, edit trace: Trace) {
   claim @has_only_skipped(old self) and adds_only_skips(old trace, trace)
   claim identical(@probes, old @probes)
   claim if @to_resend.oldest() is some(lost) { @missing.has(lost.chunk) and not lost.is_probe() }
@@ -153,12 +166,20 @@ fn Sender.skip_delivered(edit self, edit trace: Trace) {
     invariant @has_only_skipped(old self) and adds_only_skips(old trace, trace)
     invariant @window.slowdowns == old @window.slowdowns or @replaced.size() >= 16_384
 
-    _ = @to_resend.take_oldest()
     trace.push(:no_resend(lost.number, lost.chunk, reason, lost.known_loss()))
-    @replaced.add(lost)
-    @resent_end = proof_only(lost.number + 1)
-    if @replaced.size() > max_replaced { @forget_oldest() }
+    @retire_oldest_lost()
   }
+}
+
+// Takes a packet off the head of the queue, once it has been resent or needn't be. It's remembered
+// for a while, since it may only be late.
+fn Sender.retire_oldest_lost(edit self) {
+  proved require @to_resend.oldest() is some(lost) and @can_do_without(lost)
+
+  lost = @to_resend.take_oldest() else panic("a packet is queued")
+  @replaced.add(lost)
+  @resent_end = proof_only(lost.number + 1)
+  if @replaced.size() > max_replaced { @forget_oldest() }
 }
 
 // A packet that's forgotten mustn't pass for one that has arrived.

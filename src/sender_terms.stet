@@ -48,6 +48,22 @@ spec fn Sender.is_probe_due(self, now: Duration) -> Bool {
     and now >= @progress_at + quiet
 }
 
+// The packet is the next, the window has room for it, and its chunk is one that its kind can carry.
+spec fn Sender.may_send(self, packet: Packet) -> Bool {
+  packet.number == @next_number and @in_flight.size() < @window.size and match packet.kind {
+    :fresh => packet.chunk == @next_chunk and @next_chunk < @chunk_count
+    :resend => any lost: Packet { @to_resend.has(lost) and lost.chunk == packet.chunk }
+    :probe => any previous: Packet { @in_flight.has(previous) and previous.chunk == packet.chunk }
+  }
+}
+
+// This lost packet is a probe, or its chunk has arrived or has been resent since.
+spec fn Sender.can_do_without(self, lost: Packet) -> Bool {
+  lost.is_probe() or not @missing.has(lost.chunk) or any number in lost.number + 1..@history.size {
+    @history[number] == lost.chunk and not @probes.numbers.has(number)
+  }
+}
+
 // Nothing has changed but `probes.crowded_at`, and that probes, and packets whose chunks have
 // arrived, have left the queue.
 spec fn Sender.has_only_skipped(self, before: Sender) -> Bool {
