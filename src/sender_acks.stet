@@ -18,18 +18,13 @@ pub fn Sender.acknowledge(edit self, ranges: [AckRange], now: Duration, edit tra
   }
 
   // Only news puts off a timeout.
-  claim @progress_at
-    == if any number: Size { (old self).remembers(number) and @is_acked(number) } {
-      now
-    } else {
-      old @progress_at
-    }
+  claim @progress_at == if @has_news(old self) { now } else { old @progress_at }
 
   // And only news allows a probe.
-  claim if any number: Size { (old self).remembers(number) and @is_acked(number) } {
+  claim if @has_news(old self) {
     @probes.is_allowed and @probes.crowded_at == forever
   } else {
-    @probes.is_allowed == old @probes.is_allowed and @probes.crowded_at == old @probes.crowded_at
+    identical(@probes, old @probes)
   }
 
   // Only a slowdown for delay can narrow the window here, and it comes after any undo.
@@ -88,139 +83,20 @@ pub fn Sender.acknowledge(edit self, ranges: [AckRange], now: Duration, edit tra
   if ranges.any(range => range.last >= @next_number) { fail :never_sent }
   if not ranges.all(range => @receipts.confirms(range)) { fail :wrong_receipt }
 
-  acked_end_before = @acked_end
-  Arrivals { delivered, late, newest } = @take_arrivals(ranges)
-
-  // The proof is much slower without this.
-  prove every packet: Packet {
-    if @is_measurable(packet, old self) and not @is_overtaken(packet) {
-      newest == packet and packet.number >= acked_end_before and @is_only_copy(packet)
-    }
-  }
-
-  prove if newest is some(packet) { (old @in_flight).has(packet) }
-  prove if newest is some(packet) and @is_only_copy(packet) { @is_measurable(packet, old self) }
-
-  if delivered.is_empty() and late.is_empty() { return }
+  arrivals = @take_arrivals(ranges)
+  if arrivals.delivered.is_empty() and arrivals.late.is_empty() { return }
 
   @progress_at = now
   @probes.on_news()
-  for packet in late {
-    invariant explains(old trace, trace, @speed(), @speed())
+  @learn_reordering(arrivals, now, edit trace)
+  is_high = @update_pace(arrivals, now, edit trace)
 
-    trace.push(:late(packet.number, now - packet.sent_at))
-  }
-
-  @learn_reordering(late + delivered, acked_end_before, now, edit trace)
-
+  // A delivery that has waited in a queue earns no growth.
+  if not is_high { @grow_window(arrivals.delivered, edit trace) }
   prove explains(old trace, trace, (old self).speed(), @speed())
-
-  // A packet that another has overtaken took longer than the path's round trip.
-  var is_high = false
-  if newest is some(packet) and packet.number >= acked_end_before and @is_only_copy(packet) {
-    @round_trip.measure(now - packet.sent_at)
-    @pacer.follow(@round_trip.smoothed, now, edit trace)
-    @timeouts = 0
-    is_high = @delay.measure(Measurement { packet: packet.number, took: now - packet.sent_at })
-    prove is_high
-      or not delay.shows_queue(@delay.measurements, @delay.base, @delay.limit, @window.flight_end)
-  } else if newest is some(packet) and packet.kind is not :fresh and @is_pace_too_slow() {
-    @pacer.hasten(packet.sent_at, now, edit trace)
-  }
-
-  prove explains(old trace, trace, (old self).speed(), @speed())
-  spec trace_before = trace
-  spec speed_before = @speed()
-
-  // If most of the window is idle, a delivery doesn't show that the path has room for more. Nor
-  // does one that has waited in a queue.
-  if not @is_mostly_idle() and not is_high {
-    @window.grow(delivered.count(packet => packet.number >= @window.flight_end), edit trace)
-  }
-
-  prove explains(trace_before, trace, speed_before, @speed())
   @undo_mistakes(edit trace)
-  prove explains(trace_before, trace, speed_before, @speed())
   prove explains(old trace, trace, (old self).speed(), @speed())
-  prove @has_only_undone_mistakes(old @window)
-  prove @has_traced_undos(old @window, trace, trace.size)
   if is_high { @answer_queue(edit trace) }
-
-  prove if newest is some(packet) and packet.number >= acked_end_before and @is_only_copy(packet) {
-    @is_measurable(packet, old self) and @has_measured(packet, old self, now)
-  }
-
-  prove if newest is some(packet) and packet.number >= acked_end_before and @is_only_copy(packet) {
-    @has_heeded_delay(packet, old self, now, trace)
-  }
-}
-
-fn Sender.is_mostly_idle(self) -> Bool { @window_in_use * 2 < @window.size }
-
-// The right pace fills the window within a round trip. But resends give no measurement, so while
-// they last, the pace may still allow for a long queue that has since drained.
-fn Sender.is_pace_too_slow(self) -> Bool { @to_resend.size() > 0 and @is_mostly_idle() }
-
-// Whether a packet that was in flight is the only one that has carried its chunk.
-fn Sender.is_only_copy(self, packet: Packet) -> Bool {
-  packet.kind is :fresh and not @probes.chunks.has(packet.chunk)
-}
-
-fn Sender.undo_mistakes(edit self, edit trace: Trace) {
-  claim identical(self, Sender { ..old self, window: @window })
-  claim @window.flight_end == old @window.flight_end and @window.size >= old @window.size
-  claim @has_only_undone_mistakes(old @window) and not @owes_undo()
-  claim @has_traced_undos(old @window, trace, trace.size)
-  claim explains(old trace, trace, (old self).speed(), @speed())
-  claim @window.size == old @window.size or @has_restored_size(old @window)
-  claim @window.slowdowns.size < old @window.slowdowns.size or identical(@window, old @window)
-
-  while @window.slowdowns.last() is some(slowdown) and @was_mistaken(slowdown) {
-    invariant @has_only_undone_mistakes(old @window)
-
-    spec trace_before = trace
-    spec speed_before = @speed()
-    @window.undo(edit trace)
-    prove explains(trace_before, trace, speed_before, @speed())
-  }
-}
-
-// If even the smallest window meets a delay, that isn't this download's doing.
-fn Sender.answer_queue(edit self, edit trace: Trace) {
-  proved require @delay.measurements.last() is some(latest) and latest.packet < @next_number
-
-  claim identical(self, Sender { ..old self, window: @window, delay: @delay })
-  claim explains(old trace, trace, (old self).speed(), @speed())
-  claim if (old @delay).queue(old @window.flight_end) is some(queue) {
-    if old @window.size > 2 {
-      @window.has_halved_for_good(old @window.size)
-        and @window.flight_end == @next_number
-        and @has_slowed(old self)
-        and identical(@delay, old @delay)
-        and trace
-          == old trace + [
-            :window(
-              (old @window).stride(),
-              @window.stride(),
-              :delay(queue.latest.packet, queue.latest.took, queue.base),
-            ),
-          ]
-    } else {
-      identical(@window, old @window)
-        and @delay.base == queue.least
-        and @delay.measurements.is_empty()
-        and trace == old trace + [:rebase(queue.base, queue.least)]
-    }
-  } else {
-    identical(self, old self) and trace == old trace
-  }
-
-  queue = @delay.queue(@window.flight_end) else return
-  if @window.size > window.min_size {
-    @window.on_delay(queue, @next_number, edit trace)
-  } else {
-    @delay.rebase(queue, edit trace)
-  }
 }
 
 // The packets that an acknowledgment is the first to cover.
@@ -228,6 +104,8 @@ data Arrivals {
   delivered: List<Packet>,  // These were still in flight.
   late: List<Packet>,       // These had been given up on.
   newest: Packet?,          // the highest numbered of `delivered`
+  measured: Packet?,        // `newest`, if it gives a measurement
+  overtaken_end: Size,      // Packets with lower numbers had already been overtaken.
 }
 
 fn Sender.take_arrivals(edit self, ranges: [AckRange]) -> Arrivals {
@@ -250,17 +128,16 @@ fn Sender.take_arrivals(edit self, ranges: [AckRange]) -> Arrivals {
 
   claim is_split(old @in_flight, @in_flight, result.delivered)
   claim @in_flight.size() + result.delivered.size == old @in_flight.size()
-  claim if result.newest is some(newest) {
-    result.delivered.has(newest) and covers(ranges, newest.number)
+  claim (result.delivered.is_empty() and result.late.is_empty()) == not @has_news(old self)
+  claim if result.measured is some(packet) {
+    result.delivered.has(packet) and @is_measurable(packet, old self)
   }
 
-  claim every packet in result.delivered {
-    result.newest is some(newest) and packet.number <= newest.number
+  claim every packet: Packet {
+    if @is_measurable(packet, old self) and not @is_overtaken(packet) { result.measured == packet }
   }
 
-  claim (result.delivered.is_empty() and result.late.is_empty())
-    == every number: Size { not ((old self).remembers(number) and @is_acked(number)) }
-
+  overtaken_end = @acked_end
   delivered = @in_flight.take_covered(ranges)
   late = @replaced.take_covered(ranges) + @to_resend.take_covered(ranges)
   remove_chunks(edit @missing, delivered)
@@ -301,7 +178,19 @@ fn Sender.take_arrivals(edit self, ranges: [AckRange]) -> Arrivals {
     (old self).remembers(late[0].number) and @is_acked(late[0].number)
   }
 
-  Arrivals { delivered, late, newest }
+  measured = if newest is some(packet) and @gives_measurement(packet, overtaken_end) {
+    newest
+  } else {
+    none
+  }
+
+  Arrivals { delivered, late, newest, measured, overtaken_end }
+}
+
+// A packet that another has overtaken took longer than the path's round trip. And only a chunk that
+// has been sent just once is ever timed.
+fn Sender.gives_measurement(self, packet: Packet, overtaken_end: Size) -> Bool {
+  packet.number >= overtaken_end and packet.kind is :fresh and not @probes.chunks.has(packet.chunk)
 }
 
 fn remove_chunks(edit chunks: Set<Size>, packets: [Packet]) {
@@ -311,6 +200,72 @@ fn remove_chunks(edit chunks: Set<Size>, packets: [Packet]) {
   }
 
   for packet in packets { chunks.swap_remove(packet.chunk) }
+}
+
+// Traces the packets that were given up on too soon, and learns from all that were overtaken.
+fn Sender.learn_reordering(edit self, arrivals: Arrivals, now: Duration, edit trace: Trace) {
+  claim identical(self, Sender { ..old self, reordering: @reordering })
+  claim explains(old trace, trace, @speed(), @speed())
+
+  for packet in arrivals.late { trace.push(:late(packet.number, now - packet.sent_at)) }
+  for packet in arrivals.late + arrivals.delivered {
+    if packet.number < arrivals.overtaken_end and packet.kind is :fresh {
+      lateness = now - packet.sent_at - @round_trip.expected()
+      @reordering.observe(packet.number, lateness, @round_trip.smoothed, edit trace)
+    }
+  }
+}
+
+// Takes any measurement that the arrivals give, and returns whether there's one that's high.
+fn Sender.update_pace(edit self, arrivals: Arrivals, now: Duration, edit trace: Trace) -> Bool {
+  claim explains(old trace, trace, (old self).speed(), @speed())
+
+  if arrivals.measured is some(packet) {
+    took = now - packet.sent_at
+    @round_trip.measure(took)
+    @pacer.follow(@round_trip.smoothed, now, edit trace)
+    @timeouts = 0
+    return @delay.measure(Measurement { packet: packet.number, took })
+  }
+
+  if arrivals.newest is some(packet) and packet.kind is not :fresh and @is_pace_too_slow() {
+    @pacer.hasten(packet.sent_at, now, edit trace)
+  }
+
+  false
+}
+
+fn Sender.is_mostly_idle(self) -> Bool { @window_in_use * 2 < @window.size }
+
+// The right pace fills the window within a round trip. But resends give no measurement, so while
+// they last, the pace may still allow for a long queue that has since drained.
+fn Sender.is_pace_too_slow(self) -> Bool { @to_resend.size() > 0 and @is_mostly_idle() }
+
+// If most of the window is idle, a delivery doesn't show that the path has room for more.
+fn Sender.grow_window(edit self, delivered: [Packet], edit trace: Trace) {
+  claim explains(old trace, trace, (old self).speed(), @speed())
+
+  if @is_mostly_idle() { return }
+  @window.grow(delivered.count(packet => packet.number >= @window.flight_end), edit trace)
+}
+
+fn Sender.undo_mistakes(edit self, edit trace: Trace) {
+  claim identical(self, Sender { ..old self, window: @window })
+  claim @window.flight_end == old @window.flight_end and @window.size >= old @window.size
+  claim @has_only_undone_mistakes(old @window) and not @owes_undo()
+  claim @has_traced_undos(old @window, trace, trace.size)
+  claim explains(old trace, trace, (old self).speed(), @speed())
+  claim @window.size == old @window.size or @has_restored_size(old @window)
+  claim @window.slowdowns.size < old @window.slowdowns.size or identical(@window, old @window)
+
+  while @window.slowdowns.last() is some(slowdown) and @was_mistaken(slowdown) {
+    invariant @has_only_undone_mistakes(old @window)
+
+    spec trace_before = trace
+    spec speed_before = @speed()
+    @window.undo(edit trace)
+    prove explains(trace_before, trace, speed_before, @speed())
+  }
 }
 
 // This waits for the whole flight. If a slowdown were undone while a loss could still be found in
@@ -326,21 +281,40 @@ fn Sender.was_mistaken(self, slowdown: Slowdown) -> Bool {
     and not @replaced.has_between(first_lost, flight_end)
 }
 
-// `acked_end` is the one from before these packets were acknowledged.
-fn Sender.learn_reordering(
-  edit self,
-  arrived: [Packet],
-  acked_end: Size,
-  now: Duration,
-  edit trace: Trace,
-) {
-  claim identical(self, Sender { ..old self, reordering: @reordering })
-  claim explains(old trace, trace, @speed(), @speed())
+// If even the smallest window meets a delay, that isn't this download's doing.
+fn Sender.answer_queue(edit self, edit trace: Trace) {
+  proved require @delay.measurements.last() is some(latest) and latest.packet < @next_number
 
-  for packet in arrived {
-    if packet.number < acked_end and packet.kind is :fresh {
-      lateness = now - packet.sent_at - @round_trip.expected()
-      @reordering.observe(packet.number, lateness, @round_trip.smoothed, edit trace)
+  claim identical(self, Sender { ..old self, window: @window, delay: @delay })
+  claim explains(old trace, trace, (old self).speed(), @speed())
+  claim if (old @delay).queue(old @window.flight_end) is some(queue) {
+    if old @window.size > 2 {
+      @window.has_halved_for_good(old @window.size)
+        and @window.flight_end == @next_number
+        and @has_slowed(old self)
+        and identical(@delay, old @delay)
+        and trace
+          == old trace + [
+            :window(
+              (old @window).stride(),
+              @window.stride(),
+              :delay(queue.latest.packet, queue.latest.took, queue.base),
+            ),
+          ]
+    } else {
+      identical(@window, old @window)
+        and @delay.base == queue.least
+        and @delay.measurements.is_empty()
+        and trace == old trace + [:rebase(queue.base, queue.least)]
     }
+  } else {
+    identical(self, old self) and trace == old trace
+  }
+
+  queue = @delay.queue(@window.flight_end) else return
+  if @window.size > window.min_size {
+    @window.on_delay(queue, @next_number, edit trace)
+  } else {
+    @delay.rebase(queue, edit trace)
   }
 }

@@ -25,6 +25,11 @@ spec fn Sender.remembers(self, number: Int) -> Bool {
   @forgotten_end <= number < @next_number and not @is_acked(number)
 }
 
+// A packet that was remembered has been acknowledged for the first time.
+spec fn Sender.has_news(self, before: Sender) -> Bool {
+  any number: Size { before.remembers(number) and @is_acked(number) }
+}
+
 // A packet with this chunk has been acknowledged, and isn't too old to be remembered.
 spec fn Sender.knows_delivered(self, chunk: Int) -> Bool {
   any number in @forgotten_end..@history.size { @history[number] == chunk and @is_acked(number) }
