@@ -12,7 +12,8 @@ import sys
 import time
 
 sys.dont_write_bytecode = True
-from harness import CHUNK, PORT, audit_log, make_file, server, start_get
+from harness import PORT, audit_log, make_file, server, start_get
+from protocol import CHUNK
 
 PER_PACKET, ONE_WAY, DETOUR = 0.001, 0.02, 0.03
 

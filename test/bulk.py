@@ -4,7 +4,8 @@ import filecmp
 import sys
 
 sys.dont_write_bytecode = True
-from harness import DATA, REFUSAL, Caller, audit_log, make_file, server, start_get
+from harness import Caller, audit_log, make_file, server, start_get
+from protocol import BUSY, DATA, REFUSAL
 
 make_file("large", 200_000_000)
 make_file("small", 2_000_000)
@@ -22,6 +23,6 @@ assert len(audit_log()) >= 64
 with server():
     callers = [Caller(f"127.0.0.{1 + index // 64}") for index in range(512)]
     assert all(caller.request(b"small")[0] == DATA for caller in callers)
-    assert Caller("127.0.0.9").request(b"small") == (REFUSAL, b"\x03")
+    assert Caller("127.0.0.9").request(b"small") == (REFUSAL, BUSY)
 
 assert len(audit_log()) == 512

@@ -10,27 +10,27 @@ import time
 from pathlib import Path
 
 sys.dont_write_bytecode = True
-from harness import CHUNK, DATA, PORT, REFUSAL, Caller, audit_log, crc64, make_file, server, start_get
+from harness import PORT, Caller, audit_log, make_file, server, start_get
+from protocol import CHANGED, CHUNK, DATA, REFUSAL, crc64, data_in, parse_data
 
 CHUNKS = 30  # This is more than the first window, so the rest is read after the change.
 A, B = b"a" * 1_000_000, b"b" * 1_000_000
 
 
 def download(name, change):
-    """Calls `change` after the first packet, and returns the file or else the refusal's code."""
+    """Calls `change` after the first packet, and returns the file or else the message that ended it."""
     caller, chunks = Caller(), {}
     kind, body = caller.request(name.encode())
     assert kind == DATA
     change(f"files/{name}")
     while kind == DATA:
-        _, _, number, receipt, chunk = struct.unpack(">5Q", body[:40])
-        chunks[chunk] = body[40:]
-        caller.ack(number, number, receipt)
+        data = parse_data(body)
+        chunks[data.chunk] = data.bytes
+        caller.ack(data.number, data.number, data.receipt)
         if len(chunks) == CHUNKS:
             return b"".join(chunks[index] for index in range(CHUNKS))
         kind, body = caller.receive()
-    assert kind == REFUSAL
-    return body[0]
+    return kind, body
 
 
 def overwrite(path):
@@ -51,7 +51,7 @@ for name in ["overwritten", "replaced"]:
         originals[name] = file.read()
 
 with server():
-    assert download("overwritten", overwrite) == 5
+    assert download("overwritten", overwrite) == (REFUSAL, CHANGED)
     assert download("replaced", rename_over) == originals["replaced"]
 
 assert len(audit_log()) == 2
@@ -71,7 +71,7 @@ def get_through_relay(partway):
                 datagram, sender = middle.recvfrom(2000)
                 if sender[1] != PORT:
                     caller = sender
-                elif datagram[3] == DATA:
+                elif data_in(datagram):
                     packets += 1
                     if packets in partway:
                         subprocess.run(partway[packets], shell=True, cwd="files", check=True)
@@ -89,13 +89,13 @@ def make_versions(old=A, new=B):
     time.sleep(0.02)  # A write now can't fall in the same tick of the disk's clock.
 
 
-CHANGED = (1, b"get: the file changed during the download\n", b"old")
+TOLD_OF_CHANGE = (1, b"get: the file changed during the download\n", b"old")
 middle = socket.socket(socket.AF_INET, socket.SOCK_DGRAM)
 middle.bind(("127.0.0.1", PORT + 1))
 
 with server():
     make_versions()
-    assert get_through_relay({20: "cp -p new f"}) == CHANGED
+    assert get_through_relay({20: "cp -p new f"}) == TOLD_OF_CHANGE
     assert get_through_relay({}) == (0, b"", B)
 
     make_versions()
@@ -107,7 +107,7 @@ with server():
 
     for line in ["cp -p new f && rm f", "cp -p new f && mv new f", "chmod 600 f", "mv f g"]:
         make_versions()
-        assert get_through_relay({20: line}) == CHANGED, line
+        assert get_through_relay({20: line}) == TOLD_OF_CHANGE, line
 
 endings = [events[-1][1]["why"] for events in audit_log()]
 assert endings == ["changed"] + ["delivered"] * 4 + ["changed"] * 4, endings
@@ -121,8 +121,8 @@ def page(letter):
 OLD, NEW = page(b"a") * 2000, page(b"b") + page(b"a") * 1998 + page(b"b")
 with server():
     for line, expected in [
-        ("cp -p new f; ln f bak", CHANGED),
-        ("cp -p new f; rm f", CHANGED),
+        ("cp -p new f; ln f bak", TOLD_OF_CHANGE),
+        ("cp -p new f; rm f", TOLD_OF_CHANGE),
         ("ln f bak2", (0, b"", OLD)),
     ]:
         make_versions(OLD, NEW)

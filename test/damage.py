@@ -2,11 +2,12 @@
 """Downloads over a path that flips bits, and passes them on with a good UDP checksum."""
 import filecmp
 import random
-import struct
 import sys
 
 sys.dont_write_bytecode = True
-from harness import CHUNK, DATA, REQUEST, audit_log, crc64, make_file, server
+from harness import audit_log, make_file, server
+from protocol import CHECKED, CHUNK, NO_COOKIE, NUMBER, Data, Request
+from protocol import crc64, data_in, offset_of, parse, request_in
 from relay import get_through
 
 
@@ -38,28 +39,31 @@ def download(name, tamper):
 
 
 def has_chunk_1000(datagram):
-    return datagram[3] == DATA and struct.unpack_from(">Q", datagram, 44)[0] == 1000
+    return (data := data_in(datagram)) and data.chunk == 1000
 
 
 def has_cookie(datagram):
-    return datagram[3] == REQUEST and any(datagram[12:20])
+    return (request := request_in(datagram)) and request.cookie != NO_COOKIE
 
 
-# The bit is in the chunk's bytes, its number, the packet's number or its receipt.
+# The bit is amid the chunk's bytes, or is the lowest of a number.
 make_file("film", 8000 * CHUNK)
-for at in [600, 51, 35, 43]:
+last_bytes = [offset_of(Data, field) + NUMBER.size - 1 for field in ["chunk", "number", "receipt"]]
+for at in [offset_of(Data, "bytes") + CHUNK // 2] + last_bytes:
     events = download("film", flip_first(has_chunk_1000, at))
     assert any(kind == "resend" and fields["chunk"] == "1000" for kind, fields in events), at
 
 make_file("part0", 5000)
 make_file("part1", 5000)
-to_part1 = flip_first(has_cookie, 24)
+to_part1 = flip_first(has_cookie, offset_of(Request, "name") + len("part"))
 download("part0", to_part1)
 assert to_part1.has_flipped
 
 
 def check_form(datagram, _is_from_server, _seconds):
-    assert datagram[:3] == b"FS\x02" and datagram[-8:] == struct.pack(">Q", crc64(datagram[:-8]))
+    message = parse(datagram)
+    assert message.version == CHECKED
+    assert message.checksum == NUMBER.pack(crc64(datagram.removesuffix(message.checksum)))
     return datagram
 
 

@@ -4,7 +4,8 @@ import os
 import sys
 
 sys.dont_write_bytecode = True
-from harness import CHALLENGE, CLOSE, DATA, REQUEST, Caller, make_file, server
+from harness import Caller, make_file, server
+from protocol import CHALLENGE, CLOSE, DATA, NO_COOKIE, REQUEST, parse
 
 REMEMBERED, TOTAL, AT_ONCE = 100_000, 220_000, 20
 
@@ -19,10 +20,10 @@ def ask_all(bodies, kind):
     send_all(REQUEST, bodies)
     answers = {}
     while len(answers) < len(bodies):
-        datagram = caller.socket.recv(2000)
-        if datagram[4:12] in bodies:
-            assert datagram[3] == kind, datagram
-            answers[datagram[4:12]] = datagram[12:]
+        message = parse(caller.socket.recv(2000))
+        if message.id in bodies:
+            assert message.kind == kind, message
+            answers[message.id] = message.body
     return answers
 
 
@@ -31,7 +32,7 @@ caller, batches = Caller(), []
 caller.socket.settimeout(10)
 with server():
     while len(batches) * AT_ONCE < TOTAL:
-        cookies = ask_all({os.urandom(8): bytes(8) for _ in range(AT_ONCE)}, CHALLENGE)
+        cookies = ask_all({os.urandom(8): NO_COOKIE for _ in range(AT_ONCE)}, CHALLENGE)
         requests = {id: cookie + b"note" for id, cookie in cookies.items()}
         ask_all(requests, DATA)
         send_all(CLOSE, dict.fromkeys(requests, b""))

@@ -1,4 +1,4 @@
-"""What the scripts share: the built server, and a caller written from README.md alone."""
+"""What the scripts share: the built programs, their log, and a caller of their own."""
 import contextlib
 import os
 import re
@@ -6,9 +6,9 @@ import socket
 import struct
 import subprocess
 
+from protocol import ACK, CHALLENGE, CHUNK, NO_COOKIE, PLAIN, REQUEST, encode, parse
+
 PORT = int(os.environ["PORT"])
-CHUNK = 1152
-REQUEST, CHALLENGE, DATA, ACK, REFUSAL, CLOSE = range(1, 7)
 
 
 @contextlib.contextmanager
@@ -30,16 +30,6 @@ def make_file(name, size):
     os.makedirs("files", exist_ok=True)
     with open(f"files/{name}", "wb") as file:
         file.write(os.urandom(size))
-
-
-def crc64(data):
-    """The CRC that xz uses."""
-    crc = ones = (1 << 64) - 1
-    for byte in data:
-        crc ^= byte
-        for _ in range(8):
-            crc = crc >> 1 ^ (0xC96C5795D7870F42 if crc & 1 else 0)
-    return crc ^ ones
 
 
 def start_get(name, out, port=PORT, stderr=None, options=()):
@@ -85,16 +75,16 @@ class Caller:
         self.id = os.urandom(8)
 
     def send(self, kind, body=b""):
-        self.socket.send(b"FS\x01" + bytes([kind]) + self.id + body)
+        self.socket.send(encode(kind, self.id, body))
 
     def receive(self, timeout=10):
         self.socket.settimeout(timeout)
-        datagram = self.socket.recv(2000)
-        assert datagram[:3] == b"FS\x01" and datagram[4:12] == self.id
-        return datagram[3], datagram[12:]
+        message = parse(self.socket.recv(2000))
+        assert (message.version, message.id) == (PLAIN, self.id)
+        return message.kind, message.body
 
     def get_cookie(self, name=b""):
-        self.send(REQUEST, bytes(8) + name)
+        self.send(REQUEST, NO_COOKIE + name)
         kind, cookie = self.receive()
         assert kind == CHALLENGE
         return cookie

@@ -3,12 +3,12 @@
 import filecmp
 import os
 import random
-import struct
 import sys
 import time
 
 sys.dont_write_bytecode = True
-from harness import ACK, CHUNK, CLOSE, DATA, REFUSAL, Caller, audit_log, make_file, server, start_get
+from harness import Caller, audit_log, make_file, server, start_get
+from protocol import ACK, CHUNK, CLOSE, DATA, REFUSAL, parse_data
 
 make_file("film", 1_000_000)
 with open("secret", "w") as secret:
@@ -24,18 +24,19 @@ with server():
 
     caller = Caller()
     kind, body = caller.request(b"huge")
-    assert kind == DATA and struct.unpack(">5Q", body[:40])[1] == 1 << 40
+    assert kind == DATA and parse_data(body).file_size == 1 << 40
     caller.send(CLOSE)
 
     # False acknowledgments never draw a chunk from beyond the first window.
     caller = Caller()
     packets = [caller.request(b"film")[1]] + [caller.receive()[1] for _ in range(9)]
-    _, _, number, receipt, chunk = struct.unpack(">5Q", packets[0][:40])
-    assert (number, chunk) == (0, 0) and packets[0][40:] == open("files/film", "rb").read(CHUNK)
+    first = parse_data(packets[0])
+    assert (first.number, first.chunk) == (0, 0)
+    assert first.bytes == open("files/film", "rb").read(CHUNK)
     for last in range(1, 200):
-        caller.ack(0, last, receipt)
+        caller.ack(0, last, first.receipt)
     for _ in range(2):
-        assert struct.unpack(">5Q", caller.receive()[1][:40])[4] < 10
+        assert parse_data(caller.receive()[1]).chunk < 10
     caller.send(CLOSE)
 
     # A download gets through a stream of noise, some of which has a real download's id.

@@ -5,12 +5,12 @@ import filecmp
 import re
 import select
 import socket
-import struct
 import sys
 import time
 
 sys.dont_write_bytecode = True
-from harness import CHUNK, DATA, PORT, audit_log, make_file, server, start_get
+from harness import PORT, audit_log, make_file, server, start_get
+from protocol import CHUNK, data_in
 
 ONE_WAY = 0.01
 UNITS = {"ns": 1e-9, "us": 1e-6, "ms": 1e-3, "s": 1}
@@ -28,7 +28,7 @@ def relay(client, lost):
             if sender[1] != PORT:
                 caller = sender
                 due.append((time.monotonic() + ONE_WAY, datagram, ("127.0.0.1", PORT)))
-            elif datagram[3] != DATA or struct.unpack_from(">Q", datagram, 28)[0] != lost:
+            elif not (data := data_in(datagram)) or data.number != lost:
                 due.append((time.monotonic() + ONE_WAY, datagram, caller))
         while due and due[0][0] <= time.monotonic():
             middle.sendto(*due.popleft()[1:])

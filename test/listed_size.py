@@ -5,7 +5,8 @@ import sys
 from pathlib import Path
 
 sys.dont_write_bytecode = True
-from harness import REFUSAL, Caller, make_file, server, start_get
+from harness import Caller, make_file, server, start_get
+from protocol import REFUSAL, UNREADABLE
 
 
 def get(name):
@@ -15,11 +16,11 @@ def get(name):
     return client.wait(60), client.stderr.read(), Path("out").read_bytes()
 
 
-UNREADABLE = (1, b"get: the server couldn't read the file\n", b"old")
+REFUSED = (1, b"get: the server couldn't read the file\n", b"old")
 
 with server(root="/proc/sys/kernel"):
-    assert Caller().request(b"ostype") == (REFUSAL, b"\x04")
-    assert get("ostype") == UNREADABLE
+    assert Caller().request(b"ostype") == (REFUSAL, UNREADABLE)
+    assert get("ostype") == REFUSED
 
 make_file("empty", 0)
 with server():
@@ -31,4 +32,4 @@ for root in ["/proc/sys/kernel", "/proc/sys/fs"]:
         for path in filter(Path.is_file, Path(root).iterdir()):
             if path.stat().st_mode & 0o444:
                 result = get(path.name)
-                assert result == UNREADABLE or result == (0, b"", path.read_bytes()), path
+                assert result == REFUSED or result == (0, b"", path.read_bytes()), path

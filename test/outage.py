@@ -4,7 +4,8 @@ import filecmp
 import sys
 
 sys.dont_write_bytecode = True
-from harness import CHUNK, audit_log, make_file, server
+from harness import audit_log, make_file, server
+from protocol import CHUNK
 from relay import get_through
 
 

@@ -10,7 +10,8 @@ import threading
 import time
 
 sys.dont_write_bytecode = True
-from harness import REFUSAL, REQUEST, Caller, audit_log, make_file, server, start_get
+from harness import Caller, audit_log, make_file, server, start_get
+from protocol import BUSY, NOT_FOUND, REFUSAL, REQUEST
 
 LONG_NAME = b"/".join([b"x"] * 600)
 
@@ -69,9 +70,9 @@ for name, lines_each in [(LONG_NAME, 1), (b"link", 2)]:
 
 # Being out of file descriptors is one way to be busy.
 with server() as process:
-    assert Caller().request(b"nope") == (REFUSAL, b"\x01")
+    assert Caller().request(b"nope") == (REFUSAL, NOT_FOUND)
     _, hard_limit = resource.prlimit(process.pid, resource.RLIMIT_NOFILE)
     resource.prlimit(process.pid, resource.RLIMIT_NOFILE, (3, hard_limit))
     for _ in range(20):
-        assert Caller().request(b"film") == (REFUSAL, b"\x03")
+        assert Caller().request(b"film") == (REFUSAL, BUSY)
 assert "refus" not in open("log").read().split("\n", 1)[1]
