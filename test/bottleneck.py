@@ -1,69 +1,33 @@
 #!/usr/bin/env python3
 """Downloads through a relay that carries 1,000 packets a second."""
 import collections
-import filecmp
-import heapq
 import os
 import random
-import select
-import socket
 import statistics
 import sys
-import time
 
 sys.dont_write_bytecode = True
-from harness import PORT, audit_log, make_file, server, start_get
+from harness import audit_log, make_file, served, server
 from protocol import CHUNK
-
-PER_PACKET, ONE_WAY, DETOUR = 0.001, 0.02, 0.03
-
-
-def relay(client, queue, detours):
-    """Carries datagrams until the client exits. Returns the drops, and the rest's queueing times."""
-    rng, due, busy_until, dropped, caller = random.Random(1), [], 0, 0, None
-    delays = []
-    give_up_at = time.monotonic() + 120
-    while client.poll() is None or due:
-        assert time.monotonic() < give_up_at
-        wait = max(due[0][0] - time.monotonic(), 0) if due else 0.01
-        if select.select([middle], [], [], wait)[0]:
-            datagram, sender = middle.recvfrom(2000)
-            now = time.monotonic()
-            if sender[1] != PORT:
-                caller = sender
-                heapq.heappush(due, (now + ONE_WAY, datagram, ("127.0.0.1", PORT)))
-            elif busy_until - now > queue * PER_PACKET:
-                dropped += 1
-            else:
-                busy_until = max(busy_until, now) + PER_PACKET
-                delays.append(busy_until - now)
-                delay = ONE_WAY + (DETOUR if rng.random() < detours else 0)
-                heapq.heappush(due, (busy_until + delay, datagram, caller))
-        while due and due[0][0] <= time.monotonic():
-            middle.sendto(*heapq.heappop(due)[1:])
-    return dropped, delays
+from relay import Relay
 
 
 def download(name, chunks, queue, detours, options=()):
     """Returns the download's trace, how many packets were dropped, and their median delay."""
+    def detour():
+        return 0.03 if rng.random() < detours else 0
+
     make_file(name, chunks * CHUNK)
+    rng = random.Random(1)
+    relay = Relay(one_way=0.02, per_packet=0.001, queue=queue, detour=detour)
     with server():
-        started = time.monotonic()
-        client = start_get(name, "copy", PORT + 1, options=options)
-        try:
-            dropped, delays = relay(client, queue, detours)
-        finally:
-            client.kill()
-        assert client.returncode == 0 and filecmp.cmp("copy", f"files/{name}", shallow=False)
+        assert relay.get(name, options, time_limit=120) == served(name)
 
-    median = statistics.median(delays)
-    print(f"{time.monotonic() - started:.1f} s, {dropped} dropped")
-    print(f"a median delay of {median * 1000:.0f} ms, and at most {max(delays) * 1000:.0f} ms")
-    return audit_log()[0], dropped, median
+    median = statistics.median(relay.delays)
+    print(f"{relay.seconds:.1f} s, {relay.dropped} dropped")
+    print(f"a median delay of {median * 1000:.0f} ms, and at most {max(relay.delays) * 1000:.0f} ms")
+    return audit_log()[0], relay.dropped, median
 
-
-middle = socket.socket(socket.AF_INET, socket.SOCK_DGRAM)
-middle.bind(("127.0.0.1", PORT + 1))
 
 # The queue is short, and some packets are late.
 events, dropped, _ = download("film", chunks=5000, queue=40, detours=0.05)

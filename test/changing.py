@@ -1,8 +1,7 @@
 #!/usr/bin/env python3
 """Files that change on a real disk while they're being downloaded."""
+import itertools
 import os
-import select
-import socket
 import struct
 import subprocess
 import sys
@@ -10,8 +9,9 @@ import time
 from pathlib import Path
 
 sys.dont_write_bytecode = True
-from harness import PORT, Caller, audit_log, make_file, server, start_get
+from harness import Caller, audit_log, failed, make_file, saved, server
 from protocol import CHANGED, CHUNK, DATA, REFUSAL, crc64, data_in, parse_data
+from relay import Relay
 
 CHUNKS = 30  # This is more than the first window, so the rest is read after the change.
 A, B = b"a" * 1_000_000, b"b" * 1_000_000
@@ -57,57 +57,44 @@ with server():
 assert len(audit_log()) == 2
 
 
-def get_through_relay(partway):
-    """Returns the exit code, message and file of `get f out`.
+def get_with_changes(partway):
+    """Returns the Outcome of fetching f.
 
     `partway` maps a count of data packets to a shell line, which runs while the relay stands still.
     """
-    client = start_get("f", "out", PORT + 1, stderr=subprocess.PIPE)
-    give_up_at, caller, packets = time.monotonic() + 120, None, 0
-    try:
-        while client.poll() is None:
-            assert time.monotonic() < give_up_at
-            while select.select([middle], [], [], 0.05)[0]:
-                datagram, sender = middle.recvfrom(2000)
-                if sender[1] != PORT:
-                    caller = sender
-                elif data_in(datagram):
-                    packets += 1
-                    if packets in partway:
-                        subprocess.run(partway[packets], shell=True, cwd="files", check=True)
-                middle.sendto(datagram, caller if sender[1] == PORT else ("127.0.0.1", PORT))
-    finally:
-        client.kill()
-    return client.returncode, client.stderr.read(), Path("out").read_bytes()
+    def run_when_due(datagram, _is_from_server, _seconds):
+        if data_in(datagram) and (line := partway.get(next(counts))):
+            subprocess.run(line, shell=True, cwd="files", check=True)
+        return datagram
+
+    counts = itertools.count(1)
+    return Relay(run_when_due, one_way=0).get("f", time_limit=120)
 
 
 def make_versions(old=A, new=B):
-    Path("out").write_bytes(b"old")
     for name, contents in [("f", old), ("new", new)]:
         Path(f"files/{name}").write_bytes(contents)
         os.utime(f"files/{name}", (0, 0))
     time.sleep(0.02)  # A write now can't fall in the same tick of the disk's clock.
 
 
-TOLD_OF_CHANGE = (1, b"get: the file changed during the download\n", b"old")
-middle = socket.socket(socket.AF_INET, socket.SOCK_DGRAM)
-middle.bind(("127.0.0.1", PORT + 1))
+TOLD_OF_CHANGE = failed("the file changed during the download")
 
 with server():
     make_versions()
-    assert get_through_relay({20: "cp -p new f"}) == TOLD_OF_CHANGE
-    assert get_through_relay({}) == (0, b"", B)
+    assert get_with_changes({20: "cp -p new f"}) == TOLD_OF_CHANGE
+    assert get_with_changes({}) == saved(B)
 
     make_versions()
-    assert get_through_relay({20: "mv new f"}) == (0, b"", A)
-    assert get_through_relay({}) == (0, b"", B)
+    assert get_with_changes({20: "mv new f"}) == saved(A)
+    assert get_with_changes({}) == saved(B)
 
     make_versions()
-    assert get_through_relay({20: "cat f > /dev/null", 100: "rm f"}) == (0, b"", A)
+    assert get_with_changes({20: "cat f > /dev/null", 100: "rm f"}) == saved(A)
 
     for line in ["cp -p new f && rm f", "cp -p new f && mv new f", "chmod 600 f", "mv f g"]:
         make_versions()
-        assert get_through_relay({20: line}) == TOLD_OF_CHANGE, line
+        assert get_with_changes({20: line}) == TOLD_OF_CHANGE, line
 
 endings = [events[-1][1]["why"] for events in audit_log()]
 assert endings == ["changed"] + ["delivered"] * 4 + ["changed"] * 4, endings
@@ -123,7 +110,7 @@ with server():
     for line, expected in [
         ("cp -p new f; ln f bak", TOLD_OF_CHANGE),
         ("cp -p new f; rm f", TOLD_OF_CHANGE),
-        ("ln f bak2", (0, b"", OLD)),
+        ("ln f bak2", saved(OLD)),
     ]:
         make_versions(OLD, NEW)
-        assert get_through_relay({1000: f"sleep 0.03; {line}"}) == expected, line
+        assert get_with_changes({1000: f"sleep 0.03; {line}"}) == expected, line

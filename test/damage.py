@@ -1,14 +1,13 @@
 #!/usr/bin/env python3
 """Downloads over a path that flips bits, and passes them on with a good UDP checksum."""
-import filecmp
 import random
 import sys
 
 sys.dont_write_bytecode = True
-from harness import audit_log, make_file, server
+from harness import audit_log, make_file, served, server
 from protocol import CHECKED, CHUNK, NO_COOKIE, NUMBER, Data, Request
 from protocol import crc64, data_in, offset_of, parse, request_in
-from relay import get_through
+from relay import Relay
 
 
 def flip(datagram, at, bit=0):
@@ -30,9 +29,7 @@ def flip_first(is_target, at):
 def download(name, tamper):
     """Checks that the file arrives whole, and that no other was sent. Returns the trace."""
     with server():
-        exit_code, message, _ = get_through(tamper, name)
-    assert exit_code == 0, message
-    assert filecmp.cmp("out", f"files/{name}", shallow=False)
+        assert Relay(tamper).get(name) == served(name)
     [events] = audit_log()
     assert events[0][1]["file"] == name and events[-1][1]["ignored_acks"] == "0"
     return events

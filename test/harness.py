@@ -1,10 +1,12 @@
 """What the scripts share: the built programs, their log, and a caller of their own."""
+import collections
 import contextlib
 import os
 import re
 import socket
 import struct
 import subprocess
+from pathlib import Path
 
 from protocol import ACK, CHALLENGE, CHUNK, NO_COOKIE, PLAIN, REQUEST, encode, parse
 
@@ -35,6 +37,37 @@ def make_file(name, size):
 def start_get(name, out, port=PORT, stderr=None, options=()):
     command = [f"{os.environ['BIN']}/get", "--from", f"127.0.0.1:{port}", *options, name, out]
     return subprocess.Popen(command, stderr=stderr)
+
+
+# How a `get` ended: its exit code, its standard error, and what ./out then holds.
+Outcome = collections.namedtuple("Outcome", "exit_code message out")
+
+
+def saved(contents):
+    return Outcome(0, b"", contents)
+
+
+def served(name):
+    """The Outcome of a download that gets this file as it is now."""
+    return saved(Path(f"files/{name}").read_bytes())
+
+
+def failed(reason):
+    return Outcome(1, f"get: {reason}\n".encode(), b"old")
+
+
+def start_get_over_old(name, port=PORT, options=()):
+    """Starts `get NAME out`, where ./out holds "old"."""
+    Path("out").write_bytes(b"old")
+    return start_get(name, "out", port, subprocess.PIPE, options)
+
+
+def outcome_of(client):
+    return Outcome(client.wait(60), client.stderr.read(), Path("out").read_bytes())
+
+
+def get(name):
+    return outcome_of(start_get_over_old(name))
 
 
 def audit_log():

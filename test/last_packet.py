@@ -1,48 +1,24 @@
 #!/usr/bin/env python3
 """Downloads of 20 chunks through a relay with a round trip of 20 ms, which may lose the last."""
-import collections
-import filecmp
 import re
-import select
-import socket
 import sys
 import time
 
 sys.dont_write_bytecode = True
-from harness import PORT, audit_log, make_file, server, start_get
+from harness import audit_log, make_file, served, server
 from protocol import CHUNK, data_in
+from relay import Relay
 
-ONE_WAY = 0.01
 UNITS = {"ns": 1e-9, "us": 1e-6, "ms": 1e-3, "s": 1}
-
-
-def relay(client, lost):
-    """Carries all but the data packet with this number, until the client exits."""
-    due, caller = collections.deque(), None
-    give_up_at = time.monotonic() + 20
-    while client.poll() is None or due or select.select([middle], [], [], 0)[0]:
-        assert time.monotonic() < give_up_at
-        wait = max(due[0][0] - time.monotonic(), 0) if due else 0.01
-        if select.select([middle], [], [], wait)[0]:
-            datagram, sender = middle.recvfrom(2000)
-            if sender[1] != PORT:
-                caller = sender
-                due.append((time.monotonic() + ONE_WAY, datagram, ("127.0.0.1", PORT)))
-            elif not (data := data_in(datagram)) or data.number != lost:
-                due.append((time.monotonic() + ONE_WAY, datagram, caller))
-        while due and due[0][0] <= time.monotonic():
-            middle.sendto(*due.popleft()[1:])
 
 
 def download(lost):
     """Returns the seconds that it took, and the packet that each resend replaces, with why."""
+    def lose(datagram, _is_from_server, _seconds):
+        return None if (data := data_in(datagram)) and data.number == lost else datagram
+
     with server():
-        client = start_get("note", "copy", PORT + 1)
-        try:
-            relay(client, lost)
-        finally:
-            client.kill()
-        assert client.returncode == 0 and filecmp.cmp("copy", "files/note", shallow=False)
+        assert Relay(lose).get("note", time_limit=20) == served("note")
         give_up_at = time.monotonic() + 10
         while not (end := re.search(r"at=([\d.]+)(\w+) end why=delivered", open("log").read())):
             assert time.monotonic() < give_up_at
@@ -55,8 +31,6 @@ def download(lost):
     return seconds, resends
 
 
-middle = socket.socket(socket.AF_INET, socket.SOCK_DGRAM)
-middle.bind(("127.0.0.1", PORT + 1))
 make_file("note", 20 * CHUNK)
 
 # On a busy machine the path isn't always steady, so this takes the fastest of several downloads.
