@@ -2,6 +2,7 @@
 """Files that change on a real disk while they're being downloaded."""
 import itertools
 import os
+import signal
 import struct
 import subprocess
 import sys
@@ -114,3 +115,24 @@ with server():
     ]:
         make_versions(OLD, NEW)
         assert get_with_changes({1000: f"sleep 0.03; {line}"}) == expected, line
+
+
+def copy_behind_link(datagram, _is_from_server, _seconds):
+    if (data := data_in(datagram)) and data.chunk == 1000 and not os.path.exists("files/bak"):
+        time.sleep(0.03)
+
+        # On a busy machine, the server could still be sending, and see a copy that's half done.
+        process.send_signal(signal.SIGSTOP)
+        os.waitpid(process.pid, os.WUNTRACED)
+        subprocess.run("cp -p new f; ln f bak", shell=True, cwd="files", check=True)
+        process.send_signal(signal.SIGCONT)
+    return datagram
+
+
+# If such a copy only changes bytes that haven't been sent, the new version arrives whole.
+OLD = os.urandom(8000 * CHUNK - 1) + b"a"
+NEW = OLD[:-1] + b"b"
+os.remove("files/bak")
+make_versions(OLD, NEW)
+with server() as process:
+    assert Relay(copy_behind_link).get("f") == saved(NEW)

@@ -6,6 +6,7 @@ import re
 import socket
 import struct
 import subprocess
+import time
 from pathlib import Path
 
 from protocol import ACK, CHALLENGE, CHUNK, NO_COOKIE, PLAIN, REQUEST, encode, parse
@@ -68,6 +69,15 @@ def outcome_of(client):
 
 def get(name):
     return outcome_of(start_get_over_old(name))
+
+
+def wait_for_log(pattern):
+    """Returns the first match in the server's log, which may take a moment to be written."""
+    give_up_at = time.monotonic() + 10
+    while not (match := re.search(pattern, Path("log").read_text())):
+        assert time.monotonic() < give_up_at, pattern
+        time.sleep(0.01)
+    return match
 
 
 def audit_log():

@@ -1,11 +1,9 @@
 #!/usr/bin/env python3
 """Downloads of 20 chunks through a relay with a round trip of 20 ms, which may lose the last."""
-import re
 import sys
-import time
 
 sys.dont_write_bytecode = True
-from harness import audit_log, make_file, served, server
+from harness import audit_log, make_file, served, server, wait_for_log
 from protocol import CHUNK, data_in
 from relay import Relay
 
@@ -19,10 +17,7 @@ def download(lost):
 
     with server():
         assert Relay(lose).get("note", time_limit=20) == served("note")
-        give_up_at = time.monotonic() + 10
-        while not (end := re.search(r"at=([\d.]+)(\w+) end why=delivered", open("log").read())):
-            assert time.monotonic() < give_up_at
-            time.sleep(0.01)
+        end = wait_for_log(r"at=([\d.]+)(\w+) end why=delivered")
 
     [events] = audit_log()
     resends = [(fields["replaces"], fields["why"]) for kind, fields in events if kind == "resend"]
