@@ -2,6 +2,7 @@
 import net
 import tasks
 import /share/wire { MaxDelay, Refusal }
+import ./file_problem { FileProblem }
 import ./inboxes { DownloadKey, Inboxes, Slot }
 import ./receipts { Receipts }
 import ./refusal_log
@@ -42,9 +43,9 @@ pub fn run(socket: net.Socket, root: Path, slot: Slot, name: [u8], max_delay: Ma
   }
 
   caller = slot.key.peer.endpoint() else panic("a UDP caller has an address")
-  file = served_file.open(root, name) catch e {
-    refusal_log.record(caller, name, e)
-    return refuse(socket, slot.key, served_file.refusal_for(e))
+  file = served_file.open(root, name) catch problem {
+    refusal_log.record(caller, name, problem)
+    return refuse(socket, slot.key, problem.refusal())
   }
 
   limit = max_delay.map(ms => Duration.from_ms(ms))
@@ -59,9 +60,9 @@ pub fn run(socket: net.Socket, root: Path, slot: Slot, name: [u8], max_delay: Ma
 
   start: LogLine = "start caller={caller} file={name.utf8_lossy()} bytes={download.file.size}"
   download.log(if limit is some(time) { "{start} max_delay={time}" } else { start })
-  ending = download.send_file(slot.arrival) catch refusal {
-    download.log_end(refusal.name)
-    return refuse(socket, slot.key, refusal)
+  ending = download.send_file(slot.arrival) catch problem {
+    download.log_problem(problem)
+    return refuse(socket, slot.key, problem.refusal())
   }
 
   if ending.is_final { Inboxes.finish(slot.key, Clock.monotonic()) }
@@ -77,7 +78,7 @@ pub fn refuse(socket: net.Socket, key: DownloadKey, refusal: Refusal) {
 
 fn Download.now(self) -> Duration { Clock.monotonic() - @started }
 
-fn Download.send_file(edit self, arrival: tasks.Notify) -> Ending fails Refusal {
+fn Download.send_file(edit self, arrival: tasks.Notify) -> Ending fails FileProblem {
   // Only what the sender has just released goes out, and only once its events have been logged.
   claim before Download.transmit(download, batch) {
     download.events.is_empty() and last Download.next_batch returned released and batch == released
@@ -142,15 +143,16 @@ fn Download.next_batch(edit self, now: Duration) -> List<Outgoing> {
 }
 
 // A packet that the system wouldn't take is as good as lost, and the Sender finds that out.
-fn Download.transmit(edit self, batch: [Outgoing]) -> Udp.reply_all fails Refusal {
+fn Download.transmit(edit self, batch: [Outgoing]) -> Udp.reply_all fails FileProblem {
   claim Udp.reply_all.calls.size <= 1
   claim never uses Udp except [Udp.reply_all]
   claim before Udp.reply_all(_, peer, _, sizes) {
     peer == old @key.peer and sizes.size == batch.size
   }
 
+  contents = @file.read_chunks(batch.map(packet => packet.chunk), () => turns.wait())
   var datagrams = List<u8>(), sizes = List<Int>()
-  for index, bytes in take @file.read_chunks(batch.map(packet => packet.chunk)) {
+  for index, bytes in take contents {
     Outgoing { number, chunk, receipt } = batch[index]
     packet = wire.Data { run: @run, file_size: @file.size, number, receipt, chunk, bytes }
     start = datagrams.size
@@ -167,6 +169,11 @@ fn Download.log_events(edit self) {
 
   for event in @events { @log(trace.describe(event)) }
   @events.clear()
+}
+
+fn Download.log_problem(self, problem: FileProblem) {
+  problem.log_if_unreadable()
+  @log_end(problem.refusal().name)
 }
 
 fn Download.log_end(self, why: Str) {

@@ -220,6 +220,18 @@ test "a file that changes during a download is refused" {
   })
 }
 
+test "a file that becomes unreadable ends its download, and the log says why" {
+  with_server(() => {
+    packets = start_download("ann", "film")
+    since = checkpoint()
+    main_host().edit_disk(disk => disk.failing_calls = List.filled_by(1000, call => call))
+    expect send("ann", ack_of(packets)) == :refusal(:unreadable)
+    [.., why, end] = since.log_lines() else panic("too little was logged")
+    expect why.starts_with("couldn't read \"files/film\": ")
+      and end.contains(" end why=unreadable ")
+  })
+}
+
 test "an empty file has one empty chunk" {
   with_server(() => {
     expect start_download("ann", "more/empty").map(packet => packet.bytes.size) == [0]

@@ -1,10 +1,9 @@
 // Logs refused requests, but only so many a second, since a flood of them would crowd the traces of
 // downloads out of the log. The rest are counted.
 import addr { Endpoint }
-import io
 import rate_limit
 import tasks
-import ./served_file
+import ./file_problem { FileProblem }
 
 const limit = rate_limit.WindowLimit { n: 10, per: 1s }
 
@@ -28,13 +27,13 @@ pub fn Tally.take_count(edit self) -> Size {
   replace(edit @not_logged, 0)
 }
 
-// `error` is why the file couldn't be opened.
-pub fn record(caller: Endpoint, name: [u8], error: io.Error) {
+// `problem` is why the file couldn't be opened.
+pub fn record(caller: Endpoint, name: [u8], problem: FileProblem) {
   claim before Log.line(_) { Refusals.should_log returned true }
 
-  refusal = served_file.refusal_for(error)
+  refusal = problem.refusal()
   if refusal is :busy or not Refusals.should_log(Clock.monotonic()) { return }
-  served_file.log_if_unreadable(error)
+  problem.log_if_unreadable()
   Log.line("refused caller={caller} file={name.utf8_lossy()} why={refusal.name}")
 }
 

@@ -8,9 +8,9 @@ import file_details
 import io
 import system { FileTime }
 import tasks
-import /share/wire { Refusal }
+import /share/wire
+import ./file_problem { FileProblem }
 import ./keyed_hash { KeyedHash }
-import ./turns
 
 // This many bytes are read again with each batch, so that a large file doesn't stall its download.
 const reread_step = 256 * wire.chunk_size
@@ -41,31 +41,35 @@ fn Prefix.add(edit self, size: Size, hash: u64) {
   @size += size
 }
 
-pub fn open(root: Path, name: [u8]) -> ServedFile fails io.Error {
+pub fn open(root: Path, name: [u8]) -> ServedFile fails FileProblem {
   // `inside` marks the path, so that not even a link can lead out of the folder.
   claim before io.open(path) { root.inside(system.decode_file_name(name)) == path }
 
   // The file really ends at the size that its caller is told.
   claim if succeeds { io.File.read_at(at: result.size) returned 0 }
 
-  path = root.inside(system.decode_file_name(name)) else fail io.error(root, :invalid)
-  file = io.open(path)
-  if file.stat().kind is not :file { fail file.error(:not_file) }
-  stamp = stamp_of(file)
-  size = Size.of(stamp.size) else fail file.error(:too_large)
+  {
+    path = root.inside(system.decode_file_name(name)) else fail io.error(root, :invalid)
+    file = io.open(path)
+    if file.stat().kind is not :file { fail file.error(:not_file) }
+    stamp = stamp_of(file)
+    size = Size.of(stamp.size) else fail file.error(:too_large)
 
-  // Some of procfs's files give nothing to a read that's too short for their contents.
-  var beyond = [u8(0); wire.chunk_size]
-  if file.read_at(size, edit beyond) > 0 {
-    if stamp_of(file) != stamp { fail file.error(:changed) }
-    fail io.Error { path: "{file.name} (it holds more than its listed size)", reason: :too_large }
+    // Some of procfs's files give nothing to a read that's too short for their contents.
+    var beyond = [u8(0); wire.chunk_size]
+    if file.read_at(size, edit beyond) > 0 {
+      if stamp_of(file) != stamp { fail FileProblem.changed }
+      fail FileProblem.over_listed_size(file.name)
+    }
+
+    ServedFile { file, size, stamp, hash: KeyedHash.new() }
+  } catch io.Error(error) {
+    fail :failed(error)
   }
-
-  ServedFile { file, size, stamp, hash: KeyedHash.new() }
 }
 
-fn stamp_of(file: io.File) -> Stamp fails io.Error {
-  metadata = file_details.metadata_of(file)
+fn stamp_of(file: io.File) -> Stamp fails FileProblem {
+  metadata = file_details.metadata_of(file) catch error { fail :failed(error) }
   Stamp {
     size: metadata.size,
     modified: metadata.modified,
@@ -74,38 +78,35 @@ fn stamp_of(file: io.File) -> Stamp fails io.Error {
   }
 }
 
-// Fails if the file has been written to. Chunks have to be read for the first time in order.
-pub fn ServedFile.read_chunks(edit self, chunks: [Size]) -> List<List<u8>> fails Refusal {
+// Fails if the file has been written to. Chunks have to be read for the first time in order. If
+// this takes long, it calls `pause` to let other work go on, which returns false to stop it.
+pub fn ServedFile.read_chunks(edit self, chunks: [Size], pause: fn() -> Bool) -> List<List<u8>>
+    fails FileProblem {
   claim if succeeds { result.size == chunks.size }
 
   // Nobody can have the whole file while a write may still be hiding behind a deletion.
   claim if succeeds and @is_all_given() { @reread is none }
 
-  {
-    contents = @read_together(chunks)
-    for index, chunk in chunks { @record(chunk, contents[index]) }
+  contents = @read_together(chunks)
+  for index, chunk in chunks { @record(chunk, contents[index]) }
 
-    // This comes after the reads, so that it also sees a change that was made during them.
+  // This comes after the reads, so that it also sees a change that was made during them.
+  @check_stamp()
+  while @reread is not none {
+    @continue_rereading()
     @check_stamp()
-    while @reread is not none {
-      @continue_rereading()
-      @check_stamp()
-      if not @is_all_given() { break }
-      if @reread is not none and not turns.wait() { fail @file.error(:canceled) }
-    }
-
-    if @reread is none { @resent.clear() }
-    contents
-  } catch e {
-    log_if_unreadable(e)
-    fail refusal_for(e)
+    if not @is_all_given() { break }
+    if @reread is not none and not pause() { fail :stopping }
   }
+
+  if @reread is none { @resent.clear() }
+  contents
 }
 
 fn ServedFile.is_all_given(self) -> Bool { @given.size == @size }
 
 // Chunks that follow one another take just one call of the system.
-fn ServedFile.read_together(self, chunks: [Size]) -> List<List<u8>> fails io.Error {
+fn ServedFile.read_together(self, chunks: [Size]) -> List<List<u8>> fails FileProblem {
   claim if succeeds { result.size == chunks.size }
 
   var contents = List<List<u8>>()
@@ -124,18 +125,18 @@ fn ServedFile.read_together(self, chunks: [Size]) -> List<List<u8>> fails io.Err
 }
 
 // Remembers that a chunk has been given out with these bytes.
-fn ServedFile.record(edit self, chunk: Size, bytes: [u8]) fails io.Error {
+fn ServedFile.record(edit self, chunk: Size, bytes: [u8]) fails FileProblem {
   start = chunk * wire.chunk_size
   if start > @given.size { panic("a chunk was skipped") }
   hash = @hash.of_numbered(chunk, bytes)
   if start + bytes.size > @given.size {
     @given.add(bytes.size, hash)
   } else if @resent.get_or_insert(chunk, hash) != hash {
-    fail @file.error(:changed)
+    fail :changed
   }
 }
 
-fn ServedFile.check_stamp(edit self) fails io.Error {
+fn ServedFile.check_stamp(edit self) fails FileProblem {
   if stamp_of(@file) == @stamp { return }
 
   // The system sets the count of links and the change time one after the other, and a deletion
@@ -144,44 +145,29 @@ fn ServedFile.check_stamp(edit self) fails io.Error {
   stamp = stamp_of(@file)
   is_relinked =
     stamp.links != @stamp.links and stamp.size == @stamp.size and stamp.modified == @stamp.modified
-  if not is_relinked { fail @file.error(:changed) }
+  if not is_relinked { fail :changed }
   @stamp = stamp
   @reread = Prefix {}
 }
 
-fn ServedFile.continue_rereading(edit self) fails io.Error {
+fn ServedFile.continue_rereading(edit self) fails FileProblem {
   var reread = @reread else return
   step = if @is_all_given() { last_reread_step } else { reread_step }
   contents = @read_bytes(reread.size, min(@given.size - reread.size, step))
   for bytes in contents.chunks(wire.chunk_size) {
     chunk = reread.size / wire.chunk_size
     hash = @hash.of_numbered(chunk, bytes)
-    if @resent.get(chunk) is some(sent) and sent != hash { fail @file.error(:changed) }
+    if @resent.get(chunk) is some(sent) and sent != hash { fail :changed }
     reread.add(bytes.size, hash)
   }
 
-  if reread.size == @given.size and reread != @given { fail @file.error(:changed) }
+  if reread.size == @given.size and reread != @given { fail :changed }
   @reread = if reread == @given { none } else { reread }
 }
 
-fn ServedFile.read_bytes(self, start: Size, size: Size) -> List<u8> fails io.Error {
+fn ServedFile.read_bytes(self, start: Size, size: Size) -> List<u8> fails FileProblem {
   var bytes = List.filled(size, u8(0))
-  if @file.read_at(start, edit bytes) < size { fail @file.error(:changed) }
+  count = @file.read_at(start, edit bytes) catch error { fail :failed(error) }
+  if count < size { fail :changed }
   bytes
-}
-
-pub fn refusal_for(error: io.Error) -> Refusal {
-  match error.reason {
-    :missing | :not_folder | :is_folder | :not_file => :not_found
-    :invalid => :bad_name
-    :changed => :changed
-    :too_many => :busy
-    :canceled => :stopping
-    else => :unreadable
-  }
-}
-
-// The other refusals say what went wrong by themselves.
-pub fn log_if_unreadable(error: io.Error) {
-  if refusal_for(error) is :unreadable { Log.line("couldn't read {error}") }
 }

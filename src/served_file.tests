@@ -6,6 +6,10 @@ import ./turns { Turns }
 
 with Fs, Disk, FileInfo, FileControl = FakeDisk.new(), Turns = turns.new()
 
+fn ServedFile.read(edit self, chunks: [Size]) -> List<List<u8>> {
+  @read_chunks(chunks, () => turns.wait())
+}
+
 // A file that's being served, and another program that has had it open from the start.
 type Bench {
   served: ServedFile,
@@ -34,7 +38,7 @@ fn Bench.overwrite(edit self, chunk: Size, bytes: [u8]) {
   @versions.push(@other.read_all())
 }
 
-fn Bench.read_next(edit self) { @got.append(@served.read_chunks([@got.size])) }
+fn Bench.read_next(edit self) { @got.append(@served.read([@got.size])) }
 
 fn Bench.is_complete(self) -> Bool { @got.size == wire.chunk_count(@served.size) }
 
@@ -66,8 +70,8 @@ test "whatever happens to a file, its reader gets one version or is told" (steps
 
     if file_details.metadata_of(bench.other).links != links { is_hidden = true }
     chunk = wanted else continue
-    contents = bench.served.read_chunks([chunk]) catch refusal {
-      expect refusal == :changed and bench.versions.size > 1
+    contents = bench.served.read([chunk]) catch problem {
+      expect problem == :changed and bench.versions.size > 1
       return
     }
 
@@ -96,7 +100,7 @@ test "a batch has each chunk's own bytes, whichever of them follow one another" 
   io.save("f", contents)
   var served = open(".", "f")
   for chunks in [[0, 1, 2, 3], resends.map(chunk => Size(chunk)) + [4, 5]] {
-    expect served.read_chunks(chunks)
+    expect served.read(chunks)
       == chunks.map(chunk => copy contents[chunk * 1152..].first_items(1152))
   }
 }
@@ -107,10 +111,10 @@ test "a write that hides behind a deletion is found before the last chunk is giv
   chunk_count = 3 * chunks_per_step + each(0, last_reread_step / wire.chunk_size)
   given = each(1, 2 * chunks_per_step + 1, chunk_count - 1)
   var bench = Bench.new(chunk_count)
-  bench.got = bench.served.read_chunks(List.filled_by(given, chunk => chunk))
+  bench.got = bench.served.read(List.filled_by(given, chunk => chunk))
   bench.write(each(0, given - 1))
   io.remove("files/f")
-  expect bench.read_rest() fails Refusal.changed
+  expect bench.read_rest() fails FileProblem.changed
 }
 
 // What follows a record in a file. Each hides the record from some kind of checksum.
@@ -143,7 +147,7 @@ fn expect_one_version(records: [[u8; 8]; 2], seal: Seal, is_early: Bool, moves: 
   bench.overwrite(spot, seal.close(records[0]))
   bench.served = open("files", "f")
   bench.versions = [bench.other.read_all()]
-  bench.got = bench.served.read_chunks(List.filled_by(given, chunk => chunk))
+  bench.got = bench.served.read(List.filled_by(given, chunk => chunk))
   {
     for move in moves {
       match move {
@@ -154,13 +158,13 @@ fn expect_one_version(records: [[u8; 8]; 2], seal: Seal, is_early: Bool, moves: 
           file_details.make_hard_link("files/f", "files/link-{copies}")
         }
         :read_next => if not bench.is_complete() { bench.read_next() }
-        :resend_record => resent.append(bench.served.read_chunks([spot]))
+        :resend_record => resent.append(bench.served.read([spot]))
       }
     }
 
     bench.read_rest()
-  } catch Refusal(refusal) {
-    expect refusal == :changed and copies > 0
+  } catch FileProblem(problem) {
+    expect problem == :changed and copies > 0
     return
   }
 
@@ -189,7 +193,7 @@ test "a large file that's deleted is read again a part at a time, and served who
   chunk_count = 3 * chunks_per_step
   given = 2 * chunks_per_step + 1
   var bench = Bench.new(chunk_count)
-  bench.got = bench.served.read_chunks(List.filled_by(given, chunk => chunk))
+  bench.got = bench.served.read(List.filled_by(given, chunk => chunk))
   io.remove("files/f")
   bench.read_next()
   expect bench.served.reread?.size == reread_step
@@ -198,11 +202,19 @@ test "a large file that's deleted is read again a part at a time, and served who
   expect bench.versions == [bench.got.join([])]
 }
 
+test "the last chunk's wait for a long reading pauses, and can be stopped" {
+  chunk_count = 2 * last_reread_step / wire.chunk_size
+  var bench = Bench.new(chunk_count)
+  _ = bench.served.read(List.filled_by(chunk_count - 1, chunk => chunk))
+  io.remove("files/f")
+  expect bench.served.read_chunks([chunk_count - 1], () => false) fails FileProblem.stopping
+}
+
 test "an empty file that's deleted is still served" {
   io.save("empty", "")
   var served = open(".", "empty")
   io.remove("empty")
-  for _ in 0..3 { expect served.read_chunks([0]) == [[]] }
+  for _ in 0..3 { expect served.read([0]) == [[]] }
 }
 
 test "a new link leaves a download running, and a new mode, owner or name ends it" {
@@ -218,5 +230,5 @@ test "a new link leaves a download running, and a new mode, owner or name ends i
     else => io.rename("files/f", "files/g")
   }
 
-  expect bench.read_next() fails Refusal.changed
+  expect bench.read_next() fails FileProblem.changed
 }

@@ -16,7 +16,7 @@ pub fn serve(socket: net.Socket, root: Path, max_delay: MaxDelay?) {
   // A request writes nothing to the log unless it starts a download, or is within the limit.
   claim never uses Log except [
     download.Download.log,
-    download.Download.transmit,
+    download.Download.log_problem,  // This comes once, as a download ends.
     refusal_log.record,
     refusal_log.report_count,
   ]

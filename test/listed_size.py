@@ -4,7 +4,7 @@ import sys
 from pathlib import Path
 
 sys.dont_write_bytecode = True
-from harness import Caller, failed, get, make_file, saved, server
+from harness import Caller, failed, get, make_file, saved, server, wait_for_log
 from protocol import REFUSAL, UNREADABLE
 
 REFUSED = failed("the server couldn't read the file")
@@ -12,6 +12,9 @@ REFUSED = failed("the server couldn't read the file")
 with server(root="/proc/sys/kernel"):
     assert Caller().request(b"ostype") == (REFUSAL, UNREADABLE)
     assert get("ostype") == REFUSED
+    assert wait_for_log("couldn't read (.*)\n")[1] == (
+        '"/proc/sys/kernel/ostype (it holds more than its listed size)": it\'s too large'
+    )
 
 make_file("empty", 0)
 with server():
