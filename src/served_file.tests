@@ -196,7 +196,7 @@ test "a large file that's deleted is read again a part at a time, and served who
   bench.got = bench.served.read(List.filled_by(given, chunk => chunk))
   io.remove("files/f")
   bench.read_next()
-  expect bench.served.reread?.size == reread_step
+  expect bench.served.given.reread_size() == reread_step
 
   bench.read_rest()
   expect bench.versions == [bench.got.join([])]
