@@ -4,7 +4,8 @@ import random
 import sim
 import tasks
 import server/scenarios {
-  CommandResult, checkpoint, heal_network, host, kill, main_host, partition, send_sigterm, wait,
+  Checkpoint, CommandResult, HostProcess, checkpoint, heal_network, host, kill, main_host,
+  partition, send_sigterm, wait,
 }
 import /src/main as server_program
 
@@ -15,18 +16,49 @@ fn contents(size: Size) -> List<u8> {
   rng.bytes(size)
 }
 
-fn with_server(size: Size, options: [Str] = [], scenario: fn()) {
+// Any program that isn't `get` is played by `other_program`, which is given its name.
+fn with_files(
+  files: [(Str, [u8])],
+  options: [Str] = [],
+  other_program: fn(Str) -> u8,
+  scenario: fn(),
+) {
   scenarios.run(
     server_program.main,
     settings: ["--listen", "0.0.0.0:8090", "--root", "files"] + options,
-    files: [("files/film", contents(size))],
-    other_programs: _ => main(),
+    files: files,
+    other_programs: name => if name == "get" { main() } else { other_program(name) },
     scenario,
   )
 }
 
-fn get(machine: Str, name: Str = "film", options: Str = "") -> CommandResult {
-  host(machine).run_command("--from server:8090 {name} saved {options}", program: "get")
+fn with_server(size: Size, options: [Str] = [], scenario: fn()) {
+  with_files([("files/film", contents(size))], options, _ => panic("only get is run"), scenario)
+}
+
+fn get(
+  machine: Str,
+  name: Str = "film",
+  options: Str = "",
+  from: Str = "server:8090",
+) -> CommandResult {
+  host(machine).run_command("--from {from} {name} saved {options}", program: "get")
+}
+
+fn start_get() -> HostProcess {
+  host("desk").start_command("--from server:8090 film saved", program: "get")
+}
+
+fn wait_for_speedup(since: Checkpoint) {
+  while not since.was_logged("speedup") { wait(1ms) }
+}
+
+// Returns once the server has had the download's first acknowledgment.
+fn get_partway() -> HostProcess {
+  since = checkpoint()
+  client = start_get()
+  wait_for_speedup(since)
+  client
 }
 
 fn saved_on(machine: Str) -> List<u8>? { host(machine).read_file_bytes("saved") }
@@ -61,9 +93,7 @@ test "a server that stops partway leaves the old file alone" {
   is_graceful = each(true, false)
   with_server(500_000, () => {
     host("desk").write_file("saved", "old")
-    since = checkpoint()
-    client = host("desk").start_command("--from server:8090 film saved", program: "get")
-    while not since.was_logged("speedup") { wait(1ms) }
+    client = get_partway()
     if is_graceful { send_sigterm() } else { kill() }
 
     expect client.wait_for_exit(2m) == 1 and saved_on("desk") == copy "old".bytes
@@ -82,7 +112,7 @@ test "whatever fails, the caller gets the whole file or an error" {
 test "the client gives up on a server that never answers" {
   with_server(1, () => {
     partition([host("desk")])
-    client = host("desk").start_command("--from server:8090 film saved", program: "get")
+    client = start_get()
     expect client.wait_for_exit(59s) is none and client.wait_for_exit(2s) == 1
     expect client.stderr() == "get: the server has been silent for a minute\n"
   })
@@ -91,8 +121,7 @@ test "the client gives up on a server that never answers" {
 test "the client gives up after a minute in which it only got chunks that it already had" {
   with_server(500_000, () => {
     since = checkpoint()
-    client = host("desk").start_command("--from server:8090 film saved", program: "get")
-    while not since.was_logged("speedup") { wait(1ms) }
+    client = get_partway()
 
     // The server hears no more acknowledgments, so it keeps resending.
     host("desk").block_traffic_to(main_host())
@@ -104,15 +133,13 @@ test "the client gives up after a minute in which it only got chunks that it alr
 
 test "a download that keeps making progress may take longer than a minute" {
   with_server(500_000, () => {
-    since = checkpoint()
-    client = host("desk").start_command("--from server:8090 film saved", program: "get")
-    while not since.was_logged("speedup") { wait(1ms) }
+    client = get_partway()
     for _ in 0..2 {
       partition([host("desk")])
       expect client.wait_for_exit(40s) is none
       healed = checkpoint()
       heal_network()
-      while not healed.was_logged("speedup") { wait(1ms) }
+      wait_for_speedup(healed)
     }
 
     expect client.wait_for_exit(1m) == 0 and saved_on("desk") == contents(500_000)
@@ -120,7 +147,7 @@ test "a download that keeps making progress may take longer than a minute" {
 }
 
 // Returns the last word of each download's first line.
-fn start_endings(since: scenarios.Checkpoint) -> List<Text> {
+fn start_endings(since: Checkpoint) -> List<Text> {
   starts = since.log_lines().filter(line => line.contains(" start "))
   starts.map(line => "{line.split(' ').last() else ""}")
 }
@@ -162,6 +189,65 @@ test "a bad limit is a bad option, and so is a name that leaves no room for the 
   })
 }
 
+// Carries datagrams between a caller and the server. `carry` returns what to pass on, if anything.
+fn relay(carry: fn([u8]) -> List<u8>?) -> u8 {
+  :ok(socket) = Udp.listen("0.0.0.0", 9000) else return 1
+  var caller: net.Peer? = none
+  loop {
+    var datagram = List<u8>()
+    :ok(_, peer) = Udp.receive(socket, edit datagram, wire.max_datagram_size) else return 0
+    passed = carry(datagram) else continue
+    if caller is some(first) and first != peer {
+      _ = Udp.reply(socket, first, passed)
+    } else {
+      caller = peer
+      _ = Udp.send(socket, "server", 8090, passed)
+    }
+  }
+}
+
+// Starts the relay with this name, on a machine of its own.
+fn get_through(relay_name: Str, name: Str, options: Str = "") -> CommandResult {
+  _ = host(relay_name).start_command("", program: relay_name)
+  get("desk", name, options, from: "{relay_name}:9000")
+}
+
+// Takes 10 ms each way, and loses every acknowledgment and close.
+fn deaf_relay() -> u8 {
+  relay(datagram => {
+    if wire.decode(datagram)?.body is some(:ack(_) | :close) { return none }
+    _ = tasks.sleep(10ms)
+    copy datagram
+  })
+}
+
+test "if the server never hears that a file has arrived, it resends for a minute and gives up" {
+  sim.set_max_delay(0ms)
+  with_files([("files/note", contents(10))], other_program: _ => deaf_relay(), () => {
+    since = checkpoint()
+    expect get_through("deaf", "note") == CommandResult {} and saved_on("desk") == contents(10)
+    expect checkpoint().at - since.at < 1000
+
+    // The log has the start line, and then gains one line at each of these times.
+    for index, seconds in [1, 3, 7, 15, 23, 31, 39, 47, 55, 60] {
+      wait((since.at + seconds * 1000 - 200 - checkpoint().at) * 1ms)
+      expect starts_resends_and_ends(since).size == index + 1
+      wait(400ms)
+      expect starts_resends_and_ends(since).size == index + 2
+    }
+
+    lines = starts_resends_and_ends(since)
+    expect lines[1..10].all(
+      line => line.contains(" resend chunk=0 ") and line.contains(" why=timeout ")
+    )
+    expect lines[10].ends_with(" end why=abandoned packets=10 ignored_acks=0")
+  })
+}
+
+fn starts_resends_and_ends(since: Checkpoint) -> List<Text> {
+  since.log_lines().filter(line => line.split(' ').get(2) is some("start" | "resend" | "end"))
+}
+
 // Ids, cookies and receipts are random, so a byte that was overwritten might change in one download
 // and not in another. A mask changes it in both.
 type Damage =
@@ -184,43 +270,27 @@ fn Damage.apply(self, datagram: [u8]) -> List<u8> {
   damaged
 }
 
-// Carries datagrams between a caller and the server. It damages one of them, counting from 0, or
-// loses it if the damage would change it.
-fn relay(victim: Int, damage: Damage, is_lost: Bool) -> u8 {
-  :ok(socket) = Udp.listen("0.0.0.0", 9000) else return 1
-  var caller: net.Peer? = none, count = 0
-  loop {
-    var datagram = List<u8>()
-    :ok(_, peer) = Udp.receive(socket, edit datagram, wire.max_datagram_size) else return 0
+// Damages one datagram, counting from 0, or loses it if the damage would change it.
+fn damaging_relay(victim: Int, damage: Damage, is_lost: Bool) -> u8 {
+  var count = 0
+  relay(datagram => {
     passed = if count == victim { damage.apply(datagram) } else { copy datagram }
     count += 1
-    if is_lost and passed != datagram { continue }
-    if caller is some(first) and first != peer {
-      _ = Udp.reply(socket, first, passed)
-    } else {
-      caller = peer
-      _ = Udp.send(socket, "server", 8090, passed)
-    }
-  }
+    if is_lost and passed != datagram { none } else { passed }
+  })
 }
 
 // Fetches three chunks through each kind of relay, and compares what the server did.
 fn expect_as_if_lost(victim: Int, damage: Damage, options: Str) {
   sim.set_max_delay(0ms)
-  scenarios.run(
-    server_program.main,
-    settings: ["--listen", "0.0.0.0:8090", "--root", "files"],
-    files: [("files/part0", contents(3000)), ("files/part1", contents(3001))],
-    other_programs: name => {
-      if name == "get" { main() } else { relay(victim, damage, is_lost: name == "losing") }
-    },
+  with_files(
+    [("files/part0", contents(3000)), ("files/part1", contents(3001))],
+    other_program: name => damaging_relay(victim, damage, is_lost: name == "losing"),
     () => {
       stories = ["losing", "damaging"].map(path => {
         since = checkpoint()
-        _ = host(path).start_command("", program: path)
-        result =
-          host("desk").run_command("--from {path}:9000 part0 saved {options}", program: "get")
-        expect result == CommandResult {} and saved_on("desk") == contents(3000)
+        expect get_through(path, "part0", options) == CommandResult {}
+        expect saved_on("desk") == contents(3000)
         wait(100ms)
         since.log_lines()
           .flat_map(line => line.words().filter(is_part_of_story).map(word => "{word}"))
