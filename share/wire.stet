@@ -12,10 +12,12 @@ pub const max_ack_ranges = 16
 
 const magic: [u8] = ['F', 'S']
 
-// A checked message ends with the CRC-64 of the rest. Older callers send plain ones.
-pub table Version | code: u8 | checksum_size: Size {
-  plain           | 1        | 0
-  checked         | 2        | 8
+const checksum_size = 8
+
+// A checked message ends with a checksum of the rest. Older callers send plain ones.
+pub table Version | code: u8 {
+  plain           | 1
+  checked         | 2
 }
 
 // A caller picks a number at random for each download, and every message carries it. The version is
@@ -73,10 +75,10 @@ table Kind        | code: u8 {
 
 type Malformed {}
 
-// The rest of a checked request is a header of 12 bytes, a cookie of 8, a checksum of 8, and 8 for
-// any limit.
+// A name can take all that's left of a checked request.
 pub fn max_name_size(max_delay: MaxDelay?) -> Size {
-  max_datagram_size - (if max_delay is none { 28 } else { 36 })
+  nameless = encode(DownloadId { number: 0, version: :checked }, :request(0, max_delay, []))
+  max_datagram_size - nameless.size
 }
 
 // An empty file has one empty chunk, so that there's a packet to carry its size.
@@ -126,7 +128,18 @@ pub fn write(edit out: List<u8>, id: DownloadId, body: Body) {
     :close => write_header(edit out, :close, id)
   }
 
-  if id.version is :checked { out.put_be64(crc.crc64(0, out[start..])) }
+  if id.version is :checked { add_checksum(edit out, start) }
+}
+
+fn checksum_of(covered: [u8]) -> [u8; checksum_size] { crc.crc64(0, covered).be_bytes() }
+
+// Ends the message that begins at `start`.
+fn add_checksum(edit out: List<u8>, start: Size) { out.extend(checksum_of(out[start..])) }
+
+// Returns the rest of a message, or none if its checksum is wrong.
+fn strip_checksum(message: [u8]) -> [u8]? {
+  covered = try message.slice(0, message.size - checksum_size)
+  message.strip_suffix(checksum_of(covered))
 }
 
 fn write_header(edit out: List<u8>, kind: Kind, id: DownloadId) {
@@ -145,9 +158,7 @@ pub fn decode(datagram: [u8]) -> Message? {
 
   code = try datagram.get(magic.size)
   version = try Version.all.first_where(version => version.code == code)
-  covered = try datagram.slice(0, datagram.size - version.checksum_size)
-  if version is :checked and datagram.be64(covered.size) != crc.crc64(0, covered) { return none }
-
+  covered = if version is :checked { try strip_checksum(datagram) } else { datagram }
   var input = cursor.new(try covered.strip_prefix(magic)?.strip_prefix([code]))
   message = read_message(edit input, version) catch _ { return none }
   if input.is_at_end() { message } else { none }

@@ -35,6 +35,11 @@ test "the longest name just fills a datagram" {
   expect encode(checked_id, :request(9, limit, name)).size == max_datagram_size
 }
 
+test max_name_size {
+  none => 1204
+  25   => 1196
+}
+
 fn limited_request_bytes(limit: u64) -> List<u8> {
   var bytes: List<u8> = ['F', 'S', 1, 7, 1, 2, 3, 4, 5, 6, 7, 8, 0, 0, 0, 0, 0, 0, 0, 9]
   bytes.put_be64(limit)
