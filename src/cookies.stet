@@ -15,32 +15,24 @@ pub fn Cookies.new(now: MonotonicTime) -> Cookies {
 }
 
 pub fn Cookies.make(self, caller: Endpoint, id: DownloadId, now: MonotonicTime) -> u64 {
-  @cookie_in((now - @started) / period, caller, id)
+  @cookie_in(@period_at(now), caller, id)
 }
 
-pub fn Cookies.accepts(
+// Returns when the period began in which the cookie was made, or none if it isn't a good one.
+pub fn Cookies.verify(
   self,
   cookie: u64,
   caller: Endpoint,
   id: DownloadId,
   now: MonotonicTime,
-) -> Bool {
-  current = (now - @started) / period
-  cookie == @cookie_in(current, caller, id) or cookie == @cookie_in(current - 1, caller, id)
-}
-
-// Returns when the period began in which a good cookie was made.
-pub fn Cookies.earliest_made(
-  self,
-  cookie: u64,
-  caller: Endpoint,
-  id: DownloadId,
-  now: MonotonicTime,
-) -> MonotonicTime {
-  current = (now - @started) / period
-  made_in = if cookie == @cookie_in(current, caller, id) { current } else { current - 1 }
+) -> MonotonicTime? {
+  current = @period_at(now)
+  made_in =
+    try [current, current - 1].first_where(number => cookie == @cookie_in(number, caller, id))
   @started + period * made_in
 }
+
+fn Cookies.period_at(self, time: MonotonicTime) -> Int { (time - @started) / period }
 
 fn Cookies.cookie_in(self, period_number: Int, caller: Endpoint, id: DownloadId) -> u64 {
   @hash.of_bytes("{period_number} {caller} {id.version.code} {id.number}")

@@ -100,12 +100,12 @@ fn Server.admit(self, key: DownloadKey, cookie: u64) -> Slot? {
   // Nothing starts until the caller has shown that it can receive at its address.
   claim if result is not none {
     key.peer.endpoint() is some(caller)
-      and Cookies.accepts(cookie: cookie, caller: caller, id: key.id) returned true
+      and Cookies.verify(cookie: cookie, caller: caller, id: key.id) returned some(_)
   }
 
   caller = try key.peer.endpoint()
   now = Clock.monotonic()
-  if not @cookies.accepts(cookie, caller, key.id, now) {
+  earliest_sent = @cookies.verify(cookie, caller, key.id, now) else {
     // If this is lost, the caller asks again.
     challenge = wire.encode(key.id, :challenge(@cookies.make(caller, key.id, now)))
     _ = Udp.reply(@socket, key.peer, challenge)
@@ -113,7 +113,7 @@ fn Server.admit(self, key: DownloadKey, cookie: u64) -> Slot? {
   }
 
   network = net.PeerKey.of(caller.address, @network_secret, is_public: true).network
-  match Inboxes.open(key, network, @cookies.earliest_made(cookie, caller, key.id, now)) {
+  match Inboxes.open(key, network, earliest_sent) {
     :opened(slot) => slot
     :already_running | :already_finished => none
     :full => {
