@@ -14,7 +14,7 @@ import ./served_file
 import ./server
 import ./window
 
-// Each of these has one way in, so the claims there cover the whole server.
+// The server only opens files, looks at them and reads them.
 claim never uses files except [
   io.stat,
   io.open,
@@ -23,8 +23,12 @@ claim never uses files except [
   io.File.read_at,
 ]
 
-claim never uses io.open except [served_file.open]
+// A file is read to send its chunks, and once as it's opened, to see that it ends at its listed
+// size.
 claim never uses io.File.read_at except [download.Download.transmit, served_file.open]
+
+// Each of these has one way in, so the claims there cover the whole server.
+claim never uses io.open except [served_file.open]
 claim never uses download.Download.transmit except [download.Download.send_file]
 claim never uses download.run except [server.Server.run_downloads]
 claim never uses inboxes.Inboxes.open except [server.Server.admit]

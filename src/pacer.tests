@@ -43,7 +43,7 @@ test "the pace only doubles for a packet that went at that pace, and at most eve
   var pacer = Pacer.new(80ms), events = Trace()
   for (sent_at, now) in [(0ms, 10ms), (10ms, 29ms), (9ms, 30ms), (10ms, 30ms)] {
     pacer.hasten(sent_at, now, edit events)
-    expect pacer.round_trip == if (sent_at, now) == (10ms, 30ms) { 20ms } else { 40ms }
+    expect pacer.period == if (sent_at, now) == (10ms, 30ms) { 20ms } else { 40ms }
   }
 
   expect events == [:pace(80ms, 40ms, :window_idle), :pace(40ms, 20ms, :window_idle)]

@@ -33,7 +33,8 @@ pub fn Reordering.observe(
   @learned = wanted
 }
 
-// Paths change, so each slowdown forgets an eighth. Reordering that goes on restores it.
+// Paths change, so each slowdown for loss forgets an eighth, though one for delay doesn't.
+// Reordering that goes on restores it.
 pub fn Reordering.fade(edit self, edit trace: Trace) {
   faded = @learned - @learned / 8
   if faded == @learned { return }

@@ -130,7 +130,7 @@ pub type Sender {
     @acks == old @acks
       and @window.size <= old @window.size
       and @round_trip == old @round_trip
-      and @pacer.round_trip == old @pacer.round_trip
+      and @pacer.period == old @pacer.period
       and @progress_at == old @progress_at
       and identical(@delay, old @delay)
       and (old @probes.is_allowed or not @probes.is_allowed)

@@ -245,14 +245,14 @@ spec fn Sender.is_measurable(self, packet: Packet, before: Sender) -> Bool {
 
 spec fn Sender.has_measured(self, packet: Packet, before: Sender, now: Duration) -> Bool {
   @round_trip.has_measured(before.round_trip, now - packet.sent_at)
-    and (@pacer == before.pacer or @pacer.round_trip == @round_trip.smoothed)
+    and (@pacer == before.pacer or @pacer.period == @round_trip.smoothed)
     and @timeouts == 0
 }
 
 // The pace has doubled, with resends waiting and over half of the window idle. How long any packet
 // took plays no part in the new pace.
 spec fn Sender.has_hastened(self, before: Sender) -> Bool {
-  @pacer.round_trip == before.pacer.round_trip / 2
+  @pacer.period == before.pacer.period / 2
     and @to_resend.size() > 0
     and before.window_in_use * 2 < before.window.size
 }
@@ -309,9 +309,7 @@ spec fn Sender.has_slowed_for_delay(self, before: Window, trace: [Event]) -> Boo
     }
 }
 
-spec fn Sender.speed(self) -> Speed {
-  Speed { window: @window.stride(), round_trip: @pacer.round_trip }
-}
+spec fn Sender.speed(self) -> Speed { Speed { window: @window.stride(), period: @pacer.period } }
 
 // Just before `end`, the trace has a line for each, in the order that they were undone.
 spec fn Sender.has_traced_undos(self, before: Window, trace: [Event], end: Int) -> Bool {

@@ -41,7 +41,7 @@ pub type Event =
 pub type Trace = List<Event>
 
 // Everything that the gap between packets depends on.
-pub spec data Speed { window: Stride, round_trip: Duration }
+pub spec data Speed { window: Stride, period: Duration }
 
 // `after` is `before` with events added, and they lead from one speed to the other. Each change
 // starts where the last one left off.
@@ -54,7 +54,7 @@ pub spec fn explains(before: [Event], after: [Event], from: Speed, to: Speed) ->
     :window(was, now, _) =>
       to.window == now and explains(before, earlier, from, Speed { ..to, window: was })
     :pace(was, now, _) =>
-      to.round_trip == now and explains(before, earlier, from, Speed { ..to, round_trip: was })
+      to.period == now and explains(before, earlier, from, Speed { ..to, period: was })
     :resend(_, _, _, _)
       | :probe(_, _, _, _)
       | :no_resend(_, _, _, _)

@@ -1,6 +1,6 @@
 // How many packets may be unacknowledged at once. The window doubles each round trip (slow start)
 // until it first halves, on loss or delay. After that it grows by one each round trip. A timeout
-// takes it to its smallest, and slow start brings it back.
+// takes it to its smallest, unless that flight has already slowed, and slow start brings it back.
 import ./delay { Queue }
 import ./trace { LossCause, Trace }
 
@@ -39,7 +39,7 @@ pub type Window {
 pub data Slowdown { first_lost: Size, flight_end: Size, size: WindowSize, threshold: WindowSize }
 
 // All that the window has to say about the speed: how many packets may be in flight, and what
-// percentage of that many may be sent in one round trip.
+// percentage of that many may be sent in one of the pacer's periods.
 pub data Stride { size: WindowSize, percent: Int } where 100 <= percent <= 200
 
 pub fn Window.new() -> Window { Window {} }

@@ -80,6 +80,8 @@ pub fn Client.receive_file<E>(self, first: Data, add: fn([u8]) fails E) fails Pr
       unacknowledged = 0
     }
 
+    // The minute runs from the last new chunk. If a packet has come since then, the server wasn't
+    // silent for all of it, and most likely isn't hearing the acknowledgments.
     packet = waiting
       else @next_packet(give_up_at)
       else fail if is_new { :silence } else { :stalled }
