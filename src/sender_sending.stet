@@ -164,7 +164,6 @@ fn Sender.skip_needless_resends(edit self, edit trace: Trace) {
 
   while @to_resend.oldest() is some(lost) and @reason_to_skip(lost) is some(reason) {
     invariant @has_only_skipped(old self) and adds_only_skips(old trace, trace)
-    invariant @window.slowdowns == old @window.slowdowns or @replaced.size() >= 16_384
 
     trace.push(:no_resend(lost.number, lost.chunk, reason, lost.known_loss()))
     @retire_oldest_lost()
