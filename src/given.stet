@@ -27,7 +27,11 @@ pub fn Given.new() -> Given { Given { hash: KeyedHash.new() } }
 pub fn Given.size(self) -> Size { @all.size }
 
 // How many of those have been read again, or none if the file is known to match.
-pub fn Given.reread_size(self) -> Size? { @reread?.size }
+pub fn Given.reread_size(self) -> Size? {
+  claim (result is none) == (@reread is none)
+
+  @reread?.size
+}
 
 // Chunks have to be added for the first time in order.
 pub fn Given.add(edit self, chunk: Size, bytes: [u8]) fails FileProblem {

@@ -16,8 +16,6 @@ pub data Packet {
   loss: Loss? = none,  // This is set once the packet is taken for lost.
 }
 
-pub fn Packet.is_probe(self) -> Bool { @kind is :probe }
-
 pub fn Packet.known_loss(self) -> Loss { @loss else panic("the packet was taken for lost") }
 
 // Packets in order of number. A caller chooses which to acknowledge, so removing one has to be
@@ -27,7 +25,7 @@ pub type Packets {
   pub readonly probe_count: Int = 0,
 }
   claim @by_number.is_valid()
-  claim @probe_count == @by_number.entries().count(entry => entry.value.is_probe())
+  claim @probe_count == @by_number.entries().count(entry => entry.value.kind is :probe)
   claim every number: Size {
     if @by_number.get(number) is some(packet) { packet.number == number }
   }
@@ -61,7 +59,7 @@ pub fn Packets.add(edit self, packet: Packet) {
   }
 
   if @by_number.put(packet.number, packet) is not none { panic("a number was used twice") }
-  @probe_count += Int(packet.is_probe())
+  @probe_count += Int(packet.kind is :probe)
 }
 
 pub fn Packets.oldest(self) -> Packet? {
@@ -74,14 +72,14 @@ pub fn Packets.oldest(self) -> Packet? {
 }
 
 pub fn Packets.oldest_except_probes(self) -> Packet? {
-  claim if result is some(oldest) { @has(oldest) and not oldest.is_probe() }
+  claim if result is some(oldest) { @has(oldest) and oldest.kind is not :probe }
   claim every number: Size {
-    if @get(number) is some(packet) and not packet.is_probe() {
+    if @get(number) is some(packet) and packet.kind is not :probe {
       result is some(oldest) and oldest.number <= number
     }
   }
 
-  @by_number.iter().first_where(entry => not entry.value.is_probe())?.value
+  @by_number.iter().first_where(entry => entry.value.kind is not :probe)?.value
 }
 
 // The latest packet with the highest of these chunks. This looks at every packet.
@@ -109,7 +107,7 @@ pub fn Packets.take_oldest(edit self) -> Packet? {
   }
 
   oldest = (try @by_number.pop_first()).value
-  @probe_count -= Int(oldest.is_probe())
+  @probe_count -= Int(oldest.kind is :probe)
   oldest
 }
 
@@ -185,7 +183,7 @@ fn Packets.take_first_in(edit self, range: AckRange) -> Packet? {
   number = try @first_number_from(range.first)
   if not range.first <= number <= range.last { return none }
   packet = try @by_number.remove(number)
-  @probe_count -= Int(packet.is_probe())
+  @probe_count -= Int(packet.kind is :probe)
   packet
 }
 

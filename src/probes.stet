@@ -38,7 +38,7 @@ pub fn Probes.timeout_start(self, in_flight: Packets) -> Duration {
 
 pub fn Probes.on_send(edit self, packet: Packet) {
   @last_sent_at = packet.sent_at
-  if packet.is_probe() {
+  if packet.kind is :probe {
     @is_allowed = false
     @chunks.add(packet.chunk)
     @numbers = proof_only(@numbers.with_key(packet.number))

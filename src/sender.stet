@@ -82,14 +82,14 @@ pub type Sender {
   claim every packet: Packet {
     if @in_flight.has(packet) {
       is_in(@history, packet)
-        and packet.is_probe() == @probes.numbers.has(packet.number)
+        and (packet.kind is :probe) == @probes.numbers.has(packet.number)
         and (packet.kind is not :fresh or @probes.chunks.has(packet.chunk))
           != was_sent_once(@history, packet)
     }
   }
   claim every lost: Packet {
     if @to_resend.has(lost) {
-      is_in(@history, lost) and lost.is_probe() == @probes.numbers.has(lost.number)
+      is_in(@history, lost) and (lost.kind is :probe) == @probes.numbers.has(lost.number)
     }
   }
   claim every number: Size {

@@ -59,7 +59,7 @@ pub fn Sender.next_packet(edit self, now: Duration, edit trace: Trace) -> Outgoi
 
   // Whatever goes when no chunk is waiting is a probe, and nothing else is.
   claim if result is some(packet) {
-    @in_flight.get(packet.number)?.is_probe() == not (old self).has_waiting_chunk()
+    (@in_flight.get(packet.number)?.kind == :probe) == not (old self).has_waiting_chunk()
   }
 
   // A probe repeats the highest chunk that's missing, and the next one has to wait for news.
@@ -84,7 +84,7 @@ pub fn Sender.next_packet(edit self, now: Duration, edit trace: Trace) -> Outgoi
     if (old self).has_waiting_chunk() {
       (old @to_resend).get(@resent_end - 1) is some(lost)
         and lost.chunk == packet.chunk
-        and not lost.is_probe()
+        and lost.kind is not :probe
         and lost.loss is some(loss)
         and trace.last() == :resend(packet.number, packet.chunk, lost.number, loss)
         and adds_only_skips(old trace, trace[..trace.size - 1])
@@ -140,7 +140,7 @@ fn Sender.count_as_sent(edit self, packet: Packet) {
   }
 
   // A probe takes no turn, or it could delay a resend, and so that resend's timeout.
-  if not packet.is_probe() { @pacer.use_turn(@window.stride(), packet.sent_at) }
+  if packet.kind is not :probe { @pacer.use_turn(@window.stride(), packet.sent_at) }
   @probes.on_send(packet)
   @next_number += 1
   @history = proof_only(@history + [packet.chunk])
@@ -151,14 +151,17 @@ fn Sender.count_as_sent(edit self, packet: Packet) {
 // A probe is queued behind the packet that it repeats, so by its turn that one has been resent.
 fn Sender.reason_to_skip(self, lost: Packet) -> SkipReason? {
   if not @missing.has(lost.chunk) { return :chunk_arrived }
-  if lost.is_probe() { :already_resent } else { none }
+  if lost.kind is :probe { :already_resent } else { none }
 }
 
 // Passes over the packets at the head of the queue that needn't be resent.
 fn Sender.skip_needless_resends(edit self, edit trace: Trace) {
   claim @has_only_skipped(old self) and adds_only_skips(old trace, trace)
   claim identical(@probes, old @probes)
-  claim if @to_resend.oldest() is some(lost) { @missing.has(lost.chunk) and not lost.is_probe() }
+  claim if @to_resend.oldest() is some(lost) {
+    @missing.has(lost.chunk) and lost.kind is not :probe
+  }
+
   claim @has_chunk_to_send() == (old self).has_waiting_chunk()
   claim @window.slowdowns == old @window.slowdowns or @replaced.size() >= 16_384
 

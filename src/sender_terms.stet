@@ -39,7 +39,7 @@ spec fn Sender.knows_delivered(self, chunk: Int) -> Bool {
 // doesn't count, or the chunk would be resent twice.
 spec fn Sender.has_waiting_chunk(self) -> Bool {
   @next_chunk < @chunk_count or any lost: Packet {
-    @to_resend.has(lost) and @missing.has(lost.chunk) and not lost.is_probe()
+    @to_resend.has(lost) and @missing.has(lost.chunk) and lost.kind is not :probe
   }
 }
 
@@ -64,9 +64,11 @@ spec fn Sender.may_send(self, packet: Packet) -> Bool {
 
 // This lost packet is a probe, or its chunk has arrived or has been resent since.
 spec fn Sender.can_do_without(self, lost: Packet) -> Bool {
-  lost.is_probe() or not @missing.has(lost.chunk) or any number in lost.number + 1..@history.size {
-    @history[number] == lost.chunk and not @probes.numbers.has(number)
-  }
+  lost.kind is :probe
+    or not @missing.has(lost.chunk)
+    or any number in lost.number + 1..@history.size {
+      @history[number] == lost.chunk and not @probes.numbers.has(number)
+    }
 }
 
 // Nothing has changed but `probes.crowded_at`, and that probes, and packets whose chunks have
@@ -110,7 +112,11 @@ spec fn Sender.first_due(self, oldest: Packet) -> Packet {
 // When the wait for a timeout begins. A probe begins none, but a resend that it keeps waiting does.
 spec fn Sender.timed_from(self, packet: Packet) -> Duration {
   max(
-    if packet.is_probe() { @probes.crowded_at } else { min(packet.sent_at, @probes.crowded_at) },
+    if packet.kind is :probe {
+      @probes.crowded_at
+    } else {
+      min(packet.sent_at, @probes.crowded_at)
+    },
     @progress_at,
   )
 }

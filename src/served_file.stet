@@ -53,7 +53,7 @@ pub fn ServedFile.read_chunks(edit self, chunks: [Size], pause: fn() -> Bool) ->
   claim if succeeds { result.size == chunks.size }
 
   // Nobody can have the whole file while a write may still be hiding behind a deletion.
-  claim if succeeds and @is_all_given() { not @is_rereading() }
+  claim if succeeds and @is_all_given() { @given.reread_size() is none }
 
   contents = @read_together(chunks)
   for index, chunk in chunks { @given.add(chunk, contents[index]) }
