@@ -29,7 +29,6 @@ These are the ones that neither SPEC.md nor README.md gives.
 ### Speed
 - Each download learns its path's capacity and reordering afresh.
 - The window starts at 10 packets, and stays between 2 and 16,384.
-- A flight is everything that had been sent when a slowdown began.
 - Slowdowns are undone latest first, so a mistaken one stands if a later one was right. It also stands
   if every acknowledgment of one of its packets is lost. Only the last 1,024 can be undone, and only
   while their packets are among the last 16,384 that were resent or passed over.
@@ -58,9 +57,9 @@ These are the ones that neither SPEC.md nor README.md gives.
 ### Starting and ending
 - A cookie is good for 30 to 60 seconds, and not after a restart.
 - A download belongs to one address and port, and doesn't survive a change of either.
-- The server runs 512 downloads at once, and 64 for one IPv4 address or IPv6 /48, and never evicts an
-  idle one. More are refused as busy, as is any request while it's out of file descriptors.
-- Only regular files are served. A link that leads out of the folder is refused.
+- An idle download is never evicted to make room for another.
+- A request is refused as busy while the server is out of file descriptors.
+- A link that leads out of the folder is refused.
 - A file that grows just as it's opened is refused as changed, and not as unreadable.
 - Either side gives up after a minute without progress: the server if no packet is newly
   acknowledged, and `get` if no chunk arrives that it didn't have.
